@@ -3,8 +3,22 @@
 
 pub module
 
+import ./src/changes
+import ./src/fields
+import ./src/history
+import ./src/layouts
+import ./src/rows
 import ./src/values
 
 pub type Value = values.Value
 pub type Kind = values.Kind
 pub type FieldType = values.FieldType
+pub type Row = rows.Row
+pub type RowError = rows.RowError
+pub type History = history.History
+pub type UnknownLayout = history.UnknownLayout
+pub type Change = changes.Change
+pub type ChangeError = changes.ChangeError
+pub type Layout = layouts.Layout
+pub type Field = fields.Field
+pub type FieldId = fields.FieldId

@@ -1,0 +1,37 @@
+import ./changes { Change, ChangeError }
+import ./layouts { Layout }
+
+// Every layout that a record has had. Layout 0 has no fields, and each call of `record` adds one.
+pub type History { pub readonly layouts: List<Layout> }
+  claim not @layouts.is_empty()
+  claim every version, layout in @layouts { layout.version == version }
+
+  // Once a field has been dropped, its id never comes back.
+  claim every later in 0..@layouts.size {
+    every earlier in 0..later { @layouts[later].descends_from(@layouts[earlier]) }
+  }
+
+pub data UnknownLayout { version: Int }
+
+pub UnknownLayout is Shown {
+  fn text(self) -> Text { "layout {@version} hasn't been recorded" }
+}
+
+pub fn History.new() -> History { History { layouts: [Layout.empty()] } }
+
+// Applies the changes in order to the latest layout, and returns the new layout's version.
+pub fn History.record(edit self, changes: [Change]) -> ignorable Int fails ChangeError {
+  claim if fails { identical(self, old self) }
+  claim if succeeds {
+    result == @layouts.size - 1 and identical(@layouts[..result], old @layouts)
+  }
+
+  @layouts.push(@latest().next(changes))
+  @latest().version
+}
+
+pub fn History.latest(self) -> read Layout { @layouts[@layouts.size - 1] }
+
+pub fn History.layout(self, version: Int) -> read Layout fails UnknownLayout {
+  @layouts.get(version) else fail UnknownLayout { version }
+}

@@ -1,0 +1,119 @@
+// One version of the record: its fields, how a change alters them, and which rows fit them.
+
+import ./changes { Change, ChangeError }
+import ./fields { Field, FieldId }
+import ./paths
+import ./rows { Row, RowError }
+import ./values { FieldType, Value }
+
+pub type Layout {
+  pub readonly version: Int,
+  // These are in the order that they were added.
+  pub readonly fields: Map<FieldId, Field>,
+  // This counts the dropped fields too, so that their ids aren't used again.
+  internal readonly fields_ever_added: Int,
+}
+  claim every id, _ in @fields { Int(id) < @fields_ever_added }
+  claim have_distinct_paths(@fields)
+
+internal spec fn have_distinct_paths(fields: Map<FieldId, Field>) -> Bool {
+  every id, field in fields {
+    every other_id, other in fields { id == other_id or field.path != other.path }
+  }
+}
+
+internal fn Layout.empty() -> Layout { Layout { version: 0, fields: Map(), fields_ever_added: 0 } }
+
+// Returns the permanent identity of the field that has this path here.
+pub fn Layout.id_of(self, path: Str) -> FieldId? {
+  claim if result is some(id) { @fields.has(id) and @fields[id].path == path }
+  claim every id, field in @fields { field.path != path or result == id }
+
+  for id, field in @fields {
+    if field.path == path { return id }
+  }
+
+  none
+}
+
+// Makes a row that's tagged with this layout. A field that's left out gets this layout's default.
+pub fn Layout.row(self, take given: List<(Text, Value)>) -> Row fails RowError {
+  var values = Map<Text, Value>()
+  for (path, value) in take given {
+    if values.has(path) { fail :repeated_field(path) }
+    values[path] = value
+  }
+
+  for _, field in @fields {
+    if not values.has(field.path) { values[field.path] = field.default }
+  }
+
+  row = Row { version: @version, values }
+  @validate(row)
+  row
+}
+
+// Fails unless the row has this layout's tag and exactly its fields, each with a value of its type.
+pub fn Layout.validate(self, row: Row) fails RowError {
+  claim if succeeds { @describes(row) }
+
+  if row.version != @version { fail :wrong_layout(@version, row.version) }
+  for _, field in @fields {
+    value = row.get(field.path) else fail :missing_field(field.path)
+    if not field.field_type.holds(value) { fail :wrong_type(field.path, field.field_type) }
+  }
+
+  if row.values.size == @fields.size { return }
+  for path, _ in row.values {
+    if @id_of(path) is none { fail :unknown_field(path) }
+  }
+}
+
+pub spec fn Layout.describes(self, row: Row) -> Bool {
+  row.version == @version and every _, field in @fields {
+    row.get(field.path) is some(value) and field.field_type.holds(value)
+  }
+}
+
+// Returns the layout that follows this one. Each change sees the paths that the one before it left.
+internal fn Layout.next(self, changes: [Change]) -> Layout fails ChangeError {
+  claim if succeeds {
+    result.version == @version + 1 and result.descends_from(self)
+  }
+
+  var next = Layout { ..self, version: @version + 1 }
+  for change in changes {
+    invariant next.version == @version + 1 and next.descends_from(self)
+
+    match change {
+      :add(path, field_type, default) => next.add(path, field_type, default)
+    }
+  }
+
+  next
+}
+
+// Every field here is either one of the earlier layout's, or has an id that was unused then.
+internal spec fn Layout.descends_from(self, earlier: Layout) -> Bool {
+  @fields_ever_added >= earlier.fields_ever_added and every id, _ in @fields {
+    earlier.fields.has(id) or Int(id) >= earlier.fields_ever_added
+  }
+}
+
+fn Layout.add(edit self, path: Str, field_type: FieldType, default: Value) fails ChangeError {
+  check_free(@fields, path)
+  if not field_type.holds(default) { fail :unfit_default(path, default, field_type) }
+  @fields[FieldId(@fields_ever_added)] = Field(path, field_type, default)
+  @fields_ever_added += 1
+}
+
+fn check_free(fields: Map<FieldId, Field>, path: Str) fails ChangeError {
+  claim if succeeds {
+    every _, field in fields { field.path != path }
+  }
+
+  if not paths.is_valid(path) { fail :invalid_path(path) }
+  for _, field in fields {
+    if paths.clash(path, field.path) { fail :path_taken(path, field.path) }
+  }
+}

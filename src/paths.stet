@@ -1,0 +1,16 @@
+// A field's path is its name, after the names of the groups that it's nested in, as in
+// "address.city". A group has no identity of its own, and exists while some field is in it.
+
+internal fn is_valid(path: Str) -> Bool { path.split('.').all(name => not name.is_empty()) }
+
+// Whether the path is `outer` itself, or is nested in it.
+internal fn is_within(path: Str, outer: Str) -> Bool {
+  path.starts_with(outer) and (path.size == outer.size or path[outer.size] == '.')
+}
+
+// Two fields can't share a path, and a name can't be both a field and a group.
+internal fn clash(a: Str, b: Str) -> Bool { is_within(a, b) or is_within(b, a) }
+
+expect is_valid("address.city") and not is_valid(each("", ".a", "a.", "a..b"))
+expect is_within("address.city", "address") and not is_within("addressee", "address")
+expect clash("a", each("a", "a.b")) and clash("a.b", "a") and not clash("a.b", "a.c")
