@@ -5,8 +5,14 @@ import ./values { FieldType, Value }
 pub type Change =
   // Adds a field with a new identity. A row whose layout lacks the field reads as `default`.
   | add(path: Text, field_type: FieldType, default: Value)
+  // Renames a field, or a group with all that's in it. To nest a field or take it out of a group,
+  // rename it, as from "city" to "address.city".
+  | rename(from: Text, to: Text)
+  // Drops a field, or a group with all that's in it.
+  | drop(path: Text)
 
 pub type ChangeError =
+  | no_such_field(Text)
   | invalid_path(Text)
   | path_taken(path: Text, other: Text)
   | unfit_default(path: Text, default: Value, field_type: FieldType)
@@ -14,6 +20,7 @@ pub type ChangeError =
 pub ChangeError is Shown {
   fn text(self) -> Text {
     match self {
+      :no_such_field(path) => "there's no field {path} to change"
       :invalid_path(path) => "the path \"{path}\" has an empty name"
       :path_taken(path, other) => "{path} clashes with the field {other}"
       :unfit_default(path, default, field_type) =>

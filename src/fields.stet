@@ -14,3 +14,9 @@ pub type Field {
 internal fn Field.new(path: Str, field_type: FieldType, default: Value) -> Field {
   Field { path, field_type, default }
 }
+
+internal fn Field.moved_to(self, path: Str) -> Field { Field { ..self, path } }
+
+internal spec fn Field.differs_only_in_path(self, other: Field) -> Bool {
+  identical(self, Field { ..other, path: @path })
+}

@@ -49,3 +49,51 @@ test "a row that doesn't fit its layout is refused" {
   expect layout.validate(Row { version: 1, values: Map() }) fails :missing_field("name")
   expect layout.validate(Row { ..layout.row([]), version: 2 }) fails :wrong_layout(1, 2)
 }
+
+fn History.paths(self) -> List<Text> { @latest().fields.map((_, field) => field.path) }
+
+test "a renamed field keeps its identity, and one that reuses a dropped name gets its own" {
+  var history = people()
+  history.record([
+    :rename("home.city", "town"),
+    :drop("name"),
+    :add("name", :optional(:text), :null),
+  ])
+  expect history.latest().id_of("town") == history.layout(1).id_of("home.city")
+  expect history.latest().id_of("name") is some(id) and not history.layout(1).fields.has(id)
+}
+
+test "a group is renamed or dropped whole, and a name that only starts like it is left alone" {
+  var history = people()
+  history.record([
+    :add("home.zip", :optional(:text), :null),
+    :add("homepage", :optional(:text), :null),
+  ])
+  history.record([:rename("home", "address")])
+  expect history.paths() == ["name", "address.city", "address.zip", "homepage"]
+  history.record([:drop("address")])
+  expect history.paths() == ["name", "homepage"]
+}
+
+test "a field or a group can be nested under its own name, and taken out again" {
+  var history = people()
+  history.record([:add("home.old.city", :optional(:text), :null)])
+  history.record([:rename("name", "name.full"), :rename("home", "home.old")])
+  expect history.paths() == ["name.full", "home.old.city", "home.old.old.city"]
+  history.record([:rename("name.full", "name"), :rename("home.old", "home")])
+  expect history.paths() == ["name", "home.city", "home.old.city"]
+}
+
+test "a rename never overwrites a field" {
+  var history = people()
+  path = each("home", "home.city", "home.city.name")
+  expect history.record([:rename("name", path)]) fails :path_taken(path, "home.city")
+  expect history.record([:rename("home", "")]) fails :invalid_path(".city")
+}
+
+test "only what's there can be renamed or dropped" {
+  var history = people()
+  path = each("nam", "", "name.first", "home.")
+  expect history.record([:rename(path, "other")]) fails :no_such_field(path)
+  expect history.record([:drop(path)]) fails :no_such_field(path)
+}

@@ -87,6 +87,8 @@ internal fn Layout.next(self, changes: [Change]) -> Layout fails ChangeError {
 
     match change {
       :add(path, field_type, default) => next.add(path, field_type, default)
+      :rename(from, to) => next.rename(from, to)
+      :drop(path) => next.drop(path)
     }
   }
 
@@ -101,10 +103,85 @@ internal spec fn Layout.descends_from(self, earlier: Layout) -> Bool {
 }
 
 fn Layout.add(edit self, path: Str, field_type: FieldType, default: Value) fails ChangeError {
+  // The path goes to an id that has never been used, and the other fields are left alone.
+  spec unused = FieldId(old @fields_ever_added)
+
+  claim if succeeds { @fields.has(unused) and @fields[unused].path == path }
+  claim every id: FieldId {
+    id == unused or identical(@fields.get(id), (old @fields).get(id))
+  }
+
   check_free(@fields, path)
   if not field_type.holds(default) { fail :unfit_default(path, default, field_type) }
   @fields[FieldId(@fields_ever_added)] = Field(path, field_type, default)
   @fields_ever_added += 1
+}
+
+fn Layout.rename(edit self, from: Str, to: Str) fails ChangeError {
+  // Every field keeps its id, and nothing changes but the paths that were named.
+  claim if succeeds {
+    every id, field in old @fields { @fields.has(id) and is_renamed(field, @fields[id], from, to) }
+  }
+
+  @check_has(from)
+  staying = @fields.filter((_, field) => not paths.is_within(field.path, from))
+  var renamed = copy @fields
+  for id, field in @fields {
+    invariant every each: FieldId { renamed.has(each) == @fields.has(each) }
+    invariant every done, before in @fields {
+      _rest.has(done) or is_renamed(before, renamed[done], from, to)
+    }
+
+    invariant every done, before in @fields {
+      _rest.has(done)
+        or not paths.is_within(before.path, from)
+        or every _, other in staying { other.path != renamed[done].path }
+    }
+
+    invariant every left, before in @fields {
+      not _rest.has(left) or identical(renamed[left], before)
+    }
+
+    if not paths.is_within(field.path, from) { continue }
+    path = paths.renamed(field.path, from, to)
+    check_free(staying, path)
+    renamed[id] = field.moved_to(path)
+  }
+
+  prove every a, first in @fields {
+    every b, second in @fields { a == b or renamed[a].path != renamed[b].path }
+  } by {
+    paths.renaming_keeps_apart(first.path, second.path, from, to)
+  }
+
+  @fields = renamed
+}
+
+spec fn is_renamed(before: Field, after: Field, from: Str, to: Str) -> Bool {
+  after.differs_only_in_path(before)
+    and if paths.is_within(before.path, from) {
+      after.path == to + before.path[from.size..]
+    } else {
+      after.path == before.path
+    }
+}
+
+fn Layout.drop(edit self, path: Str) fails ChangeError {
+  claim every id, field in old @fields {
+    if paths.is_within(field.path, path) {
+      not @fields.has(id)
+    } else {
+      identical(@fields.get(id), some(field))
+    }
+  }
+
+  @check_has(path)
+  @fields.retain((_, field) => not paths.is_within(field.path, path))
+}
+
+// Fails unless the path is that of a field or a group.
+fn Layout.check_has(self, path: Str) fails ChangeError {
+  if not @fields.any((_, field) => paths.is_within(field.path, path)) { fail :no_such_field(path) }
 }
 
 fn check_free(fields: Map<FieldId, Field>, path: Str) fails ChangeError {

@@ -11,6 +11,20 @@ internal fn is_within(path: Str, outer: Str) -> Bool {
 // Two fields can't share a path, and a name can't be both a field and a group.
 internal fn clash(a: Str, b: Str) -> Bool { is_within(a, b) or is_within(b, a) }
 
+// Where a path within `from` ends up when that's renamed.
+internal fn renamed(path: Str, from: Str, to: Str) -> Text { to + path.trim_prefix(from) }
+
+internal proof fn renaming_keeps_apart(a: Str, b: Str, from: Str, to: Str) {
+  claim if is_within(a, from) and is_within(b, from) and a != b {
+    to + a[from.size..] != to + b[from.size..]
+  }
+
+  if is_within(a, from) and is_within(b, from) {
+    prove a == from + (to + a[from.size..])[to.size..]
+    prove b == from + (to + b[from.size..])[to.size..]
+  }
+}
+
 expect is_valid("address.city") and not is_valid(each("", ".a", "a.", "a..b"))
 expect is_within("address.city", "address") and not is_within("addressee", "address")
 expect clash("a", each("a", "a.b")) and clash("a.b", "a") and not clash("a.b", "a.c")
