@@ -7,6 +7,7 @@ import ./src/changes
 import ./src/fields
 import ./src/history
 import ./src/layouts
+import ./src/plans
 import ./src/rows
 import ./src/values
 
@@ -22,3 +23,5 @@ pub type ChangeError = changes.ChangeError
 pub type Layout = layouts.Layout
 pub type Field = fields.Field
 pub type FieldId = fields.FieldId
+pub type Plan = plans.Plan
+pub type Source = plans.Source

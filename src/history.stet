@@ -1,14 +1,15 @@
 import ./changes { Change, ChangeError }
 import ./layouts { Layout }
+import ./plans { Plan }
 
 // Every layout that a record has had. Layout 0 has no fields, and each call of `record` adds one.
-pub type History { pub readonly layouts: List<Layout> }
+pub type History { pub readonly layouts: List<Frozen<Layout>> }
   claim not @layouts.is_empty()
   claim every version, layout in @layouts { layout.version == version }
 
   // Once a field has been dropped, its id never comes back.
   claim every later in 0..@layouts.size {
-    every earlier in 0..later { @layouts[later].descends_from(@layouts[earlier]) }
+    every earlier in 0..later { @layouts[later].descends_from(@layouts[earlier].value) }
   }
 
 pub data UnknownLayout { version: Int }
@@ -17,7 +18,7 @@ pub UnknownLayout is Shown {
   fn text(self) -> Text { "layout {@version} hasn't been recorded" }
 }
 
-pub fn History.new() -> History { History { layouts: [Layout.empty()] } }
+pub fn History.new() -> History { History { layouts: [Frozen.of(Layout.empty())] } }
 
 // Applies the changes in order to the latest layout, and returns the new layout's version.
 pub fn History.record(edit self, changes: [Change]) -> ignorable Int fails ChangeError {
@@ -26,12 +27,17 @@ pub fn History.record(edit self, changes: [Change]) -> ignorable Int fails Chang
     result == @layouts.size - 1 and identical(@layouts[..result], old @layouts)
   }
 
-  @layouts.push(@latest().next(changes))
+  @layouts.push(Frozen.of(@latest().next(changes)))
   @latest().version
 }
 
-pub fn History.latest(self) -> read Layout { @layouts[@layouts.size - 1] }
+pub fn History.latest(self) -> read Frozen<Layout> { @layouts[@layouts.size - 1] }
 
-pub fn History.layout(self, version: Int) -> read Layout fails UnknownLayout {
+pub fn History.layout(self, version: Int) -> read Frozen<Layout> fails UnknownLayout {
   @layouts.get(version) else fail UnknownLayout { version }
+}
+
+// Composes the changes between two layouts into a plan. Either layout may be the earlier one.
+pub fn History.plan(self, from: Int, to: Int) -> Plan fails UnknownLayout {
+  Plan(@layout(from), @layout(to))
 }
