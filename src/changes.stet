@@ -10,6 +10,10 @@ pub type Change =
   | rename(from: Text, to: Text)
   // Drops a field, or a group with all that's in it.
   | drop(path: Text)
+  // Sets what new rows get if they leave the field out. Old rows read as they did before.
+  | set_default(path: Text, default: Value)
+  // Makes new rows give a value for the field. Old rows read as they did before.
+  | clear_default(path: Text)
 
 pub type ChangeError =
   | no_such_field(Text)

@@ -97,3 +97,9 @@ test "only what's there can be renamed or dropped" {
   expect history.record([:rename(path, "other")]) fails :no_such_field(path)
   expect history.record([:drop(path)]) fails :no_such_field(path)
 }
+
+test "a default belongs to one field, and has to fit it" {
+  var history = people()
+  expect history.record([:set_default("home", :null)]) fails :no_such_field("home")
+  expect history.record([:set_default("name", :null)]) fails :unfit_default("name", :null, _)
+}

@@ -45,7 +45,9 @@ pub fn Layout.row(self, take given: List<(Text, Value)>) -> Row fails RowError {
   }
 
   for _, field in @fields {
-    if not values.has(field.path) { values[field.path] = field.default }
+    if not values.has(field.path) and field.default is some(default) {
+      values[field.path] = default
+    }
   }
 
   row = Row { version: @version, values }
@@ -89,6 +91,8 @@ internal fn Layout.next(self, changes: [Change]) -> Layout fails ChangeError {
       :add(path, field_type, default) => next.add(path, field_type, default)
       :rename(from, to) => next.rename(from, to)
       :drop(path) => next.drop(path)
+      :set_default(path, default) => next.alter(path, field => field.with_default(default))
+      :clear_default(path) => next.alter(path, field => field.with_default(none))
     }
   }
 
@@ -112,7 +116,6 @@ fn Layout.add(edit self, path: Str, field_type: FieldType, default: Value) fails
   }
 
   check_free(@fields, path)
-  if not field_type.holds(default) { fail :unfit_default(path, default, field_type) }
   @fields[FieldId(@fields_ever_added)] = Field(path, field_type, default)
   @fields_ever_added += 1
 }
@@ -177,6 +180,12 @@ fn Layout.drop(edit self, path: Str) fails ChangeError {
 
   @check_has(path)
   @fields.retain((_, field) => not paths.is_within(field.path, path))
+}
+
+fn Layout.alter(edit self, path: Str, altered: fn(Field) -> Field fails ChangeError)
+    fails ChangeError {
+  id = @id_of(path) else fail :no_such_field(path)
+  @fields[id] = altered(@fields[id])
 }
 
 // Fails unless the path is that of a field or a group.

@@ -24,7 +24,7 @@ pub type Plan {
 spec fn Source.joins(self, stored: Field?, wanted: Field) -> Bool {
   match self {
     :stored(path) => stored is some(field) and path == field.path
-    :constant(value) => stored is none and identical(value, wanted.default)
+    :constant(value) => stored is none and identical(value, wanted.backfill)
   }
 }
 
@@ -39,7 +39,7 @@ internal fn Plan.new(take from: Frozen<Layout>, take to: Frozen<Layout>) -> Plan
     sources[wanted.path] = if from.fields.get(id) is some(stored) {
       :stored(stored.path)
     } else {
-      :constant(wanted.default)
+      :constant(wanted.backfill)
     }
   }
 
@@ -54,7 +54,7 @@ pub fn Plan.read(self, row: Row) -> Row fails RowError {
       if @from.fields.get(id) is some(stored) {
         identical(result.get(wanted.path), row.get(stored.path))
       } else {
-        identical(result.get(wanted.path), some(wanted.default))
+        identical(result.get(wanted.path), some(wanted.backfill))
       }
     }
   }

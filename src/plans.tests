@@ -51,3 +51,22 @@ test "a plan refuses a damaged row" {
   row.values["name"] = :int(7)
   expect history.plan(1, 1).read(row) fails :wrong_type("name", :required(:text))
 }
+
+test "a later default is for new rows, and old rows keep the one that the field was added with" {
+  var history = people()
+  history.record([:add("tier", :required(:text), :text("legacy"))])
+  history.record([:set_default("tier", :text("free"))])
+  history.record([:clear_default("tier")])
+  to = each(2, 3, 4)
+  expect history.plan(1, to).read(ann(history)).get("tier") == :text("legacy")
+  expect history.plan(2, to).read(history.layout(2).row([])).get("tier") == :text("legacy")
+  expect history.plan(3, to).read(history.layout(3).row([])).get("tier") == :text("free")
+  expect history.layout(4).row([]) fails :missing_field("tier")
+}
+
+test "a stored null isn't replaced by a default" {
+  var history = people()
+  history.record([:set_default("city", :text("Rome"))])
+  expect history.plan(1, 2).read(history.layout(1).row([])).get("city") == :null
+  expect history.layout(2).row([("city", :null)]).get("city") == :null
+}
