@@ -9,6 +9,8 @@ import ./src/history
 import ./src/layouts
 import ./src/plans
 import ./src/rows
+import ./src/sources
+import ./src/steps
 import ./src/values
 
 pub type Value = values.Value
@@ -24,4 +26,6 @@ pub type Layout = layouts.Layout
 pub type Field = fields.Field
 pub type FieldId = fields.FieldId
 pub type Plan = plans.Plan
-pub type Source = plans.Source
+pub type PlanError = plans.PlanError
+pub type Source = sources.Source
+pub type Step = steps.Step

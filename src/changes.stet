@@ -14,12 +14,15 @@ pub type Change =
   | set_default(path: Text, default: Value)
   // Makes new rows give a value for the field. Old rows read as they did before.
   | clear_default(path: Text)
+  // Widens or narrows a number, or makes a field optional or required.
+  | retype(path: Text, to: FieldType)
 
 pub type ChangeError =
   | no_such_field(Text)
   | invalid_path(Text)
   | path_taken(path: Text, other: Text)
   | unfit_default(path: Text, default: Value, field_type: FieldType)
+  | needs_conversion(path: Text, from: FieldType, to: FieldType)
 
 pub ChangeError is Shown {
   fn text(self) -> Text {
@@ -29,6 +32,7 @@ pub ChangeError is Shown {
       :path_taken(path, other) => "{path} clashes with the field {other}"
       :unfit_default(path, default, field_type) =>
         "{path} has the default {default}, which doesn't fit {field_type}"
+      :needs_conversion(path, from, to) => "{path} needs a conversion to go from {from} to {to}"
     }
   }
 }

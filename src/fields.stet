@@ -1,4 +1,6 @@
+import ./casts { can_cast, is_unchanged }
 import ./changes { ChangeError }
+import ./steps { Step }
 import ./values { FieldType, Value }
 
 // A field keeps its id through every change, and no other field of its history ever has it.
@@ -10,8 +12,11 @@ pub type Field {
   pub readonly field_type: FieldType,
   // What a new row gets if it leaves this field out. With none, it has to give a value.
   pub readonly default: Value?,
-  // What a row reads as if its own layout lacks this field: the default that it was added with.
+  // What a row reads as if its own layout lacks this field: the default that it was added with,
+  // in the field's present type.
   pub readonly backfill: Value,
+  // Each cast of the backfill starts from this, as each cast of a row starts from what was stored.
+  uncast_backfill: Value,
 }
   claim @field_type.holds(@backfill)
 
@@ -19,7 +24,7 @@ internal fn Field.new(path: Str, field_type: FieldType, default: Value) -> Field
   claim if succeeds { identical(result.backfill, default) }
 
   if not field_type.holds(default) { fail :unfit_default(path, default, field_type) }
-  Field { path, field_type, default, backfill: default }
+  Field { path, field_type, default, backfill: default, uncast_backfill: default }
 }
 
 internal fn Field.with_default(self, default: Value?) -> Field fails ChangeError {
@@ -31,6 +36,20 @@ internal fn Field.with_default(self, default: Value?) -> Field fails ChangeError
 
   Field { ..self, default }
 }
+
+internal fn Field.retyped(self, to: FieldType) -> Field fails ChangeError {
+  if not can_cast(@field_type, to) { fail :needs_conversion(@path, @field_type, to) }
+  step = Step { from: @field_type, to }
+  backfill = @carry(@uncast_backfill, step)
+  Field { ..self, field_type: to, default: @default.map(value => @carry(value, step)), backfill }
+}
+
+// Takes a default to the field's new type.
+fn Field.carry(self, default: Value, step: Step) -> Value fails ChangeError {
+  step.apply(default) else fail :unfit_default(@path, default, step.to)
+}
+
+internal fn Field.is_backfill_exact(self) -> Bool { is_unchanged(@uncast_backfill, @backfill) }
 
 internal fn Field.moved_to(self, path: Str) -> Field { Field { ..self, path } }
 

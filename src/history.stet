@@ -1,6 +1,6 @@
 import ./changes { Change, ChangeError }
 import ./layouts { Layout }
-import ./plans { Plan }
+import ./plans { Plan, PlanError }
 
 // Every layout that a record has had. Layout 0 has no fields, and each call of `record` adds one.
 pub type History { pub readonly layouts: List<Frozen<Layout>> }
@@ -38,6 +38,14 @@ pub fn History.layout(self, version: Int) -> read Frozen<Layout> fails UnknownLa
 }
 
 // Composes the changes between two layouts into a plan. Either layout may be the earlier one.
-pub fn History.plan(self, from: Int, to: Int) -> Plan fails UnknownLayout {
-  Plan(@layout(from), @layout(to))
+// If some row could lose precision in a field, the plan is refused unless `allow_loss` has that
+// field's path in `to`.
+pub fn History.plan(self, from: Int, to: Int, allow_loss: [Str] = []) -> Plan
+    fails UnknownLayout | PlanError {
+  claim if succeeds { result.loses_only(allow_loss) }
+  claim if succeeds {
+    identical(result.from, @layouts[from]) and identical(result.to, @layouts[to])
+  }
+
+  Plan(@layout(from), @layout(to), allow_loss)
 }

@@ -93,6 +93,7 @@ internal fn Layout.next(self, changes: [Change]) -> Layout fails ChangeError {
       :drop(path) => next.drop(path)
       :set_default(path, default) => next.alter(path, field => field.with_default(default))
       :clear_default(path) => next.alter(path, field => field.with_default(none))
+      :retype(path, to) => next.alter(path, field => field.retyped(to))
     }
   }
 

@@ -1,13 +1,10 @@
 // How to read the rows of one layout under another, earlier or later. Fields are matched by their
 // ids, and never by their names.
 
-import ./fields { Field }
 import ./layouts { Layout }
 import ./rows { Row, RowError }
+import ./sources { Source }
 import ./values { Value }
-
-// Where a field's value comes from: a field of the stored row, or the same value for every row.
-pub type Source = stored(path: Text) | constant(Value)
 
 pub type Plan {
   pub readonly from: Frozen<Layout>,
@@ -20,42 +17,67 @@ pub type Plan {
     @sources.get(field.path) is some(source) and source.joins(@from.fields.get(id), field)
   }
 
-// Whether this is the right source for a field, given what the stored row's layout has for its id.
-spec fn Source.joins(self, stored: Field?, wanted: Field) -> Bool {
-  match self {
-    :stored(path) => stored is some(field) and path == field.path
-    :constant(value) => stored is none and identical(value, wanted.backfill)
+// The paths are those of the layout that rows would be read under.
+pub type PlanError = loses_precision(paths: List<Text>) | no_such_field(Text)
+
+pub PlanError is Shown {
+  fn text(self) -> Text {
+    match self {
+      :loses_precision(paths) => "{paths.join(", ")} may lose precision, and must be in allow_loss"
+      :no_such_field(path) =>
+        "allow_loss has {path}, which isn't a field of the layout to read under"
+    }
   }
 }
 
-internal fn Plan.new(take from: Frozen<Layout>, take to: Frozen<Layout>) -> Plan {
-  claim identical(result.from, old from) and identical(result.to, old to)
-
-  var sources = Map<Text, Source>()
-  for id, wanted in to.fields {
-    invariant sources.size + _rest.size() == to.fields.size
-    invariant every left, field in to.fields { not _rest.has(left) or not sources.has(field.path) }
-
-    sources[wanted.path] = if from.fields.get(id) is some(stored) {
-      :stored(stored.path)
-    } else {
-      :constant(wanted.backfill)
-    }
+internal fn Plan.new(take from: Frozen<Layout>, take to: Frozen<Layout>, allow_loss: [Str]) -> Plan
+    fails PlanError {
+  claim if succeeds {
+    identical(result.from, old from) and identical(result.to, old to)
   }
 
-  Plan { from, to, sources }
+  claim if succeeds { result.loses_only(allow_loss) }
+
+  for path in allow_loss {
+    if to.id_of(path) is none { fail :no_such_field(path) }
+  }
+
+  var found = Map<Text, Source>()
+  for id, wanted in to.fields {
+    invariant found.size + _rest.size() == to.fields.size
+    invariant every left, field in to.fields { not _rest.has(left) or not found.has(field.path) }
+
+    found[wanted.path] = Source(from.fields.get(id), wanted)
+  }
+
+  refused = found.filter((path, source) => not source.is_exact() and not allow_loss.has(path))
+  if not refused.is_empty() { fail :loses_precision(refused.keys()) }
+  Plan { from, to, sources: found }
+}
+
+pub spec fn Plan.loses_only(self, allowed: [Str]) -> Bool {
+  every path, source in @sources { source.is_exact() or allowed.has(path) }
 }
 
 // Returns the row as it reads under `to`.
 pub fn Plan.read(self, row: Row) -> Row fails RowError {
-  claim if succeeds { @from.describes(row) and result.version == @to.version }
+  claim if succeeds { @from.describes(row) and @to.describes(result) }
+
+  // A field keeps its data, whatever it's called now, if that fits its new type.
   claim if succeeds {
     every id, wanted in @to.fields {
-      if @from.fields.get(id) is some(stored) {
-        identical(result.get(wanted.path), row.get(stored.path))
-      } else {
-        identical(result.get(wanted.path), some(wanted.backfill))
+      if @from.fields.get(id) is some(stored)
+          and row.get(stored.path) is some(value)
+          and wanted.field_type.holds(value) {
+        identical(result.get(wanted.path), some(value))
       }
+    }
+  }
+
+  // A field that the row's layout lacks gets nothing from the row.
+  claim if succeeds {
+    every id, wanted in @to.fields {
+      @from.fields.has(id) or identical(result.get(wanted.path), some(wanted.backfill))
     }
   }
 
@@ -74,11 +96,4 @@ pub fn Plan.read(self, row: Row) -> Row fails RowError {
   }
 
   Row { version: @to.version, values }
-}
-
-internal fn Source.value_in(self, row: Row) -> Value fails RowError {
-  match self {
-    :stored(path) => row.get(path) else fail :missing_field(path)
-    :constant(value) => value
-  }
 }

@@ -3,13 +3,14 @@ import ./values { FieldType, Value }
 // A row's values by path, tagged with the version of the layout that it was written under.
 pub data Row { version: Int, values: Map<Text, Value> }
 
-// These never hold a row's values, so they're safe to log.
+// The paths are those of the row's own layout. None of these holds a value of the row.
 pub type RowError =
   | wrong_layout(expected: Int, found: Int)
   | missing_field(Text)
   | unknown_field(Text)
   | repeated_field(Text)
   | wrong_type(path: Text, expected: FieldType)
+  | does_not_fit(path: Text, wanted: FieldType)
 
 pub RowError is Shown {
   fn text(self) -> Text {
@@ -19,6 +20,7 @@ pub RowError is Shown {
       :unknown_field(path) => "the row has {path}, which isn't a field of its layout"
       :repeated_field(path) => "the row has {path} twice"
       :wrong_type(path, expected) => "the row's {path} isn't of the type {expected}"
+      :does_not_fit(path, wanted) => "the row's {path} can't be read as {wanted}"
     }
   }
 }

@@ -1,0 +1,72 @@
+import oldrows { FieldType, History, Value }
+
+// Layout 1 adds "n" with the first type, and each later layout gives it the next.
+fn retyped(types: [FieldType], default: Value = :int(0)) -> History {
+  var history = History()
+  history.record([:add("n", types[0], default)])
+  for field_type in types[1..] { history.record([:retype("n", field_type)]) }
+  history
+}
+
+fn read(history: History, value: Value, from: Int, to: Int, allow_loss: [Str] = []) -> Value {
+  history.plan(from, to, allow_loss).read(history.layout(from).row([("n", value)])).values["n"]
+}
+
+test "widening needs no permission, and the way back does" {
+  history = retyped([:required(:int8), :required(:int32), :required(:float64)])
+  expect read(history, :int(-7), 1, 2) == :int(-7)
+  expect read(history, :int(-7), 1, 3) == :float(-7.0)
+  expect history.plan(each(2, 3), 1) fails :loses_precision(["n"])
+  expect read(history, :float(6.7), 3, 1, allow_loss: ["n"]) == :int(7)
+}
+
+test "an int64 may lose precision as a float64" {
+  history = retyped([:required(:int64), :required(:float64)])
+  expect history.plan(1, 2) fails :loses_precision(["n"])
+}
+
+test "permission to round isn't permission to make a value up" {
+  history = retyped([:optional(:int64), :required(:int8)])
+  value = each(Value.int(300), Value.null)
+  expect read(history, value, 1, 2, allow_loss: ["n"]) fails :does_not_fit("n", :required(:int8))
+}
+
+test "the types in between don't matter, since no row was rewritten" {
+  widened = retyped([:required(:int32), :optional(:int64), :required(:int32)])
+  expect read(widened, :int(70_000), 1, 3) == :int(70_000)
+
+  narrowed = retyped([:required(:float64), :required(:int8), :required(:float64)], :float(0.5))
+  expect read(narrowed, :float(1000.25), 1, 3) == :float(1000.25)
+  expect narrowed.plan(0, 3).read(narrowed.layout(0).row([])).get("n") == :float(0.5)
+}
+
+test "rows from before a field was added lose precision only if its default does" {
+  types = [FieldType.required(:float64), FieldType.required(:int8)]
+  expect retyped(types, :float(2.0)).plan(0, 2).sources["n"] == :constant(:int(2), true)
+  expect retyped(types, :float(2.5)).plan(0, 2) fails :loses_precision(["n"])
+}
+
+test "permission is for one field, by its path in the layout to read under" {
+  var history = History()
+  history.record([:add("a", :required(:int64), :int(0)), :add("b", :required(:int64), :int(0))])
+  history.record([
+    :retype("a", :required(:int8)),
+    :retype("b", :required(:int8)),
+    :rename("b", "c"),
+  ])
+  expect history.plan(1, 2) fails :loses_precision(["a", "c"])
+  expect history.plan(1, 2, allow_loss: ["a"]) fails :loses_precision(["c"])
+  expect history.plan(1, 2, allow_loss: ["a", "b"]) fails :no_such_field("b")
+  expect history.plan(1, 2, allow_loss: ["a", "c"]).sources.size == 2
+}
+
+test "a new type has to suit the field and both of its defaults" {
+  var history = retyped([:required(:int64)], :int(300))
+  expect history.record([:retype("n", :required(:text))]) fails :needs_conversion("n", _, _)
+  history.record([:set_default("n", :int(70_000))])
+  expect history.record([:retype("n", :required(:int16))]) fails :unfit_default(_, :int(70_000), _)
+  history.record([:set_default("n", :int(1))])
+  expect history.record([:retype("n", :required(:int8))]) fails :unfit_default(_, :int(300), _)
+  history.record([:retype("n", :required(:float32))])
+  expect history.latest().row([]).get("n") == :float(1.0)
+}
