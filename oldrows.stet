@@ -29,3 +29,6 @@ pub type Plan = plans.Plan
 pub type PlanError = plans.PlanError
 pub type Source = sources.Source
 pub type Step = steps.Step
+pub type Method = steps.Method
+pub type Conversion = steps.Conversion
+pub type Mapping = steps.Mapping

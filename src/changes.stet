@@ -16,6 +16,8 @@ pub type Change =
   | clear_default(path: Text)
   // Widens or narrows a number, or makes a field optional or required.
   | retype(path: Text, to: FieldType)
+  // Changes a field's type or its unit, by the name of one of the history's conversions.
+  | convert(path: Text, to: FieldType, conversion: Text)
 
 pub type ChangeError =
   | no_such_field(Text)
@@ -23,6 +25,8 @@ pub type ChangeError =
   | path_taken(path: Text, other: Text)
   | unfit_default(path: Text, default: Value, field_type: FieldType)
   | needs_conversion(path: Text, from: FieldType, to: FieldType)
+  | unknown_conversion(Text)
+  | unconverted_default(path: Text, default: Value, conversion: Text)
 
 pub ChangeError is Shown {
   fn text(self) -> Text {
@@ -33,6 +37,9 @@ pub ChangeError is Shown {
       :unfit_default(path, default, field_type) =>
         "{path} has the default {default}, which doesn't fit {field_type}"
       :needs_conversion(path, from, to) => "{path} needs a conversion to go from {from} to {to}"
+      :unknown_conversion(name) => "the history wasn't given a conversion called {name}"
+      :unconverted_default(path, default, name) =>
+        "{path} has the default {default}, which the conversion {name} has to convert"
     }
   }
 }

@@ -1,6 +1,6 @@
 import ./casts { can_cast, is_unchanged }
 import ./changes { ChangeError }
-import ./steps { Step }
+import ./steps { Conversion, Step }
 import ./values { FieldType, Value }
 
 // A field keeps its id through every change, and no other field of its history ever has it.
@@ -17,8 +17,21 @@ pub type Field {
   pub readonly backfill: Value,
   // Each cast of the backfill starts from this, as each cast of a row starts from what was stored.
   uncast_backfill: Value,
+  is_uncast_backfill_exact: Bool = true,
+  // The conversions that the field has been through, oldest first.
+  internal readonly conversions: List<Converted> = [],
 }
   claim @field_type.holds(@backfill)
+
+internal data Converted { name: Text, conversion: Conversion, from: FieldType, to: FieldType }
+
+internal fn Converted.forward(self) -> Step {
+  Step { from: @from, to: @to, method: :conversion(@name, @conversion.forward) }
+}
+
+internal fn Converted.backward(self) -> Step? {
+  Step { from: @to, to: @from, method: :conversion(@name, try @conversion.backward) }
+}
 
 internal fn Field.new(path: Str, field_type: FieldType, default: Value) -> Field fails ChangeError {
   claim if succeeds { identical(result.backfill, default) }
@@ -44,15 +57,42 @@ internal fn Field.retyped(self, to: FieldType) -> Field fails ChangeError {
   Field { ..self, field_type: to, default: @default.map(value => @carry(value, step)), backfill }
 }
 
-// Takes a default to the field's new type.
-fn Field.carry(self, default: Value, step: Step) -> Value fails ChangeError {
-  step.apply(default) else fail :unfit_default(@path, default, step.to)
+internal fn Field.converted(self, to: FieldType, name: Str, conversion: Conversion) -> Field
+    fails ChangeError {
+  converted = Converted { name, conversion, from: @field_type, to }
+  step = converted.forward()
+  backfill = @carry(@backfill, step)
+  Field {
+    path: @path,
+    field_type: to,
+    default: @default.map(value => @carry(value, step)),
+    backfill,
+    uncast_backfill: backfill,
+    is_uncast_backfill_exact: @is_backfill_exact()
+      and (step.is_exact() or step.keeps_null(@backfill)),
+    conversions: @conversions + [converted],
+  }
 }
 
-internal fn Field.is_backfill_exact(self) -> Bool { is_unchanged(@uncast_backfill, @backfill) }
+// Takes a default to the field's new type.
+fn Field.carry(self, default: Value, step: Step) -> Value fails ChangeError {
+  step.apply(default) else match step.method {
+    :cast => fail :unfit_default(@path, default, step.to)
+    :conversion(name, _) => fail :unconverted_default(@path, default, name)
+  }
+}
+
+internal fn Field.is_backfill_exact(self) -> Bool {
+  @is_uncast_backfill_exact and is_unchanged(@uncast_backfill, @backfill)
+}
 
 internal fn Field.moved_to(self, path: Str) -> Field { Field { ..self, path } }
 
 internal spec fn Field.differs_only_in_path(self, other: Field) -> Bool {
   identical(self, Field { ..other, path: @path })
+}
+
+// Whether a conversion was recorded between this and the same field in another layout.
+pub spec fn Field.is_converted_to(self, other: Field) -> Bool {
+  @conversions.size != other.conversions.size
 }

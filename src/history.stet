@@ -1,9 +1,10 @@
 import ./changes { Change, ChangeError }
 import ./layouts { Layout }
 import ./plans { Plan, PlanError }
+import ./steps { Conversion }
 
 // Every layout that a record has had. Layout 0 has no fields, and each call of `record` adds one.
-pub type History { pub readonly layouts: List<Frozen<Layout>> }
+pub type History { pub readonly layouts: List<Frozen<Layout>>, conversions: Map<Text, Conversion> }
   claim not @layouts.is_empty()
   claim every version, layout in @layouts { layout.version == version }
 
@@ -18,7 +19,10 @@ pub UnknownLayout is Shown {
   fn text(self) -> Text { "layout {@version} hasn't been recorded" }
 }
 
-pub fn History.new() -> History { History { layouts: [Frozen.of(Layout.empty())] } }
+// A `:convert` change names one of these conversions.
+pub fn History.new(take conversions: Map<Text, Conversion> = Map()) -> History {
+  History { layouts: [Frozen.of(Layout.empty())], conversions }
+}
 
 // Applies the changes in order to the latest layout, and returns the new layout's version.
 pub fn History.record(edit self, changes: [Change]) -> ignorable Int fails ChangeError {
@@ -27,7 +31,7 @@ pub fn History.record(edit self, changes: [Change]) -> ignorable Int fails Chang
     result == @layouts.size - 1 and identical(@layouts[..result], old @layouts)
   }
 
-  @layouts.push(Frozen.of(@latest().next(changes)))
+  @layouts.push(Frozen.of(@latest().next(changes, @conversions)))
   @latest().version
 }
 

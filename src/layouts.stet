@@ -4,6 +4,7 @@ import ./changes { Change, ChangeError }
 import ./fields { Field, FieldId }
 import ./paths
 import ./rows { Row, RowError }
+import ./steps { Conversion }
 import ./values { FieldType, Value }
 
 pub type Layout {
@@ -78,7 +79,8 @@ pub spec fn Layout.describes(self, row: Row) -> Bool {
 }
 
 // Returns the layout that follows this one. Each change sees the paths that the one before it left.
-internal fn Layout.next(self, changes: [Change]) -> Layout fails ChangeError {
+internal fn Layout.next(self, changes: [Change], conversions: Map<Text, Conversion>) -> Layout
+    fails ChangeError {
   claim if succeeds {
     result.version == @version + 1 and result.descends_from(self)
   }
@@ -94,6 +96,10 @@ internal fn Layout.next(self, changes: [Change]) -> Layout fails ChangeError {
       :set_default(path, default) => next.alter(path, field => field.with_default(default))
       :clear_default(path) => next.alter(path, field => field.with_default(none))
       :retype(path, to) => next.alter(path, field => field.retyped(to))
+      :convert(path, to, name) => {
+        conversion = conversions.get(name) else fail :unknown_conversion(name)
+        next.alter(path, field => field.converted(to, name, conversion))
+      }
     }
   }
 

@@ -18,12 +18,16 @@ pub type Plan {
   }
 
 // The paths are those of the layout that rows would be read under.
-pub type PlanError = loses_precision(paths: List<Text>) | no_such_field(Text)
+pub type PlanError =
+  | loses_precision(paths: List<Text>)
+  | one_way(path: Text, conversion: Text)
+  | no_such_field(Text)
 
 pub PlanError is Shown {
   fn text(self) -> Text {
     match self {
       :loses_precision(paths) => "{paths.join(", ")} may lose precision, and must be in allow_loss"
+      :one_way(path, name) => "{path} needs the conversion {name} undone, and that has no way back"
       :no_such_field(path) =>
         "allow_loss has {path}, which isn't a field of the layout to read under"
     }
@@ -63,10 +67,11 @@ pub spec fn Plan.loses_only(self, allowed: [Str]) -> Bool {
 pub fn Plan.read(self, row: Row) -> Row fails RowError {
   claim if succeeds { @from.describes(row) and @to.describes(result) }
 
-  // A field keeps its data, whatever it's called now, if that fits its new type.
+  // A field keeps its data, whatever it's called now, unless it was converted or no longer fits.
   claim if succeeds {
     every id, wanted in @to.fields {
       if @from.fields.get(id) is some(stored)
+          and not stored.is_converted_to(wanted)
           and row.get(stored.path) is some(value)
           and wanted.field_type.holds(value) {
         identical(result.get(wanted.path), some(value))

@@ -11,6 +11,7 @@ pub type RowError =
   | repeated_field(Text)
   | wrong_type(path: Text, expected: FieldType)
   | does_not_fit(path: Text, wanted: FieldType)
+  | not_converted(path: Text, conversion: Text, wanted: FieldType)
 
 pub RowError is Shown {
   fn text(self) -> Text {
@@ -21,6 +22,8 @@ pub RowError is Shown {
       :repeated_field(path) => "the row has {path} twice"
       :wrong_type(path, expected) => "the row's {path} isn't of the type {expected}"
       :does_not_fit(path, wanted) => "the row's {path} can't be read as {wanted}"
+      :not_converted(path, name, wanted) =>
+        "the conversion {name} gave no {wanted} for the row's {path}"
     }
   }
 }

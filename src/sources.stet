@@ -1,8 +1,9 @@
 // Where one field's value comes from, when a row is read under another layout.
 
 import ./fields { Field }
+import ./plans { PlanError }
 import ./rows { Row, RowError }
-import ./steps { Step, cast_between }
+import ./steps { Step, is_direct, leads, route_through }
 import ./values { Value }
 
 pub type Source =
@@ -12,11 +13,27 @@ pub type Source =
   | constant(value: Value, is_exact: Bool)
 
 // `stored` is what the stored row's layout has for the wanted field's id.
-internal fn Source.new(stored: read Field?, wanted: Field) -> Source {
-  claim result.joins(stored, wanted)
+internal fn Source.new(stored: read Field?, wanted: Field) -> Source fails PlanError {
+  claim if succeeds { result.joins(stored, wanted) }
 
   field = stored else return :constant(wanted.backfill, wanted.is_backfill_exact())
-  :stored(field.path, cast_between(field.field_type, wanted.field_type))
+  conversions = conversions_between(field, wanted)
+  :stored(field.path, route_through(conversions, field.field_type, wanted.field_type))
+}
+
+// These are one field at two times, so the conversions of one begin with all those of the other.
+fn conversions_between(from: Field, to: Field) -> List<Step> fails PlanError {
+  claim if from.conversions.size <= to.conversions.size {
+    succeeds and result.size == to.conversions.size - from.conversions.size
+  }
+
+  if from.conversions.size <= to.conversions.size {
+    return to.conversions[from.conversions.size..].map(converted => converted.forward())
+  }
+
+  from.conversions[to.conversions.size..].reversed().map(converted => {
+    converted.backward() else fail PlanError.one_way(to.path, converted.name)
+  })
 }
 
 internal spec fn Source.joins(self, stored: Field?, wanted: Field) -> Bool {
@@ -28,11 +45,8 @@ internal spec fn Source.joins(self, stored: Field?, wanted: Field) -> Bool {
 }
 
 spec fn is_route(route: [Step], from: Field, to: Field) -> Bool {
-  if from.field_type == to.field_type {
-    route.is_empty()
-  } else {
-    route.size == 1 and route[0].from == from.field_type and route[0].to == to.field_type
-  }
+  leads(route, from.field_type, to.field_type)
+    and (from.is_converted_to(to) or is_direct(route, from.field_type, to.field_type))
 }
 
 // Whether this loses no precision, whatever the row holds.
@@ -56,13 +70,19 @@ internal fn follow(route: [Step], path: Str, row: Row) -> Value fails RowError {
     succeeds and identical(result, stored)
   }
 
-  claim if route is [step] and row.get(path) is some(stored) and step.to.holds(stored) {
+  claim if route is [step]
+      and step.method is :cast
+      and row.get(path) is some(stored)
+      and step.to.holds(stored) {
     succeeds and identical(result, stored)
   }
 
   var value = copy (row.get(path) else fail :missing_field(path))
   for step in route {
-    value = step.apply(value) else fail :does_not_fit(path, step.to)
+    value = step.apply(value) else match step.method {
+      :cast => fail :does_not_fit(path, step.to)
+      :conversion(name, _) => fail :not_converted(path, name, step.to)
+    }
   }
 
   value

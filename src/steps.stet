@@ -3,17 +3,67 @@
 import ./casts { cast, is_widening }
 import ./values { FieldType, Value }
 
-pub data Step { from: FieldType, to: FieldType }
+// One of the user's functions, with their word on whether it can lose precision. It returns none
+// for a value that it can't convert. A null stays null if the new type is optional, so the function
+// is given one only when it has to replace it.
+pub type Mapping = exact(fn(Value) -> Value?) | lossy(fn(Value) -> Value?)
 
-pub fn Step.is_exact(self) -> Bool { is_widening(@from, @to) }
+// With no `backward`, a row that was written after the conversion can't be read under a layout that
+// has the field as it was before.
+pub data Conversion { forward: Mapping, backward: Mapping? }
+
+pub type Method = cast | conversion(name: Text, mapping: Mapping)
+
+pub data Step { from: FieldType, to: FieldType, method: Method = :cast }
+
+pub fn Step.is_exact(self) -> Bool {
+  match @method {
+    :cast => is_widening(@from, @to)
+    :conversion(_, mapping) => mapping is :exact(_)
+  }
+}
 
 // Returns none if the value has no counterpart in the new type.
 internal fn Step.apply(self, value: Value) -> Value? {
   claim if result is some(made) { @to.holds(made) }
 
-  cast(value, @to)
+  match @method {
+    :cast => cast(value, @to)
+    :conversion(_, :exact(convert) | :lossy(convert)) => {
+      if @keeps_null(value) { return value }
+      made = try convert(value)
+      if @to.holds(made) { made } else { none }
+    }
+  }
 }
 
-internal fn cast_between(from: FieldType, to: FieldType) -> List<Step> {
-  if from == to { [] } else { [Step { from, to }] }
+internal fn Step.keeps_null(self, value: Value) -> Bool { value is :null and @to is :optional(_) }
+
+// Goes from one type to another through each of the conversions. There's one cast in each gap,
+// however many changes of type were recorded there, since those in between could only lose more.
+internal fn route_through(conversions: [Step], from: FieldType, to: FieldType) -> List<Step> {
+  claim leads(result, from, to)
+  claim if conversions.is_empty() { is_direct(result, from, to) }
+
+  var route = List<Step>(), reached = from
+  for step in conversions {
+    if reached != step.from { route.push(Step { from: reached, to: step.from }) }
+    route.push(step)
+    reached = step.to
+  }
+
+  if reached != to { route.push(Step { from: reached, to }) }
+  route
+}
+
+internal spec fn leads(route: [Step], from: FieldType, to: FieldType) -> Bool {
+  if route.last() is some(step) { step.to == to } else { from == to }
+}
+
+internal spec fn is_direct(route: [Step], from: FieldType, to: FieldType) -> Bool {
+  if from == to {
+    route.is_empty()
+  } else {
+    route is [step] and step.from == from and step.to == to and step.method is :cast
+  }
 }

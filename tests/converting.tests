@@ -1,0 +1,82 @@
+import oldrows { History, Value }
+import ./prices { conversions, price_history }
+
+fn cents_of(price: Value, history: History = price_history()) -> Value {
+  row = history.layout(1).row([("price", price)])
+  history.plan(1, history.latest().version).read(row).values["cost.cents"]
+}
+
+test "conversions and casts are applied in the order that they were recorded" {
+  expect cents_of(:text("12")) == :int(1200)
+}
+
+test "a row goes through only the conversions that came after it" {
+  history = price_history()
+  from = each(2, 3)
+  row = history.layout(from).row([("price", :int(12))])
+  expect history.plan(from, 4).read(row).get("cost.cents") == :int(1200)
+}
+
+test "conversions are undone in reverse, and a lossy one needs permission" {
+  history = price_history()
+  row = history.layout(4).row([("cost.cents", :int(1234))])
+  expect history.plan(4, 3) fails :loses_precision(["price"])
+  expect history.plan(4, 1, allow_loss: ["price"]).read(row).get("price") == :text("12")
+}
+
+test "both defaults are converted with their field" {
+  history = price_history()
+  expect history.plan(0, 4).read(history.layout(0).row([])).get("cost.cents") == :int(500)
+  expect history.layout(4).row([]).get("cost.cents") == :int(900)
+}
+
+test "a default that went through a lossy conversion needs permission, unless it's null" {
+  default = each(Value.int(250), Value.null)
+  var history = History(conversions())
+  history.record([:add("n", :optional(:int64), default)])
+  history.record([
+    :convert("n", :optional(:int64), "dollars"),
+    :convert("n", :optional(:int64), "cents"),
+  ])
+  if default is :null {
+    expect history.plan(0, 2).sources["n"] == :constant(:null, true)
+  } else {
+    expect history.plan(0, 2) fails :loses_precision(["n"])
+  }
+}
+
+test "a conversion is given a null only when it has to replace it" {
+  var history = price_history()
+  expect cents_of(:null, history) == :null
+  history.record([:convert("cost.cents", :required(:int64), "fill")])
+  expect cents_of(:null, history) == :int(0) and cents_of(:text("3"), history) == :int(300)
+}
+
+test "a conversion with no way back blocks only the plans that have to undo it" {
+  var history = price_history()
+  history.record([:convert("cost.cents", :required(:int64), "fill")])
+  history.record([:drop("cost")])
+  expect history.plan(5, 1, allow_loss: ["price"]) fails :one_way("price", "fill")
+  expect history.plan(6, 1).read(history.layout(6).row([])).get("price") == :text("5")
+}
+
+test "a row fails if a conversion gives nothing, or a value that doesn't fit" {
+  expect cents_of(:text(each("free", "40000"))) fails :not_converted(
+    "price",
+    "parse",
+    :optional(:int16),
+  )
+}
+
+test "a conversion has to be known, and to convert the default" {
+  var history = History(conversions())
+  history.record([:add("n", :required(:text), :text(""))])
+  expect history.record([:convert("n", :required(:int8), "pares")]) fails :unknown_conversion(
+    "pares"
+  )
+  expect history.record([:convert("n", :required(:int8), "parse")]) fails :unconverted_default(
+    "n",
+    :text(""),
+    "parse",
+  )
+}
