@@ -4,7 +4,9 @@
 pub module
 
 import ./src/changes
+import ./src/conditions
 import ./src/fields
+import ./src/filters
 import ./src/history
 import ./src/layouts
 import ./src/plans
@@ -32,3 +34,8 @@ pub type Step = steps.Step
 pub type Method = steps.Method
 pub type Conversion = steps.Conversion
 pub type Mapping = steps.Mapping
+pub type Filter = filters.Filter
+pub type Condition = conditions.Condition
+pub type FilterError = filters.FilterError
+pub type Query = filters.Query
+pub type StoredFilter = filters.StoredFilter

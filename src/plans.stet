@@ -1,6 +1,7 @@
 // How to read the rows of one layout under another, earlier or later. Fields are matched by their
 // ids, and never by their names.
 
+import ./filters { Filter, FilterError, Query }
 import ./layouts { Layout }
 import ./rows { Row, RowError }
 import ./sources { Source }
@@ -65,7 +66,9 @@ pub spec fn Plan.loses_only(self, allowed: [Str]) -> Bool {
 
 // Returns the row as it reads under `to`.
 pub fn Plan.read(self, row: Row) -> Row fails RowError {
-  claim if succeeds { @from.describes(row) and @to.describes(result) }
+  claim if succeeds {
+    @from.describes(row) and @to.describes(result) and @reads_as(row, result)
+  }
 
   // A field keeps its data, whatever it's called now, unless it was converted or no longer fits.
   claim if succeeds {
@@ -102,3 +105,12 @@ pub fn Plan.read(self, row: Row) -> Row fails RowError {
 
   Row { version: @to.version, values }
 }
+
+pub spec fn Plan.reads_as(self, stored: Row, reading: Row) -> Bool {
+  every path, source in @sources {
+    source.value_in(stored) returns value and identical(reading.get(path), some(value))
+  }
+}
+
+// Takes a filter on the fields of `to`, and returns one that runs on the rows of `from`.
+pub fn Plan.translate(self, filter: Filter) -> Query fails FilterError { Query(self, filter) }

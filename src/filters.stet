@@ -1,0 +1,156 @@
+// Translates a filter on one layout's fields into one that runs on the stored rows of another.
+
+import ./conditions { Condition }
+import ./layouts { Layout }
+import ./plans { Plan }
+import ./rows { Row, RowError }
+import ./sources { follow }
+import ./steps { Step }
+import ./values { FieldType }
+
+// A filter in terms of the layout that rows are read under.
+pub type Filter =
+  | field(path: Text, condition: Condition)
+  | all_of(List<Filter>)
+  | any_of(List<Filter>)
+  | negated(Filter)
+
+// A filter in terms of the layout that rows were stored under.
+pub type StoredFilter =
+  // The stored value is taken along the route before it's tested.
+  | field(path: Text, route: List<Step>, condition: Condition)
+  | all_of(List<StoredFilter>)
+  | any_of(List<StoredFilter>)
+  | negated(StoredFilter)
+  // The answer for every row of the layout.
+  | constant(Bool)
+
+// A path means another field in another layout, so a translated filter is kept with its own.
+pub type Query { pub readonly layout: Frozen<Layout>, pub readonly filter: StoredFilter }
+
+pub type FilterError = no_such_field(Text) | unsuited(path: Text, field_type: FieldType)
+
+pub FilterError is Shown {
+  fn text(self) -> Text {
+    match self {
+      :no_such_field(path) => "the filter tests {path}, which isn't a field"
+      :unsuited(path, field_type) =>
+        "the filter's test of {path} doesn't suit its type, {field_type}"
+    }
+  }
+}
+
+internal fn Query.new(plan: Plan, filter: Filter) -> Query fails FilterError {
+  claim if succeeds { is_translation(result.filter, filter, plan) }
+
+  Query { layout: plan.from, filter: translate(filter, plan) }
+}
+
+// Converts only the fields that the filter has to test.
+pub fn Query.matches(self, row: Row) -> Bool fails RowError {
+  claim if succeeds { @layout.describes(row) and result == @filter.picks(row) }
+
+  @layout.validate(row)
+  @filter.matches(row)
+}
+
+fn StoredFilter.matches(self, row: Row) -> Bool fails RowError {
+  claim if succeeds { result == @picks(row) }
+
+  match self {
+    :field(path, route, condition) => condition.accepts(follow(route, path, row))
+    :all_of(parts) => parts.all(part => part.matches(row))
+    :any_of(parts) => parts.any(part => part.matches(row))
+    :negated(part) => not part.matches(row)
+    :constant(answer) => answer
+  }
+}
+
+fn translate(filter: Filter, plan: Plan) -> StoredFilter fails FilterError {
+  claim if succeeds { is_translation(result, filter, plan) }
+
+  match filter {
+    :field(path, condition) => translate_field(path, condition, plan)
+    :all_of(parts) => all_of(translate_each(parts, plan))
+    :any_of(parts) => any_of(translate_each(parts, plan))
+    :negated(part) => negated(translate(part, plan))
+  }
+}
+
+fn translate_each(parts: [Filter], plan: Plan) -> List<StoredFilter> fails FilterError {
+  claim if succeeds { is_translation(:all_of(result), :all_of(parts), plan) }
+  claim if succeeds { is_translation(:any_of(result), :any_of(parts), plan) }
+
+  translated = parts.map(part => translate(part, plan))
+  prove every at, part in parts { is_translation(translated[at], part, plan) }
+  prove every at, part in translated { is_translation(part, parts[at], plan) }
+  translated
+}
+
+fn translate_field(path: Str, condition: Condition, plan: Plan) -> StoredFilter fails FilterError {
+  claim if succeeds { is_translation(result, :field(path, condition), plan) }
+
+  id = plan.to.id_of(path) else fail :no_such_field(path)
+  field_type = plan.to.fields[id].field_type
+  if not condition.suits(field_type) { fail :unsuited(path, field_type) }
+  match plan.sources[path] {
+    :stored(stored_path, route) => :field(stored_path, route, condition)
+    :constant(value, _) => :constant(condition.accepts(value))
+  }
+}
+
+// These three fold constants away, so that a caller can see when to skip a whole layout's rows.
+
+fn all_of(parts: [StoredFilter]) -> StoredFilter {
+  claim every row: Row {
+    result.picks(row) == every part in parts { part.picks(row) }
+  }
+
+  if parts.any(part => part is :constant(false)) { return :constant(false) }
+  open = parts.filter(part => part is not :constant(_))
+  if open.is_empty() { :constant(true) } else { :all_of(open) }
+}
+
+fn any_of(parts: [StoredFilter]) -> StoredFilter {
+  claim every row: Row {
+    result.picks(row) == any part in parts { part.picks(row) }
+  }
+
+  if parts.any(part => part is :constant(true)) { return :constant(true) }
+  open = parts.filter(part => part is not :constant(_))
+  if open.is_empty() { :constant(false) } else { :any_of(open) }
+}
+
+fn negated(take part: StoredFilter) -> StoredFilter {
+  if part is :constant(answer) { :constant(not answer) } else { :negated(part) }
+}
+
+// What the two kinds of filter mean, for the claims.
+
+pub spec fn Filter.picks(self, row: Row) -> Bool {
+  match self {
+    :field(path, condition) => row.get(path) is some(value) and condition.accepts(value)
+    :all_of(parts) => every part in parts { part.picks(row) }
+    :any_of(parts) => any part in parts { part.picks(row) }
+    :negated(part) => not part.picks(row)
+  }
+}
+
+pub spec fn StoredFilter.picks(self, row: Row) -> Bool {
+  match self {
+    :field(path, route, condition) =>
+      follow(route, path, row) returns value and condition.accepts(value)
+    :all_of(parts) => every part in parts { part.picks(row) }
+    :any_of(parts) => any part in parts { part.picks(row) }
+    :negated(part) => not part.picks(row)
+    :constant(answer) => answer
+  }
+}
+
+pub spec fn is_translation(translated: StoredFilter, filter: Filter, plan: Plan) -> Bool {
+  every stored: Row {
+    every reading: Row {
+      if plan.reads_as(stored, reading) { translated.picks(stored) == filter.picks(reading) }
+    }
+  }
+}
