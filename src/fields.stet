@@ -92,6 +92,10 @@ internal spec fn Field.differs_only_in_path(self, other: Field) -> Bool {
   identical(self, Field { ..other, path: @path })
 }
 
+internal spec fn Field.differs_only_in_default(self, other: Field) -> Bool {
+  identical(self, Field { ..other, default: @default })
+}
+
 // Whether a conversion was recorded between this and the same field in another layout.
 pub spec fn Field.is_converted_to(self, other: Field) -> Bool {
   @conversions.size != other.conversions.size

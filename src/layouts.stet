@@ -85,22 +85,15 @@ internal fn Layout.next(self, changes: [Change], conversions: Map<Text, Conversi
     result.version == @version + 1 and result.descends_from(self)
   }
 
-  var next = Layout { ..self, version: @version + 1 }
-  for change in changes {
-    invariant next.version == @version + 1 and next.descends_from(self)
+  claim if succeeds and changes is [change] { result.results_from(change, self) }
 
-    match change {
-      :add(path, field_type, default) => next.add(path, field_type, default)
-      :rename(from, to) => next.rename(from, to)
-      :drop(path) => next.drop(path)
-      :set_default(path, default) => next.alter(path, field => field.with_default(default))
-      :clear_default(path) => next.alter(path, field => field.with_default(none))
-      :retype(path, to) => next.alter(path, field => field.retyped(to))
-      :convert(path, to, name) => {
-        conversion = conversions.get(name) else fail :unknown_conversion(name)
-        next.alter(path, field => field.converted(to, name, conversion))
-      }
-    }
+  var next = Layout { ..self, version: @version + 1 }
+  for at, change in changes {
+    invariant next.version == @version + 1 and next.descends_from(self)
+    invariant at != 0 or identical(next, Layout { ..self, version: next.version })
+    invariant at != 1 or next.results_from(changes[0], self)
+
+    next.apply(change, conversions)
   }
 
   next
@@ -110,6 +103,40 @@ internal fn Layout.next(self, changes: [Change], conversions: Map<Text, Conversi
 internal spec fn Layout.descends_from(self, earlier: Layout) -> Bool {
   @fields_ever_added >= earlier.fields_ever_added and every id, _ in @fields {
     earlier.fields.has(id) or Int(id) >= earlier.fields_ever_added
+  }
+}
+
+fn Layout.apply(edit self, change: Change, conversions: Map<Text, Conversion>) fails ChangeError {
+  claim if succeeds { @version == old @version and @descends_from(old self) }
+  claim if succeeds { @results_from(change, old self) }
+
+  match change {
+    :add(path, field_type, default) => @add(path, field_type, default)
+    :rename(from, to) => @rename(from, to)
+    :drop(path) => @drop(path)
+    :set_default(path, default) => @alter(path, field => field.with_default(default))
+    :clear_default(path) => @alter(path, field => field.with_default(none))
+    :retype(path, to) => @alter(path, field => field.retyped(to))
+    :convert(path, to, name) => {
+      conversion = conversions.get(name) else fail :unknown_conversion(name)
+      @alter(path, field => field.converted(to, name, conversion))
+    }
+  }
+}
+
+// What a change promises, given the layout before it.
+internal spec fn Layout.results_from(self, change: Change, before: Layout) -> Bool {
+  match change {
+    :add(path, _, default) => @fields.get(FieldId(before.fields_ever_added)) is some(added)
+      and added.path == path
+      and identical(added.backfill, default)
+    :rename(from, to) => every id, field in before.fields {
+      @fields.has(id) and is_renamed(field, @fields[id], from, to)
+    }
+    :set_default(_, _) | :clear_default(_) => every id, field in before.fields {
+      @fields.has(id) and @fields[id].differs_only_in_default(field)
+    }
+    :drop(_) | :retype(_, _) | :convert(_, _, _) => true
   }
 }
 

@@ -17,8 +17,11 @@ internal fn Source.new(stored: read Field?, wanted: Field) -> Source fails PlanE
   claim if succeeds { result.joins(stored, wanted) }
 
   field = stored else return :constant(wanted.backfill, wanted.is_backfill_exact())
-  conversions = conversions_between(field, wanted)
-  :stored(field.path, route_through(conversions, field.field_type, wanted.field_type))
+  :stored(field.path, route_between(field, wanted))
+}
+
+fn route_between(from: Field, to: Field) -> List<Step> fails PlanError {
+  route_through(conversions_between(from, to), from.field_type, to.field_type)
 }
 
 // These are one field at two times, so the conversions of one begin with all those of the other.
@@ -40,12 +43,16 @@ internal spec fn Source.joins(self, stored: Field?, wanted: Field) -> Bool {
   match self {
     :stored(path, route) =>
       stored is some(field) and path == field.path and is_route(route, field, wanted)
-    :constant(value, _) => stored is none and identical(value, wanted.backfill)
+    :constant(value, is_exact) => stored is none
+      and identical(value, wanted.backfill)
+      and is_exact == wanted.is_backfill_exact()
   }
 }
 
 spec fn is_route(route: [Step], from: Field, to: Field) -> Bool {
-  leads(route, from.field_type, to.field_type)
+  route_between(from, to) returns expected
+    and identical(route, expected[..])
+    and leads(route, from.field_type, to.field_type)
     and (from.is_converted_to(to) or is_direct(route, from.field_type, to.field_type))
 }
 

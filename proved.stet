@@ -1,0 +1,118 @@
+// The package's promises, stated over the calls that a user makes. This file is only here for its
+// proofs, and users can't import it. Each law returns whether its promise was kept.
+
+import ./oldrows { Change, FieldType, Filter, History, Mapping, Plan, Row, Value }
+
+pub fn renaming_keeps_data(take history: History, from: Str, to: Str, row: Row) -> ProofOnly<Bool> {
+  claim if succeeds { result }
+
+  before = copy history.latest()
+  after = history.record([:rename(from, to)])
+  reading = history.plan(before.version, after).read(row)
+  proof_only(before.id_of(from) is none or identical(reading.get(to), row.get(from)))
+}
+
+// The row is of any earlier layout, which may have had another field at this path.
+pub fn a_new_field_inherits_nothing(
+  take history: History,
+  path: Str,
+  field_type: FieldType,
+  default: Value,
+  row: Row,
+  allow_loss: [Str],
+) -> ProofOnly<Bool> {
+  claim if succeeds { result }
+
+  after = history.record([:add(path, field_type, default)])
+  reading = history.plan(row.version, after, allow_loss).read(row)
+  proof_only(row.version == after or identical(reading.get(path), some(default)))
+}
+
+pub fn later_changes_alter_no_plan(
+  take history: History,
+  changes: [Change],
+  from: Int,
+  to: Int,
+  allow_loss: [Str],
+) -> ProofOnly<Bool> {
+  claim if succeeds { result }
+
+  before = history.plan(from, to, allow_loss)
+  history.record(changes)
+  after = history.plan(from, to, allow_loss)
+  proof_only(identical(before, after))
+}
+
+pub fn a_new_default_alters_no_old_row(
+  take history: History,
+  path: Str,
+  default: Value,
+  row: Row,
+  allow_loss: [Str],
+) -> ProofOnly<Bool> {
+  claim if succeeds { result }
+
+  layout = copy history.latest()
+  old_plan = history.plan(row.version, layout.version, allow_loss)
+  version = history.record([:set_default(path, default)])
+  new_plan = history.plan(row.version, version, allow_loss)
+  prove identical(old_plan.from, new_plan.from)
+  prove every id, field in layout.fields {
+    new_plan.to.fields.has(id) and new_plan.to.fields[id].path == field.path
+  }
+
+  prove every _, field in layout.fields {
+    identical(old_plan.sources.get(field.path), new_plan.sources.get(field.path))
+  }
+
+  before = old_plan.read(row)
+  after = new_plan.read(row)
+  proof_only(
+    every _, field in layout.fields { identical(before.get(field.path), after.get(field.path)) },
+  )
+}
+
+// With no permission, only a conversion changes a value, or an integer's becoming a float.
+pub fn no_loss_without_permission(history: History, to: Int, row: Row) -> ProofOnly<Bool> {
+  claim if succeeds { result }
+
+  plan = history.plan(row.version, to)
+  reading = plan.read(row)
+  proof_only(
+    every id,
+    wanted in plan.to.fields {
+      if plan.from.fields.get(id) is some(stored) and not stored.is_converted_to(wanted) {
+        identical(reading.get(wanted.path), row.get(stored.path))
+          or (row.get(stored.path) is some(:int(number))
+            and has_digits_for(wanted.field_type, number))
+      }
+    },
+  )
+}
+
+spec fn has_digits_for(float: FieldType, number: Int) -> Bool {
+  (float.kind() is :float32 and -(1 << 24) <= number <= 1 << 24)
+    or (float.kind() is :float64 and -(1 << 53) <= number <= 1 << 53)
+}
+
+pub fn a_translated_filter_picks_the_same_rows(
+  plan: Plan,
+  filter: Filter,
+  row: Row,
+) -> ProofOnly<Bool> {
+  claim if succeeds { result }
+
+  is_picked = plan.translate(filter).matches(row)
+  reading = plan.read(row)
+  proof_only(is_picked == filter.picks(reading))
+}
+
+// A proof covers only the functions that the program stores. This one may give any answer for any
+// value, so that the laws don't depend on what a user's conversion does.
+pub fn any_mapping(take answers: List<(Value, Value)>, is_exact: Bool) -> Mapping {
+  if is_exact { :exact(look_up(_, answers)) } else { :lossy(look_up(_, answers)) }
+}
+
+fn look_up(value: Value, answers: [(Value, Value)]) -> Value? {
+  (try answers.first_where(answer => answer.0 == value)).1
+}
