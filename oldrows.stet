@@ -10,6 +10,7 @@ import ./src/filters
 import ./src/history
 import ./src/layouts
 import ./src/plans
+import ./src/readers
 import ./src/rows
 import ./src/sources
 import ./src/steps
@@ -39,3 +40,4 @@ pub type Condition = conditions.Condition
 pub type FilterError = filters.FilterError
 pub type Query = filters.Query
 pub type StoredFilter = filters.StoredFilter
+pub type Reader = readers.Reader

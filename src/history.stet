@@ -1,6 +1,7 @@
 import ./changes { Change, ChangeError }
 import ./layouts { Layout }
 import ./plans { Plan, PlanError }
+import ./readers { Reader }
 import ./steps { Conversion }
 
 // Every layout that a record has had. Layout 0 has no fields, and each call of `record` adds one.
@@ -52,4 +53,10 @@ pub fn History.plan(self, from: Int, to: Int, allow_loss: [Str] = []) -> Plan
   }
 
   Plan(@layout(from), @layout(to), allow_loss)
+}
+
+// Returns a reader that takes rows of every layout recorded so far, and reads them under `to`.
+pub fn History.reader(self, to: Int, allow_loss: [Str] = []) -> Reader
+    fails UnknownLayout | PlanError {
+  Reader(self, to, allow_loss)
 }

@@ -22,14 +22,14 @@ pub type Plan {
 pub type PlanError =
   | loses_precision(paths: List<Text>)
   | one_way(path: Text, conversion: Text)
-  | no_such_field(Text)
+  | unknown_allowance(Text)
 
 pub PlanError is Shown {
   fn text(self) -> Text {
     match self {
       :loses_precision(paths) => "{paths.join(", ")} may lose precision, and must be in allow_loss"
       :one_way(path, name) => "{path} needs the conversion {name} undone, and that has no way back"
-      :no_such_field(path) =>
+      :unknown_allowance(path) =>
         "allow_loss has {path}, which isn't a field of the layout to read under"
     }
   }
@@ -44,7 +44,7 @@ internal fn Plan.new(take from: Frozen<Layout>, take to: Frozen<Layout>, allow_l
   claim if succeeds { result.loses_only(allow_loss) }
 
   for path in allow_loss {
-    if to.id_of(path) is none { fail :no_such_field(path) }
+    if to.id_of(path) is none { fail :unknown_allowance(path) }
   }
 
   var found = Map<Text, Source>()

@@ -56,7 +56,7 @@ test "permission is for one field, by its path in the layout to read under" {
   ])
   expect history.plan(1, 2) fails :loses_precision(["a", "c"])
   expect history.plan(1, 2, allow_loss: ["a"]) fails :loses_precision(["c"])
-  expect history.plan(1, 2, allow_loss: ["a", "b"]) fails :no_such_field("b")
+  expect history.plan(1, 2, allow_loss: ["a", "b"]) fails :unknown_allowance("b")
   expect history.plan(1, 2, allow_loss: ["a", "c"]).sources.size == 2
 }
 

@@ -1,0 +1,47 @@
+import oldrows { History, Row, UnknownLayout }
+import ./prices { price_history }
+
+fn mixed_rows(history: History) -> List<Row> {
+  [
+    history.layout(1).row([("price", :text("12"))]),
+    history.layout(4).row([("cost.cents", :int(650))]),
+    history.layout(0).row([]),
+    history.layout(2).row([("price", :int(7))]),
+    history.layout(1).row([("price", :text("3"))]),
+  ]
+}
+
+test "a reader takes each row by its own tag" {
+  history = price_history()
+  reader = history.reader(4)
+  cents = mixed_rows(history).map(row => reader.read(row).values["cost.cents"])
+  expect cents == [:int(1200), :int(650), :int(500), :int(700), :int(300)]
+}
+
+test "one filter picks from rows of several layouts, and keeps their order" {
+  history = price_history()
+  picked = history.reader(4).select(mixed_rows(history), :field("cost.cents", :above(:int(600))))
+  expect picked.map(row => row.values["cost.cents"]) == [:int(1200), :int(650), :int(700)]
+}
+
+test "a reader refuses just the rows whose plan would lose precision" {
+  history = price_history()
+  rows = mixed_rows(history)
+  expect history.reader(3).read(rows[0]).get("price") == :int(12)
+  expect history.reader(3).read(rows[1]) fails :loses_precision(["price"])
+  expect history.reader(3).select(rows, :field("price", :is_null)) fails :loses_precision(["price"])
+  expect history.reader(3, allow_loss: ["price"]).read(rows[1]).get("price") == :int(6)
+}
+
+test "a misspelled path is refused before any row comes" {
+  history = price_history()
+  expect history.reader(3, allow_loss: ["prize"]) fails :unknown_allowance("prize")
+  expect history.reader(3).select([], :field("prize", :is_null)) fails :no_such_field("prize")
+}
+
+test "a row from a layout that hasn't been recorded is refused" {
+  version = each(-1, 5)
+  expect price_history().reader(4).read(Row { version, values: Map() }) fails UnknownLayout {
+    version,
+  }
+}
