@@ -19,7 +19,7 @@ pub fn a_new_field_inherits_nothing(
   field_type: FieldType,
   default: Value,
   row: Row,
-  allow_loss: [Str],
+  allow_loss: [Text],
 ) -> ProofOnly<Bool> {
   claim if succeeds { result }
 
@@ -33,7 +33,7 @@ pub fn later_changes_alter_no_plan(
   changes: [Change],
   from: Int,
   to: Int,
-  allow_loss: [Str],
+  allow_loss: [Text],
 ) -> ProofOnly<Bool> {
   claim if succeeds { result }
 
@@ -48,7 +48,7 @@ pub fn a_new_default_alters_no_old_row(
   path: Str,
   default: Value,
   row: Row,
-  allow_loss: [Str],
+  allow_loss: [Text],
 ) -> ProofOnly<Bool> {
   claim if succeeds { result }
 

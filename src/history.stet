@@ -45,7 +45,7 @@ pub fn History.layout(self, version: Int) -> read Frozen<Layout> fails UnknownLa
 // Composes the changes between two layouts into a plan. Either layout may be the earlier one.
 // If some row could lose precision in a field, the plan is refused unless `allow_loss` has that
 // field's path in `to`.
-pub fn History.plan(self, from: Int, to: Int, allow_loss: [Str] = []) -> Plan
+pub fn History.plan(self, from: Int, to: Int, allow_loss: [Text] = []) -> Plan
     fails UnknownLayout | PlanError {
   claim if succeeds { result.loses_only(allow_loss) }
   claim if succeeds {
@@ -56,7 +56,7 @@ pub fn History.plan(self, from: Int, to: Int, allow_loss: [Str] = []) -> Plan
 }
 
 // Returns a reader that takes rows of every layout recorded so far, and reads them under `to`.
-pub fn History.reader(self, to: Int, allow_loss: [Str] = []) -> Reader
+pub fn History.reader(self, to: Int, allow_loss: [Text] = []) -> Reader
     fails UnknownLayout | PlanError {
   Reader(self, to, allow_loss)
 }

@@ -35,7 +35,7 @@ pub PlanError is Shown {
   }
 }
 
-internal fn Plan.new(take from: Frozen<Layout>, take to: Frozen<Layout>, allow_loss: [Str]) -> Plan
+internal fn Plan.new(take from: Frozen<Layout>, take to: Frozen<Layout>, allow_loss: [Text]) -> Plan
     fails PlanError {
   claim if succeeds {
     identical(result.from, old from) and identical(result.to, old to)
@@ -60,7 +60,7 @@ internal fn Plan.new(take from: Frozen<Layout>, take to: Frozen<Layout>, allow_l
   Plan { from, to, sources: found }
 }
 
-pub spec fn Plan.loses_only(self, allowed: [Str]) -> Bool {
+pub spec fn Plan.loses_only(self, allowed: [Text]) -> Bool {
   every path, source in @sources { source.is_exact() or allowed.has(path) }
 }
 

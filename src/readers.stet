@@ -10,7 +10,7 @@ type Planned = ready(Plan) | refused(PlanError)
 
 pub type Reader { pub readonly version: Int, plans: List<Planned> }
 
-internal fn Reader.new(history: History, version: Int, allow_loss: [Str]) -> Reader
+internal fn Reader.new(history: History, version: Int, allow_loss: [Text]) -> Reader
     fails UnknownLayout | PlanError {
   // This plan is refused only for a mistake in allow_loss, which shouldn't wait for a row.
   own = history.plan(version, version, allow_loss)

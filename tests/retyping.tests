@@ -8,7 +8,7 @@ fn retyped(types: [FieldType], default: Value = :int(0)) -> History {
   history
 }
 
-fn read(history: History, value: Value, from: Int, to: Int, allow_loss: [Str] = []) -> Value {
+fn read(history: History, value: Value, from: Int, to: Int, allow_loss: [Text] = []) -> Value {
   history.plan(from, to, allow_loss).read(history.layout(from).row([("n", value)])).values["n"]
 }
 
