@@ -1,7 +1,10 @@
+import json
 import ./changes { Change, ChangeError }
 import ./layouts { Layout }
 import ./plans { Plan, PlanError }
 import ./readers { Reader }
+import ./row_json
+import ./rows { Row, RowError }
 import ./steps { Conversion }
 
 // Every layout that a record has had. Layout 0 has no fields, and each call of `record` adds one.
@@ -59,4 +62,15 @@ pub fn History.plan(self, from: Int, to: Int, allow_loss: [Text] = []) -> Plan
 pub fn History.reader(self, to: Int, allow_loss: [Text] = []) -> Reader
     fails UnknownLayout | PlanError {
   Reader(self, to, allow_loss)
+}
+
+// Writes a row with its tag, as in {"layout":2,"row":{"home":{"city":"Oslo"}}}.
+pub fn History.encode_row(self, row: Row) -> Text fails UnknownLayout | RowError | TooDeep {
+  row_json.encode_tagged(self, row)
+}
+
+// Returns the row as it was written, under the layout that its tag names.
+pub fn History.decode_row(self, source: [u8]) -> Row
+    fails json.Error | UnknownLayout | RowError | TooDeep {
+  row_json.decode_tagged(self, source)
 }

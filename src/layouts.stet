@@ -1,8 +1,10 @@
 // One version of the record: its fields, how a change alters them, and which rows fit them.
 
+import json
 import ./changes { Change, ChangeError }
 import ./fields { Field, FieldId }
 import ./paths
+import ./row_json
 import ./rows { Row, RowError }
 import ./steps { Conversion }
 import ./values { FieldType, Value }
@@ -54,6 +56,16 @@ pub fn Layout.row(self, take given: List<(Text, Value)>) -> Row fails RowError {
   row = Row { version: @version, values }
   @validate(row)
   row
+}
+
+// Writes a row as a plain JSON object, for a store that keeps the tag somewhere else.
+pub fn Layout.encode_untagged(self, row: Row) -> Text fails RowError | TooDeep {
+  row_json.encode(self, row)
+}
+
+// Makes a row from a plain JSON object, as `row` does from a list of values.
+pub fn Layout.decode_untagged(self, source: [u8]) -> Row fails json.Error | RowError | TooDeep {
+  row_json.decode(self, source)
 }
 
 // Fails unless the row has this layout's tag and exactly its fields, each with a value of its type.

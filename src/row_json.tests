@@ -1,0 +1,85 @@
+// The two fields of "home" aren't next to each other.
+fn people() -> History {
+  var history = History()
+  history.record([
+    :add("home.city", :optional(:text), :text("Rome")),
+    :add("age", :required(:int8), :int(0)),
+    :add("home.spot.north", :optional(:float32), :float(0.0)),
+  ])
+
+  history.record([:set_default("age", :int(18))])
+  history
+}
+
+fn decoded(source: Str) -> Row { people().layout(1).decode_untagged(source) }
+
+test "a row is written with its tag, and with one object for each group" {
+  stored = `{"layout":1,"row":{"home":{"city":"Oslo","spot":{"north":59.9}},"age":41}}`
+  row = people().decode_row(stored)
+  expect row.version == 1 and row.get("home.spot.north") == :float(F64(F32(59.9)))
+  expect people().encode_row(row) == stored
+}
+
+test "any value reads back as it was written" (
+  name: Text,
+  flag: Bool,
+  integer: Int,
+  single: F32,
+  double: F64,
+  text: Text,
+) {
+  (kind, value) = each(
+    (Kind.bool, Value.bool(flag)),
+    (Kind.int64, Value.int(integer)),
+    (Kind.float32, Value.float(single)),
+    (Kind.float64, Value.float(double)),
+    (Kind.text, Value.text(text)),
+    (Kind.text, Value.null),
+  )
+
+  path = "a{name.replace(".", ".b")}"
+  var history = History()
+  history.record([:add(path, :optional(kind), :null)])
+  row = history.latest().row([(path, value)])
+  back = history.latest().decode_untagged(history.latest().encode_untagged(row))
+  if value is :float(number) and number.is_nan() {
+    expect back.get(path) is some(:float(found)) and found.is_nan()
+  } else {
+    expect back == row
+  }
+}
+
+test "a field that a stored row leaves out gets the default of the row's own layout" {
+  expect people().decode_row(`{"layout":1,"row":{"home":{}}}`).get("age") == :int(0)
+  expect people().decode_row(`{"layout":2,"row":{}}`).get("age") == :int(18)
+}
+
+test "other programs' spellings are accepted where they have one meaning" {
+  expect decoded(`{"age":41.0}`).get("age") == :int(41)
+  expect decoded(`{"home.spot.north":3}`).get("home.spot.north") == :float(3.0)
+  expect decoded(`{"home":null}`) == decoded(`{"home":{"city":null,"spot":{"north":null}}}`)
+}
+
+test "nothing in a stored row is silently dropped or rounded to fit" {
+  age = each("41.5", "300", `"41"`, `{}`, "[]", "null", "true")
+  expect decoded(`{"age":` + age + "}") fails RowError.wrong_type("age", _)
+  expect decoded(`{"home":{"spot":{"north":1e39}}}`) fails RowError.wrong_type("home.spot.north", _)
+  expect decoded(`{"home":{"zip":null}}`) fails RowError.unknown_field("home.zip")
+  expect decoded(`{"home":{"city":"a"},"home.city":"b"}`) fails RowError.repeated_field("home.city")
+  expect decoded(each(`{"home":3}`, `{"age":1,"age":2}`, "[]", "")) fails json.Error { .. }
+}
+
+test "a stored row needs a tag that the history knows" {
+  expect people().decode_row(`{"layout":3,"row":{}}`) fails UnknownLayout { version: 3 }
+  expect people().decode_row(each(`{"row":{}}`, `{"layout":1}`)) fails json.Error { .. }
+}
+
+test "the deepest row that can be written reads back" {
+  var history = History()
+  history.record([:add("a.".repeat(max_levels - 1) + "z", :required(:int8), :int(1))])
+  row = history.latest().row([])
+  expect history.decode_row(history.encode_row(row)) == row
+
+  history.record([:rename("a", "a.a")])
+  expect history.encode_row(history.latest().row([])) fails TooDeep {}
+}
