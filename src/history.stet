@@ -1,4 +1,4 @@
-import json
+import json { Json }
 import ./changes { Change, ChangeError }
 import ./layouts { Layout }
 import ./plans { Plan, PlanError }
@@ -8,7 +8,12 @@ import ./rows { Row, RowError }
 import ./steps { Conversion }
 
 // Every layout that a record has had. Layout 0 has no fields, and each call of `record` adds one.
-pub type History { pub readonly layouts: List<Frozen<Layout>>, conversions: Map<Text, Conversion> }
+pub type History {
+  pub readonly layouts: List<Frozen<Layout>>,
+  // The changes at position n lead from layout n to the next.
+  pub readonly changes: List<List<Change>> = [],
+  conversions: Map<Text, Conversion>,
+}
   claim not @layouts.is_empty()
   claim every version, layout in @layouts { layout.version == version }
 
@@ -16,6 +21,10 @@ pub type History { pub readonly layouts: List<Frozen<Layout>>, conversions: Map<
   claim every later in 0..@layouts.size {
     every earlier in 0..later { @layouts[later].descends_from(@layouts[earlier].value) }
   }
+
+// Ids aren't saved, since replaying the changes gives each field the same one again.
+data SavedHistory { changes: List<List<Change>> }
+SavedHistory is Json { is_saved = true }
 
 pub data UnknownLayout { version: Int }
 
@@ -36,6 +45,7 @@ pub fn History.record(edit self, changes: [Change]) -> ignorable Int fails Chang
   }
 
   @layouts.push(Frozen.of(@latest().next(changes, @conversions)))
+  @changes.push(changes)
   @latest().version
 }
 
@@ -73,4 +83,15 @@ pub fn History.encode_row(self, row: Row) -> Text fails UnknownLayout | RowError
 pub fn History.decode_row(self, source: [u8]) -> Row
     fails json.Error | UnknownLayout | RowError | TooDeep {
   row_json.decode_tagged(self, source)
+}
+
+// Writes every recorded change as JSON. A conversion is written as its name.
+pub fn History.encode(self) -> Text { json.encode(SavedHistory { changes: @changes }) }
+
+// Reads what `encode` wrote. Each conversion that it names has to be given, and to do what it did.
+pub fn History.decode(source: [u8], take conversions: Map<Text, Conversion> = Map()) -> History
+    fails json.Error | ChangeError {
+  var history = History(conversions)
+  for changes in json.decode_saved<SavedHistory>(source).changes { history.record(changes) }
+  history
 }

@@ -1,5 +1,7 @@
 // The values that a row holds, and the types that a field can have.
 
+import json { Json }
+
 pub type Value = null | bool(Bool) | int(Int) | float(F64) | text(Text)
 
 // Every integer kind holds an :int, and both float kinds hold a :float.
@@ -9,6 +11,9 @@ pub type Kind = bool | int8 | int16 | int32 | int64 | float32 | float64 | text
 pub type FieldType = required(Kind) | optional(Kind)
 
 internal type Order = less | same | greater
+
+pub Value is Json
+pub FieldType is Json
 
 pub Value is Shown {
   fn text(self) -> Text {

@@ -69,6 +69,16 @@ fn affine(value: Value, sign: Int, offset: Int) -> Value? {
   }
 }
 
+fn conversions() -> Map<Text, Conversion> {
+  Map.of_pairs([
+    (
+      "negate",
+      Conversion { forward: :exact(affine(_, -1, 0)), backward: :exact(affine(_, -1, 0)) },
+    ),
+    ("shift", Conversion { forward: :exact(affine(_, 1, 1)), backward: :exact(affine(_, 1, -1)) }),
+  ])
+}
+
 fn Column.alter(edit self, alteration: Alteration) -> Change {
   path = @path()
   match alteration {
@@ -151,15 +161,7 @@ fn World.write_row(edit self, columns: [Column]) {
 }
 
 fn World.new(edits: [Edit]) -> World {
-  history = History(Map.of_pairs([
-    (
-      "negate",
-      Conversion { forward: :exact(affine(_, -1, 0)), backward: :exact(affine(_, -1, 0)) },
-    ),
-    ("shift", Conversion { forward: :exact(affine(_, 1, 1)), backward: :exact(affine(_, 1, -1)) }),
-  ]))
-
-  var world = World { history, layouts: [[]] }
+  var world = World { history: History(conversions()), layouts: [[]] }
   start: List<Edit> = [:add(:a_in_a, :short, 1), :add(:b, :double, 2)]
   for serial, step in start + edits {
     before = copy world.layouts[world.layouts.size - 1]
@@ -188,6 +190,13 @@ test "every row reads under every layout as the model says" (edits: Edits) {
       expect reader.read(written.row) == Row { version, values }
     }
   }
+}
+
+test "a history that's saved comes back the same" (edits: Edits) {
+  history = World(edits).history
+  back = History.decode(history.encode(), conversions())
+  expect back.changes == history.changes and back.layouts.size == history.layouts.size
+  expect back.latest().fields.keys() == history.latest().fields.keys()
 }
 
 // A u8 picks one of the columns.

@@ -1,0 +1,38 @@
+import json
+import oldrows { ChangeError, History }
+import ./prices { conversions, price_history }
+
+// Users have files like this one, so it has to stay readable.
+const saved = `{"changes":[`
+  + `[{"add":["price",{"optional":"text"},{"text":"5"}]}],`
+  + `[{"convert":["price",{"optional":"int16"},"parse"]}],`
+  + `[{"retype":["price",{"optional":"int32"}]},{"set_default":["price",{"int":9}]}],`
+  + `[{"convert":["price",{"optional":"int64"},"cents"]},{"rename":["price","cost.cents"]}]]}`
+
+expect price_history().encode() == saved
+
+test "a history that's loaded reads the rows that were stored before" {
+  history = History.decode(saved, conversions())
+  row = history.decode_row(`{"layout":1,"row":{"price":"12"}}`)
+  expect history.reader(4).read(row).get("cost.cents") == :int(1200)
+}
+
+test "a default is saved exactly" (integer: Int, float: F64, text: Text) {
+  var history = History()
+  history.record([
+    :add("integer", :required(:int64), :int(integer)),
+    :add("float", :required(:float64), :float(float)),
+    :add("text", :required(:text), :text(text)),
+  ])
+
+  back = History.decode(history.encode()).latest().row([])
+  expect back.get("integer") == :int(integer) and back.get("text") == :text(text)
+  expect back.get("float") is some(:float(found))
+    and (found.bits() == float.bits() or (found.is_nan() and float.is_nan()))
+}
+
+test "a history isn't loaded without its conversions, or if it's damaged" {
+  expect History.decode(saved) fails ChangeError.unknown_conversion("parse")
+  expect History.decode(saved[..saved.size - 1], conversions()) fails json.Error { .. }
+  expect History.decode(`{"changes":[[{"drop":"a"}]]}`) fails ChangeError.no_such_field("a")
+}
