@@ -94,10 +94,7 @@ pub fn Plan.read(self, row: Row) -> Row fails RowError {
   values.reserve(@sources.size)
   for path, source in @sources {
     invariant every done, each in @sources {
-      _rest.has(done)
-        or (values.get(done) is some(value)
-          and each.value_in(row) returns found
-          and identical(value, found))
+      _rest.has(done) or (values.get(done) is some(value) and each.gives(row, value))
     }
 
     values[path] = source.value_in(row)
@@ -108,7 +105,7 @@ pub fn Plan.read(self, row: Row) -> Row fails RowError {
 
 pub spec fn Plan.reads_as(self, stored: Row, reading: Row) -> Bool {
   every path, source in @sources {
-    source.value_in(stored) returns value and identical(reading.get(path), some(value))
+    reading.get(path) is some(value) and source.gives(stored, value)
   }
 }
 

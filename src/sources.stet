@@ -65,12 +65,22 @@ pub fn Source.is_exact(self) -> Bool {
 }
 
 internal fn Source.value_in(self, row: Row) -> Value fails RowError {
+  claim if succeeds { @gives(row, result) }
+
   match self {
     :stored(path, route) => follow(route, path, row)
     :constant(value, _) => value
   }
 }
 
+internal spec fn Source.gives(self, row: Row, value: Value) -> Bool {
+  match self {
+    :stored(path, route) => follow(route, path, row) returns found and identical(found, value)
+    :constant(fixed, _) => identical(fixed, value)
+  }
+}
+
+// Takes the row's value at this path through each step.
 internal fn follow(route: [Step], path: Str, row: Row) -> Value fails RowError {
   claim if succeeds and route.last() is some(step) { step.to.holds(result) }
   claim if route.is_empty() and row.get(path) is some(stored) {

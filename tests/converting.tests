@@ -1,4 +1,4 @@
-import oldrows { History, Value }
+import oldrows { Change, History, Value }
 import ./prices { conversions, price_history }
 
 fn cents_of(price: Value, history: History = price_history()) -> Value {
@@ -79,4 +79,23 @@ test "a conversion has to be known, and to convert the default" {
     :text(""),
     "parse",
   )
+}
+
+test "a plan is refused if any one of its steps may lose precision" {
+  narrow = Change.retype("n", :required(:int8))
+  widen = Change.retype("n", :required(:float64))
+  exact = Change.convert("n", :required(:int16), "cents")
+  lossy = Change.convert("n", :required(:int16), "dollars")
+  var history = History(conversions())
+  history.record([:add("n", :required(:int16), :int(0))])
+  history.record(each([narrow, exact, widen], [exact, exact, narrow], [exact, lossy, exact]))
+  expect history.plan(1, 2) fails :loses_precision(["n"])
+}
+
+test "a default that was rounded stays inexact after an exact conversion" {
+  var history = History(conversions())
+  history.record([:add("n", :required(:float64), :float(2.5))])
+  history.record([:retype("n", :required(:int8)), :convert("n", :required(:int16), "cents")])
+  expect history.plan(0, 2) fails :loses_precision(["n"])
+  expect history.plan(0, 2, allow_loss: ["n"]).sources["n"] == :constant(:int(200), false)
 }

@@ -70,3 +70,15 @@ test "a new type has to suit the field and both of its defaults" {
   history.record([:retype("n", :required(:float32))])
   expect history.latest().row([]).get("n") == :float(1.0)
 }
+
+test "a default of NaN isn't mistaken for a loss" {
+  history = retyped([:required(:float64), :required(:float32)], :float(F64.nan()))
+  expect history.plan(0, 2).sources["n"].is_exact()
+}
+
+test "a filter tests a narrowed value as it would be read" {
+  history = retyped([:required(:float64), :required(:int8)], :float(0.0))
+  query = history.plan(1, 2, allow_loss: ["n"]).translate(:field("n", :above(:float(2.75))))
+  expect query.matches(history.layout(1).row([("n", :float(2.6))]))
+  expect not query.matches(history.layout(1).row([("n", :float(2.5))]))
+}
