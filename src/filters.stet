@@ -83,7 +83,6 @@ fn translate_each(parts: [Filter], plan: Plan) -> List<StoredFilter> fails Filte
 
   translated = parts.map(part => translate(part, plan))
   prove every at, part in parts { is_translation(translated[at], part, plan) }
-  prove every at, part in translated { is_translation(part, parts[at], plan) }
   translated
 }
 

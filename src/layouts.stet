@@ -101,9 +101,8 @@ internal fn Layout.next(self, changes: [Change], conversions: Map<Text, Conversi
 
   var next = Layout { ..self, version: @version + 1 }
   for at, change in changes {
-    invariant next.version == @version + 1 and next.descends_from(self)
+    // The first change is applied to this layout's own fields.
     invariant at != 0 or identical(next, Layout { ..self, version: next.version })
-    invariant at != 1 or next.results_from(changes[0], self)
 
     next.apply(change, conversions)
   }

@@ -19,6 +19,7 @@ internal proof fn renaming_keeps_apart(a: Str, b: Str, from: Str, to: Str) {
     to + a[from.size..] != to + b[from.size..]
   }
 
+  // Each old path can be worked out from its new one.
   if is_within(a, from) and is_within(b, from) {
     prove a == from + (to + a[from.size..])[to.size..]
     prove b == from + (to + b[from.size..])[to.size..]
