@@ -59,9 +59,7 @@ pub fn Layout.row(self, take given: List<(Text, Value)>) -> Row fails RowError {
 }
 
 // Writes a row as a plain JSON object, for a store that keeps the tag somewhere else.
-pub fn Layout.encode_untagged(self, row: Row) -> Text fails RowError | TooDeep {
-  row_json.encode(self, row)
-}
+pub fn Layout.encode_untagged(self, row: Row) -> Text fails RowError { row_json.encode(self, row) }
 
 // Makes a row from a plain JSON object, as `row` does from a list of values.
 pub fn Layout.decode_untagged(self, source: [u8]) -> Row fails json.Error | RowError | TooDeep {

@@ -13,8 +13,7 @@ const max_levels = 4096
 // A field's value, with the part of its path that hasn't been written yet.
 data Leaf { path: Str, kind: Kind, value: read Value }
 
-internal fn encode_tagged(history: History, row: Row) -> Text
-    fails UnknownLayout | RowError | TooDeep {
+internal fn encode_tagged(history: History, row: Row) -> Text fails UnknownLayout | RowError {
   values = encode(history.layout(row.version).value, row)
   json.object().int("layout", row.version).raw("row", values).finish()
 }
@@ -25,7 +24,7 @@ internal fn decode_tagged(history: History, source: [u8]) -> Row
   read_row(history.layout(document.at("layout").int()).value, document.at("row"))
 }
 
-internal fn encode(layout: Layout, row: Row) -> Text fails RowError | TooDeep {
+internal fn encode(layout: Layout, row: Row) -> Text fails RowError {
   layout.validate(row)
   leaves = layout.fields.map((_, field) => Leaf {
     path: field.path,
@@ -34,7 +33,7 @@ internal fn encode(layout: Layout, row: Row) -> Text fails RowError | TooDeep {
   })
 
   var out = json.Encoder()
-  write_group(leaves, edit out)
+  write_group(leaves, max_levels, edit out)
   out.finish()
 }
 
@@ -47,16 +46,21 @@ fn parse(source: [u8]) -> json.Doc fails json.Error {
   json.parse_with(source, json.Options { max_depth: max_levels + 1 })  // One is for the tag.
 }
 
-fn write_group(leaves: [Leaf], edit out: json.Encoder) {
-  max_depth max_levels
+// The last level has the rest of each path as one dotted name, so that any row can be read back.
+fn write_group(leaves: [Leaf], levels_left: Size, edit out: json.Encoder) {
+  decreases levels_left
 
   out.open_object()
-  for name, members in leaves.group_by(leaf => leaf.path.cut('.').0) {
+  groups = leaves.group_by(leaf => if levels_left > 1 { leaf.path.cut('.').0 } else { leaf.path })
+  for name, members in groups {
     out.add_name(name)
     if members is [leaf] and leaf.path == name {
       write_value(leaf.value, leaf.kind, edit out)
     } else {
-      write_group(members.map(leaf => Leaf { ..leaf, path: leaf.path[name.size + 1..] }), edit out)
+      inner = members.map(leaf => Leaf { ..leaf, path: leaf.path[name.size + 1..] })
+
+      // allow(deep-input): levels_left starts at max_levels, and counts down.
+      write_group(inner, levels_left - 1, edit out)
     }
   }
 

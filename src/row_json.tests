@@ -74,12 +74,13 @@ test "a stored row needs a tag that the history knows" {
   expect people().decode_row(each(`{"row":{}}`, `{"layout":1}`)) fails json.Error { .. }
 }
 
-test "the deepest row that can be written reads back" {
+test "a field reads back however deeply it's nested" {
   var history = History()
-  history.record([:add("a.".repeat(max_levels - 1) + "z", :required(:int8), :int(1))])
-  row = history.latest().row([])
+  path = "a" + ".b".repeat(each(max_levels - 1, max_levels, 3 * max_levels))
+  history.record([
+    :add(path, :required(:int8), :int(0)),
+    :add(path + "c", :required(:int8), :int(0)),
+  ])
+  row = history.latest().row([(path, :int(1)), (path + "c", :int(2))])
   expect history.decode_row(history.encode_row(row)) == row
-
-  history.record([:rename("a", "a.a")])
-  expect history.encode_row(history.latest().row([])) fails TooDeep {}
 }
