@@ -1,5 +1,16 @@
 # Notes
 
+## Open questions
+- **Do rows need lists, decimals or bytes?** The spec names no types. A field holds a bool, a number
+  or a text, and can be nested in groups.
+- **Should a narrowing that was later undone still round old rows?** It doesn't. A float64 that went
+  to int8 and back reads as it was stored, since no row was rewritten. So reading by way of a third
+  layout can lose more than reading directly.
+- **What does a dropped field read as, for a row written after the drop?** It reads as the default
+  that the field was added with. That's why every field needs one, even in the first layout.
+- **Does allowing a loss cover a value that doesn't fit at all?** No. A number that's out of range,
+  or a null for a required field, fails that row.
+
 ## Rules that must always hold
 1. A field that's renamed or nested keeps its data.
 2. A new field never inherits data, even if it reuses the name of a dropped one.
@@ -8,3 +19,27 @@
 5. A translated filter picks exactly the old rows that the filter would pick once they were read.
 6. A row that I'm given fits the layout that I asked for.
 7. A list of changes is recorded whole or not at all.
+
+## Other rules
+- Layout 0 has no fields. Changing just a default makes a new layout too.
+- A tag is only a number, so a row of another history is refused only if its fields don't fit.
+- A name can't be empty or have a dot, and can't be both a field and a group. Case matters.
+- A group exists only while it has a field. Renaming one onto another merges them, if nothing clashes.
+- Optional to required counts as a loss, as do int32 to float32 and int64 to either float. Leaving
+  out a field that the layout to read under lacks doesn't.
+- Rounding is to the nearest value, and to the even one in a tie.
+- A change of type carries the field's first and present defaults with it, rounding them if it must.
+  It's refused if either has no counterpart, so a field added with a null default needs a conversion
+  to become required.
+- For rows that lack a field, a plan needs permission only if the field's first default was rounded,
+  or went through a lossy conversion.
+- A reader reports a refused plan when it's given a row of that layout. It knows only the layouts
+  that were recorded before it was made.
+- `select` fails at the first row that it can't test or read. It converts no more of a row than the
+  filter needs, until the row is picked.
+- In a filter, a null or a NaN fails every comparison, and so passes its negation, unlike in SQL.
+  Comparing a field with a null, or a number with a text, is refused. Texts are ordered by their bytes.
+- In JSON, a field that's left out gets the default of the row's own layout, a null group has a null
+  in each field, and an unknown name is refused. A float field takes its nearest value to the number.
+- In JSON, NaN and the infinities are in quotes. A dotted name stands for a nested field, which is
+  how one is written past 4,096 levels. Objects that nest deeper than that aren't read.

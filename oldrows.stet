@@ -1,5 +1,5 @@
 // Remembers every change to a record layout by permanent field identity, so that rows written under
-// any layout can be read under any other without being rewritten.
+// any layout can be read under any other without being rewritten. Start with History.
 
 pub module
 
@@ -16,28 +16,39 @@ import ./src/sources
 import ./src/steps
 import ./src/values
 
+// Values and rows
+
 pub type Value = values.Value
 pub type Kind = values.Kind
 pub type FieldType = values.FieldType
 pub type Row = rows.Row
 pub type RowError = rows.RowError
+
+// Recording changes
+
 pub type History = history.History
-pub type UnknownLayout = history.UnknownLayout
 pub type Change = changes.Change
-pub type ChangeError = changes.ChangeError
+pub type Conversion = steps.Conversion
+pub type Mapping = steps.Mapping
 pub type Layout = layouts.Layout
 pub type Field = fields.Field
 pub type FieldId = fields.FieldId
+pub type ChangeError = changes.ChangeError
+pub type UnknownLayout = history.UnknownLayout
+
+// Reading rows under another layout
+
+pub type Reader = readers.Reader
 pub type Plan = plans.Plan
-pub type PlanError = plans.PlanError
 pub type Source = sources.Source
 pub type Step = steps.Step
 pub type Method = steps.Method
-pub type Conversion = steps.Conversion
-pub type Mapping = steps.Mapping
+pub type PlanError = plans.PlanError
+
+// Filtering stored rows
+
 pub type Filter = filters.Filter
 pub type Condition = conditions.Condition
-pub type FilterError = filters.FilterError
 pub type Query = filters.Query
 pub type StoredFilter = filters.StoredFilter
-pub type Reader = readers.Reader
+pub type FilterError = filters.FilterError
