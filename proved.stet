@@ -1,7 +1,7 @@
 // The package's promises, stated over the calls that a user makes. This file is only here for its
 // proofs, and users can't import it. Each law returns whether its promise was kept.
 
-import ./oldrows { Change, FieldType, Filter, History, Mapping, Plan, Row, Value }
+import ./oldrows { Change, Conversion, FieldType, Filter, History, Mapping, Plan, Row, Value }
 
 pub fn renaming_keeps_data(take history: History, from: Str, to: Str, row: Row) -> ProofOnly<Bool> {
   claim if succeeds { result }
@@ -105,6 +105,17 @@ pub fn a_translated_filter_picks_the_same_rows(
   is_picked = plan.translate(filter).matches(row)
   reading = plan.read(row)
   proof_only(is_picked == filter.picks(reading))
+}
+
+// So every stored tag names the layout that it did before.
+pub fn loading_undoes_saving(
+  history: History,
+  conversions: Map<Text, Conversion>,
+) -> ProofOnly<Bool> {
+  claim if history.was_given(conversions) { succeeds and result }
+
+  loaded = History.decode(history.encode(), conversions)
+  proof_only(identical(loaded, history))
 }
 
 // A proof covers only the functions that the program stores. This one may give any answer for any

@@ -14,8 +14,13 @@ pub type History {
   pub readonly changes: List<List<Change>> = [],
   conversions: Map<Text, Conversion>,
 }
-  claim not @layouts.is_empty()
+  claim @layouts.size == @changes.size + 1
   claim every version, layout in @layouts { layout.version == version }
+
+  // Only the changes are saved, so they have to account for every layout.
+  claim every version, layout in @layouts {
+    identical(replayed(@changes[..version], @conversions), some(layout.value))
+  }
 
   // Once a field has been dropped, its id never comes back.
   claim every later in 0..@layouts.size {
@@ -42,6 +47,10 @@ pub fn History.record(edit self, changes: [Change]) -> ignorable Int fails Chang
   claim if fails { identical(self, old self) }
   claim if succeeds {
     result == @layouts.size - 1 and identical(@layouts[..result], old @layouts)
+  }
+
+  claim if succeeds {
+    identical(@changes[..result - 1], old @changes) and identical(@changes[result - 1][..], changes)
   }
 
   @layouts.push(Frozen.of(@latest().next(changes, @conversions)))
@@ -91,7 +100,42 @@ pub fn History.encode(self) -> Text { json.encode(SavedHistory { changes: @chang
 // Reads what `encode` wrote. Each conversion that it names has to be given, and to do what it did.
 pub fn History.decode(source: [u8], take conversions: Map<Text, Conversion> = Map()) -> History
     fails json.Error | ChangeError {
+  History.replay(json.decode_saved<SavedHistory>(source).changes, conversions)
+}
+
+fn History.replay(saved: [List<Change>], take conversions: Map<Text, Conversion>) -> History
+    fails ChangeError {
+  claim if replayed(saved, old conversions) is not none { succeeds }
+  claim if succeeds {
+    identical(result.changes[..], saved) and identical(result.conversions, old conversions)
+  }
+
   var history = History(conversions)
-  for changes in json.decode_saved<SavedHistory>(source).changes { history.record(changes) }
+  for done, changes in saved {
+    invariant identical(history.changes[..], saved[..done])
+    invariant identical(history.conversions, old conversions)
+
+    prove if replayed(saved, old conversions) is not none {
+      replayed(saved[..done + 1], old conversions) is not none
+    }
+
+    history.record(changes)
+  }
+
   history
+}
+
+// The layout that these lists lead to from layout 0, or none if one of them is refused.
+spec fn replayed(lists: [List<Change>], conversions: Map<Text, Conversion>) -> Layout? {
+  claim if result is not none {
+    every count in 0..lists.size { replayed(lists[..count], conversions) is not none }
+  }
+
+  changes = lists.last() else return Layout.empty()
+  before = try replayed(lists[..lists.size - 1], conversions)
+  if before.next(changes, conversions) returns next { next } else { none }
+}
+
+pub spec fn History.was_given(self, conversions: Map<Text, Conversion>) -> Bool {
+  identical(@conversions, conversions)
 }

@@ -1,5 +1,5 @@
 import json
-import oldrows { ChangeError, History }
+import oldrows { Change, ChangeError, History }
 import ./prices { conversions, price_history }
 
 // Users have files like this one, so it has to stay readable.
@@ -15,6 +15,33 @@ test "a history that's loaded reads the rows that were stored before" {
   history = History.decode(saved, conversions())
   row = history.decode_row(`{"layout":1,"row":{"price":"12"}}`)
   expect history.reader(4).read(row).get("cost.cents") == :int(1200)
+}
+
+test "the other kinds of change and of value keep their spelling too" {
+  var history = History()
+  history.record([:add("a", :required(:bool), :bool(true)), :clear_default("a"), :drop("a")])
+  history.record([])
+  history.record([:add("b", :optional(:float32), :float(0.5)), :set_default("b", :null)])
+  spelling = `{"changes":[`
+    + `[{"add":["a",{"required":"bool"},{"bool":true}]},{"clear_default":"a"},{"drop":"a"}],[],`
+    + `[{"add":["b",{"optional":"float32"},{"float":0.5}]},{"set_default":["b","null"]}]]}`
+
+  expect history.encode() == spelling
+  expect History.decode(spelling).changes == history.changes
+}
+
+test "a list that changes nothing keeps its number when the history is saved and loaded" {
+  idle: List<Change> = each([], [:rename("name", "name")])
+  var history = History()
+  history.record([:add("name", :required(:text), :text(""))])
+  expect history.record(idle) == 2
+  stored = history.encode_row(history.latest().row([("name", :text("Ann"))]))
+
+  // The row fits this layout too, so it would leak into the new field if the tags shifted.
+  history.record([:drop("name"), :add("name", :required(:text), :text("new"))])
+  loaded = History.decode(history.encode())
+  expect loaded.latest().version == 3
+  expect loaded.reader(3).read(loaded.decode_row(stored)).get("name") == :text("new")
 }
 
 test "a default is saved exactly" (integer: Int, float: F64, text: Text) {
