@@ -1,6 +1,6 @@
-import ./casts { can_cast, is_unchanged }
+import ./casts { can_cast, cast, is_unchanged }
 import ./changes { ChangeError }
-import ./steps { Conversion, Step }
+import ./steps { Conversion, Method, Step }
 import ./values { FieldType, Value }
 
 // A field keeps its id through every change, and no other field of its history ever has it.
@@ -22,6 +22,7 @@ pub type Field {
   internal readonly conversions: List<Converted> = [],
 }
   claim @field_type.holds(@backfill)
+  claim if @default is some(value) { @field_type.holds(value) }
 
 internal data Converted { name: Text, conversion: Conversion, from: FieldType, to: FieldType }
 
@@ -51,6 +52,8 @@ internal fn Field.with_default(self, default: Value?) -> Field fails ChangeError
 }
 
 internal fn Field.retyped(self, to: FieldType) -> Field fails ChangeError {
+  claim if succeeds { result.follows(self, Step { from: @field_type, to }) }
+
   if not can_cast(@field_type, to) { fail :needs_conversion(@path, @field_type, to) }
   step = Step { from: @field_type, to }
   backfill = @carry(@uncast_backfill, step)
@@ -59,6 +62,10 @@ internal fn Field.retyped(self, to: FieldType) -> Field fails ChangeError {
 
 internal fn Field.converted(self, to: FieldType, name: Str, conversion: Conversion) -> Field
     fails ChangeError {
+  spec method = Method.conversion(name, conversion.forward)
+
+  claim if succeeds { result.follows(self, Step { from: @field_type, to, method }) }
+
   converted = Converted { name, conversion, from: @field_type, to }
   step = converted.forward()
   backfill = @carry(@backfill, step)
@@ -72,6 +79,17 @@ internal fn Field.converted(self, to: FieldType, name: Str, conversion: Conversi
       and (step.is_exact() or step.keeps_null(@backfill)),
     conversions: @conversions + [converted],
   }
+}
+
+// A change of type keeps the path, and carries the default. One that was cleared stays cleared.
+spec fn Field.follows(self, before: Field, step: Step) -> Bool {
+  @path == before.path
+    and @field_type == step.to
+    and if before.default is some(value) {
+      @default is not none and identical(@default, step.apply(value))
+    } else {
+      @default is none
+    }
 }
 
 // Takes a default to the field's new type.

@@ -41,13 +41,38 @@ pub fn Layout.id_of(self, path: Str) -> FieldId? {
 
 // Makes a row that's tagged with this layout. A field that's left out gets this layout's default.
 pub fn Layout.row(self, take given: List<(Text, Value)>) -> Row fails RowError {
+  claim if succeeds { @describes(result) }
+  claim if succeeds {
+    every pair in old given { identical(result.get(pair.0), some(pair.1)) }
+  }
+
+  // So a field with no default can't be left out.
+  claim if succeeds {
+    every _, field in @fields {
+      (any pair in old given { pair.0 == field.path })
+        or identical(result.get(field.path), field.default)
+    }
+  }
+
   var values = Map<Text, Value>()
-  for (path, value) in take given {
+  for done, (path, value) in take given {
+    invariant every pair in (old given)[..done] { identical(values.get(pair.0), some(pair.1)) }
+    invariant every key, _ in values {
+      any pair in old given { pair.0 == key }
+    }
+
     if values.has(path) { fail :repeated_field(path) }
     values[path] = value
   }
 
   for _, field in @fields {
+    invariant every pair in old given { identical(values.get(pair.0), some(pair.1)) }
+    invariant every _, each in @fields {
+      (any pair in old given { pair.0 == each.path })
+        or not values.has(each.path)
+        or identical(values.get(each.path), each.default)
+    }
+
     if not values.has(field.path) and field.default is some(default) {
       values[field.path] = default
     }

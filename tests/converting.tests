@@ -1,4 +1,4 @@
-import oldrows { Change, History, Value }
+import oldrows { Change, History, RowError, Value }
 import ./prices { conversions, price_history }
 
 fn cents_of(price: Value, history: History = price_history()) -> Value {
@@ -28,6 +28,22 @@ test "both defaults are converted with their field" {
   history = price_history()
   expect history.plan(0, 4).read(history.layout(0).row([])).get("cost.cents") == :int(500)
   expect history.layout(4).row([]).get("cost.cents") == :int(900)
+}
+
+test "a default that was cleared stays cleared, until one is set" {
+  var history = History(conversions())
+  history.record([
+    :add("n", :optional(:int16), each(Value.int(5), Value.null)),
+    :clear_default("n"),
+  ])
+  history.record([
+    each(Change.retype("n", :optional(:int32)), Change.convert("n", :optional(:int32), "cents")),
+  ])
+
+  expect history.latest().row([]) fails :missing_field("n")
+  expect history.latest().decode_untagged(`{}`) fails RowError.missing_field("n")
+  history.record([:set_default("n", :int(7))])
+  expect history.latest().row([]).get("n") == :int(7)
 }
 
 test "a default that went through a lossy conversion needs permission, unless it's null" {
