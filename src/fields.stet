@@ -23,6 +23,7 @@ pub type Field {
 }
   claim @field_type.holds(@backfill)
   claim if @default is some(value) { @field_type.holds(value) }
+  claim identical(cast(@uncast_backfill, @field_type), some(@backfill))
 
 internal data Converted { name: Text, conversion: Conversion, from: FieldType, to: FieldType }
 
@@ -53,6 +54,7 @@ internal fn Field.with_default(self, default: Value?) -> Field fails ChangeError
 
 internal fn Field.retyped(self, to: FieldType) -> Field fails ChangeError {
   claim if succeeds { result.follows(self, Step { from: @field_type, to }) }
+  claim if succeeds { result.descends_from(self) and not @is_converted_to(result) }
 
   if not can_cast(@field_type, to) { fail :needs_conversion(@path, @field_type, to) }
   step = Step { from: @field_type, to }
@@ -65,6 +67,7 @@ internal fn Field.converted(self, to: FieldType, name: Str, conversion: Conversi
   spec method = Method.conversion(name, conversion.forward)
 
   claim if succeeds { result.follows(self, Step { from: @field_type, to, method }) }
+  claim if succeeds { result.descends_from(self) }
 
   converted = Converted { name, conversion, from: @field_type, to }
   step = converted.forward()
@@ -112,6 +115,14 @@ internal spec fn Field.differs_only_in_path(self, other: Field) -> Bool {
 
 internal spec fn Field.differs_only_in_default(self, other: Field) -> Bool {
   identical(self, Field { ..other, default: @default })
+}
+
+// Whether this could be the same field later on. Conversions are only ever added to the end, and
+// nothing else alters the value that the backfill is cast from.
+internal spec fn Field.descends_from(self, earlier: Field) -> Bool {
+  earlier.conversions.size <= @conversions.size
+    and identical(@conversions[..earlier.conversions.size], earlier.conversions[..])
+    and (earlier.is_converted_to(self) or identical(@uncast_backfill, earlier.uncast_backfill))
 }
 
 // Whether a conversion was recorded between this and the same field in another layout.

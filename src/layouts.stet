@@ -135,8 +135,12 @@ internal fn Layout.next(self, changes: [Change], conversions: Map<Text, Conversi
 
 // Every field here is either one of the earlier layout's, or has an id that was unused then.
 internal spec fn Layout.descends_from(self, earlier: Layout) -> Bool {
-  @fields_ever_added >= earlier.fields_ever_added and every id, _ in @fields {
-    earlier.fields.has(id) or Int(id) >= earlier.fields_ever_added
+  @fields_ever_added >= earlier.fields_ever_added and every id, field in @fields {
+    if earlier.fields.get(id) is some(before) {
+      field.descends_from(before)
+    } else {
+      Int(id) >= earlier.fields_ever_added
+    }
   }
 }
 
