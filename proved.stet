@@ -3,6 +3,9 @@
 
 import ./oldrows { Change, Conversion, FieldType, Filter, History, Mapping, Plan, Row, Value }
 
+// A layout to read under, and the losses that are allowed there.
+pub data Target { version: Int, allow_loss: List<Text> }
+
 pub fn renaming_keeps_data(take history: History, from: Str, to: Str, row: Row) -> ProofOnly<Bool> {
   claim if succeeds { result }
 
@@ -69,6 +72,32 @@ pub fn a_new_default_alters_no_old_row(
   after = new_plan.read(row)
   proof_only(
     every _, field in layout.fields { identical(before.get(field.path), after.get(field.path)) },
+  )
+}
+
+// Whatever was recorded between any two layouts, a row reads the same under both in each field that
+// has the same type in them, and wasn't converted.
+pub fn only_a_new_type_alters_a_reading(
+  history: History,
+  row: Row,
+  first: Target,
+  second: Target,
+) -> ProofOnly<Bool> {
+  claim if succeeds { result }
+
+  first_plan = history.plan(row.version, first.version, first.allow_loss)
+  second_plan = history.plan(row.version, second.version, second.allow_loss)
+  first_reading = first_plan.read(row)
+  second_reading = second_plan.read(row)
+  proof_only(
+    every id,
+    field in first_plan.to.fields {
+      if second_plan.to.fields.get(id) is some(same)
+          and same.field_type == field.field_type
+          and not field.is_converted_to(same) {
+        identical(first_reading.get(field.path), second_reading.get(same.path))
+      }
+    },
   )
 }
 

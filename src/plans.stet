@@ -3,6 +3,7 @@
 
 import ./filters { Filter, FilterError, Query }
 import ./layouts { Layout }
+import ./readings
 import ./rows { Row, RowError }
 import ./sources { Source }
 import ./values { Value }
@@ -68,6 +69,12 @@ pub spec fn Plan.loses_only(self, allowed: [Text]) -> Bool {
 pub fn Plan.read(self, row: Row) -> Row fails RowError {
   claim if succeeds {
     @from.describes(row) and @to.describes(result) and @reads_as(row, result)
+  }
+
+  claim if succeeds {
+    every id, wanted in @to.fields {
+      identical(result.get(wanted.path), readings.reading(row, @from.fields.get(id), wanted))
+    }
   }
 
   // A field keeps its data, whatever it's called now, unless it was converted or no longer fits.

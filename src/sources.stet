@@ -1,9 +1,10 @@
 // Where one field's value comes from, when a row is read under another layout.
 
-import ./fields { Field }
+import ./fields { Converted, Field }
 import ./plans { PlanError }
+import ./readings { applied, carried, reading, undone }
 import ./rows { Row, RowError }
-import ./steps { Step, is_direct, leads, route_through }
+import ./steps { Step, along, is_direct, leads, route_through, through }
 import ./values { Value }
 
 pub type Source =
@@ -21,6 +22,8 @@ internal fn Source.new(stored: read Field?, wanted: Field) -> Source fails PlanE
 }
 
 fn route_between(from: Field, to: Field) -> List<Step> fails PlanError {
+  claim if succeeds { carries(result, from, to) }
+
   route_through(conversions_between(from, to), from.field_type, to.field_type)
 }
 
@@ -28,6 +31,19 @@ fn route_between(from: Field, to: Field) -> List<Step> fails PlanError {
 fn conversions_between(from: Field, to: Field) -> List<Step> fails PlanError {
   claim if from.conversions.size <= to.conversions.size {
     succeeds and result.size == to.conversions.size - from.conversions.size
+  }
+
+  claim if succeeds {
+    every value: Value {
+      identical(
+        through(result, value),
+        if from.conversions.size <= to.conversions.size {
+          applied(value, to.conversions[from.conversions.size..])
+        } else {
+          undone(value, from.conversions[to.conversions.size..])
+        },
+      )
+    }
   }
 
   if from.conversions.size <= to.conversions.size {
@@ -54,6 +70,13 @@ spec fn is_route(route: [Step], from: Field, to: Field) -> Bool {
     and identical(route, expected[..])
     and leads(route, from.field_type, to.field_type)
     and (from.is_converted_to(to) or is_direct(route, from.field_type, to.field_type))
+    and carries(route, from, to)
+}
+
+spec fn carries(route: [Step], from: Field, to: Field) -> Bool {
+  every value: Value {
+    if from.field_type.holds(value) { identical(along(route, value), carried(value, from, to)) }
+  }
 }
 
 // Whether this loses no precision, whatever the row holds.
@@ -94,8 +117,20 @@ internal fn follow(route: [Step], path: Str, row: Row) -> Value fails RowError {
     succeeds and identical(result, stored)
   }
 
+  claim if row.get(path) is some(stored) {
+    if succeeds {
+      identical(along(route, stored), some(result))
+    } else {
+      along(route, stored) is none
+    }
+  }
+
   var value = copy (row.get(path) else fail :missing_field(path))
-  for step in route {
+  spec start = value
+  for done, step in route {
+    invariant identical(along(route[..done], start), some(value))
+
+    prove if along(route, start) is not none { along(route[..done + 1], start) is not none }
     value = step.apply(value) else match step.method {
       :cast => fail :does_not_fit(path, step.to)
       :conversion(name, _) => fail :not_converted(path, name, step.to)

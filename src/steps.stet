@@ -16,6 +16,12 @@ pub type Method = cast | conversion(name: Text, mapping: Mapping)
 
 pub data Step { from: FieldType, to: FieldType, method: Method = :cast }
 
+fn Mapping.call(self, value: Value) -> Value? {
+  match self {
+    :exact(convert) | :lossy(convert) => convert(value)
+  }
+}
+
 pub fn Step.is_exact(self) -> Bool {
   match @method {
     :cast => is_widening(@from, @to)
@@ -26,12 +32,13 @@ pub fn Step.is_exact(self) -> Bool {
 // Returns none if the value has no counterpart in the new type.
 internal fn Step.apply(self, value: Value) -> Value? {
   claim if result is some(made) { @to.holds(made) }
+  claim identical(result, @outcome(value))
 
   match @method {
     :cast => cast(value, @to)
-    :conversion(_, :exact(convert) | :lossy(convert)) => {
+    :conversion(_, mapping) => {
       if @keeps_null(value) { return value }
-      made = try convert(value)
+      made = try mapping.call(value)
       if @to.holds(made) { made } else { none }
     }
   }
@@ -44,16 +51,62 @@ internal fn Step.keeps_null(self, value: Value) -> Bool { value is :null and @to
 internal fn route_through(conversions: [Step], from: FieldType, to: FieldType) -> List<Step> {
   claim leads(result, from, to)
   claim if conversions.is_empty() { is_direct(result, from, to) }
+  claim every value: Value {
+    if from.holds(value) {
+      identical(along(result, value), arrival(conversions, value, to))
+    }
+  }
 
   var route = List<Step>(), reached = from
-  for step in conversions {
+  for done, step in conversions {
+    invariant every value: Value {
+      if from.holds(value) {
+        identical(along(route, value), through(conversions[..done], value))
+          and if along(route, value) is some(made) { reached.holds(made) }
+      }
+    }
+
     if reached != step.from { route.push(Step { from: reached, to: step.from }) }
+    prove every value: Value {
+      if from.holds(value) {
+        identical(along(route, value), arrival(conversions[..done], value, step.from))
+      }
+    }
+
     route.push(step)
     reached = step.to
   }
 
   if reached != to { route.push(Step { from: reached, to }) }
   route
+}
+
+internal spec fn Step.outcome(self, value: Value) -> Value? {
+  :conversion(_, mapping) = @method else return cast(value, @to)
+  if value is :null and @to is :optional(_) { return value }
+  made = try mapping.call(value)
+  if @to.holds(made) { made } else { none }
+}
+
+// What these steps make of a value.
+internal spec fn along(route: [Step], value: Value) -> Value? {
+  claim if result is not none {
+    every count in 0..route.size { along(route[..count], value) is not none }
+  }
+
+  last = route.last() else return value
+  last.outcome(try along(route[..route.size - 1], value))
+}
+
+// The same, with a cast before each step to the type that it takes.
+internal spec fn through(conversions: [Step], value: Value) -> Value? {
+  last = conversions.last() else return value
+  last.outcome(try cast(try through(conversions[..conversions.size - 1], value), last.from))
+}
+
+// The same again, with a cast at the end.
+internal spec fn arrival(conversions: [Step], value: Value, to: FieldType) -> Value? {
+  cast(try through(conversions, value), to)
 }
 
 internal spec fn leads(route: [Step], from: FieldType, to: FieldType) -> Bool {

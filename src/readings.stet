@@ -1,0 +1,64 @@
+// What a stored value should read as, for the claims. None of this knows about plans or routes.
+
+import ./casts { cast }
+import ./fields { Converted, Field }
+import ./rows { Row }
+import ./steps { Step, through }
+import ./values { Value }
+
+// `stored` is what the row's layout has for the wanted field's id. Gives none if the row's value
+// has no counterpart.
+pub spec fn reading(row: Row, stored: Field?, wanted: Field) -> Value? {
+  field = stored else return wanted.backfill
+  carried(try row.get(field.path), field, wanted)
+}
+
+// A value goes through each conversion between the two layouts, and is then cast just once.
+internal spec fn carried(value: Value, from: Field, to: Field) -> Value? {
+  converted = if from.conversions.size <= to.conversions.size {
+    applied(value, to.conversions[from.conversions.size..])
+  } else {
+    undone(value, from.conversions[to.conversions.size..])
+  }
+
+  cast(try converted, to.field_type)
+}
+
+// The newest conversion is applied last. Each is given the value in the type that it takes.
+internal spec fn applied(value: Value, conversions: [Converted]) -> Value? {
+  newest = conversions.last() else return value
+  before = try applied(value, conversions[..conversions.size - 1])
+  newest.forward().outcome(try cast(before, newest.from))
+}
+
+// The oldest conversion is undone last.
+internal spec fn undone(value: Value, conversions: [Converted]) -> Value? {
+  oldest = conversions.first() else return value
+  after = try undone(value, conversions[1..])
+  (try oldest.backward()).outcome(try cast(after, oldest.to))
+}
+
+internal proof fn forward_steps_apply(steps: [Step], conversions: [Converted], value: Value) {
+  about through(steps, value), applied(value, conversions)
+  claim if steps.size == conversions.size
+      and every at, step in steps { identical(step, conversions[at].forward()) } {
+    identical(through(steps, value), applied(value, conversions))
+  }
+
+  if not steps.is_empty() and not conversions.is_empty() {
+    forward_steps_apply(steps[..steps.size - 1], conversions[..conversions.size - 1], value)
+  }
+}
+
+internal proof fn backward_steps_undo(steps: [Step], conversions: [Converted], value: Value) {
+  about through(steps, value), undone(value, conversions)
+  claim if steps.size == conversions.size and every at, step in steps {
+    identical(some(step), conversions[steps.size - 1 - at].backward())
+  } {
+    identical(through(steps, value), undone(value, conversions))
+  }
+
+  if not steps.is_empty() and not conversions.is_empty() {
+    backward_steps_undo(steps[..steps.size - 1], conversions[1..], value)
+  }
+}
