@@ -1,7 +1,7 @@
 import json { Json }
 import ./changes { Change, ChangeError }
 import ./layouts { Layout }
-import ./plans { Plan, PlanError }
+import ./plans { Plan, PlanError, is_permitted }
 import ./readers { Reader }
 import ./row_json
 import ./rows { Row, RowError }
@@ -73,6 +73,11 @@ pub fn History.plan(self, from: Int, to: Int, allow_loss: [Text] = []) -> Plan
   claim if succeeds {
     identical(result.from, @layouts[from]) and identical(result.to, @layouts[to])
   }
+
+  claim succeeds
+    == (@layouts.get(from) is some(stored)
+      and @layouts.get(to) is some(wanted)
+      and is_permitted(stored.value, wanted.value, allow_loss))
 
   Plan(@layout(from), @layout(to), allow_loss)
 }

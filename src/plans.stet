@@ -3,7 +3,7 @@
 
 import ./filters { Filter, FilterError, Query }
 import ./layouts { Layout }
-import ./readings
+import ./readings { is_lossless, is_one_way }
 import ./rows { Row, RowError }
 import ./sources { Source }
 import ./values { Value }
@@ -43,8 +43,11 @@ internal fn Plan.new(take from: Frozen<Layout>, take to: Frozen<Layout>, allow_l
   }
 
   claim if succeeds { result.loses_only(allow_loss) }
+  claim succeeds == is_permitted((old from).value, (old to).value, allow_loss)
 
-  for path in allow_loss {
+  for done, path in allow_loss {
+    invariant every known in allow_loss[..done] { to.id_of(known) is not none }
+
     if to.id_of(path) is none { fail :unknown_allowance(path) }
   }
 
@@ -52,6 +55,16 @@ internal fn Plan.new(take from: Frozen<Layout>, take to: Frozen<Layout>, allow_l
   for id, wanted in to.fields {
     invariant found.size + _rest.size() == to.fields.size
     invariant every left, field in to.fields { not _rest.has(left) or not found.has(field.path) }
+    invariant every path, _ in found {
+      any _, field in to.fields { field.path == path }
+    }
+
+    invariant every done, field in to.fields {
+      _rest.has(done)
+        or (not is_one_way(from.fields.get(done), field)
+          and found.get(field.path) is some(source)
+          and source.is_exact() == is_lossless(from.fields.get(done), field))
+    }
 
     found[wanted.path] = Source(from.fields.get(id), wanted)
   }
@@ -59,6 +72,14 @@ internal fn Plan.new(take from: Frozen<Layout>, take to: Frozen<Layout>, allow_l
   refused = found.filter((path, source) => not source.is_exact() and not allow_loss.has(path))
   if not refused.is_empty() { fail :loses_precision(refused.keys()) }
   Plan { from, to, sources: found }
+}
+
+// Whether a plan should be made.
+pub spec fn is_permitted(from: Layout, to: Layout, allow_loss: [Text]) -> Bool {
+  (every path in allow_loss { to.id_of(path) is not none }) and every id, wanted in to.fields {
+    not is_one_way(from.fields.get(id), wanted)
+      and (is_lossless(from.fields.get(id), wanted) or allow_loss.has(wanted.path))
+  }
 }
 
 pub spec fn Plan.loses_only(self, allowed: [Text]) -> Bool {

@@ -1,10 +1,10 @@
 // What a stored value should read as, for the claims. None of this knows about plans or routes.
 
-import ./casts { cast }
+import ./casts { cast, is_widening }
 import ./fields { Converted, Field }
 import ./rows { Row }
 import ./steps { Step, through }
-import ./values { Value }
+import ./values { FieldType, Value }
 
 // `stored` is what the row's layout has for the wanted field's id. Gives none if the row's value
 // has no counterpart.
@@ -36,6 +36,49 @@ internal spec fn undone(value: Value, conversions: [Converted]) -> Value? {
   oldest = conversions.first() else return value
   after = try undone(value, conversions[1..])
   (try oldest.backward()).outcome(try cast(after, oldest.to))
+}
+
+// Whether reading this field would take undoing a conversion that has no way back.
+pub spec fn is_one_way(stored: Field?, wanted: Field) -> Bool {
+  opaque
+
+  stored is some(field) and any at in wanted.conversions.size..field.conversions.size {
+    field.conversions[at].conversion.backward is none
+  }
+}
+
+// Whether each conversion on the way is exact, and each cast around them is a widening.
+pub spec fn is_lossless(stored: Field?, wanted: Field) -> Bool {
+  opaque
+
+  field = stored else return wanted.is_backfill_exact()
+  if field.conversions.size <= wanted.conversions.size {
+    applies_exactly(
+      wanted.conversions[field.conversions.size..],
+      field.field_type,
+      wanted.field_type,
+    )
+  } else {
+    undoes_exactly(
+      field.conversions[wanted.conversions.size..],
+      field.field_type,
+      wanted.field_type,
+    )
+  }
+}
+
+internal spec fn applies_exactly(conversions: [Converted], from: FieldType, to: FieldType) -> Bool {
+  is_widening(conversions.last()?.to else from, to) and every at, each in conversions {
+    each.conversion.forward is :exact(_)
+      and is_widening(conversions.get(at - 1)?.to else from, each.from)
+  }
+}
+
+internal spec fn undoes_exactly(conversions: [Converted], from: FieldType, to: FieldType) -> Bool {
+  is_widening(conversions.first()?.from else from, to) and every at, each in conversions {
+    each.conversion.backward is some(:exact(_))
+      and is_widening(conversions.get(at + 1)?.from else from, each.to)
+  }
 }
 
 internal proof fn forward_steps_apply(steps: [Step], conversions: [Converted], value: Value) {

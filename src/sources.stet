@@ -2,9 +2,9 @@
 
 import ./fields { Converted, Field }
 import ./plans { PlanError }
-import ./readings { applied, carried, reading, undone }
+import ./readings { applied, carried, is_lossless, is_one_way, reading, undone }
 import ./rows { Row, RowError }
-import ./steps { Step, along, is_direct, leads, route_through, through }
+import ./steps { Step, along, is_direct, is_exact, is_exact_through, leads, route_through, through }
 import ./values { Value }
 
 pub type Source =
@@ -15,20 +15,30 @@ pub type Source =
 
 // `stored` is what the stored row's layout has for the wanted field's id.
 internal fn Source.new(stored: read Field?, wanted: Field) -> Source fails PlanError {
+  claim fails == is_one_way(stored, wanted)
   claim if succeeds { result.joins(stored, wanted) }
+  claim if succeeds { result.is_exact() == is_lossless(stored, wanted) }
 
   field = stored else return :constant(wanted.backfill, wanted.is_backfill_exact())
   :stored(field.path, route_between(field, wanted))
 }
 
 fn route_between(from: Field, to: Field) -> List<Step> fails PlanError {
-  claim if succeeds { carries(result, from, to) }
+  claim fails == is_one_way(from, to)
+  claim if succeeds {
+    carries(result, from, to) and is_exact(result) == is_lossless(from, to)
+  }
 
   route_through(conversions_between(from, to), from.field_type, to.field_type)
 }
 
 // These are one field at two times, so the conversions of one begin with all those of the other.
 fn conversions_between(from: Field, to: Field) -> List<Step> fails PlanError {
+  claim fails == is_one_way(from, to)
+  claim if succeeds {
+    is_exact_through(result, from.field_type, to.field_type) == is_lossless(from, to)
+  }
+
   claim if from.conversions.size <= to.conversions.size {
     succeeds and result.size == to.conversions.size - from.conversions.size
   }

@@ -51,6 +51,7 @@ internal fn Step.keeps_null(self, value: Value) -> Bool { value is :null and @to
 internal fn route_through(conversions: [Step], from: FieldType, to: FieldType) -> List<Step> {
   claim leads(result, from, to)
   claim if conversions.is_empty() { is_direct(result, from, to) }
+  claim is_exact(result) == is_exact_through(conversions, from, to)
   claim every value: Value {
     if from.holds(value) {
       identical(along(result, value), arrival(conversions, value, to))
@@ -59,6 +60,8 @@ internal fn route_through(conversions: [Step], from: FieldType, to: FieldType) -
 
   var route = List<Step>(), reached = from
   for done, step in conversions {
+    invariant reached == (conversions.get(done - 1)?.to else from)
+    invariant is_exact(route) == is_exact_through(conversions[..done], from, reached)
     invariant every value: Value {
       if from.holds(value) {
         identical(along(route, value), through(conversions[..done], value))
@@ -107,6 +110,16 @@ internal spec fn through(conversions: [Step], value: Value) -> Value? {
 // The same again, with a cast at the end.
 internal spec fn arrival(conversions: [Step], value: Value, to: FieldType) -> Value? {
   cast(try through(conversions, value), to)
+}
+
+internal spec fn is_exact(route: [Step]) -> Bool {
+  every step in route { step.is_exact() }
+}
+
+internal spec fn is_exact_through(conversions: [Step], from: FieldType, to: FieldType) -> Bool {
+  is_widening(conversions.last()?.to else from, to) and every at, step in conversions {
+    step.is_exact() and is_widening(conversions.get(at - 1)?.to else from, step.from)
+  }
 }
 
 internal spec fn leads(route: [Step], from: FieldType, to: FieldType) -> Bool {
