@@ -2,6 +2,8 @@
 // proofs, and users can't import it. Each law returns whether its promise was kept.
 
 import ./oldrows { Change, Conversion, FieldType, Filter, History, Mapping, Plan, Row, Value }
+import ./src/casts
+import ./src/readings
 
 // A layout to read under, and the losses that are allowed there.
 pub data Target { version: Int, allow_loss: List<Text> }
@@ -115,6 +117,30 @@ pub fn no_loss_without_permission(history: History, to: Int, row: Row) -> ProofO
           or (row.get(stored.path) is some(:int(number))
             and has_digits_for(wanted.field_type, number))
       }
+    },
+  )
+}
+
+// Only a conversion or a loss that was allowed can fail a row that fits its layout.
+pub fn a_widening_fails_no_row(history: History, to: Int, row: Row) -> ProofOnly<Bool> {
+  claim if succeeds { result }
+
+  plan = history.plan(row.version, to)
+  plan.from.validate(row)
+  prove every id, wanted in plan.to.fields {
+    if plan.from.fields.get(id) is some(stored) and not stored.is_converted_to(wanted) {
+      readings.reading(row, stored, wanted) is not none
+    }
+  } by {
+    if plan.from.fields.get(id) is some(stored) {
+      casts.widening_loses_nothing(row.values[stored.path], stored.field_type, wanted.field_type)
+    }
+  }
+
+  proof_only(
+    plan.can_read(row) or any id,
+    wanted in plan.to.fields {
+      plan.from.fields.get(id) is some(stored) and stored.is_converted_to(wanted)
     },
   )
 }

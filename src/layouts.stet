@@ -93,7 +93,7 @@ pub fn Layout.decode_untagged(self, source: [u8]) -> Row fails json.Error | RowE
 
 // Fails unless the row has this layout's tag and exactly its fields, each with a value of its type.
 pub fn Layout.validate(self, row: Row) fails RowError {
-  claim if succeeds { @describes(row) }
+  claim succeeds == @describes(row)
 
   if row.version != @version { fail :wrong_layout(@version, row.version) }
   for _, field in @fields {
@@ -101,6 +101,8 @@ pub fn Layout.validate(self, row: Row) fails RowError {
     if not field.field_type.holds(value) { fail :wrong_type(field.path, field.field_type) }
   }
 
+  // The row has every field, so it has nothing else if it's the same size.
+  proof pigeonhole(@fields.entry_list(), entry => entry.value.path, row.values.keys())
   if row.values.size == @fields.size { return }
   for path, _ in row.values {
     if @id_of(path) is none { fail :unknown_field(path) }
@@ -108,9 +110,11 @@ pub fn Layout.validate(self, row: Row) fails RowError {
 }
 
 pub spec fn Layout.describes(self, row: Row) -> Bool {
-  row.version == @version and every _, field in @fields {
-    row.get(field.path) is some(value) and field.field_type.holds(value)
-  }
+  row.version == @version
+    and (every path, _ in row.values { @id_of(path) is not none })
+    and every _, field in @fields {
+      row.get(field.path) is some(value) and field.field_type.holds(value)
+    }
 }
 
 // Returns the layout that follows this one. Each change sees the paths that the one before it left.

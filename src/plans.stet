@@ -15,6 +15,7 @@ pub type Plan {
   pub readonly sources: Map<Text, Source>,
 }
   claim @sources.size == @to.fields.size
+  claim every path, _ in @sources { @to.id_of(path) is not none }
   claim every id, field in @to.fields {
     @sources.get(field.path) is some(source) and source.joins(@from.fields.get(id), field)
   }
@@ -88,6 +89,7 @@ pub spec fn Plan.loses_only(self, allowed: [Text]) -> Bool {
 
 // Returns the row as it reads under `to`.
 pub fn Plan.read(self, row: Row) -> Row fails RowError {
+  claim succeeds == @can_read(row)
   claim if succeeds {
     @from.describes(row) and @to.describes(result) and @reads_as(row, result)
   }
@@ -121,6 +123,7 @@ pub fn Plan.read(self, row: Row) -> Row fails RowError {
   var values = Map<Text, Value>()
   values.reserve(@sources.size)
   for path, source in @sources {
+    invariant every made, _ in values { @sources.has(made) }
     invariant every done, each in @sources {
       _rest.has(done) or (values.get(done) is some(value) and each.gives(row, value))
     }
@@ -129,6 +132,13 @@ pub fn Plan.read(self, row: Row) -> Row fails RowError {
   }
 
   Row { version: @to.version, values }
+}
+
+// Whether the row fits `from`, and each value that's needed has a counterpart under `to`.
+pub spec fn Plan.can_read(self, row: Row) -> Bool {
+  @from.describes(row) and every id, wanted in @to.fields {
+    readings.reading(row, @from.fields.get(id), wanted) is not none
+  }
 }
 
 pub spec fn Plan.reads_as(self, stored: Row, reading: Row) -> Bool {
