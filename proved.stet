@@ -156,9 +156,10 @@ pub fn a_translated_filter_picks_the_same_rows(
   row: Row,
 ) -> ProofOnly<Bool> {
   claim if succeeds { result }
+  claim if filter.suits(plan.to.value) and plan.can_read(row) { succeeds }
 
-  is_picked = plan.translate(filter).matches(row)
   reading = plan.read(row)
+  is_picked = plan.translate(filter).matches(row)
   proof_only(is_picked == filter.picks(reading))
 }
 

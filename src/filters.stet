@@ -5,7 +5,7 @@ import ./layouts { Layout }
 import ./plans { Plan }
 import ./rows { Row, RowError }
 import ./sources { follow }
-import ./steps { Step }
+import ./steps { Step, along }
 import ./values { FieldType }
 
 // A filter in terms of the layout that rows are read under.
@@ -41,7 +41,8 @@ pub FilterError is Shown {
 }
 
 internal fn Query.new(plan: Plan, filter: Filter) -> Query fails FilterError {
-  claim if succeeds { is_translation(result.filter, filter, plan) }
+  claim succeeds == filter.suits(plan.to.value)
+  claim if succeeds { result.translates(filter, plan) }
 
   Query { layout: plan.from, filter: translate(filter, plan) }
 }
@@ -49,6 +50,7 @@ internal fn Query.new(plan: Plan, filter: Filter) -> Query fails FilterError {
 // Converts only the fields that the filter has to test.
 pub fn Query.matches(self, row: Row) -> Bool fails RowError {
   claim if succeeds { @layout.describes(row) and result == @filter.picks(row) }
+  claim if @layout.describes(row) and @filter.can_test(row) { succeeds }
 
   @layout.validate(row)
   @filter.matches(row)
@@ -56,6 +58,7 @@ pub fn Query.matches(self, row: Row) -> Bool fails RowError {
 
 fn StoredFilter.matches(self, row: Row) -> Bool fails RowError {
   claim if succeeds { result == @picks(row) }
+  claim if @can_test(row) { succeeds }
 
   match self {
     :field(path, route, condition) => condition.accepts(follow(route, path, row))
@@ -67,6 +70,7 @@ fn StoredFilter.matches(self, row: Row) -> Bool fails RowError {
 }
 
 fn translate(filter: Filter, plan: Plan) -> StoredFilter fails FilterError {
+  claim succeeds == filter.suits(plan.to.value)
   claim if succeeds { is_translation(result, filter, plan) }
 
   match filter {
@@ -78,6 +82,7 @@ fn translate(filter: Filter, plan: Plan) -> StoredFilter fails FilterError {
 }
 
 fn translate_each(parts: [Filter], plan: Plan) -> List<StoredFilter> fails FilterError {
+  claim succeeds == every part in parts { part.suits(plan.to.value) }
   claim if succeeds { is_translation(:all_of(result), :all_of(parts), plan) }
   claim if succeeds { is_translation(:any_of(result), :any_of(parts), plan) }
 
@@ -87,6 +92,7 @@ fn translate_each(parts: [Filter], plan: Plan) -> List<StoredFilter> fails Filte
 }
 
 fn translate_field(path: Str, condition: Condition, plan: Plan) -> StoredFilter fails FilterError {
+  claim succeeds == Filter.field(path, condition).suits(plan.to.value)
   claim if succeeds { is_translation(result, :field(path, condition), plan) }
 
   id = plan.to.id_of(path) else fail :no_such_field(path)
@@ -105,6 +111,10 @@ fn all_of(parts: [StoredFilter]) -> StoredFilter {
     result.picks(row) == every part in parts { part.picks(row) }
   }
 
+  claim every row: Row {
+    if every part in parts { part.can_test(row) } { result.can_test(row) }
+  }
+
   if parts.any(part => part is :constant(false)) { return :constant(false) }
   open = parts.filter(part => part is not :constant(_))
   if open.is_empty() { :constant(true) } else { :all_of(open) }
@@ -113,6 +123,10 @@ fn all_of(parts: [StoredFilter]) -> StoredFilter {
 fn any_of(parts: [StoredFilter]) -> StoredFilter {
   claim every row: Row {
     result.picks(row) == any part in parts { part.picks(row) }
+  }
+
+  claim every row: Row {
+    if every part in parts { part.can_test(row) } { result.can_test(row) }
   }
 
   if parts.any(part => part is :constant(true)) { return :constant(true) }
@@ -137,8 +151,9 @@ pub spec fn Filter.picks(self, row: Row) -> Bool {
 
 pub spec fn StoredFilter.picks(self, row: Row) -> Bool {
   match self {
-    :field(path, route, condition) =>
-      follow(route, path, row) returns value and condition.accepts(value)
+    :field(path, route, condition) => row.get(path) is some(stored)
+      and along(route, stored) is some(value)
+      and condition.accepts(value)
     :all_of(parts) => every part in parts { part.picks(row) }
     :any_of(parts) => any part in parts { part.picks(row) }
     :negated(part) => not part.picks(row)
@@ -146,10 +161,37 @@ pub spec fn StoredFilter.picks(self, row: Row) -> Bool {
   }
 }
 
+// Whether each test is of one of the layout's fields, and makes sense for its type.
+pub spec fn Filter.suits(self, layout: Layout) -> Bool {
+  match self {
+    :field(path, condition) => layout.id_of(path) is some(id)
+      and layout.fields.get(id) is some(field)
+      and condition.suits(field.field_type)
+    :all_of(parts) | :any_of(parts) => every part in parts { part.suits(layout) }
+    :negated(part) => part.suits(layout)
+  }
+}
+
+// Whether each of the row's values that's tested gets to the end of its route.
+pub spec fn StoredFilter.can_test(self, row: Row) -> Bool {
+  match self {
+    :field(path, route, _) => row.get(path) is some(value) and along(route, value) is not none
+    :all_of(parts) | :any_of(parts) => every part in parts { part.can_test(row) }
+    :negated(part) => part.can_test(row)
+    :constant(_) => true
+  }
+}
+
+pub spec fn Query.translates(self, filter: Filter, plan: Plan) -> Bool {
+  identical(@layout, plan.from) and is_translation(@filter, filter, plan)
+}
+
 pub spec fn is_translation(translated: StoredFilter, filter: Filter, plan: Plan) -> Bool {
   every stored: Row {
     every reading: Row {
-      if plan.reads_as(stored, reading) { translated.picks(stored) == filter.picks(reading) }
+      if plan.reads_as(stored, reading) {
+        translated.can_test(stored) and translated.picks(stored) == filter.picks(reading)
+      }
     }
   }
 }

@@ -108,7 +108,8 @@ internal fn Source.value_in(self, row: Row) -> Value fails RowError {
 
 internal spec fn Source.gives(self, row: Row, value: Value) -> Bool {
   match self {
-    :stored(path, route) => follow(route, path, row) returns found and identical(found, value)
+    :stored(path, route) =>
+      row.get(path) is some(stored) and identical(along(route, stored), some(value))
     :constant(fixed, _) => identical(fixed, value)
   }
 }
@@ -133,6 +134,8 @@ internal fn follow(route: [Step], path: Str, row: Row) -> Value fails RowError {
     } else {
       along(route, stored) is none
     }
+  } else {
+    fails
   }
 
   var value = copy (row.get(path) else fail :missing_field(path))
