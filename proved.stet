@@ -163,6 +163,15 @@ pub fn a_translated_filter_picks_the_same_rows(
   proof_only(is_picked == filter.picks(reading))
 }
 
+// So the laws about a plan hold for a reader too.
+pub fn a_reader_reads_by_the_rows_plan(history: History, to: Target, row: Row) -> ProofOnly<Bool> {
+  claim result
+
+  by_plan = some(history.plan(row.version, to.version, to.allow_loss).read(row)) catch _ { none }
+  by_reader = some(history.reader(to.version, to.allow_loss).read(row)) catch _ { none }
+  proof_only(identical(by_reader, by_plan))
+}
+
 // So every stored tag names the layout that it did before.
 pub fn loading_undoes_saving(
   history: History,

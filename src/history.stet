@@ -74,10 +74,7 @@ pub fn History.plan(self, from: Int, to: Int, allow_loss: [Text] = []) -> Plan
     identical(result.from, @layouts[from]) and identical(result.to, @layouts[to])
   }
 
-  claim succeeds
-    == (@layouts.get(from) is some(stored)
-      and @layouts.get(to) is some(wanted)
-      and is_permitted(stored.value, wanted.value, allow_loss))
+  claim succeeds == @permits(from, to, allow_loss)
 
   Plan(@layout(from), @layout(to), allow_loss)
 }
@@ -143,4 +140,10 @@ spec fn replayed(lists: [List<Change>], conversions: Map<Text, Conversion>) -> L
 
 pub spec fn History.was_given(self, conversions: Map<Text, Conversion>) -> Bool {
   identical(@conversions, conversions)
+}
+
+pub spec fn History.permits(self, from: Int, to: Int, allow_loss: [Text]) -> Bool {
+  @layouts.get(from) is some(stored)
+    and @layouts.get(to) is some(wanted)
+    and is_permitted(stored.value, wanted.value, allow_loss)
 }

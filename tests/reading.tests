@@ -1,4 +1,4 @@
-import oldrows { History, Row, UnknownLayout }
+import oldrows { Filter, History, Row, RowError, UnknownLayout }
 import ./prices { price_history }
 
 fn mixed_rows(history: History) -> List<Row> {
@@ -44,4 +44,35 @@ test "a row from a layout that hasn't been recorded is refused" {
   expect price_history().reader(4).read(Row { version, values: Map() }) fails UnknownLayout {
     version,
   }
+}
+
+test "a reader knows only the layouts that were recorded before it was made" {
+  var history = price_history()
+  reader = history.reader(4)
+  history.record([])
+  expect reader.read(history.latest().row([])) fails UnknownLayout { version: 5 }
+}
+
+test "a selection fails at the first row that can't be tested" {
+  history = price_history()
+  reader = history.reader(4)
+  filter = Filter.field("cost.cents", each(:is_null, :above(:int(600))))
+  good = history.layout(1).row([("price", :text("12"))])
+  unparsed = history.layout(1).row([("price", :text("free"))])
+  damaged = Row { version: 2, values: Map() }
+  unknown = Row { version: 5, values: Map() }
+  expect reader.select([good, unparsed, damaged], filter) fails :not_converted("price", "parse", _)
+  expect reader.select([good, damaged, unknown], filter) fails :missing_field("price")
+  expect reader.select([good, unknown, unparsed], filter) fails UnknownLayout { version: 5 }
+}
+
+test "a row that can't be read fails a selection only if it's picked" {
+  var history = History()
+  history.record([:add("id", :required(:int8), :int(0)), :add("n", :required(:int64), :int(0))])
+  history.record([:retype("n", :required(:int8))])
+  reader = history.reader(2, allow_loss: ["n"])
+  small = history.layout(1).row([("id", :int(1))])
+  large = history.layout(1).row([("id", :int(2)), ("n", :int(300))])
+  expect reader.select([small, large], :field("id", :equals(:int(1)))) == [reader.read(small)]
+  expect reader.select([small, large], :field("id", :equals(:int(2)))) fails :does_not_fit("n", _)
 }
