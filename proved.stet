@@ -1,8 +1,11 @@
 // The package's promises, stated over the calls that a user makes. This file is only here for its
 // proofs, and users can't import it. Each law returns whether its promise was kept.
 
-import ./oldrows { Change, Conversion, FieldType, Filter, History, Mapping, Plan, Row, Value }
+import ./oldrows {
+  Change, Conversion, FieldId, FieldType, Filter, History, Mapping, Plan, Row, Value,
+}
 import ./src/casts
+import ./src/history { lineage_in }
 import ./src/readings
 
 // A layout to read under, and the losses that are allowed there.
@@ -15,6 +18,31 @@ pub fn renaming_keeps_data(take history: History, from: Str, to: Str, row: Row) 
   after = history.record([:rename(from, to)])
   reading = history.plan(before.version, after).read(row)
   proof_only(before.id_of(from) is none or identical(reading.get(to), row.get(from)))
+}
+
+// The same for any lists of changes, between any two layouts, in either direction.
+pub fn a_field_keeps_its_data(
+  history: History,
+  row: Row,
+  to: Target,
+  serial: Int,
+) -> ProofOnly<Bool> {
+  claim if succeeds { result }
+
+  plan = history.plan(row.version, to.version, to.allow_loss)
+  reading = plan.read(row)
+  spec stored = lineage_in(history, row.version, serial)
+  spec wanted = lineage_in(history, to.version, serial)
+  prove plan.from.fields.has(FieldId(serial)) == (stored is not none)
+  prove plan.to.fields.has(FieldId(serial)) == (wanted is not none)
+  proof_only(
+    if stored is some(then)
+        and wanted is some(now)
+        and then.conversions.size == now.conversions.size {
+      then.value_in(row) is some(value)
+        and (not now.field_type.holds(value) or identical(now.value_in(reading), some(value)))
+    }
+  )
 }
 
 // The row is of any earlier layout, which may have had another field at this path.
@@ -31,6 +59,30 @@ pub fn a_new_field_inherits_nothing(
   after = history.record([:add(path, field_type, default)])
   reading = history.plan(row.version, after, allow_loss).read(row)
   proof_only(row.version == after or identical(reading.get(path), some(default)))
+}
+
+// The same whatever else was recorded, under any layout that has the field. The row may be from
+// before the field was added, or from after it was dropped.
+pub fn a_missing_field_reads_as_its_first_default(
+  history: History,
+  row: Row,
+  to: Target,
+  serial: Int,
+) -> ProofOnly<Bool> {
+  claim if succeeds { result }
+
+  plan = history.plan(row.version, to.version, to.allow_loss)
+  reading = plan.read(row)
+  spec stored = lineage_in(history, row.version, serial)
+  spec wanted = lineage_in(history, to.version, serial)
+  prove plan.from.fields.has(FieldId(serial)) == (stored is not none)
+  prove plan.to.fields.has(FieldId(serial)) == (wanted is not none)
+  proof_only(
+    if stored is none and wanted is some(now) {
+      identical(now.value_in(reading), now.backfill())
+        and (now.is_backfill_exact() or any path in to.allow_loss { path.bytes == now.path })
+    }
+  )
 }
 
 pub fn later_changes_alter_no_plan(

@@ -1,5 +1,7 @@
 import ./casts { can_cast, cast, is_unchanged }
 import ./changes { ChangeError }
+import ./lineages { Lineage }
+import ./readings { applied, stays_exact }
 import ./steps { Conversion, Method, Step }
 import ./values { FieldType, Value }
 
@@ -37,6 +39,7 @@ internal fn Converted.backward(self) -> Step? {
 
 internal fn Field.new(path: Str, field_type: FieldType, default: Value) -> Field fails ChangeError {
   claim if succeeds { identical(result.backfill, default) }
+  claim if succeeds { result.has(Lineage.added(path, field_type, default)) }
 
   if not field_type.holds(default) { fail :unfit_default(path, default, field_type) }
   Field { path, field_type, default, backfill: default, uncast_backfill: default }
@@ -55,6 +58,11 @@ internal fn Field.with_default(self, default: Value?) -> Field fails ChangeError
 internal fn Field.retyped(self, to: FieldType) -> Field fails ChangeError {
   claim if succeeds { result.follows(self, Step { from: @field_type, to }) }
   claim if succeeds { result.descends_from(self) and not @is_converted_to(result) }
+  claim if succeeds {
+    every lineage: Lineage {
+      if @has(lineage) { result.has(lineage.retyped(to)) }
+    }
+  }
 
   if not can_cast(@field_type, to) { fail :needs_conversion(@path, @field_type, to) }
   step = Step { from: @field_type, to }
@@ -68,6 +76,11 @@ internal fn Field.converted(self, to: FieldType, name: Str, conversion: Conversi
 
   claim if succeeds { result.follows(self, Step { from: @field_type, to, method }) }
   claim if succeeds { result.descends_from(self) }
+  claim if succeeds {
+    every lineage: Lineage {
+      if @has(lineage) { result.has(lineage.converted(to, name, conversion)) }
+    }
+  }
 
   converted = Converted { name, conversion, from: @field_type, to }
   step = converted.forward()
@@ -115,6 +128,16 @@ internal spec fn Field.differs_only_in_path(self, other: Field) -> Bool {
 
 internal spec fn Field.differs_only_in_default(self, other: Field) -> Bool {
   identical(self, Field { ..other, default: @default })
+}
+
+// Whether this is as the changes say. Its backfill comes from the first default alone.
+internal spec fn Field.has(self, lineage: Lineage) -> Bool {
+  @path.bytes == lineage.path
+    and @field_type == lineage.field_type
+    and identical(@default, lineage.default)
+    and identical(@conversions[..], lineage.conversions[..])
+    and identical(some(@uncast_backfill), applied(lineage.first_default, @conversions))
+    and @is_uncast_backfill_exact == stays_exact(lineage.first_default, @conversions)
 }
 
 // Whether this could be the same field later on. Conversions are only ever added to the end, and

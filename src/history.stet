@@ -1,6 +1,7 @@
 import json { Json }
 import ./changes { Change, ChangeError }
 import ./layouts { Layout }
+import ./lineages { Lineage, lineage_of }
 import ./plans { Plan, PlanError, is_permitted }
 import ./readers { Reader }
 import ./row_json
@@ -20,6 +21,10 @@ pub type History {
   // Only the changes are saved, so they have to account for every layout.
   claim every version, layout in @layouts {
     identical(replayed(@changes[..version], @conversions), some(layout.value))
+  }
+
+  claim every version, layout in @layouts {
+    layout.agrees_with(joined(@changes[..version]), @conversions)
   }
 
   // Once a field has been dropped, its id never comes back.
@@ -137,6 +142,15 @@ spec fn replayed(lists: [List<Change>], conversions: Map<Text, Conversion>) -> L
   before = try replayed(lists[..lists.size - 1], conversions)
   if before.next(changes, conversions) returns next { next } else { none }
 }
+
+// What the changes up to a layout have made of the field whose `:add` had `serial` others before
+// it.
+pub spec fn lineage_in(history: History, version: Int, serial: Int) -> Lineage? {
+  if version < 0 or version > history.changes.size { return none }
+  lineage_of(serial, joined(history.changes[..version]), history.conversions)
+}
+
+spec fn joined(lists: [List<Change>]) -> [Change] { lists.flat_map(changes => changes) }
 
 pub spec fn History.was_given(self, conversions: Map<Text, Conversion>) -> Bool {
   identical(@conversions, conversions)

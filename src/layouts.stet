@@ -3,6 +3,7 @@
 import json
 import ./changes { Change, ChangeError }
 import ./fields { Field, FieldId }
+import ./lineages { Lineage, Past, is_add, lineage_of }
 import ./paths
 import ./row_json
 import ./rows { Row, RowError }
@@ -125,13 +126,23 @@ internal fn Layout.next(self, changes: [Change], conversions: Map<Text, Conversi
   }
 
   claim if succeeds and changes is [change] { result.results_from(change, self) }
+  claim if succeeds { result.continues(self, changes, conversions) }
 
   var next = Layout { ..self, version: @version + 1 }
   for at, change in changes {
     // The first change is applied to this layout's own fields.
     invariant at != 0 or identical(next, Layout { ..self, version: next.version })
+    invariant next.continues(self, changes[..at], conversions)
 
+    spec before = next
     next.apply(change, conversions)
+    prove every past: Past {
+      if @agrees_with(past.changes, conversions) {
+        next.agrees_with(past.changes + changes[..at + 1], conversions)
+      }
+    } by {
+      one_change_keeps_agreement(before, next, past.changes + changes[..at], change, conversions)
+    }
   }
 
   next
@@ -151,6 +162,8 @@ internal spec fn Layout.descends_from(self, earlier: Layout) -> Bool {
 fn Layout.apply(edit self, change: Change, conversions: Map<Text, Conversion>) fails ChangeError {
   claim if succeeds { @version == old @version and @descends_from(old self) }
   claim if succeeds { @results_from(change, old self) }
+  claim if succeeds { @carries_lineages(old self, change, conversions) }
+  claim if succeeds { @adds_only(change, old self) }
 
   match change {
     :add(path, field_type, default) => @add(path, field_type, default)
@@ -179,6 +192,95 @@ internal spec fn Layout.results_from(self, change: Change, before: Layout) -> Bo
       @fields.has(id) and @fields[id].differs_only_in_default(field)
     }
     :drop(_) | :retype(_, _) | :convert(_, _, _) => true
+  }
+}
+
+// Whether this has just the fields that those changes leave, each as they leave it.
+internal spec fn Layout.agrees_with(
+  self,
+  past: [Change],
+  conversions: Map<Text, Conversion>,
+) -> Bool {
+  @fields_ever_added == past.count(is_add)
+    and every id: FieldId { @has(id, lineage_of(Int(id), past, conversions)) }
+}
+
+spec fn Layout.has(self, id: FieldId, lineage: Lineage?) -> Bool {
+  if @fields.get(id) is some(field) {
+    lineage is some(told) and field.has(told)
+  } else {
+    lineage is none
+  }
+}
+
+internal spec fn Layout.continues(
+  self,
+  before: Layout,
+  changes: [Change],
+  conversions: Map<Text, Conversion>,
+) -> Bool {
+  every past: Past {
+    if before.agrees_with(past.changes, conversions) {
+      @agrees_with(past.changes + changes, conversions)
+    }
+  }
+}
+
+spec fn Layout.carries_lineages(
+  self,
+  before: Layout,
+  change: Change,
+  conversions: Map<Text, Conversion>,
+) -> Bool {
+  every id, field in before.fields {
+    every lineage: Lineage {
+      if field.has(lineage) { @has(id, lineage.after(change, conversions)) }
+    }
+  }
+}
+
+spec fn Layout.adds_only(self, change: Change, before: Layout) -> Bool {
+  if change is :add(path, field_type, default) {
+    @fields_ever_added == before.fields_ever_added + 1
+      and @has(FieldId(before.fields_ever_added), Lineage.added(path, field_type, default))
+  } else {
+    @fields_ever_added == before.fields_ever_added
+  }
+}
+
+proof fn one_change_keeps_agreement(
+  before: Layout,
+  after: Layout,
+  past: [Change],
+  change: Change,
+  conversions: Map<Text, Conversion>,
+) {
+  require before.agrees_with(past, conversions), after.descends_from(before)
+  require after.carries_lineages(before, change, conversions), after.adds_only(change, before)
+
+  claim after.agrees_with(past + [change], conversions)
+
+  prove identical((past + [change])[..past.size], past)
+  prove every id: FieldId {
+    after.has(id, lineage_of(Int(id), past + [change], conversions))
+  } by {
+    prove before.has(id, lineage_of(Int(id), past, conversions))
+    if lineage_of(Int(id), past, conversions) is some(lineage) {
+      prove Int(id) < past.count(is_add)
+      prove after.has(id, lineage.after(change, conversions))
+      prove identical(
+        lineage_of(Int(id), past + [change], conversions),
+        lineage.after(change, conversions),
+      )
+    } else if change is :add(path, field_type, default) and Int(id) == past.count(is_add) {
+      prove identical(
+        lineage_of(Int(id), past + [change], conversions),
+        some(Lineage.added(path, field_type, default)),
+      )
+    } else {
+      prove not after.fields.has(id)
+      prove lineage_of(Int(id), past + [change], conversions) is none
+    }
   }
 }
 

@@ -1,6 +1,6 @@
 // What a stored value should read as, for the claims. None of this knows about plans or routes.
 
-import ./casts { cast, is_widening }
+import ./casts { cast, is_unchanged, is_widening }
 import ./fields { Converted, Field }
 import ./rows { Row }
 import ./steps { Step, through }
@@ -29,6 +29,17 @@ internal spec fn applied(value: Value, conversions: [Converted]) -> Value? {
   newest = conversions.last() else return value
   before = try applied(value, conversions[..conversions.size - 1])
   newest.forward().outcome(try cast(before, newest.from))
+}
+
+// Whether this one value gets through the conversions with no rounding, and no lossy function.
+internal spec fn stays_exact(value: Value, conversions: [Converted]) -> Bool {
+  newest = conversions.last() else return true
+  older = conversions[..conversions.size - 1]
+  stays_exact(value, older)
+    and applied(value, older) is some(before)
+    and cast(before, newest.from) is some(given)
+    and is_unchanged(before, given)
+    and (newest.conversion.forward is :exact(_) or (given is :null and newest.to is :optional(_)))
 }
 
 // The oldest conversion is undone last.
