@@ -23,8 +23,12 @@ table Number | kind: Kind {
 // A u8 picks one of the columns, and an i8 is a fact.
 type Edit = add(Place, Number, i8) | rename(Place, Place) | drop(Place) | alter(u8, Alteration)
 
+// How many lists are recorded after an edit. With 0 its list goes on, and with 2 an empty one
+// follows.
+type ListCount = Int where 0 <= it <= 2
+
 // The tests try every pair of layouts, so their time grows with the cube of this size.
-type Edits = List<Edit> where it.size <= 40
+type Edits = List<(Edit, ListCount)> where it.size <= 40
 
 // Negating and shifting don't commute, so they show whether conversions run in the right order.
 type Alteration = move(Place) | set_default(i8) | retype(Number) | negate | shift
@@ -160,24 +164,33 @@ fn World.write_row(edit self, columns: [Column]) {
   @written.push(Written { row: @history.latest().row(given), facts })
 }
 
-fn World.new(edits: [Edit]) -> World {
+fn World.record(edit self, changes: [Change], columns: [Column]) {
+  expect @history.record(changes) == @layouts.size
+  @write_row(columns)
+  @layouts.push(columns)
+}
+
+fn World.new(edits: Edits) -> World {
   var world = World { history: History(conversions()), layouts: [[]] }
-  start: List<Edit> = [:add(:a_in_a, :short, 1), :add(:b, :double, 2)]
-  for serial, step in start + edits {
-    before = copy world.layouts[world.layouts.size - 1]
-    if before.is_empty() and step is :alter(_, _) { continue }
-    var columns = copy before
-    change = apply(edit columns, step, serial)
-    if is_allowed(step, before, columns) {
-      expect world.history.record([change]) == world.layouts.size
-      world.write_row(columns)
-      world.layouts.push(columns)
+  var columns = List<Column>(), pending = List<Change>()
+  start: Edits = [(:add(:a_in_a, :short, 1), 1), (:add(:b, :double, 2), 1)]
+  for serial, (step, list_count) in start + edits {
+    if columns.is_empty() and step is :alter(_, _) { continue }
+    var after = copy columns
+    change = apply(edit after, step, serial)
+    if is_allowed(step, columns, after) {
+      columns = after
+      pending.push(change)
+      for _ in 0..list_count { world.record(replace(edit pending, []), columns) }
     } else {
-      expect world.history.record([change]) fails ChangeError.path_taken(_, _)
+      before = copy world.history
+      expect world.history.record(pending + [change]) fails ChangeError.path_taken(_, _)
         | ChangeError.no_such_field(_)
+      expect world.history == before
     }
   }
 
+  if not pending.is_empty() { world.record(pending, columns) }
   world
 }
 
@@ -194,9 +207,7 @@ test "every row reads under every layout as the model says" (edits: Edits) {
 
 test "a history that's saved comes back the same" (edits: Edits) {
   history = World(edits).history
-  back = History.decode(history.encode(), conversions())
-  expect back.changes == history.changes and back.layouts.size == history.layouts.size
-  expect back.latest().fields.keys() == history.latest().fields.keys()
+  expect History.decode(history.encode(), conversions()) == history
 }
 
 // A u8 picks one of the columns.
