@@ -17,3 +17,17 @@ expect Condition.is_null.accepts(:null) and not Condition.is_null.accepts(:text(
 expect Condition.starts_with("Os").accepts(:text("Oslo"))
 expect not Condition.starts_with("lo").accepts(:text("Oslo"))
 expect not Condition.one_of([]).accepts(:int(1))
+
+test "a condition suits just the kinds that it can be true of" {
+  kind = each(Kind.all)
+  field_type = each(FieldType.required(kind), FieldType.optional(kind))
+  is_number = kind is not :bool | :text
+  expect Condition.is_null.suits(field_type)
+  expect Condition.equals(:bool(true)).suits(field_type) == (kind is :bool)
+  expect Condition.at_least(:text("a")).suits(field_type) == (kind is :text)
+  expect Condition.starts_with("a").suits(field_type) == (kind is :text)
+  expect Condition.one_of([:int(300), :float(0.5)]).suits(field_type) == is_number
+  expect not Condition.below(:null).suits(field_type)
+}
+
+expect Condition.one_of([]).suits(:required(each(Kind.all)))

@@ -69,6 +69,28 @@ test "nothing in a stored row is silently dropped or rounded to fit" {
   expect decoded(each(`{"home":3}`, `{"age":1,"age":2}`, "[]", "")) fails json.Error { .. }
 }
 
+test "a zero keeps its sign" {
+  var history = History()
+  history.record([:add("n", :required(each(:float32, :float64)), :float(-0.0))])
+  back = history.decode_row(history.encode_row(history.latest().row([])))
+  expect back.get("n") is some(:float(zero)) and zero.bits() == 1 << 63
+}
+
+test "a name that only starts like a field's isn't its group" {
+  var history = people()
+  history.record([:add("homepage", :optional(:text), :text("none yet"))])
+  expect history.latest().decode_untagged(`{"home":null}`).get("homepage") == :text("none yet")
+  expect decoded(each(`{"ho":null}`, `{"ho":{}}`)) fails RowError.unknown_field("ho")
+}
+
+test "a row that doesn't fit its layout isn't written" {
+  history = people()
+  var row = history.layout(1).row([])
+  expect history.layout(2).encode_untagged(row) fails :wrong_layout(2, 1)
+  row.values["nickname"] = :text("Al")
+  expect history.encode_row(row) fails RowError.unknown_field("nickname")
+}
+
 test "a stored row needs a tag that the history knows" {
   expect people().decode_row(`{"layout":3,"row":{}}`) fails UnknownLayout { version: 3 }
   expect people().decode_row(each(`{"row":{}}`, `{"layout":1}`)) fails json.Error { .. }

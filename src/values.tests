@@ -27,6 +27,32 @@ test "an integer and a float are compared exactly" {
   expect order(:int(Int.min_value()), :float(-F64.infinity())) == :greater
 }
 
+test "any two numbers compare as their places on a ladder do" {
+  rungs: List<List<Value>> = [
+    [:float(-F64.infinity())],
+    [:float(-1e19)],
+    [:int(Int.min_value()), :float(-9_223_372_036_854_775_808.0)],
+    [:int(-3), :float(-3.0)],
+    [:float(-2.5)],
+    [:int(0), :float(0.0), :float(-0.0)],
+    [:float(1e-300)],
+    [:int(1 << 53), :float(9_007_199_254_740_992.0)],
+    [:int((1 << 53) + 1)],
+    [:int(Int.max_value())],
+    [:float(9_223_372_036_854_775_808.0)],
+    [:float(F64.infinity())],
+  ]
+
+  low = each(0..rungs.size)
+  high = each(low..rungs.size)
+  for a in rungs[low] {
+    for b in rungs[high] {
+      expect order(a, b) == if low == high { Order.same } else { Order.less }
+      expect order(b, a) == if low == high { Order.same } else { Order.greater }
+    }
+  }
+}
+
 test "a null or a NaN has no order" (other: Value) {
   odd = each(Value.null, Value.float(F64.nan()))
   expect order(odd, other) is none and order(other, odd) is none
