@@ -86,9 +86,7 @@ fn translate_each(parts: [Filter], plan: Plan) -> List<StoredFilter> fails Filte
   claim if succeeds { is_translation(:all_of(result), :all_of(parts), plan) }
   claim if succeeds { is_translation(:any_of(result), :any_of(parts), plan) }
 
-  translated = parts.map(part => translate(part, plan))
-  prove every at, part in parts { is_translation(translated[at], part, plan) }
-  translated
+  parts.map(part => translate(part, plan))
 }
 
 fn translate_field(path: Str, condition: Condition, plan: Plan) -> StoredFilter fails FilterError {

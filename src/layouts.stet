@@ -132,6 +132,8 @@ internal fn Layout.next(self, changes: [Change], conversions: Map<Text, Conversi
   for at, change in changes {
     // The first change is applied to this layout's own fields.
     invariant at != 0 or identical(next, Layout { ..self, version: next.version })
+
+    // The layout so far is what the changes so far say that it is.
     invariant next.continues(self, changes[..at], conversions)
 
     spec before = next
@@ -259,29 +261,6 @@ proof fn one_change_keeps_agreement(
   require after.carries_lineages(before, change, conversions), after.adds_only(change, before)
 
   claim after.agrees_with(past + [change], conversions)
-
-  prove identical((past + [change])[..past.size], past)
-  prove every id: FieldId {
-    after.has(id, lineage_of(Int(id), past + [change], conversions))
-  } by {
-    prove before.has(id, lineage_of(Int(id), past, conversions))
-    if lineage_of(Int(id), past, conversions) is some(lineage) {
-      prove Int(id) < past.count(is_add)
-      prove after.has(id, lineage.after(change, conversions))
-      prove identical(
-        lineage_of(Int(id), past + [change], conversions),
-        lineage.after(change, conversions),
-      )
-    } else if change is :add(path, field_type, default) and Int(id) == past.count(is_add) {
-      prove identical(
-        lineage_of(Int(id), past + [change], conversions),
-        some(Lineage.added(path, field_type, default)),
-      )
-    } else {
-      prove not after.fields.has(id)
-      prove lineage_of(Int(id), past + [change], conversions) is none
-    }
-  }
 }
 
 fn Layout.add(edit self, path: Str, field_type: FieldType, default: Value) fails ChangeError {

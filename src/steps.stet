@@ -70,12 +70,6 @@ internal fn route_through(conversions: [Step], from: FieldType, to: FieldType) -
     }
 
     if reached != step.from { route.push(Step { from: reached, to: step.from }) }
-    prove every value: Value {
-      if from.holds(value) {
-        identical(along(route, value), arrival(conversions[..done], value, step.from))
-      }
-    }
-
     route.push(step)
     reached = step.to
   }
