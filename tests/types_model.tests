@@ -373,8 +373,7 @@ fn World.reading(self, row: Row, to: Int) -> Row? {
   Row { version: to, values }
 }
 
-test "a plan is refused exactly when the model says" (story: Story) {
-  world = World(story)
+fn expect_same_refusals(world: World) {
   allowances: List<List<Text>> = [[], ["a"], ["b"], ["a", "b"]]
   for to in 1..world.layouts.size {
     for from in 0..world.layouts.size {
@@ -394,8 +393,7 @@ test "a plan is refused exactly when the model says" (story: Story) {
   }
 }
 
-test "a row is read, rounded or refused as the model says" (story: Story, pick: u8) {
-  world = World(story)
+fn expect_same_readings(world: World, pick: Int) {
   rows = List.filled_by(world.layouts.size, version => world.row(version, pick + version))
   for to, columns in world.layouts {
     reader = world.history.reader(to, allow_loss: columns.map(column => column.path))
@@ -407,6 +405,29 @@ test "a row is read, rounded or refused as the model says" (story: Story, pick: 
       } else {
         expect reader.read(row) fails :does_not_fit(_, _) | :not_converted(_, _, _)
       }
+    }
+  }
+}
+
+test "a plan is refused exactly when the model says" (story: Story) {
+  expect_same_refusals(World(story))
+}
+
+test "a row is read, rounded or refused as the model says" (story: Story, pick: u8) {
+  expect_same_readings(World(story), pick)
+}
+
+// A drawn story seldom has one particular default go through one particular pair of types.
+test "the model agrees on each default, from each type to each other" {
+  types = Kind.all.flat_map(kind => [FieldType.required(kind), FieldType.optional(kind)])
+  from = each(types)
+  for to in types {
+    actions: List<Action> = [:retype(to), :convert(to, :exact, :exact), :retype(from)]
+    edits = actions.map(action => Edit { column: 0, action, shares_its_list: false })
+    for pick in 0..values_of(from).size {
+      world = World(Story { first: from, second: to, pick: u8(pick), edits })
+      expect_same_refusals(world)
+      expect_same_readings(world, pick)
     }
   }
 }
