@@ -30,10 +30,16 @@ pub type Field {
 internal data Converted { name: Text, conversion: Conversion, from: FieldType, to: FieldType }
 
 internal fn Converted.forward(self) -> Step {
+  claim result.method is :conversion(_, mapping) and identical(mapping, @conversion.forward)
+
   Step { from: @from, to: @to, method: :conversion(@name, @conversion.forward) }
 }
 
 internal fn Converted.backward(self) -> Step? {
+  claim if result is some(step) {
+    step.method is :conversion(_, mapping) and identical(some(mapping), @conversion.backward)
+  }
+
   Step { from: @to, to: @from, method: :conversion(@name, try @conversion.backward) }
 }
 

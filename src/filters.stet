@@ -50,6 +50,7 @@ internal fn Query.new(plan: Plan, filter: Filter) -> Query fails FilterError {
 // Converts only the fields that the filter has to test.
 pub fn Query.matches(self, row: Row) -> Bool fails RowError {
   claim if succeeds { @layout.describes(row) and result == @filter.picks(row) }
+  claim if succeeds { @filter.is_settled_by(row) }
   claim if @layout.describes(row) and @filter.can_test(row) { succeeds }
 
   @layout.validate(row)
@@ -57,7 +58,7 @@ pub fn Query.matches(self, row: Row) -> Bool fails RowError {
 }
 
 fn StoredFilter.matches(self, row: Row) -> Bool fails RowError {
-  claim if succeeds { result == @picks(row) }
+  claim if succeeds { result == @picks(row) and @is_settled_by(row) }
   claim if @can_test(row) { succeeds }
 
   match self {
@@ -177,6 +178,18 @@ pub spec fn StoredFilter.can_test(self, row: Row) -> Bool {
     :all_of(parts) | :any_of(parts) => every part in parts { part.can_test(row) }
     :negated(part) => part.can_test(row)
     :constant(_) => true
+  }
+}
+
+// Whether the answer follows from just those values that do.
+pub spec fn StoredFilter.is_settled_by(self, row: Row) -> Bool {
+  match self {
+    :field(_, _, _) | :constant(_) => @can_test(row)
+    :all_of(parts) => (every part in parts { part.is_settled_by(row) })
+      or any part in parts { part.is_settled_by(row) and not part.picks(row) }
+    :any_of(parts) => (every part in parts { part.is_settled_by(row) })
+      or any part in parts { part.is_settled_by(row) and part.picks(row) }
+    :negated(part) => part.is_settled_by(row)
   }
 }
 

@@ -23,6 +23,7 @@ pub type History {
     identical(replayed(@changes[..version], @conversions), some(layout.value))
   }
 
+  // Each field is as the changes say, when they're followed by name.
   claim every version, layout in @layouts {
     layout.agrees_with(joined(@changes[..version]), @conversions)
   }
@@ -44,11 +45,14 @@ pub UnknownLayout is Shown {
 
 // A `:convert` change names one of these conversions.
 pub fn History.new(take conversions: Map<Text, Conversion> = Map()) -> History {
+  claim result.changes.is_empty() and result.was_given(old conversions)
+
   History { layouts: [Frozen.of(Layout.empty())], conversions }
 }
 
 // Applies the changes in order to the latest layout, and returns the new layout's version.
 pub fn History.record(edit self, changes: [Change]) -> ignorable Int fails ChangeError {
+  claim @was_given(old @conversions)
   claim if fails { identical(self, old self) }
   claim if succeeds {
     result == @layouts.size - 1 and identical(@layouts[..result], old @layouts)
@@ -143,8 +147,7 @@ spec fn replayed(lists: [List<Change>], conversions: Map<Text, Conversion>) -> L
   if before.next(changes, conversions) returns next { next } else { none }
 }
 
-// What the changes up to a layout have made of the field whose `:add` had `serial` others before
-// it.
+// What the changes up to a layout have made of a field. Serial 0 is that of the first `:add`.
 pub spec fn lineage_in(history: History, version: Int, serial: Int) -> Lineage? {
   if version < 0 or version > history.changes.size { return none }
   lineage_of(serial, joined(history.changes[..version]), history.conversions)

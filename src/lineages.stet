@@ -5,11 +5,11 @@ import ./casts { cast, is_unchanged }
 import ./changes { Change }
 import ./fields { Converted }
 import ./readings { applied, stays_exact }
+import ./rows { Row }
 import ./steps { Conversion }
 import ./values { FieldType, Value }
-import ./rows { Row }
 
-// Every change up to some point, in one list.
+// Every change up to some point, in one list. As a spec type, it has no limit on its size.
 internal spec data Past { changes: List<Change> }
 
 pub spec data Lineage {

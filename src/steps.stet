@@ -78,6 +78,8 @@ internal fn route_through(conversions: [Step], from: FieldType, to: FieldType) -
   route
 }
 
+// What steps and routes mean, for the claims.
+
 internal spec fn Step.outcome(self, value: Value) -> Value? {
   :conversion(_, mapping) = @method else return cast(value, @to)
   if value is :null and @to is :optional(_) { return value }
