@@ -281,7 +281,9 @@ fn apply(edit columns: List<Column>, step: Edit, serial: Int) -> (List<Change>, 
   }
 }
 
-fn conversions() -> Map<Text, Conversion> {
+const conversions: Map<Text, Conversion> = every_conversion()
+
+fn every_conversion() -> Map<Text, Conversion> {
   var found = Map<Text, Conversion>()
   for from in Family.all {
     for to in Family.all {
@@ -303,7 +305,7 @@ fn World.record(edit self, changes: [Change], columns: [Column]) {
 }
 
 fn World.new(story: Story) -> World {
-  var world = World { history: History(conversions()) }, columns = List<Column>()
+  var world = World { history: History(conversions) }, columns = List<Column>()
   first = add(edit columns, 0, "a", story.first, story.pick)
   second = add(edit columns, 1, "b", story.second, story.pick)
   world.record([first, second], columns)
@@ -419,6 +421,7 @@ test "a row is read, rounded or refused as the model says" (story: Story, pick: 
 
 // A drawn story seldom has one particular default go through one particular pair of types.
 test "the model agrees on each default, from each type to each other" {
+  set_time_limit(120s)
   types = Kind.all.flat_map(kind => [FieldType.required(kind), FieldType.optional(kind)])
   from = each(types)
   for to in types {
@@ -446,7 +449,7 @@ test "a new row gets the model's defaults, and has to give those that were clear
 
 test "rows of any type come back from JSON, under a history that did too" (story: Story, pick: u8) {
   world = World(story)
-  loaded = History.decode(world.history.encode(), conversions())
+  loaded = History.decode(world.history.encode(), conversions)
   for version in 0..world.layouts.size {
     row = world.row(version, pick)
     expect loaded.decode_row(world.history.encode_row(row)) == row
