@@ -10,6 +10,9 @@
   that the field was added with. That's why every field needs one, even in the first layout.
 - **Does allowing a loss cover a value that doesn't fit at all?** No. A number that's out of range,
   or a null for a required field, fails that row.
+- **Should rounding the default for new rows need permission?** It doesn't, since no stored value is
+  harmed. A default of 0.5 that went to int8 and back stays 0, though rows that lack the field read
+  as 0.5 again.
 
 ## Rules that must always hold
 1. A field that's renamed or nested keeps its data.
@@ -19,9 +22,11 @@
 5. A translated filter picks exactly the old rows that the filter would pick once they were read.
 6. A row that I'm given fits the layout that I asked for.
 7. A list of changes is recorded whole or not at all.
+8. A stored tag names the same layout after I save and load the history.
 
 ## Other rules
-- Layout 0 has no fields. Changing just a default makes a new layout too.
+- Layout 0 has no fields. Changing just a default makes a new layout too, and so does an empty list.
+- A default that was cleared stays cleared through a change of type or a conversion.
 - A tag is only a number, so a row of another history is refused only if its fields don't fit.
 - A name can't be empty or have a dot, and can't be both a field and a group. Case matters.
 - A group exists only while it has a field. Renaming one onto another merges them, if nothing clashes.
@@ -41,5 +46,7 @@
   Comparing a field with a null, or a number with a text, is refused. Texts are ordered by their bytes.
 - In JSON, a field that's left out gets the default of the row's own layout, a null group has a null
   in each field, and an unknown name is refused. A float field takes its nearest value to the number.
+- In JSON, an integer field takes 41.0 as 41, but refuses that spelling of an integer above 2^53. Half
+  of a surrogate pair in a text is read as U+FFFD.
 - In JSON, NaN and the infinities are in quotes. A dotted name stands for a nested field, which is
   how one is written past 4,096 levels. Objects that nest deeper than that aren't read.

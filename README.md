@@ -84,25 +84,60 @@ On one core, [bench/main.stet](bench/main.stet) reads a million rows of ten fiel
 and makes a reader for 1,000 layouts of 1,000 fields in about 0.2 s.
 
 ## What's proved
-These hold for every history and row, whenever the calls succeed. [proved.stet](proved.stet) states
-most of them.
-- A field keeps its data when it's renamed or nested. Across any changes, a stored value reads as
-  itself if it fits the field's new type and no conversion came between.
-- A new field reads as the default it was added with in every earlier row, whatever used to have its
-  name. A dropped field's identity is never used again.
-- Recording changes alters no earlier layout or plan, and an old row reads the same before and after
-  a `:set_default`.
-- Without `allow_loss`, a value that goes through no conversion is unchanged, unless it's an integer
-  that's read as a float with enough digits for it. That the float equals it is only tested.
-- A translated filter picks a stored row exactly if the filter picks that row once it's read. The
-  comparisons themselves are only tested.
-- A row that a plan reads has its new layout's tag, and a value of the right type for each field.
-- A refused list of changes leaves the history as it was.
+These hold for every history and row, between any two layouts, in either direction.
+[proved.stet](proved.stet) has the main laws. They rest on [src/lineages.stet](src/lineages.stet),
+which says what each change means, and [src/readings.stet](src/readings.stet), which says what a value
+should read as.
 
-**Only tested:** that good changes, rows and filters are accepted; that the right conversions run in
-the right order, on rows and on defaults; that a lossy conversion or a rounded default is refused;
-how numbers round; the reader; and JSON. [tests/model.tests](tests/model.tests) compares random
-histories with a plain model, between every pair of their layouts.
+**Histories**
+- Each layout has just the fields that the changes before it leave, with the paths, types and
+  defaults that they give them. A dropped field's identity is never used again.
+- Recording changes alters no earlier layout or plan. A refused list leaves the history as it was.
+- A history that's saved, and loaded with the same conversions, comes back identical, so each stored
+  tag names the layout that it did.
+- A cleared default stays cleared until a `:set_default`. A row that `layout.row` makes has the values
+  that it was given and the layout's defaults for the rest, so it can't leave that field out.
+
+**Reading**
+- A field keeps its data when it's renamed or nested. A stored value reads as itself if it fits the
+  field's new type and no conversion came between. Otherwise it goes through each conversion between
+  the two layouts, in order, or is taken back through them in reverse.
+- A row that lacks a field reads as the default that the field was added with, converted and cast to
+  its type. Neither a later default nor what used to have its name makes any difference.
+- A row reads the same under two layouts in each field that has the same type in both, and wasn't
+  converted between them.
+- A plan between recorded layouts is refused exactly if it needs a conversion undone that has no way
+  back, if `allow_loss` has an unknown path, or if a field that isn't listed there may lose precision.
+  That means a narrowing or a `:lossy` conversion, or for rows that lack the field, a first default
+  that was rounded or went through one.
+- Without `allow_loss`, a value that goes through no conversion never fails its row. It's unchanged,
+  unless it's an integer that's read as a float with enough digits for it.
+- A plan reads a row exactly if the row fits the plan's `from`, and each value that's needed has a
+  counterpart. The result has the new layout's tag and just its fields, each with a value of its type.
+
+**Filters and readers**
+- A filter is accepted exactly if each test is of one of the layout's fields, and suits its type.
+  Once translated, it answers for every row that can be read, as the filter would once the row is
+  read. No answer rests on a value that couldn't be converted.
+- `reader.read` gives what the plan from the row's layout does, and fails if that does.
+- `reader.select` gives the rows that reading and then filtering would, in their order. With a filter
+  that's accepted, it fails exactly if some row can't be tested, or is picked and can't be read.
+
+**Where the proofs stop.** They say nothing of a call that panics or never ends, as your conversion
+might. They say when a call fails, but not with which error. And they use the code's own helpers for
+the first item below.
+
+**Only tested:**
+- Which values a type holds, how numbers round, how values compare, and which conditions suit a type.
+  That includes that an integer equals the float that it's widened to, that a rounded default is
+  noticed, and that no harmless change of type counts as a narrowing.
+- Which changes `record` accepts, and that `layout.row` accepts good values.
+- Which error is reported, such as that of the first bad row in `select`.
+- Rows as JSON, and that a saved history's spelling stays the same.
+
+[tests/model.tests](tests/model.tests) compares random histories of names and groups with a plain
+model, between every pair of their layouts. [tests/types_model.tests](tests/types_model.tests) does the
+same for types, conversions, defaults and refusals.
 
 **Checked at run time:** that a stored row fits the layout in its tag, and that a conversion returns
 a value of its type. That a conversion is `:exact` is taken on your word.
