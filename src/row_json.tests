@@ -69,6 +69,17 @@ test "nothing in a stored row is silently dropped or rounded to fit" {
   expect decoded(each(`{"home":3}`, `{"age":1,"age":2}`, "[]", "")) fails json.Error { .. }
 }
 
+test "a large integer has to be spelled as one" {
+  var history = History()
+  history.record([:add("n", :required(:int64), :int(0))])
+  number = each((1 << 53) + 1, (1 << 53) + 2, 1 << 60)
+  start = `{"n":` + "{number}"
+  expect history.latest().decode_untagged(start + "}").get("n") == :int(number)
+  expect history.latest().decode_untagged(start + ".0}") fails RowError.wrong_type("n", _)
+}
+
+expect decoded(`{"home.city":"\ud800"}`) == decoded(`{"home.city":"\ufffd"}`)
+
 test "a zero keeps its sign" {
   var history = History()
   history.record([:add("n", :required(each(:float32, :float64)), :float(-0.0))])
