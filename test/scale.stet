@@ -1,0 +1,38 @@
+// Runs large inputs under limits on time and memory. Each is well within them if its cost grows in
+// step with its size, and far over if it grows with the square. A test can't do this, since its
+// clock is simulated.
+
+import oldrows { Filter, History }
+import tasks
+
+const limits = tasks.Limits { cpu: :total(5s), memory: 256 << 20 }
+
+// Each case returns whether it got the right answer.
+
+fn filter_built_one_test_at_a_time() -> Bool {
+  var history = History()
+  history.record([:add("id", :required(:int64), :int(0))])
+  var filter = Filter.any_of([])
+  for id in 0..30_000 { filter = :any_of([filter, :field("id", :equals(:int(id)))]) }
+
+  rows = [7, -1].map(id => history.latest().row([("id", :int(id))]))
+  history.reader(1).select(rows, filter) == [rows[0]]
+}
+
+fn passes<E: Copy + Shown>(title: Str, case: concurrent fn() -> Bool fails E) -> Bool {
+  start = Clock.monotonic()
+  is_right = tasks.isolated(limits, () => case()) catch problem {
+    Console.print("FAILED {title}: {problem}")
+    return false
+  }
+
+  verdict = if is_right { "ok" } else { "WRONG" }
+  Console.print("{verdict} {title}: {(Clock.monotonic() - start).ms()} ms")
+  is_right
+}
+
+fn main() -> u8 {
+  var results = List<Bool>()
+  results.push(passes("a filter built one test at a time", filter_built_one_test_at_a_time))
+  if results.has(false) { 1 } else { 0 }
+}
