@@ -19,6 +19,31 @@ fn filter_built_one_test_at_a_time() -> Bool {
   history.reader(1).select(rows, filter) == [rows[0]]
 }
 
+// The ways to put a filter inside another that leave its answer alone.
+type Wrapping = first_of_all | last_of_all | first_of_any | last_of_any | negated_twice
+
+fn Wrapping.around(self, take inner: Filter, never_true: Filter) -> Filter {
+  match self {
+    :first_of_all => :all_of([inner, :negated(never_true)])
+    :last_of_all => :all_of([:negated(never_true), inner])
+    :first_of_any => :any_of([inner, never_true])
+    :last_of_any => :any_of([never_true, inner])
+    :negated_twice => :negated(:negated(inner))
+  }
+}
+
+// The tests of "n" are folded away for layout 1, and kept for layout 2.
+fn deep_filter(wrapping: Wrapping) -> Bool {
+  var history = History()
+  history.record([:add("id", :required(:int64), :int(0))])
+  history.record([:add("n", :required(:int64), :int(0))])
+  var filter = Filter.field("id", :equals(:int(0)))
+  for _ in 0..30_000 { filter = wrapping.around(filter, :field("n", :is_null)) }
+
+  rows = [1, 2].map(version => history.layout(version).row([]))
+  history.reader(2).select(rows, filter).size == 2
+}
+
 fn passes<E: Copy + Shown>(title: Str, case: concurrent fn() -> Bool fails E) -> Bool {
   start = Clock.monotonic()
   is_right = tasks.isolated(limits, () => case()) catch problem {
@@ -34,5 +59,9 @@ fn passes<E: Copy + Shown>(title: Str, case: concurrent fn() -> Bool fails E) ->
 fn main() -> u8 {
   var results = List<Bool>()
   results.push(passes("a filter built one test at a time", filter_built_one_test_at_a_time))
+  for wrapping in Wrapping.all {
+    results.push(passes("a deep filter, {wrapping}", () => deep_filter(wrapping)))
+  }
+
   if results.has(false) { 1 } else { 0 }
 }
