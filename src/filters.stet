@@ -105,32 +105,32 @@ fn translate_field(path: Str, condition: Condition, plan: Plan) -> StoredFilter 
 
 // These three fold constants away, so that a caller can see when to skip a whole layout's rows.
 
-fn all_of(parts: [StoredFilter]) -> StoredFilter {
+fn all_of(take parts: List<StoredFilter>) -> StoredFilter {
   claim every row: Row {
-    result.picks(row) == every part in parts { part.picks(row) }
+    result.picks(row) == every part in old parts { part.picks(row) }
   }
 
   claim every row: Row {
-    if every part in parts { part.can_test(row) } { result.can_test(row) }
+    if every part in old parts { part.can_test(row) } { result.can_test(row) }
   }
 
   if parts.any(part => part is :constant(false)) { return :constant(false) }
-  open = parts.filter(part => part is not :constant(_))
-  if open.is_empty() { :constant(true) } else { :all_of(open) }
+  parts.retain(part => part is not :constant(_))
+  if parts.is_empty() { :constant(true) } else { :all_of(parts) }
 }
 
-fn any_of(parts: [StoredFilter]) -> StoredFilter {
+fn any_of(take parts: List<StoredFilter>) -> StoredFilter {
   claim every row: Row {
-    result.picks(row) == any part in parts { part.picks(row) }
+    result.picks(row) == any part in old parts { part.picks(row) }
   }
 
   claim every row: Row {
-    if every part in parts { part.can_test(row) } { result.can_test(row) }
+    if every part in old parts { part.can_test(row) } { result.can_test(row) }
   }
 
   if parts.any(part => part is :constant(true)) { return :constant(true) }
-  open = parts.filter(part => part is not :constant(_))
-  if open.is_empty() { :constant(false) } else { :any_of(open) }
+  parts.retain(part => part is not :constant(_))
+  if parts.is_empty() { :constant(false) } else { :any_of(parts) }
 }
 
 fn negated(take part: StoredFilter) -> StoredFilter {
