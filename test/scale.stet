@@ -2,7 +2,7 @@
 // step with its size, and far over if it grows with the square. A test can't do this, since its
 // clock is simulated.
 
-import oldrows { Filter, History }
+import oldrows { Conversion, Filter, History, Value }
 import tasks
 
 const limits = tasks.Limits { cpu: :total(5s), memory: 256 << 20 }
@@ -44,6 +44,27 @@ fn deep_filter(wrapping: Wrapping) -> Bool {
   history.reader(2).select(rows, filter).size == 2
 }
 
+fn look_up(value: Value, codes: [Int]) -> Value? {
+  :int(code) = value else return none
+  :int(try codes.get(code))
+}
+
+// Each direction holds a table of 8 MB.
+fn history_with_tables() -> History {
+  codes = List.filled_by(1_000_000, code => 999_999 - code)
+  recode = Conversion { forward: :exact(look_up(_, codes)), backward: :exact(look_up(_, codes)) }
+  History(Map.of_pairs([("recode", recode)]))
+}
+
+fn layouts_after_a_table() -> Bool {
+  var history = history_with_tables()
+  history.record([:add("code", :required(:int32), :int(0))])
+  history.record([:convert("code", :required(:int32), "recode")])
+  for at in 0..100 { history.record([:add("field{at}", :optional(:text), :null)]) }
+
+  history.latest().row([]).get("code") == :int(999_999)
+}
+
 fn passes<E: Copy + Shown>(title: Str, case: concurrent fn() -> Bool fails E) -> Bool {
   start = Clock.monotonic()
   is_right = tasks.isolated(limits, () => case()) catch problem {
@@ -62,6 +83,8 @@ fn main() -> u8 {
   for wrapping in Wrapping.all {
     results.push(passes("a deep filter, {wrapping}", () => deep_filter(wrapping)))
   }
+
+  results.push(passes("layouts after a conversion with a table", layouts_after_a_table))
 
   if results.has(false) { 1 } else { 0 }
 }
