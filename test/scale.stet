@@ -2,7 +2,7 @@
 // step with its size, and far over if it grows with the square. A test can't do this, since its
 // clock is simulated.
 
-import oldrows { Conversion, Filter, History, Value }
+import oldrows { Change, Conversion, Filter, History, Value }
 import tasks
 
 const limits = tasks.Limits { cpu: :total(5s), memory: 256 << 20 }
@@ -65,6 +65,49 @@ fn layouts_after_a_table() -> Bool {
   history.latest().row([]).get("code") == :int(999_999)
 }
 
+// All that a program can keep which refers to a conversion.
+type Holder = fields | conversions | histories | plans | readers | queries
+
+fn many_holders_of_a_table(holder: Holder) -> Bool {
+  var history = history_with_tables()
+  history.record([:add("code", :required(:int32), :int(0))])
+  history.record([:convert("code", :required(:int32), "recode")])
+
+  // Half of these are read forward, and half backward.
+  rows = List.filled_by(200, at => history.layout(1 + at % 2).row([("code", :int(0))]))
+  recoded = Value.int(999_999)
+  match holder {
+    :fields => {
+      for at in 0..200 {
+        history.record([
+          :add("code{at}", :required(:int32), :int(0)),
+          :convert("code{at}", :required(:int32), "recode"),
+        ])
+      }
+
+      history.latest().row([]).values.all((_, value) => value == recoded)
+    }
+    :conversions => {
+      history.record(List.filled(200, Change.convert("code", :required(:int32), "recode")))
+      history.latest().row([]).get("code") == recoded
+    }
+    :histories => List.filled(200, history).all(kept => kept.latest().version == 2)
+    :plans => {
+      plans = rows.map(row => (history.plan(row.version, 3 - row.version), row))
+      plans.all(((plan, row)) => plan.read(row).get("code") == recoded)
+    }
+    :readers => {
+      readers = rows.map(row => (history.reader(3 - row.version), row))
+      readers.all(((reader, row)) => reader.read(row).get("code") == recoded)
+    }
+    :queries => {
+      filter = Filter.field("code", :equals(recoded))
+      queries = rows.map(row => (history.plan(row.version, 3 - row.version).translate(filter), row))
+      queries.all(((query, row)) => query.matches(row))
+    }
+  }
+}
+
 fn passes<E: Copy + Shown>(title: Str, case: concurrent fn() -> Bool fails E) -> Bool {
   start = Clock.monotonic()
   is_right = tasks.isolated(limits, () => case()) catch problem {
@@ -85,6 +128,9 @@ fn main() -> u8 {
   }
 
   results.push(passes("layouts after a conversion with a table", layouts_after_a_table))
+  for holder in Holder.all {
+    results.push(passes("many {holder} with a table", () => many_holders_of_a_table(holder)))
+  }
 
   if results.has(false) { 1 } else { 0 }
 }
