@@ -2,7 +2,7 @@ import ./casts { can_cast, cast, is_unchanged }
 import ./changes { ChangeError }
 import ./lineages { Lineage }
 import ./readings { applied, stays_exact }
-import ./steps { Conversion, Method, Step }
+import ./steps { Method, SharedConversion, Step }
 import ./values { FieldType, Value }
 
 // A field keeps its id through every change, and no other field of its history ever has it.
@@ -27,7 +27,7 @@ pub type Field {
   claim if @default is some(value) { @field_type.holds(value) }
   claim identical(cast(@uncast_backfill, @field_type), some(@backfill))
 
-internal data Converted { name: Text, conversion: Conversion, from: FieldType, to: FieldType }
+internal data Converted { name: Text, conversion: SharedConversion, from: FieldType, to: FieldType }
 
 internal fn Converted.forward(self) -> Step {
   claim result.method is :conversion(_, mapping) and identical(mapping, @conversion.forward)
@@ -76,7 +76,7 @@ internal fn Field.retyped(self, to: FieldType) -> Field fails ChangeError {
   Field { ..self, field_type: to, default: @default.map(value => @carry(value, step)), backfill }
 }
 
-internal fn Field.converted(self, to: FieldType, name: Str, conversion: Conversion) -> Field
+internal fn Field.converted(self, to: FieldType, name: Str, conversion: SharedConversion) -> Field
     fails ChangeError {
   spec method = Method.conversion(name, conversion.forward)
 

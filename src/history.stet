@@ -6,14 +6,14 @@ import ./plans { Plan, PlanError, is_permitted }
 import ./readers { Reader }
 import ./row_json
 import ./rows { Row, RowError }
-import ./steps { Conversion }
+import ./steps { Conversion, SharedConversion }
 
 // Every layout that a record has had. Layout 0 has no fields, and each call of `record` adds one.
 pub type History {
   pub readonly layouts: List<Frozen<Layout>>,
   // The changes at position n lead from layout n to the next.
   pub readonly changes: List<List<Change>> = [],
-  conversions: Map<Text, Conversion>,
+  conversions: Map<Text, SharedConversion>,
 }
   claim @layouts.size == @changes.size + 1
   claim every version, layout in @layouts { layout.version == version }
@@ -44,15 +44,24 @@ pub UnknownLayout is Shown {
 }
 
 // A `:convert` change names one of these conversions.
-pub fn History.new(take conversions: Map<Text, Conversion> = Map()) -> History {
-  claim result.changes.is_empty() and result.was_given(old conversions)
+pub fn History.new(conversions: Map<Text, Conversion> = Map()) -> History {
+  claim result.changes.is_empty() and result.was_given(conversions)
 
-  History { layouts: [Frozen.of(Layout.empty())], conversions }
+  History { layouts: [Frozen.of(Layout.empty())], conversions: shared(conversions) }
+}
+
+fn shared(conversions: Map<Text, Conversion>) -> Map<Text, SharedConversion> {
+  claim every name: Text { result.has(name) == conversions.has(name) }
+  claim every name, conversion in conversions { identical(result[name], conversion.shared()) }
+
+  var found = Map<Text, SharedConversion>()
+  for name, conversion in conversions { found[name] = conversion.shared() }
+  found
 }
 
 // Applies the changes in order to the latest layout, and returns the new layout's version.
 pub fn History.record(edit self, changes: [Change]) -> ignorable Int fails ChangeError {
-  claim @was_given(old @conversions)
+  claim identical(@conversions, old @conversions)
   claim if fails { identical(self, old self) }
   claim if succeeds {
     result == @layouts.size - 1 and identical(@layouts[..result], old @layouts)
@@ -109,25 +118,25 @@ pub fn History.decode_row(self, source: [u8]) -> Row
 pub fn History.encode(self) -> Text { json.encode(SavedHistory { changes: @changes }) }
 
 // Reads what `encode` wrote. Each conversion that it names has to be given, and to do what it did.
-pub fn History.decode(source: [u8], take conversions: Map<Text, Conversion> = Map()) -> History
+pub fn History.decode(source: [u8], conversions: Map<Text, Conversion> = Map()) -> History
     fails json.Error | ChangeError {
   History.replay(json.decode_saved<SavedHistory>(source).changes, conversions)
 }
 
-fn History.replay(saved: [List<Change>], take conversions: Map<Text, Conversion>) -> History
+fn History.replay(saved: [List<Change>], conversions: Map<Text, Conversion>) -> History
     fails ChangeError {
-  claim if replayed(saved, old conversions) is not none { succeeds }
+  claim if replayed(saved, shared(conversions)) is not none { succeeds }
   claim if succeeds {
-    identical(result.changes[..], saved) and identical(result.conversions, old conversions)
+    identical(result.changes[..], saved) and identical(result.conversions, shared(conversions))
   }
 
   var history = History(conversions)
   for done, changes in saved {
     invariant identical(history.changes[..], saved[..done])
-    invariant identical(history.conversions, old conversions)
+    invariant identical(history.conversions, shared(conversions))
 
-    prove if replayed(saved, old conversions) is not none {
-      replayed(saved[..done + 1], old conversions) is not none
+    prove if replayed(saved, shared(conversions)) is not none {
+      replayed(saved[..done + 1], shared(conversions)) is not none
     }
 
     history.record(changes)
@@ -137,7 +146,7 @@ fn History.replay(saved: [List<Change>], take conversions: Map<Text, Conversion>
 }
 
 // The layout that these lists lead to from layout 0, or none if one of them is refused.
-spec fn replayed(lists: [List<Change>], conversions: Map<Text, Conversion>) -> Layout? {
+spec fn replayed(lists: [List<Change>], conversions: Map<Text, SharedConversion>) -> Layout? {
   claim if result is not none {
     every count in 0..lists.size { replayed(lists[..count], conversions) is not none }
   }
@@ -156,7 +165,7 @@ pub spec fn lineage_in(history: History, version: Int, serial: Int) -> Lineage? 
 spec fn joined(lists: [List<Change>]) -> [Change] { lists.flat_map(changes => changes) }
 
 pub spec fn History.was_given(self, conversions: Map<Text, Conversion>) -> Bool {
-  identical(@conversions, conversions)
+  identical(@conversions, shared(conversions))
 }
 
 pub spec fn History.permits(self, from: Int, to: Int, allow_loss: [Text]) -> Bool {

@@ -7,7 +7,7 @@ import ./lineages { Lineage, Past, is_add, lineage_of }
 import ./paths
 import ./row_json
 import ./rows { Row, RowError }
-import ./steps { Conversion }
+import ./steps { SharedConversion }
 import ./values { FieldType, Value }
 
 pub type Layout {
@@ -119,7 +119,7 @@ pub spec fn Layout.describes(self, row: Row) -> Bool {
 }
 
 // Returns the layout that follows this one. Each change sees the paths that the one before it left.
-internal fn Layout.next(self, changes: [Change], conversions: Map<Text, Conversion>) -> Layout
+internal fn Layout.next(self, changes: [Change], conversions: Map<Text, SharedConversion>) -> Layout
     fails ChangeError {
   claim if succeeds {
     result.version == @version + 1 and result.descends_from(self)
@@ -161,7 +161,8 @@ internal spec fn Layout.descends_from(self, earlier: Layout) -> Bool {
   }
 }
 
-fn Layout.apply(edit self, change: Change, conversions: Map<Text, Conversion>) fails ChangeError {
+fn Layout.apply(edit self, change: Change, conversions: Map<Text, SharedConversion>)
+    fails ChangeError {
   claim if succeeds { @version == old @version and @descends_from(old self) }
   claim if succeeds { @results_from(change, old self) }
   claim if succeeds { @carries_lineages(old self, change, conversions) }
@@ -201,7 +202,7 @@ internal spec fn Layout.results_from(self, change: Change, before: Layout) -> Bo
 internal spec fn Layout.agrees_with(
   self,
   past: [Change],
-  conversions: Map<Text, Conversion>,
+  conversions: Map<Text, SharedConversion>,
 ) -> Bool {
   @fields_ever_added == past.count(is_add)
     and every id: FieldId { @has(id, lineage_of(Int(id), past, conversions)) }
@@ -219,7 +220,7 @@ internal spec fn Layout.continues(
   self,
   before: Layout,
   changes: [Change],
-  conversions: Map<Text, Conversion>,
+  conversions: Map<Text, SharedConversion>,
 ) -> Bool {
   every past: Past {
     if before.agrees_with(past.changes, conversions) {
@@ -232,7 +233,7 @@ spec fn Layout.carries_lineages(
   self,
   before: Layout,
   change: Change,
-  conversions: Map<Text, Conversion>,
+  conversions: Map<Text, SharedConversion>,
 ) -> Bool {
   every id, field in before.fields {
     every lineage: Lineage {
@@ -255,7 +256,7 @@ proof fn one_change_keeps_agreement(
   after: Layout,
   past: [Change],
   change: Change,
-  conversions: Map<Text, Conversion>,
+  conversions: Map<Text, SharedConversion>,
 ) {
   require before.agrees_with(past, conversions), after.descends_from(before)
   require after.carries_lineages(before, change, conversions), after.adds_only(change, before)

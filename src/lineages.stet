@@ -6,7 +6,7 @@ import ./changes { Change }
 import ./fields { Converted }
 import ./readings { applied, stays_exact }
 import ./rows { Row }
-import ./steps { Conversion }
+import ./steps { SharedConversion }
 import ./values { FieldType, Value }
 
 // Every change up to some point, in one list. As a spec type, it has no limit on its size.
@@ -27,7 +27,7 @@ internal spec fn is_add(change: Change) -> Bool { change is :add(_, _, _) }
 internal spec fn lineage_of(
   serial: Int,
   changes: [Change],
-  known: Map<Text, Conversion>,
+  known: Map<Text, SharedConversion>,
 ) -> Lineage? {
   last = try changes.last()
   earlier = changes[..changes.size - 1]
@@ -41,7 +41,7 @@ internal spec fn lineage_of(
 internal proof fn first_default_never_changes(
   serial: Int,
   changes: [Change],
-  known: Map<Text, Conversion>,
+  known: Map<Text, SharedConversion>,
 ) {
   claim if lineage_of(serial, changes, known) is some(lineage) {
     changes.filter(is_add).get(serial) is some(:add(_, _, default))
@@ -53,7 +53,11 @@ internal spec fn Lineage.added(path: [u8], field_type: FieldType, default: Value
   Lineage { path, field_type, default, first_default: default, conversions: [] }
 }
 
-internal spec fn Lineage.after(self, change: Change, known: Map<Text, Conversion>) -> Lineage? {
+internal spec fn Lineage.after(
+  self,
+  change: Change,
+  known: Map<Text, SharedConversion>,
+) -> Lineage? {
   opaque
 
   // Only a `:set_default` undoes a `:clear_default`.
@@ -88,7 +92,7 @@ internal spec fn Lineage.converted(
   self,
   to: FieldType,
   name: Str,
-  conversion: Conversion,
+  conversion: SharedConversion,
 ) -> Lineage {
   newest = Converted { name, conversion, from: @field_type, to }
   Lineage {

@@ -12,7 +12,20 @@ pub type Mapping = exact(fn(Value) -> Value?) | lossy(fn(Value) -> Value?)
 // has the field as it was before.
 pub data Conversion { forward: Mapping, backward: Mapping? }
 
-pub type Method = cast | conversion(name: Text, mapping: Mapping)
+// A function may hold a large table, so all of a history's layouts and plans share one copy of it.
+internal data SharedConversion { forward: Frozen<Mapping>, backward: Frozen<Mapping>? }
+
+internal fn Conversion.shared(self) -> SharedConversion {
+  claim identical(result.forward.value, @forward)
+  claim identical(result.backward?.value, @backward)
+
+  SharedConversion {
+    forward: Frozen.of(@forward),
+    backward: @backward.map(mapping => Frozen.of(mapping)),
+  }
+}
+
+pub type Method = cast | conversion(name: Text, mapping: Frozen<Mapping>)
 
 pub data Step { from: FieldType, to: FieldType, method: Method = :cast }
 
