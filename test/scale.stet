@@ -108,6 +108,19 @@ fn many_holders_of_a_table(holder: Holder) -> Bool {
   }
 }
 
+// Each field is in a group of its own.
+fn wide_history(width: Size) -> History {
+  var history = History()
+  history.record(List.filled_by(width, at => Change.add("g{at}.n", :optional(:int64), :int(0))))
+  history
+}
+
+fn row_of_many_groups(history: History) -> Bool {
+  row = history.latest().row([])
+  stored = history.encode_row(row)
+  List.filled(40, stored).all(source => history.decode_row(source) == row)
+}
+
 fn passes<E: Copy + Shown>(title: Str, case: concurrent fn() -> Bool fails E) -> Bool {
   start = Clock.monotonic()
   is_right = tasks.isolated(limits, () => case()) catch problem {
@@ -131,6 +144,9 @@ fn main() -> u8 {
   for holder in Holder.all {
     results.push(passes("many {holder} with a table", () => many_holders_of_a_table(holder)))
   }
+
+  wide = wide_history(15_000)
+  results.push(passes("a row of many groups", () => row_of_many_groups(wide)))
 
   if results.has(false) { 1 } else { 0 }
 }
