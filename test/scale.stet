@@ -121,6 +121,36 @@ fn row_of_many_groups(history: History) -> Bool {
   List.filled(40, stored).all(source => history.decode_row(source) == row)
 }
 
+// The other inputs that can name every field of a layout.
+type Naming = values | null_groups | empty_groups | allow_loss | filter
+
+fn naming_every_field(history: History, naming: Naming) -> Bool {
+  layout = history.latest()
+  paths = layout.fields.map((_, field) => field.path)
+  zeros = layout.row([])
+  nulls = layout.row(paths.map(path => (path, Value.null)))
+  for _ in 0..60 {
+    is_right = match naming {
+      :values => layout.row(paths.map(path => (path, Value.int(0)))) == zeros
+      :null_groups => layout.decode_untagged(with_each_group(paths, "null")) == nulls
+      :empty_groups => layout.decode_untagged(with_each_group(paths, `{}`)) == zeros
+      :allow_loss => history.plan(1, 1, allow_loss: paths).read(nulls) == nulls
+      :filter => {
+        filter = Filter.all_of(paths.map(path => Filter.field(path, :is_null)))
+        history.plan(1, 1).translate(filter).matches(nulls)
+      }
+    }
+
+    if not is_right { return false }
+  }
+
+  true
+}
+
+fn with_each_group(paths: [Text], value: Str) -> Text {
+  `{` + paths.map(path => "\"{path.cut('.').0}\":{value}").join(",") + `}`
+}
+
 fn passes<E: Copy + Shown>(title: Str, case: concurrent fn() -> Bool fails E) -> Bool {
   start = Clock.monotonic()
   is_right = tasks.isolated(limits, () => case()) catch problem {
@@ -147,6 +177,9 @@ fn main() -> u8 {
 
   wide = wide_history(15_000)
   results.push(passes("a row of many groups", () => row_of_many_groups(wide)))
+  for naming in Naming.all {
+    results.push(passes("every field in {naming}", () => naming_every_field(wide, naming)))
+  }
 
   if results.has(false) { 1 } else { 0 }
 }
