@@ -8,6 +8,13 @@ internal fn is_within(path: Str, outer: Str) -> Bool {
   path.starts_with(outer) and (path.size == outer.size or path[outer.size] == '.')
 }
 
+// Returns the paths that are nested in a group. Sorting has put them next to each other.
+internal fn in_group(sorted: [Str], group: Str) -> [Str] {
+  prefix = group + "."
+  rest = sorted[sorted.partition_point(path => path < prefix)..]
+  rest[..rest.partition_point(path => path.starts_with(prefix))]
+}
+
 // Two fields can't share a path, and a name can't be both a field and a group.
 internal fn clash(a: Str, b: Str) -> Bool { is_within(a, b) or is_within(b, a) }
 

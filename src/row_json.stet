@@ -13,6 +13,9 @@ const max_levels = 4096
 // A field's value, with the part of its path that hasn't been written yet.
 data Leaf { path: Str, kind: Kind, value: read Value }
 
+// A layout's types by path, and the paths that are in some group, sorted.
+data FieldIndex { types: Map<Str, FieldType>, nested: List<Str> }
+
 internal fn encode_tagged(history: History, row: Row) -> Text fails UnknownLayout | RowError {
   values = encode(history.layout(row.version).value, row)
   json.object().int("layout", row.version).raw("row", values).finish()
@@ -80,34 +83,32 @@ fn write_value(value: Value, kind: Kind, edit out: json.Encoder) {
 
 fn read_row(layout: Layout, object: json.Node) -> Row fails json.Error | RowError | TooDeep {
   types = Map.of_pairs(layout.fields.map((_, field) => (field.path[..], field.field_type)))
+  nested = types.keys().filter(path => path.has('.')).sorted()
   var given = List<(Text, Value)>()
-  read_group(object, "", types, edit given)
+  read_group(object, "", FieldIndex { types, nested }, edit given)
   layout.row(given)
 }
 
-fn read_group(
-  object: json.Node,
-  prefix: Str,
-  types: Map<Str, FieldType>,
-  edit given: List<(Text, Value)>,
-) fails json.Error | RowError | TooDeep {
+fn read_group(object: json.Node, prefix: Str, index: FieldIndex, edit given: List<(Text, Value)>)
+    fails json.Error | RowError | TooDeep {
   max_depth max_levels
 
   for member in object.entries() {
     path = prefix + member.name
-    if types.get(path) is some(field_type) {
+    if index.types.get(path) is some(field_type) {
       value =
         read_value(member.value, field_type.kind()) else fail RowError.wrong_type(path, field_type)
       given.push((path, value))
-    } else if not types.any((field, _) => paths.is_within(field, path)) {
-      fail RowError.unknown_field(path)
-    } else if member.value.value() is :null {
+      continue
+    }
+
+    group = paths.in_group(index.nested, path)
+    if group.is_empty() { fail RowError.unknown_field(path) }
+    if member.value.value() is :null {
       // A group that's null has a null in each of its fields.
-      for field, _ in types {
-        if paths.is_within(field, path) { given.push((field, :null)) }
-      }
+      for field in group { given.push((field, :null)) }
     } else {
-      read_group(member.value, path + ".", types, edit given)
+      read_group(member.value, path + ".", index, edit given)
     }
   }
 }
