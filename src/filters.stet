@@ -94,8 +94,7 @@ fn translate_field(path: Str, condition: Condition, plan: Plan) -> StoredFilter 
   claim succeeds == Filter.field(path, condition).suits(plan.to.value)
   claim if succeeds { is_translation(result, :field(path, condition), plan) }
 
-  id = plan.to.id_of(path) else fail :no_such_field(path)
-  field_type = plan.to.fields[id].field_type
+  field_type = plan.wanted_field(path)?.field_type else fail :no_such_field(path)
   if not condition.suits(field_type) { fail :unsuited(path, field_type) }
   match plan.sources[path] {
     :stored(stored_path, route) => :field(stored_path, route, condition)

@@ -7,14 +7,16 @@ import ./readings { is_lossless, is_one_way }
 import ./rows { Row, RowError }
 import ./sources { Source }
 import ./values { Value }
+import ./fields { Field }
 
 pub type Plan {
   pub readonly from: Frozen<Layout>,
   pub readonly to: Frozen<Layout>,
-  // The keys are the paths in `to`.
+  // The keys are the paths in `to`, in the order of its fields.
   pub readonly sources: Map<Text, Source>,
 }
   claim @sources.size == @to.fields.size
+  claim every at in 0..@sources.size { @sources.key_at(at) == @to.fields.value_at(at).path }
   claim every path, _ in @sources { @to.id_of(path) is not none }
   claim every id, field in @to.fields {
     @sources.get(field.path) is some(source) and source.joins(@from.fields.get(id), field)
@@ -46,15 +48,10 @@ internal fn Plan.new(take from: Frozen<Layout>, take to: Frozen<Layout>, allow_l
   claim if succeeds { result.loses_only(allow_loss) }
   claim succeeds == is_permitted((old from).value, (old to).value, allow_loss)
 
-  for done, path in allow_loss {
-    invariant every known in allow_loss[..done] { to.id_of(known) is not none }
-
-    if to.id_of(path) is none { fail :unknown_allowance(path) }
-  }
-
   var found = Map<Text, Source>()
   for id, wanted in to.fields {
     invariant found.size + _rest.size() == to.fields.size
+    invariant every at in 0..found.size { found.key_at(at) == to.fields.value_at(at).path }
     invariant every left, field in to.fields { not _rest.has(left) or not found.has(field.path) }
     invariant every path, _ in found {
       any _, field in to.fields { field.path == path }
@@ -70,7 +67,14 @@ internal fn Plan.new(take from: Frozen<Layout>, take to: Frozen<Layout>, allow_l
     found[wanted.path] = Source(from.fields.get(id), wanted)
   }
 
-  refused = found.filter((path, source) => not source.is_exact() and not allow_loss.has(path))
+  for done, path in allow_loss {
+    invariant every known in allow_loss[..done] { to.id_of(known) is not none }
+
+    if not found.has(path) { fail :unknown_allowance(path) }
+  }
+
+  allowed = Set.of(allow_loss)
+  refused = found.filter((path, source) => not source.is_exact() and not allowed.has(path))
   if not refused.is_empty() { fail :loses_precision(refused.keys()) }
   Plan { from, to, sources: found }
 }
@@ -85,6 +89,17 @@ pub spec fn is_permitted(from: Layout, to: Layout, allow_loss: [Text]) -> Bool {
 
 pub spec fn Plan.loses_only(self, allowed: [Text]) -> Bool {
   every path, source in @sources { source.is_exact() or allowed.has(path) }
+}
+
+// Finds a field of `to` without the search that `id_of` makes.
+internal fn Plan.wanted_field(self, path: Str) -> read Field? {
+  claim if @to.id_of(path) is some(id) {
+    result is some(field) and identical(field, @to.fields[id])
+  } else {
+    result is none
+  }
+
+  @to.fields.value_at(try @sources.position(path))
 }
 
 // Returns the row as it reads under `to`.
