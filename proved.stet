@@ -155,45 +155,53 @@ pub fn only_a_new_type_alters_a_reading(
   )
 }
 
-// With no permission, only a conversion changes a value, or an integer's becoming a float.
-pub fn no_loss_without_permission(history: History, to: Int, row: Row) -> ProofOnly<Bool> {
+// Whatever other fields may lose, one that isn't in allow_loss is changed only by a conversion, or
+// by an integer's becoming a float.
+pub fn no_loss_without_permission(
+  history: History,
+  row: Row,
+  to: Target,
+  id: FieldId,
+) -> ProofOnly<Bool> {
   claim if succeeds { result }
 
-  plan = history.plan(row.version, to)
+  plan = history.plan(row.version, to.version, to.allow_loss)
   reading = plan.read(row)
   proof_only(
-    every id,
-    wanted in plan.to.fields {
-      if plan.from.fields.get(id) is some(stored) and not stored.is_converted_to(wanted) {
-        identical(reading.get(wanted.path), row.get(stored.path))
-          or (row.get(stored.path) is some(:int(number))
-            and has_digits_for(wanted.field_type, number))
-      }
-    },
+    if plan.from.fields.get(id) is some(stored)
+        and plan.to.fields.get(id) is some(wanted)
+        and not stored.is_converted_to(wanted)
+        and not to.allow_loss.has(wanted.path) {
+      identical(reading.get(wanted.path), row.get(stored.path))
+        or (row.get(stored.path) is some(:int(number))
+          and has_digits_for(wanted.field_type, number))
+    }
   )
 }
 
-// Only a conversion or a loss that was allowed can fail a row that fits its layout.
-pub fn a_widening_fails_no_row(history: History, to: Int, row: Row) -> ProofOnly<Bool> {
+// Nor can that field be the one that fails a row, whatever happened to the others.
+pub fn a_widening_fails_no_row(
+  history: History,
+  row: Row,
+  to: Target,
+  id: FieldId,
+) -> ProofOnly<Bool> {
   claim if succeeds { result }
 
-  plan = history.plan(row.version, to)
+  plan = history.plan(row.version, to.version, to.allow_loss)
   plan.from.validate(row)
-  prove every id, wanted in plan.to.fields {
-    if plan.from.fields.get(id) is some(stored) and not stored.is_converted_to(wanted) {
-      readings.reading(row, stored, wanted) is not none
-    }
+  stored = plan.from.fields.get(id) else return proof_only(true)
+  wanted = plan.to.fields.get(id) else return proof_only(true)
+  prove if not stored.is_converted_to(wanted) and not to.allow_loss.has(wanted.path) {
+    readings.reading(row, stored, wanted) is not none
   } by {
-    if plan.from.fields.get(id) is some(stored) {
-      casts.widening_loses_nothing(row.values[stored.path], stored.field_type, wanted.field_type)
-    }
+    casts.widening_loses_nothing(row.values[stored.path], stored.field_type, wanted.field_type)
   }
 
   proof_only(
-    plan.can_read(row) or any id,
-    wanted in plan.to.fields {
-      plan.from.fields.get(id) is some(stored) and stored.is_converted_to(wanted)
-    },
+    if not stored.is_converted_to(wanted) and not to.allow_loss.has(wanted.path) {
+      readings.reading(row, stored, wanted) is not none
+    }
   )
 }
 
