@@ -223,6 +223,14 @@ pub fn a_translated_filter_picks_the_same_rows(
   proof_only(is_picked == filter.picks(reading))
 }
 
+// A row that can't be read is passed over only if the values that can be read rule it out.
+pub fn a_translated_filter_never_guesses(plan: Plan, filter: Filter, row: Row) -> ProofOnly<Bool> {
+  claim if succeeds { result }
+
+  is_picked = plan.translate(filter).matches(row)
+  proof_only(filter.is_sure(is_picked, row, plan))
+}
+
 // So the laws about a plan hold for a reader too.
 pub fn a_reader_reads_by_the_rows_plan(history: History, to: Target, row: Row) -> ProofOnly<Bool> {
   claim result

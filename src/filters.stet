@@ -73,6 +73,7 @@ fn StoredFilter.matches(self, row: Row) -> Bool fails RowError {
 fn translate(filter: Filter, plan: Plan) -> StoredFilter fails FilterError {
   claim succeeds == filter.suits(plan.to.value)
   claim if succeeds { is_translation(result, filter, plan) }
+  claim if succeeds { never_guesses(result, filter, plan) }
 
   match filter {
     :field(path, condition) => translate_field(path, condition, plan)
@@ -86,6 +87,8 @@ fn translate_each(parts: [Filter], plan: Plan) -> List<StoredFilter> fails Filte
   claim succeeds == every part in parts { part.suits(plan.to.value) }
   claim if succeeds { is_translation(:all_of(result), :all_of(parts), plan) }
   claim if succeeds { is_translation(:any_of(result), :any_of(parts), plan) }
+  claim if succeeds { never_guesses(:all_of(result), :all_of(parts), plan) }
+  claim if succeeds { never_guesses(:any_of(result), :any_of(parts), plan) }
 
   parts.map(part => translate(part, plan))
 }
@@ -93,6 +96,7 @@ fn translate_each(parts: [Filter], plan: Plan) -> List<StoredFilter> fails Filte
 fn translate_field(path: Str, condition: Condition, plan: Plan) -> StoredFilter fails FilterError {
   claim succeeds == Filter.field(path, condition).suits(plan.to.value)
   claim if succeeds { is_translation(result, :field(path, condition), plan) }
+  claim if succeeds { never_guesses(result, :field(path, condition), plan) }
 
   field_type = plan.wanted_field(path)?.field_type else fail :no_such_field(path)
   if not condition.suits(field_type) { fail :unsuited(path, field_type) }
@@ -113,6 +117,10 @@ fn all_of(take parts: List<StoredFilter>) -> StoredFilter {
     if every part in old parts { part.can_test(row) } { result.can_test(row) }
   }
 
+  claim every row: Row {
+    if result.is_settled_by(row) { StoredFilter.all_of(old parts).is_settled_by(row) }
+  }
+
   if parts.any(part => part is :constant(false)) { return :constant(false) }
   parts.retain(part => part is not :constant(_))
   if parts.is_empty() { :constant(true) } else { :all_of(parts) }
@@ -125,6 +133,10 @@ fn any_of(take parts: List<StoredFilter>) -> StoredFilter {
 
   claim every row: Row {
     if every part in old parts { part.can_test(row) } { result.can_test(row) }
+  }
+
+  claim every row: Row {
+    if result.is_settled_by(row) { StoredFilter.any_of(old parts).is_settled_by(row) }
   }
 
   if parts.any(part => part is :constant(true)) { return :constant(true) }
@@ -193,7 +205,28 @@ pub spec fn StoredFilter.is_settled_by(self, row: Row) -> Bool {
 }
 
 pub spec fn Query.translates(self, filter: Filter, plan: Plan) -> Bool {
-  identical(@layout, plan.from) and is_translation(@filter, filter, plan)
+  identical(@layout, plan.from)
+    and is_translation(@filter, filter, plan)
+    and never_guesses(@filter, filter, plan)
+}
+
+// Whether a stored row is sure of this answer, from just those of its values that can be read.
+pub spec fn Filter.is_sure(self, answer: Bool, row: Row, plan: Plan) -> Bool {
+  match self {
+    :field(path, condition) =>
+      plan.value_at(path, row) is some(value) and condition.accepts(value) == answer
+    :all_of(parts) => if answer {
+      every part in parts { part.is_sure(true, row, plan) }
+    } else {
+      any part in parts { part.is_sure(false, row, plan) }
+    }
+    :any_of(parts) => if answer {
+      any part in parts { part.is_sure(true, row, plan) }
+    } else {
+      every part in parts { part.is_sure(false, row, plan) }
+    }
+    :negated(part) => part.is_sure(not answer, row, plan)
+  }
 }
 
 pub spec fn is_translation(translated: StoredFilter, filter: Filter, plan: Plan) -> Bool {
@@ -202,6 +235,15 @@ pub spec fn is_translation(translated: StoredFilter, filter: Filter, plan: Plan)
       if plan.reads_as(stored, reading) {
         translated.can_test(stored) and translated.picks(stored) == filter.picks(reading)
       }
+    }
+  }
+}
+
+// This covers the rows that can't be read, which `is_translation` leaves out.
+pub spec fn never_guesses(translated: StoredFilter, filter: Filter, plan: Plan) -> Bool {
+  every row: Row {
+    if plan.from.describes(row) and translated.is_settled_by(row) {
+      filter.is_sure(translated.picks(row), row, plan)
     }
   }
 }

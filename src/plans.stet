@@ -156,6 +156,12 @@ pub spec fn Plan.can_read(self, row: Row) -> Bool {
   }
 }
 
+// What one field of `to` reads as, even if the rest of the row can't be read.
+pub spec fn Plan.value_at(self, path: Str, row: Row) -> Value? {
+  id = try @to.id_of(path)
+  readings.reading(row, @from.fields.get(id), try @to.fields.get(id))
+}
+
 pub spec fn Plan.reads_as(self, stored: Row, reading: Row) -> Bool {
   every path, source in @sources {
     reading.get(path) is some(value) and source.gives(stored, value)

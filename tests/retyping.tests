@@ -82,3 +82,10 @@ test "a filter tests a narrowed value as it would be read" {
   expect query.matches(history.layout(1).row([("n", :float(2.6))]))
   expect not query.matches(history.layout(1).row([("n", :float(2.5))]))
 }
+
+test "a search for nulls doesn't pass over one in a field that's now required" {
+  history = retyped([:optional(:int8), :required(:int8)])
+  rows = [history.layout(1).row([("n", :null)])]
+  reader = history.reader(2, allow_loss: ["n"])
+  expect reader.select(rows, :field("n", :is_null)) fails :does_not_fit("n", :required(:int8))
+}

@@ -1,7 +1,9 @@
 // Compares the package with a model of types, defaults and losses, in which a field just lists the
 // types that it has had. model.tests covers names and groups, with values that always fit.
 
-import oldrows { Change, ChangeError, Conversion, FieldType, History, Kind, Mapping, Row, Value }
+import oldrows {
+  Change, ChangeError, Conversion, FieldType, Filter, History, Kind, Mapping, Row, Value,
+}
 
 // Values
 
@@ -362,16 +364,14 @@ fn World.row(self, version: Int, pick: Int) -> Row {
   )
 }
 
+fn World.value(self, row: Row, wanted: Column) -> Value? {
+  stored = @stored(row.version, wanted) else return wanted.backfill()
+  wanted.journey_from(stored).carry(row.values[stored.path])
+}
+
 fn World.reading(self, row: Row, to: Int) -> Row? {
   var values = Map<Text, Value>()
-  for wanted in @layouts[to] {
-    values[wanted.path] = if @stored(row.version, wanted) is some(stored) {
-      try wanted.journey_from(stored).carry(row.values[stored.path])
-    } else {
-      try wanted.backfill()
-    }
-  }
-
+  for wanted in @layouts[to] { values[wanted.path] = try @value(row, wanted) }
   Row { version: to, values }
 }
 
@@ -417,6 +417,27 @@ test "a plan is refused exactly when the model says" (story: Story) {
 
 test "a row is read, rounded or refused as the model says" (story: Story, pick: u8) {
   expect_same_readings(World(story), pick)
+}
+
+test "a filter fails a row exactly if the value that it tests can't be read" (
+  story: Story,
+  pick: u8,
+) {
+  world = World(story)
+  rows = List.filled_by(world.layouts.size, version => world.row(version, Int(pick) + version))
+  for to, columns in world.layouts {
+    reader = world.history.reader(to, allow_loss: columns.map(column => column.path))
+    for row in rows.filter(row => world.dead_end(row.version, to) is none) {
+      for wanted in columns {
+        query = reader.plan(row.version).translate(Filter.field(wanted.path, :is_null))
+        if world.value(row, wanted) is some(value) {
+          expect query.matches(row) == (value is :null)
+        } else {
+          expect query.matches(row) fails :does_not_fit(_, _) | :not_converted(_, _, _)
+        }
+      }
+    }
+  }
 }
 
 // A drawn story seldom has one particular default go through one particular pair of types.
