@@ -14,6 +14,29 @@ pub type Condition =
   | starts_with(Text)
 
 pub fn Condition.accepts(self, value: Value) -> Bool {
+  // The laws about filters use this function too, so they can't show that it's right.
+  claim if value is :null { result == (self is :is_null) }
+  claim if value is :int(number) {
+    match self {
+      :is_null => not result
+      :equals(:int(other)) => result == (number == other)
+      :below(:int(limit)) => result == (number < limit)
+      :at_most(:int(limit)) => result == (number <= limit)
+      :at_least(:int(limit)) => result == (number >= limit)
+      :above(:int(limit)) => result == (number > limit)
+      else => true
+    }
+  }
+
+  claim if value is :text(_) | :bool(_) {
+    match self {
+      :is_null => not result
+      :equals(other) => result == (value == other)
+      :one_of(others) => result == any other in others { value == other }
+      else => true
+    }
+  }
+
   match self {
     :is_null => value is :null
     :equals(other) => order(value, other) == :same

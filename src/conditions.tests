@@ -31,3 +31,17 @@ test "a condition suits just the kinds that it can be true of" {
 }
 
 expect Condition.one_of([]).suits(:required(each(Kind.all)))
+
+test "texts are compared by their bytes, with no regard for case, spaces or size" {
+  ladder: List<Text> = ["", " a", "A", "B", "a", "a ", "aa", "b", "z", "é"]
+  at = each(0..ladder.size)
+  value = Value.text(ladder[at])
+  for rung, text in ladder {
+    expect Condition.below(:text(text)).accepts(value) == (at < rung)
+    expect Condition.equals(:text(text)).accepts(value) == (at == rung)
+    expect Condition.above(:text(text)).accepts(value) == (at > rung)
+  }
+}
+
+expect Condition.starts_with(each("", "Oslo")).accepts(:text("Oslo"))
+expect not Condition.starts_with(each("os", " Os", "Oslo ")).accepts(:text("Oslo"))

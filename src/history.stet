@@ -76,9 +76,16 @@ pub fn History.record(edit self, changes: [Change]) -> ignorable Int fails Chang
   @latest().version
 }
 
-pub fn History.latest(self) -> read Frozen<Layout> { @layouts[@layouts.size - 1] }
+pub fn History.latest(self) -> read Frozen<Layout> {
+  claim identical(result, @layouts[@changes.size])
+
+  @layouts[@layouts.size - 1]
+}
 
 pub fn History.layout(self, version: Int) -> read Frozen<Layout> fails UnknownLayout {
+  claim succeeds == (0 <= version <= @changes.size)
+  claim if succeeds { result.version == version }
+
   @layouts.get(version) else fail UnknownLayout { version }
 }
 

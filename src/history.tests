@@ -34,6 +34,13 @@ test "a new field needs a path of its own" {
   expect history.record([:add("home.", :optional(:text), :null)]) fails :invalid_path("home.")
 }
 
+test "names that differ in case are different fields" {
+  var history = people()
+  history.record([:add("Name", :optional(:text), :null), :add("Home", :optional(:text), :null)])
+  history.record([:drop("Home")])
+  expect history.paths() == ["name", "home.city", "Name"]
+}
+
 test "a new row is tagged, and gets defaults for what it leaves out" {
   row = people().latest().row([("home.city", :text("Oslo"))])
   expect row.version == 1 and row.values.size == 2

@@ -13,7 +13,7 @@ test "only an optional field holds a null" {
 test "a float32 field holds only what needs no rounding" {
   field_type = FieldType.required(:float32)
   expect field_type.holds(:float(each(0.5, F64.infinity(), F64.nan())))
-  expect not field_type.holds(:float(each(0.1, 1e300, 16_777_217.0)))
+  expect not field_type.holds(:float(each(0.1, 1e300, 1e-300, 16_777_217.0)))
 }
 
 test "an integer and a float are compared exactly" {
