@@ -47,7 +47,11 @@ pub UnknownLayout is Shown {
 pub fn History.new(conversions: Map<Text, Conversion> = Map()) -> History {
   claim result.changes.is_empty() and result.was_given(conversions)
 
-  History { layouts: [Frozen.of(Layout.empty())], conversions: shared(conversions) }
+  History.empty(shared(conversions))
+}
+
+fn History.empty(take conversions: Map<Text, SharedConversion>) -> History {
+  History { layouts: [Frozen.of(Layout.empty())], conversions }
 }
 
 fn shared(conversions: Map<Text, Conversion>) -> Map<Text, SharedConversion> {
@@ -127,23 +131,23 @@ pub fn History.encode(self) -> Text { json.encode(SavedHistory { changes: @chang
 // Reads what `encode` wrote. Each conversion that it names has to be given, and to do what it did.
 pub fn History.decode(source: [u8], conversions: Map<Text, Conversion> = Map()) -> History
     fails json.Error | ChangeError {
-  History.replay(json.decode_saved<SavedHistory>(source).changes, conversions)
+  History.replay(json.decode_saved<SavedHistory>(source).changes, shared(conversions))
 }
 
-fn History.replay(saved: [List<Change>], conversions: Map<Text, Conversion>) -> History
+fn History.replay(saved: [List<Change>], conversions: Map<Text, SharedConversion>) -> History
     fails ChangeError {
-  claim if replayed(saved, shared(conversions)) is not none { succeeds }
+  claim if replayed(saved, conversions) is not none { succeeds }
   claim if succeeds {
-    identical(result.changes[..], saved) and identical(result.conversions, shared(conversions))
+    identical(result.changes[..], saved) and identical(result.conversions, conversions)
   }
 
-  var history = History(conversions)
+  var history = History.empty(conversions)
   for done, changes in saved {
     invariant identical(history.changes[..], saved[..done])
-    invariant identical(history.conversions, shared(conversions))
+    invariant identical(history.conversions, conversions)
 
-    prove if replayed(saved, shared(conversions)) is not none {
-      replayed(saved[..done + 1], shared(conversions)) is not none
+    prove if replayed(saved, conversions) is not none {
+      replayed(saved[..done + 1], conversions) is not none
     }
 
     history.record(changes)
