@@ -89,3 +89,9 @@ test "a search for nulls doesn't pass over one in a field that's now required" {
   reader = history.reader(2, allow_loss: ["n"])
   expect reader.select(rows, :field("n", :is_null)) fails :does_not_fit("n", :required(:int8))
 }
+
+test "a filter doesn't pass over an integer that no longer fits" {
+  history = retyped([:required(each(:int16, :int32, :int64)), :required(:int8)])
+  query = history.plan(1, 2, allow_loss: ["n"]).translate(:field("n", :below(:int(0))))
+  expect query.matches(history.layout(1).row([("n", :int(300))])) fails :does_not_fit("n", _)
+}
