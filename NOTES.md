@@ -12,7 +12,17 @@
   or a null for a required field, fails that row.
 - **Should rounding the default for new rows need permission?** It doesn't, since no stored value is
   harmed. A default of 0.5 that went to int8 and back stays 0, though rows that lack the field read
-  as 0.5 again.
+  as 0.5 again. Refusing or restoring it would change how a history that's already saved loads.
+- **Should reading JSON round a number without permission?** A float field takes its nearest value,
+  so as a float32, 16777217 reads as 16777216 and 1e-60 as 0, though `layout.row` refuses both. Refusing
+  every inexact number would refuse 0.1 too.
+- **Should reading JSON refuse what it now passes over?** A name beside "layout" and "row" is ignored,
+  whether it's a store's `_id` or a misplaced field. Half of a surrogate pair is read as U+FFFD.
+  Refusing either would make some rows from other programs unreadable.
+- **Should a filter's number be rounded to the field's type?** It isn't, so `:equals(:float(59.9))`
+  misses a float32 that's written as 59.9. Callers have to write `:float(F32(59.9))`.
+- **Should a filter's depth have a limit?** It has none. A program has stack for 400,000 levels, and
+  panics at a million. A limit would make that a failure, but refuse filters that work today.
 
 ## Rules that must always hold
 1. A field that's renamed or nested keeps its data.
@@ -45,8 +55,8 @@
 - In a filter, a null or a NaN fails every comparison, and so passes its negation, unlike in SQL.
   Comparing a field with a null, or a number with a text, is refused. Texts are ordered by their bytes.
 - In JSON, a field that's left out gets the default of the row's own layout, a null group has a null
-  in each field, and an unknown name is refused. A float field takes its nearest value to the number.
-- In JSON, an integer field takes 41.0 as 41, but refuses that spelling of an integer above 2^53. Half
-  of a surrogate pair in a text is read as U+FFFD.
+  in each field, and a name that's neither a field nor a group is refused.
+- In JSON, an integer field takes 41.0 as 41, up to 15 digits, but refuses 41.000 and 1e2. An integer
+  from 2^53 up may be in quotes. A row of 1 GiB or more isn't read.
 - In JSON, NaN and the infinities are in quotes. A dotted name stands for a nested field, which is
   how one is written past 4,096 levels. Objects that nest deeper than that aren't read.

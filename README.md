@@ -58,8 +58,9 @@ A type is `:required(kind)` or `:optional(kind)`, and the kinds are `bool`, `tex
 `int32`, `int64`, `float32` and `float64`.
 
 A `Conversion` has a function for each direction, and you mark each `:exact` or `:lossy`. If
-`backward` is none, a plan that needs it is refused. Your function is given a null only if the new
-type is required, which is how to fill the nulls of a field that's no longer optional.
+`backward` is none, a plan that needs it is refused. A function is given a null only if the type
+that it converts to is required. So `forward` fills the nulls of a field that's no longer optional, and
+`backward` has to fill those of one that became optional.
 
 ## Reading rows
 | Call | What it does |
@@ -77,11 +78,14 @@ A plan is refused if a field could lose precision, unless `allow_loss` lists tha
 
 A filter is a `:field(path, condition)`, or an `:all_of`, `:any_of` or `:negated` of filters. The
 conditions are `:equals`, `:one_of`, `:below`, `:at_most`, `:at_least`, `:above`, `:starts_with` and
-`:is_null`. `query.filter` is plain data with the old layout's names, which you can turn into your
-store's own query. If it's `:constant(false)`, you needn't fetch that layout's rows at all.
+`:is_null`. `query.filter` is plain data with the old layout's names. If it's `:constant(false)`, you
+needn't fetch that layout's rows at all. **Turn one of its `:field(path, route, condition)` tests into
+your store's own query only if the route is empty.** Otherwise the condition is in the new type and unit,
+such as cents where the store has dollars, so leave that test to `query.matches`.
 
-On one core, [bench/main.stet](bench/main.stet) reads a million rows of ten fields in about 0.4 s,
-and makes a reader for 1,000 layouts of 1,000 fields in about 0.2 s.
+On one core, [bench/main.stet](bench/main.stet) reads a million rows of ten fields in 0.4 to 1 s,
+and makes a reader for 1,000 layouts of 1,000 fields in about 0.2 s. Each layout and each plan lists all
+its fields, so that history and reader take about 330 MB.
 
 ## What's proved
 These hold for every history and row, between any two layouts, in either direction.
@@ -110,34 +114,38 @@ should read as.
   back, if `allow_loss` has an unknown path, or if a field that isn't listed there may lose precision.
   That means a narrowing or a `:lossy` conversion, or for rows that lack the field, a first default
   that was rounded or went through one.
-- Without `allow_loss`, a value that goes through no conversion never fails its row. It's unchanged,
-  unless it's an integer that's read as a float with enough digits for it.
+- A value that goes through no conversion, and whose field isn't in `allow_loss`, never fails its row.
+  It's unchanged, unless it's an integer that's read as a float with enough digits for it.
 - A plan reads a row exactly if the row fits the plan's `from`, and each value that's needed has a
   counterpart. The result has the new layout's tag and just its fields, each with a value of its type.
 
 **Filters and readers**
 - A filter is accepted exactly if each test is of one of the layout's fields, and suits its type.
   Once translated, it answers for every row that can be read, as the filter would once the row is
-  read. No answer rests on a value that couldn't be converted.
+  read. For a row that can't be read, it answers only if the values that can be read settle it.
+- Two integers compare by their values, a text or a bool equals only itself, and a null meets only
+  `:is_null`.
 - `reader.read` gives what the plan from the row's layout does, and fails if that does.
 - `reader.select` gives the rows that reading and then filtering would, in their order. With a filter
   that's accepted, it fails exactly if some row can't be tested, or is picked and can't be read.
 
 **Where the proofs stop.** They say nothing of a call that panics or never ends, as your conversion
 might. They say when a call fails, but not with which error. And they use the code's own helpers for
-the first item below.
+the first item below, to look up a row's value, and to call your function.
 
 **Only tested:**
-- Which values a type holds, how numbers round, how values compare, and which conditions suit a type.
-  That includes that an integer equals the float that it's widened to, that a rounded default is
-  noticed, and that no harmless change of type counts as a narrowing.
+- Which values a type holds, how numbers round, how floats compare, how texts and bools are ordered,
+  `:starts_with`, `:one_of` for numbers, and which conditions suit a type. That includes that an
+  integer equals the float that it's widened to, that a rounded default is noticed, and that no
+  harmless change of type counts as a narrowing.
 - Which changes `record` accepts, and that `layout.row` accepts good values.
 - Which error is reported, such as that of the first bad row in `select`.
 - Rows as JSON, and that a saved history's spelling stays the same.
 
 [tests/model.tests](tests/model.tests) compares random histories of names and groups with a plain
 model, between every pair of their layouts. [tests/types_model.tests](tests/types_model.tests) does the
-same for types, conversions, defaults and refusals.
+same for types, conversions, defaults and refusals. [test/scale.stet](test/scale.stet) runs deep
+filters, wide layouts and large conversions under limits on time and memory.
 
 **Checked at run time:** that a stored row fits the layout in its tag, and that a conversion returns
 a value of its type. That a conversion is `:exact` is taken on your word.

@@ -78,6 +78,18 @@ test "a large integer has to be spelled as one" {
   expect history.latest().decode_untagged(start + ".0}") fails RowError.wrong_type("n", _)
 }
 
+test "an integer has no other spelling than one zero after its point, or quotes if it's large" {
+  var history = History()
+  history.record([:add("n", :required(:int64), :int(0))])
+  layout = history.latest()
+  expect layout.decode_untagged(`{"n":999999999999999.0}`).get("n") == :int(999_999_999_999_999)
+  expect layout.decode_untagged(`{"n":"9007199254740992"}`).get("n") == :int(1 << 53)
+  number = each("1000000000000000.0", "41.000", "1e2", "41.00000000000000001")
+  expect layout.decode_untagged(`{"n":` + number + "}") fails RowError.wrong_type("n", _)
+}
+
+expect people().decode_row(`{"_id":7,"layout":1,"row":{}}`) == decoded(`{}`)
+expect decoded(`{"home.spot.north":16777217}`) == decoded(`{"home.spot.north":16777216}`)
 expect decoded(`{"home.city":"\ud800"}`) == decoded(`{"home.city":"\ufffd"}`)
 
 test "a zero keeps its sign" {

@@ -4,8 +4,8 @@ import ./casts { cast, is_widening }
 import ./values { FieldType, Value }
 
 // One of the user's functions, with their word on whether it can lose precision. It returns none
-// for a value that it can't convert. A null stays null if the new type is optional, so the function
-// is given one only when it has to replace it.
+// for a value that it can't convert. A null stays null if the type that it goes to is optional, so
+// the function is given one only when it has to replace it.
 pub type Mapping = exact(fn(Value) -> Value?) | lossy(fn(Value) -> Value?)
 
 // With no `backward`, a row that was written after the conversion can't be read under a layout that

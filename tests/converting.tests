@@ -68,6 +68,13 @@ test "a conversion is given a null only when it has to replace it" {
   expect cents_of(:null, history) == :int(0) and cents_of(:text("3"), history) == :int(300)
 }
 
+test "the way back is given a null if the field used to be required" {
+  var history = History(conversions())
+  history.record([:add("n", :required(:text), :text("1"))])
+  history.record([:convert("n", :optional(:int8), "parse")])
+  expect history.plan(2, 1).read(history.latest().row([("n", :null)])).get("n") == :text("null")
+}
+
 test "a conversion with no way back blocks only the plans that have to undo it" {
   var history = price_history()
   history.record([:convert("cost.cents", :required(:int64), "fill")])
