@@ -1,13 +1,13 @@
 // How to read the rows of one layout under another, earlier or later. Fields are matched by their
 // ids, and never by their names.
 
+import ./fields { Field }
 import ./filters { Filter, FilterError, Query }
 import ./layouts { Layout }
 import ./readings { is_lossless, is_one_way }
 import ./rows { Row, RowError }
 import ./sources { Source }
 import ./values { Value }
-import ./fields { Field }
 
 pub type Plan {
   pub readonly from: Frozen<Layout>,
