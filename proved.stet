@@ -2,7 +2,7 @@
 // proofs, and users can't import it. Each law returns whether its promise was kept.
 
 import ./oldrows {
-  Change, Conversion, FieldId, FieldType, Filter, History, Mapping, Plan, Row, Value,
+  Change, Condition, Conversion, FieldId, FieldType, Filter, History, Mapping, Plan, Row, Value,
 }
 import ./src/casts
 import ./src/history { lineage_in }
@@ -221,6 +221,49 @@ pub fn a_translated_filter_picks_the_same_rows(
   reading = plan.read(row)
   is_picked = plan.translate(filter).matches(row)
   proof_only(is_picked == filter.picks(reading))
+}
+
+// Whatever a float was stored as, each number that stands for it finds its row, and no other is
+// equal to it.
+pub fn a_float_is_found_by_the_numbers_for_it(
+  plan: Plan,
+  row: Row,
+  id: FieldId,
+  condition: Condition,
+) -> ProofOnly<Bool> {
+  claim if succeeds { result }
+
+  field = plan.to.fields.get(id) else return proof_only(true)
+  some(:float(held)) = plan.read(row).get(field.path) else return proof_only(true)
+  is_picked = plan.translate(:field(field.path, condition)).matches(row)
+  field_type = field.field_type
+  proof equal_floats_round_alike(held)
+  proof_only(
+    match condition {
+      :equals(:float(number)) => is_picked == stands_for(number, held, field_type)
+      :at_most(:float(number)) | :at_least(:float(number)) =>
+        is_picked or not stands_for(number, held, field_type)
+      :below(:float(number)) | :above(:float(number)) =>
+        not (is_picked and stands_for(number, held, field_type))
+      else => true
+    }
+  )
+}
+
+// A row's JSON shows a float32 as some number that rounds to it, such as 59.9. It shows a zero, an
+// infinity or a float64 as itself.
+spec fn stands_for(number: F64, held: F64, field_type: FieldType) -> Bool {
+  number == held
+    or (field_type.kind() is :float32
+      and F64(F32(number)) == held
+      and held != 0.0
+      and held.is_finite())
+}
+
+proof fn equal_floats_round_alike(held: F64) {
+  claim every number: F64 {
+    if number == held { F64(F32(number)) == F64(F32(held)) }
+  }
 }
 
 // A row that can't be read is passed over only if the values that can be read rule it out.

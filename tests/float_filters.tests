@@ -1,6 +1,7 @@
 // Filters on a float32 field, whose values are seldom just the numbers that people write for them.
 
-import oldrows { Condition, FieldType, Filter, History, Kind, Row, Value }
+import json
+import oldrows { Condition, FieldType, Filter, History, Row, Value }
 
 fn price_of_type(field_type: FieldType, default: Value) -> History {
   var history = History()
@@ -106,4 +107,98 @@ test "an integer isn't rounded, and nor is a float for an integer field" {
   expect not meets(:required(:float32), :float(16_777_216.0), :equals(:int(16_777_217)))
   number = each(Value.float(16_777_217.0), Value.int(16_777_217))
   expect not meets(:required(:int32), :int(16_777_216), :equals(number))
+}
+
+// Where a row's value is, beside the number in a condition.
+type Side = under | level | over | nowhere
+
+fn expect_side(held: F32, number: F64, side: Side) {
+  limit = Value.float(number)
+  answers: List<(Condition, Bool)> = [
+    (:below(limit), side is :under),
+    (:at_most(limit), side is :under | :level),
+    (:equals(limit), side is :level),
+    (:one_of([:float(F64.nan()), limit]), side is :level),
+    (:at_least(limit), side is :level | :over),
+    (:above(limit), side is :over),
+  ]
+
+  for single in [FieldType.required(:float32), :optional(:float32)] {
+    for (condition, answer) in answers {
+      expect meets(single, :float(held), condition) == answer
+      expect not meets(:optional(:float32), :null, condition)
+    }
+  }
+}
+
+// The number is read as another program would read it, as a float64 and with no layout.
+fn expect_found_as_shown(held: F32) {
+  layout = price_of_type(:required(:float32), :float(held)).latest()
+  shown = json.parse(layout.encode_untagged(layout.row([]))).at("price").decode<F64>()
+  expect_side(held, shown, if held.is_nan() { :nowhere } else { :level })
+}
+
+test "any float32 is found by the number that its JSON shows" (drawn: F32, bits: u32) {
+  expect_found_as_shown(each(drawn, F32.from_bits(bits)))
+}
+
+test "so are the float32s at the edges" {
+  held = each(
+    F32(0.0),
+    F32.from_bits(1),
+    F32.smallest_normal(),
+    // By way of a float64, 7.038531e-26 rounds to the second of these, though it's nearer the
+    // first.
+    F32.from_bits(0x15ae_43fd),
+    F32.from_bits(0x15ae_43fe),
+    F32.max_value(),
+    F32.infinity(),
+    F32.nan(),
+  )
+
+  expect_found_as_shown(each(held, -held))
+}
+
+// These bits are those of a float32 that's above zero, and below the largest.
+type InnerBits = u32 where 1 <= it < 0x7f7f_ffff
+
+test "a number between two float32s stands for the nearer, or the even one in a tie" (
+  bits: InnerBits,
+  is_negative: Bool,
+) {
+  (small, large) = (F32.from_bits(bits), F32.from_bits(bits + 1))
+  (low, high) = if is_negative { (-large, -small) } else { (small, large) }
+  middle = (F64(low) + F64(high)) / 2.0
+  (number, is_low) = each(
+    (F64(low).nextafter(middle), true),
+    (middle.nextafter(low), true),
+    (middle, low.bits() % 2 == 0),
+    (middle.nextafter(high), false),
+    (F64(high).nextafter(middle), false),
+  )
+
+  expect_side(low, number, if is_low { :level } else { :under })
+  expect_side(high, number, if is_low { :over } else { :level })
+}
+
+// Each tie here would go to the zero or the infinity.
+test "a number is compared as it's given from just where it would become zero or an infinity" {
+  (sign, inside, outside) =
+    each((F32(1.0), Side.under, Side.over), (F32(-1.0), Side.over, Side.under))
+  least = sign * F32.from_bits(1)
+  low_tie = F64(least) / 2.0
+  expect_side(0.0, low_tie, inside)
+  expect_side(least, low_tie, outside)
+  expect_side(least, low_tie.nextafter(least), :level)
+
+  most = sign * F32.max_value()
+  high_tie = F64(most) + F64(sign) * F64(2.0).powi(103)
+  expect_side(most, high_tie.nextafter(most), :level)
+  expect_side(most, high_tie, inside)
+  expect_side(sign * F32.infinity(), high_tie, outside)
+}
+
+test "a NaN fails every comparison, on either side of it" (held: F32, number: F64) {
+  expect_side(held, F64.nan(), :nowhere)
+  expect_side(F32.nan(), number, :nowhere)
 }

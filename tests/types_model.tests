@@ -2,7 +2,7 @@
 // types that it has had. model.tests covers names and groups, with values that always fit.
 
 import oldrows {
-  Change, ChangeError, Conversion, FieldType, Filter, History, Kind, Mapping, Row, Value,
+  Change, ChangeError, Condition, Conversion, FieldType, Filter, History, Kind, Mapping, Row, Value,
 }
 
 // Values
@@ -62,6 +62,28 @@ fn value_of(field_type: FieldType, pick: Int) -> Value {
 
 fn survives(value: Value, from: FieldType, to: FieldType) -> Bool {
   nearest(value, to) is some(there) and nearest(there, from) == value
+}
+
+// What a number in a condition stands for. The bounds are just short of where it would round to
+// zero or an infinity, and float_filters.tests has the exact edges.
+fn meaning(limit: Value, field_type: FieldType) -> Value {
+  match (limit, field_type.kind()) {
+    (:float(number), :float32) if 7.1e-46 < number.abs() < 3.4e38 => :float(F32(number))
+    else => limit
+  }
+}
+
+// The numbers that are likeliest to be taken for this one, or not to be.
+fn numbers_near(value: Value) -> List<Value> {
+  number = match value {
+    :int(integer) => F64(integer)
+    :float(float) => float
+    else => return []
+  }
+
+  floats = [number, number.nextafter(F64.infinity()), F32(number).shortest_f64()]
+  floats.map(float => Value.float(float))
+    + [Value.int(number.to_int_clamped(-1 << 60, 1 << 60) + 1)]
 }
 
 // Conversions
@@ -438,6 +460,45 @@ test "a filter fails a row exactly if the value that it tests can't be read" (
       }
     }
   }
+}
+
+fn comparisons(limit: Value) -> List<Condition> {
+  [
+    :equals(limit),
+    :one_of([limit]),
+    :below(limit),
+    :at_most(limit),
+    :at_least(limit),
+    :above(limit),
+  ]
+}
+
+fn expect_same_comparisons(world: World, pick: Int) {
+  for to, columns in world.layouts {
+    reader = world.history.reader(to, allow_loss: columns.map(column => column.path))
+    for from in 0..world.layouts.size {
+      if world.dead_end(from, to) is not none { continue }
+      row = world.row(from, pick + from)
+      for wanted in columns {
+        value = world.value(row, wanted) else continue
+        at = (pick + from + to) % comparisons(value).size
+        for limit in numbers_near(value) {
+          query = reader.plan(from).translate(:field(wanted.path, comparisons(limit)[at]))
+          meant = comparisons(meaning(limit, wanted.field_type()))[at]
+          expect query.matches(row) == meant.accepts(value)
+          expect query.filter is :constant(_)
+            or query.filter is :field(_, _, given) and given == meant
+        }
+      }
+    }
+  }
+}
+
+test "a filter's number means what the model says, for the type that's read" (
+  story: Story,
+  pick: u8,
+) {
+  expect_same_comparisons(World(story), pick)
 }
 
 // A drawn story seldom has one particular default go through one particular pair of types.
