@@ -19,8 +19,6 @@
 - **Should reading JSON refuse what it now passes over?** A name beside "layout" and "row" is ignored,
   whether it's a store's `_id` or a misplaced field. Half of a surrogate pair is read as U+FFFD.
   Refusing either would make some rows from other programs unreadable.
-- **Should a filter's number be rounded to the field's type?** It isn't, so `:equals(:float(59.9))`
-  misses a float32 that's written as 59.9. Callers have to write `:float(F32(59.9))`.
 - **Should a filter's depth have a limit?** It has none. A program has stack for 400,000 levels, and
   panics at a million. A limit would make that a failure, but refuse filters that work today.
 
@@ -33,6 +31,9 @@
 6. A row that I'm given fits the layout that I asked for.
 7. A list of changes is recorded whole or not at all.
 8. A stored tag names the same layout after I save and load the history.
+9. If I filter a float32 field by the float that a row's JSON shows for it under that layout,
+   `:equals`, `:at_most` and `:at_least` pick the row, and `:below` and `:above` don't. Only a NaN is
+   never picked.
 
 ## Other rules
 - Layout 0 has no fields. Changing just a default makes a new layout too, and so does an empty list.

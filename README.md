@@ -83,6 +83,13 @@ needn't fetch that layout's rows at all. **Turn one of its `:field(path, route, 
 your store's own query only if the route is empty.** Otherwise the condition is in the new type and unit,
 such as cents where the store has dollars, so leave that test to `query.matches`.
 
+If a field is a float32 in the layout that rows are read under, a float in its condition stands for
+the nearest float32, and the even one in a tie. So `:equals(:float(59.9))` picks a row that shows 59.9,
+with no need for `allow_loss`. A float that would round to zero or an infinity is compared as it's
+given. So is an `:int`, and any number for a field of another kind. `query.filter` has the rounded
+number, here 59.900001525878906, so a store has to compare that with the float32 itself, and not with
+the 59.9 in its JSON. `condition.accepts(value)` knows of no field, and rounds nothing.
+
 On one core, [bench/main.stet](bench/main.stet) reads a million rows of ten fields in 0.4 to 1 s,
 and makes a reader for 1,000 layouts of 1,000 fields in about 0.2 s. Each layout and each plan lists all
 its fields, so that history and reader take about 330 MB.
@@ -125,6 +132,9 @@ should read as.
   read. For a row that can't be read, it answers only if the values that can be read settle it.
 - Two integers compare by their values, a text or a bool equals only itself, and a null meets only
   `:is_null`.
+- A float meets `:equals` of another exactly if they're equal, or if its field is a float32 and it's
+  the finite, nonzero value that the other rounds to. It then meets `:at_most` and `:at_least` of that
+  number too, and not `:below` or `:above`.
 - `reader.read` gives what the plan from the row's layout does, and fails if that does.
 - `reader.select` gives the rows that reading and then filtering would, in their order. With a filter
   that's accepted, it fails exactly if some row can't be tested, or is picked and can't be read.
@@ -134,18 +144,19 @@ might. They say when a call fails, but not with which error. And they use the co
 the first item below, to look up a row's value, and to call your function.
 
 **Only tested:**
-- Which values a type holds, how numbers round, how floats compare, how texts and bools are ordered,
-  `:starts_with`, `:one_of` for numbers, and which conditions suit a type. That includes that an
-  integer equals the float that it's widened to, that a rounded default is noticed, and that no
-  harmless change of type counts as a narrowing.
+- Which values a type holds, how numbers round, how a float compares with an integer or an unequal
+  float, how texts and bools are ordered, `:starts_with`, `:one_of` for numbers, and which conditions
+  suit a type. That includes that an integer equals the float that it's widened to, that a rounded
+  default is noticed, and that no harmless change of type counts as a narrowing.
 - Which changes `record` accepts, and that `layout.row` accepts good values.
 - Which error is reported, such as that of the first bad row in `select`.
-- Rows as JSON, and that a saved history's spelling stays the same.
+- Rows as JSON, including that the number shown for a float32 is one that finds it, and that a saved
+  history's spelling stays the same.
 
 [tests/model.tests](tests/model.tests) compares random histories of names and groups with a plain
 model, between every pair of their layouts. [tests/types_model.tests](tests/types_model.tests) does the
-same for types, conversions, defaults and refusals. [test/scale.stet](test/scale.stet) runs deep
-filters, wide layouts and large conversions under limits on time and memory.
+same for types, conversions, defaults, refusals and a filter's numbers. [test/scale.stet](test/scale.stet)
+runs deep filters, wide layouts and large conversions under limits on time and memory.
 
 **Checked at run time:** that a stored row fits the layout in its tag, and that a conversion returns
 a value of its type. That a conversion is `:exact` is taken on your word.

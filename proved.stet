@@ -220,7 +220,7 @@ pub fn a_translated_filter_picks_the_same_rows(
 
   reading = plan.read(row)
   is_picked = plan.translate(filter).matches(row)
-  proof_only(is_picked == filter.picks(reading))
+  proof_only(is_picked == filter.picks(reading, plan.to.value))
 }
 
 // Whatever a float was stored as, each number that stands for it finds its row, and no other is

@@ -2,7 +2,8 @@ import ./casts { can_cast }
 import ./values { FieldType, Kind, Value, order }
 
 // A test of one value. Numbers are compared exactly, whatever their kinds, and texts by their
-// bytes. A null meets only :is_null, and a NaN meets nothing.
+// bytes. A null meets only :is_null, and a NaN meets nothing. In a filter on a float32 field, each
+// float is first rounded to a float32, unless that would make it zero or an infinity.
 pub type Condition =
   | is_null
   | equals(Value)
@@ -47,6 +48,30 @@ pub fn Condition.accepts(self, value: Value) -> Bool {
     :above(limit) => order(value, limit) == :greater
     :starts_with(prefix) => value is :text(text) and text.starts_with(prefix)
   }
+}
+
+// What the condition means for a float32 field. A value that shows as 59.9 there isn't quite that
+// number, so 59.9 has to be rounded as the value was.
+internal fn Condition.for_float32(self) -> Condition {
+  // Most laws about filters use this too. `a_float_is_found_by_the_numbers_for_it` checks it.
+  claim (result is :is_null) == (self is :is_null)
+
+  match self {
+    :is_null | :starts_with(_) => self
+    :equals(other) => :equals(rounded_to_float32(other))
+    :one_of(others) => :one_of(others.map(rounded_to_float32))
+    :below(limit) => :below(rounded_to_float32(limit))
+    :at_most(limit) => :at_most(rounded_to_float32(limit))
+    :at_least(limit) => :at_least(rounded_to_float32(limit))
+    :above(limit) => :above(rounded_to_float32(limit))
+  }
+}
+
+// Unlike a cast, this leaves an integer alone, and doesn't take a tiny number for zero.
+fn rounded_to_float32(value: Value) -> Value {
+  :float(number) = value else return value
+  nearest = F64(F32(number))
+  if nearest != 0.0 and nearest.is_finite() { :float(nearest) } else { value }
 }
 
 // Comparing a number with a text, or anything with a null, would silently pick no rows.

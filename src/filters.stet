@@ -6,7 +6,7 @@ import ./plans { Plan }
 import ./rows { Row, RowError }
 import ./sources { follow }
 import ./steps { Step, along }
-import ./values { FieldType }
+import ./values { FieldType, Value }
 
 // A filter in terms of the layout that rows are read under.
 pub type Filter =
@@ -100,9 +100,10 @@ fn translate_field(path: Str, condition: Condition, plan: Plan) -> StoredFilter 
 
   field_type = plan.wanted_field(path)?.field_type else fail :no_such_field(path)
   if not condition.suits(field_type) { fail :unsuited(path, field_type) }
+  meant = if field_type.kind() is :float32 { condition.for_float32() } else { condition }
   match plan.sources[path] {
-    :stored(stored_path, route) => :field(stored_path, route, condition)
-    :constant(value, _) => :constant(condition.accepts(value))
+    :stored(stored_path, route) => :field(stored_path, route, meant)
+    :constant(value, _) => :constant(meant.accepts(value))
   }
 }
 
@@ -150,13 +151,26 @@ fn negated(take part: StoredFilter) -> StoredFilter {
 
 // What the two kinds of filter mean, for the claims.
 
-pub spec fn Filter.picks(self, row: Row) -> Bool {
+// The layout is the one that the row was read under.
+pub spec fn Filter.picks(self, row: Row, layout: Layout) -> Bool {
   match self {
-    :field(path, condition) => row.get(path) is some(value) and condition.accepts(value)
-    :all_of(parts) => every part in parts { part.picks(row) }
-    :any_of(parts) => any part in parts { part.picks(row) }
-    :negated(part) => not part.picks(row)
+    :field(path, condition) =>
+      row.get(path) is some(value) and meets(value, condition, path, layout)
+    :all_of(parts) => every part in parts { part.picks(row, layout) }
+    :any_of(parts) => any part in parts { part.picks(row, layout) }
+    :negated(part) => not part.picks(row, layout)
   }
+}
+
+// Whether the value meets the condition, as a value of the layout's field at this path.
+spec fn meets(value: Value, condition: Condition, path: Str, layout: Layout) -> Bool {
+  layout.id_of(path) is some(id)
+    and layout.fields.get(id) is some(field)
+    and if field.field_type.kind() is :float32 {
+      condition.for_float32().accepts(value)
+    } else {
+      condition.accepts(value)
+    }
 }
 
 pub spec fn StoredFilter.picks(self, row: Row) -> Bool {
@@ -213,8 +227,8 @@ pub spec fn Query.translates(self, filter: Filter, plan: Plan) -> Bool {
 // Whether a stored row is sure of this answer, from just those of its values that can be read.
 pub spec fn Filter.is_sure(self, answer: Bool, row: Row, plan: Plan) -> Bool {
   match self {
-    :field(path, condition) =>
-      plan.value_at(path, row) is some(value) and condition.accepts(value) == answer
+    :field(path, condition) => plan.value_at(path, row) is some(value)
+      and meets(value, condition, path, plan.to.value) == answer
     :all_of(parts) => if answer {
       every part in parts { part.is_sure(true, row, plan) }
     } else {
@@ -233,7 +247,8 @@ pub spec fn is_translation(translated: StoredFilter, filter: Filter, plan: Plan)
   every stored: Row {
     every reading: Row {
       if plan.reads_as(stored, reading) {
-        translated.can_test(stored) and translated.picks(stored) == filter.picks(reading)
+        translated.can_test(stored)
+          and translated.picks(stored) == filter.picks(reading, plan.to.value)
       }
     }
   }

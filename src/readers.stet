@@ -9,7 +9,10 @@ import ./rows { Row, RowError }
 type Planned = ready(Plan) | refused(PlanError)
 
 pub type Reader { pub readonly version: Int, plans: List<Planned> }
-  claim @plans.get(@version) is some(:ready(_))
+  // Every plan reads under the same layout, so a filter means the same for every row.
+  claim @plans.get(@version) is some(:ready(own)) and every planned in @plans {
+    if planned is :ready(plan) { identical(plan.to, own.to) }
+  }
 
 internal fn Reader.new(history: History, version: Int, allow_loss: [Text]) -> Reader
     fails UnknownLayout | PlanError {
@@ -107,7 +110,9 @@ pub spec fn Reader.verdict(self, row: Row, filter: Filter) -> Bool? {
 pub spec fn Reader.read_then_filtered(self, rows: [Row], filter: Filter) -> [Row] {
   last = rows.last() else return []
   earlier = @read_then_filtered(rows[..rows.size - 1], filter)
-  if @reading(last) is some(reading) and filter.picks(reading) {
+  if @reading(last) is some(reading)
+      and @ready_plan(@version) is some(own)
+      and filter.picks(reading, own.to.value) {
     earlier + [reading]
   } else {
     earlier

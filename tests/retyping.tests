@@ -96,9 +96,9 @@ test "a filter doesn't pass over an integer that no longer fits" {
   expect query.matches(history.layout(1).row([("n", :int(300))])) fails :does_not_fit("n", _)
 }
 
-test "a filter's number isn't rounded to the field's type" {
+test "a filter's float is rounded for a float32 field, if the caller hasn't done it" {
   history = retyped([:required(:float32)], :float(F32(59.9)))
   rows = [history.latest().row([])]
-  expect history.reader(1).select(rows, :field("n", :equals(:float(59.9)))).is_empty()
+  expect history.reader(1).select(rows, :field("n", :equals(:float(59.9)))) == rows
   expect history.reader(1).select(rows, :field("n", :equals(:float(F32(59.9))))) == rows
 }
