@@ -76,6 +76,12 @@ that it converts to is required. So `forward` fills the nulls of a field that's 
 A plan is refused if a field could lose precision, unless `allow_loss` lists that field's path in
 `to`. Numbers are then rounded, but a row with one that's out of range still fails.
 
+That rule is about reading a stored row under another layout. **Two other roundings need no permission:**
+- A `:retype` rounds the default for new rows. A default of 0.5 becomes 0 as an int8, and stays 0 if the
+  field is widened again.
+- Reading JSON gives a float field its nearest value. As a float32, 16777217 reads as 16777216, and
+  1e-60 as 0.
+
 A filter is a `:field(path, condition)`, or an `:all_of`, `:any_of` or `:negated` of filters. The
 conditions are `:equals`, `:one_of`, `:below`, `:at_most`, `:at_least`, `:above`, `:starts_with` and
 `:is_null`. `query.filter` is plain data with the old layout's names. If it's `:constant(false)`, you
