@@ -46,7 +46,8 @@ None.
   filter needs, until the row is picked.
 - In a filter, a null or a NaN fails every comparison, and so passes its negation, unlike in SQL.
   Comparing a field with a null, or a number with a text, is refused. Texts are ordered by their bytes.
-- A filter's depth has no limit but the stack, which holds 400,000 levels and not a million.
+- A filter's depth has no limit but the stack, which in an optimized build holds 400,000 levels, and
+  not a million.
 - In JSON, a float field takes its nearest value without permission. As a float32, 16777217 reads as
   16777216 and 1e-60 as 0, though `layout.row` refuses both.
 - In JSON, a name beside "layout" and "row" is ignored, and half of a surrogate pair reads as U+FFFD.

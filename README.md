@@ -162,7 +162,8 @@ the first item below, to look up a row's value, and to call your function.
 [tests/model.tests](tests/model.tests) compares random histories of names and groups with a plain
 model, between every pair of their layouts. [tests/types_model.tests](tests/types_model.tests) does the
 same for types, conversions, defaults, refusals and a filter's numbers. [test/scale.stet](test/scale.stet)
-runs deep filters, wide layouts and large conversions under limits on time and memory.
+runs deep filters, wide layouts and large conversions under limits on time and memory, and
+[test/deep_filter.sh](test/deep_filter.sh) runs a filter of 400,000 levels.
 
 **Checked at run time:** that a stored row fits the layout in its tag, and that a conversion returns
 a value of its type. That a conversion is `:exact` is taken on your word.

@@ -1,5 +1,6 @@
 // Translates a filter on one layout's fields into one that runs on the stored rows of another.
 
+import hint
 import ./conditions { Condition }
 import ./layouts { Layout }
 import ./plans { Plan }
@@ -97,6 +98,9 @@ fn translate_field(path: Str, condition: Condition, plan: Plan) -> StoredFilter 
   claim succeeds == Filter.field(path, condition).suits(plan.to.value)
   claim if succeeds { is_translation(result, :field(path, condition), plan) }
   claim if succeeds { never_guesses(result, :field(path, condition), plan) }
+
+  // Inlined, this would take stack at every level of a deep filter, and not just at its leaves.
+  hint.no_inline()
 
   field_type = plan.wanted_field(path)?.field_type else fail :no_such_field(path)
   if not condition.suits(field_type) { fail :unsuited(path, field_type) }
