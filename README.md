@@ -92,9 +92,12 @@ such as cents where the store has dollars, so leave that test to `query.matches`
 If a field is a float32 in the layout that rows are read under, a float in its condition stands for
 the nearest float32, and the even one in a tie. So `:equals(:float(59.9))` picks a row that shows 59.9,
 with no need for `allow_loss`. A float that would round to zero or an infinity is compared as it's
-given. So is an `:int`, and any number for a field of another kind. `query.filter` has the rounded
-number, here 59.900001525878906, so a store has to compare that with the float32 itself, and not with
-the 59.9 in its JSON. `condition.accepts(value)` knows of no field, and rounds nothing.
+given. So is any number for a field of another kind, and so is an `:int`. **Give a float32's number as a
+`:float` even if it looks whole,** since JSON shows 123456792 as 123456790.
+
+`query.filter` has the rounded number, such as 59.900001525878906. So a store has to compare that with
+the float32 itself, and not with the 59.9 in its JSON. `condition.accepts(value)` knows of no field, and
+rounds nothing.
 
 On one core, [bench/main.stet](bench/main.stet) reads a million rows of ten fields in 0.4 to 1 s,
 and makes a reader for 1,000 layouts of 1,000 fields in about 0.2 s. Each layout and each plan lists all

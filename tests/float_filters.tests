@@ -202,3 +202,11 @@ test "a NaN fails every comparison, on either side of it" (held: F32, number: F6
   expect_side(held, F64.nan(), :nowhere)
   expect_side(F32.nan(), number, :nowhere)
 }
+
+test "a large float32 looks whole in JSON, but only a float stands for it" {
+  history = prices()
+  row = priced(history, 1, "123456792")
+  expect history.latest().encode_untagged(row) == `{"price":123456790}`
+  expect history.reader(1).select([row], :field("price", :equals(:float(123_456_790.0)))) == [row]
+  expect history.reader(1).select([row], :field("price", :equals(:int(123_456_790)))).is_empty()
+}
