@@ -1,11 +1,10 @@
 // Translates a filter on one layout's fields into one that runs on the stored rows of another.
 
-import hint
 import ./conditions { Condition }
 import ./layouts { Layout }
 import ./plans { Plan }
 import ./rows { Row, RowError }
-import ./sources { follow }
+import ./sources { Source, follow }
 import ./steps { Step, along }
 import ./values { FieldType, Value }
 
@@ -99,15 +98,21 @@ fn translate_field(path: Str, condition: Condition, plan: Plan) -> StoredFilter 
   claim if succeeds { is_translation(result, :field(path, condition), plan) }
   claim if succeeds { never_guesses(result, :field(path, condition), plan) }
 
-  // Inlined, this would take stack at every level of a deep filter, and not just at its leaves.
-  hint.no_inline()
-
   field_type = plan.wanted_field(path)?.field_type else fail :no_such_field(path)
   if not condition.suits(field_type) { fail :unsuited(path, field_type) }
-  meant = if field_type.kind() is :float32 { condition.for_float32() } else { condition }
-  match plan.sources[path] {
-    :stored(stored_path, route) => :field(stored_path, route, meant)
-    :constant(value, _) => :constant(meant.accepts(value))
+  source = plan.sources[path]
+  if field_type.kind() is :float32 {
+    test_of(source, condition.for_float32())
+  } else {
+    test_of(source, condition)
+  }
+}
+
+// This is a function of its own so that it takes less stack at each level of a deep filter.
+fn test_of(source: Source, condition: Condition) -> StoredFilter {
+  match source {
+    :stored(path, route) => :field(path, route, condition)
+    :constant(value, _) => :constant(condition.accepts(value))
   }
 }
 
