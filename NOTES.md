@@ -16,13 +16,18 @@ None.
 9. If I filter a float32 field by the float that a row's JSON shows for it under that layout,
    `:equals`, `:at_most` and `:at_least` pick the row, and `:below` and `:above` don't. Only a NaN is
    never picked.
+10. Under any layout that has the same list, my row has the same items in the same order. None is
+    lost, made up or given another's values.
+11. The rules above hold for lists and inside them. So a list that reuses a dropped name has no old
+    items, and a later default alters no old item.
 
 ## Other rules
 - Layout 0 has no fields. Changing just a default makes a new layout too, and so does an empty list.
 - A default that was cleared stays cleared through a change of type or a conversion.
 - A tag is only a number, so a row of another history is refused only if its fields don't fit.
 - A name can't be empty or have a dot, and can't be both a field and a group. Case matters.
-- A group exists only while it has a field. Renaming one onto another merges them, if nothing clashes.
+- A group exists only while it has a field or a list. Renaming one onto another merges them, if
+  nothing clashes.
 - There are no decimals or bytes.
 - A dropped field reads as the default that it was added with, for a row written after the drop.
   That's why every field needs one, even in the first layout.
@@ -46,14 +51,26 @@ None.
   filter needs, until the row is picked.
 - In a filter, a null or a NaN fails every comparison, and so passes its negation, unlike in SQL.
   Comparing a field with a null, or a number with a text, is refused. Texts are ordered by their bytes.
-- A filter's depth has no limit but the stack, which in an optimized build holds 400,000 levels, and
-  not a million.
+- A filter's depth has no limit but the stack, which in an optimized build holds at least 100,000
+  levels.
 - In JSON, a float field takes its nearest value without permission. As a float32, 16777217 reads as
   16777216 and 1e-60 as 0, though `layout.row` refuses both.
 - In JSON, a name beside "layout" and "row" is ignored, and half of a surrogate pair reads as U+FFFD.
 - In JSON, a field that's left out gets the default of the row's own layout, a null group has a null
-  in each field, and a name in the row that's neither a field nor a group is refused.
+  in each field, and a name in the row that's not a field, a list or a group is refused.
 - In JSON, an integer field takes 41.0 as 41, up to 15 digits, but refuses 41.000 and 1e2. An integer
   from 2^53 up may be in quotes. A row of 1 GiB or more isn't read.
 - In JSON, NaN and the infinities are in quotes. A dotted name stands for a nested field, which is
-  how one is written past 4,096 levels. Objects that nest deeper than that aren't read.
+  how one is written past 4,096 levels. Objects that nest deeper than that aren't read. A list's
+  array counts as a level.
+- A list never merges with a group, even one of its own items'. So `lines.product` can't be renamed
+  to `lines`, though `lines.product.code` can be to `lines.code`.
+- A list can be nested under its own name, as a field can. Renaming `lines` to `lines.old` moves the
+  whole list.
+- A plain list never becomes a list of records, or the other way round.
+- A row whose layout lacks a list needs no permission for that list's fields, even if a first default
+  of theirs was rounded.
+- A `Row` that I build myself has to have each of its layout's lists, as it has to have each field.
+  Only `layout.row` and JSON fill in one that's left out.
+- An item that doesn't fit the row's own layout fails every filter, even one that's settled before it.
+- In JSON, an item's field is refused outside its array, even by a dotted name.
