@@ -193,14 +193,14 @@ pub fn a_widening_fails_no_row(
   stored = plan.from.fields.get(id) else return proof_only(true)
   wanted = plan.to.fields.get(id) else return proof_only(true)
   prove if not stored.is_converted_to(wanted) and not to.allow_loss.has(wanted.path) {
-    readings.reading(row, stored, wanted) is not none
+    readings.reading(row.values, stored, wanted) is not none
   } by {
     casts.widening_loses_nothing(row.values[stored.path], stored.field_type, wanted.field_type)
   }
 
   proof_only(
     if not stored.is_converted_to(wanted) and not to.allow_loss.has(wanted.path) {
-      readings.reading(row, stored, wanted) is not none
+      readings.reading(row.values, stored, wanted) is not none
     }
   )
 }

@@ -62,7 +62,7 @@ fn StoredFilter.matches(self, row: Row) -> Bool fails RowError {
   claim if @can_test(row) { succeeds }
 
   match self {
-    :field(path, route, condition) => condition.accepts(follow(route, path, row))
+    :field(path, route, condition) => condition.accepts(follow(route, path, row.values))
     :all_of(parts) => parts.all(part => part.matches(row))
     :any_of(parts) => parts.any(part => part.matches(row))
     :negated(part) => not part.matches(row)

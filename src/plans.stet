@@ -111,7 +111,7 @@ pub fn Plan.read(self, row: Row) -> Row fails RowError {
 
   claim if succeeds {
     every id, wanted in @to.fields {
-      identical(result.get(wanted.path), readings.reading(row, @from.fields.get(id), wanted))
+      identical(result.get(wanted.path), readings.reading(row.values, @from.fields.get(id), wanted))
     }
   }
 
@@ -140,10 +140,10 @@ pub fn Plan.read(self, row: Row) -> Row fails RowError {
   for path, source in @sources {
     invariant every made, _ in values { @sources.has(made) }
     invariant every done, each in @sources {
-      _rest.has(done) or (values.get(done) is some(value) and each.gives(row, value))
+      _rest.has(done) or (values.get(done) is some(value) and each.gives(row.values, value))
     }
 
-    values[path] = source.value_in(row)
+    values[path] = source.value_in(row.values)
   }
 
   Row { version: @to.version, values }
@@ -152,19 +152,19 @@ pub fn Plan.read(self, row: Row) -> Row fails RowError {
 // Whether the row fits `from`, and each value that's needed has a counterpart under `to`.
 pub spec fn Plan.can_read(self, row: Row) -> Bool {
   @from.describes(row) and every id, wanted in @to.fields {
-    readings.reading(row, @from.fields.get(id), wanted) is not none
+    readings.reading(row.values, @from.fields.get(id), wanted) is not none
   }
 }
 
 // What one field of `to` reads as, even if the rest of the row can't be read.
 pub spec fn Plan.value_at(self, path: Str, row: Row) -> Value? {
   id = try @to.id_of(path)
-  readings.reading(row, @from.fields.get(id), try @to.fields.get(id))
+  readings.reading(row.values, @from.fields.get(id), try @to.fields.get(id))
 }
 
 pub spec fn Plan.reads_as(self, stored: Row, reading: Row) -> Bool {
   every path, source in @sources {
-    reading.get(path) is some(value) and source.gives(stored, value)
+    reading.get(path) is some(value) and source.gives(stored.values, value)
   }
 }
 

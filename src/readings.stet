@@ -2,15 +2,15 @@
 
 import ./casts { cast, is_unchanged, is_widening }
 import ./fields { Converted, Field }
-import ./rows { Row }
+import ./rows { Values }
 import ./steps { Step, through }
 import ./values { FieldType, Value }
 
 // `stored` is what the row's layout has for the wanted field's id. Gives none if the row's value
 // has no counterpart.
-pub spec fn reading(row: Row, stored: Field?, wanted: Field) -> Value? {
+pub spec fn reading(values: Values, stored: Field?, wanted: Field) -> Value? {
   field = stored else return wanted.backfill
-  carried(try row.get(field.path), field, wanted)
+  carried(try values.get(field.path), field, wanted)
 }
 
 // A value goes through each conversion between the two layouts, and is then cast just once.

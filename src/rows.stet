@@ -1,7 +1,10 @@
 import ./values { FieldType, Value }
 
-// A row's values by path, tagged with the version of the layout that it was written under.
-pub data Row { version: Int, values: Map<Text, Value> }
+// Values by the full paths of their fields.
+pub type Values = Map<Text, Value>
+
+// A row's values, tagged with the version of the layout that it was written under.
+pub data Row { version: Int, values: Values }
 
 // The paths are those of the row's own layout. None of these holds a value of the row.
 pub type RowError =

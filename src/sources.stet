@@ -3,7 +3,7 @@
 import ./fields { Converted, Field }
 import ./plans { PlanError }
 import ./readings { applied, carried, is_lossless, is_one_way, reading, undone }
-import ./rows { Row, RowError }
+import ./rows { RowError, Values }
 import ./steps { Step, along, is_direct, is_exact, is_exact_through, leads, route_through, through }
 import ./values { Value }
 
@@ -97,38 +97,38 @@ pub fn Source.is_exact(self) -> Bool {
   }
 }
 
-internal fn Source.value_in(self, row: Row) -> Value fails RowError {
-  claim if succeeds { @gives(row, result) }
+internal fn Source.value_in(self, values: Values) -> Value fails RowError {
+  claim if succeeds { @gives(values, result) }
 
   match self {
-    :stored(path, route) => follow(route, path, row)
+    :stored(path, route) => follow(route, path, values)
     :constant(value, _) => value
   }
 }
 
-internal spec fn Source.gives(self, row: Row, value: Value) -> Bool {
+internal spec fn Source.gives(self, values: Values, value: Value) -> Bool {
   match self {
     :stored(path, route) =>
-      row.get(path) is some(stored) and identical(along(route, stored), some(value))
+      values.get(path) is some(stored) and identical(along(route, stored), some(value))
     :constant(fixed, _) => identical(fixed, value)
   }
 }
 
-// Takes the row's value at this path through each step.
-internal fn follow(route: [Step], path: Str, row: Row) -> Value fails RowError {
+// Takes the value at this path through each step.
+internal fn follow(route: [Step], path: Str, values: Values) -> Value fails RowError {
   claim if succeeds and route.last() is some(step) { step.to.holds(result) }
-  claim if route.is_empty() and row.get(path) is some(stored) {
+  claim if route.is_empty() and values.get(path) is some(stored) {
     succeeds and identical(result, stored)
   }
 
   claim if route is [step]
       and step.method is :cast
-      and row.get(path) is some(stored)
+      and values.get(path) is some(stored)
       and step.to.holds(stored) {
     succeeds and identical(result, stored)
   }
 
-  claim if row.get(path) is some(stored) {
+  claim if values.get(path) is some(stored) {
     if succeeds {
       identical(along(route, stored), some(result))
     } else {
@@ -138,7 +138,7 @@ internal fn follow(route: [Step], path: Str, row: Row) -> Value fails RowError {
     fails
   }
 
-  var value = copy (row.get(path) else fail :missing_field(path))
+  var value = copy (values.get(path) else fail :missing_field(path))
   spec start = value
   for done, step in route {
     invariant identical(along(route[..done], start), some(value))
