@@ -28,9 +28,11 @@ pub type RowError = rows.RowError
 
 pub type History = history.History
 pub type Change = changes.Change
+pub type ItemType = changes.ItemType
 pub type Conversion = steps.Conversion
 pub type Mapping = steps.Mapping
 pub type Layout = layouts.Layout
+pub type ListLayout = layouts.ListLayout
 pub type Field = fields.Field
 pub type FieldId = fields.FieldId
 pub type ChangeError = changes.ChangeError

@@ -2,13 +2,16 @@
 
 import ./values { FieldType, Value }
 
+// What a list holds: plain values of one type, or records whose fields are added afterward.
+pub type ItemType = values(FieldType) | records
+
 pub type Change =
   // Adds a field with a new identity. A row whose layout lacks the field reads as `default`.
   | add(path: Text, field_type: FieldType, default: Value)
-  // Renames a field, or a group with all that's in it. To nest a field or take it out of a group,
-  // rename it, as from "city" to "address.city".
+  // Renames a field, or a group or a list with all that's in it. To nest a field or take it out of
+  // a group, rename it, as from "city" to "address.city".
   | rename(from: Text, to: Text)
-  // Drops a field, or a group with all that's in it.
+  // Drops a field, or a group or a list with all that's in it.
   | drop(path: Text)
   // Sets what new rows get if they leave the field out. Old rows read as they did before.
   | set_default(path: Text, default: Value)
@@ -18,6 +21,8 @@ pub type Change =
   | retype(path: Text, to: FieldType)
   // Changes a field's type or its unit, by the name of one of the history's conversions.
   | convert(path: Text, to: FieldType, conversion: Text)
+  // Adds a list with a new identity. A row whose layout lacks the list has no items.
+  | add_list(path: Text, item_type: ItemType)
 
 pub type ChangeError =
   | no_such_field(Text)
@@ -27,6 +32,10 @@ pub type ChangeError =
   | needs_conversion(path: Text, from: FieldType, to: FieldType)
   | unknown_conversion(Text)
   | unconverted_default(path: Text, default: Value, conversion: Text)
+  | list_in_list(path: Text, outer: Text)
+  | crosses_list(from: Text, to: Text)
+  | list_has_no_default(Text)
+  | list_of_records(Text)
 
 pub ChangeError is Shown {
   fn text(self) -> Text {
@@ -40,6 +49,10 @@ pub ChangeError is Shown {
       :unknown_conversion(name) => "the history wasn't given a conversion called {name}"
       :unconverted_default(path, default, name) =>
         "{path} has the default {default}, which the conversion {name} has to convert"
+      :list_in_list(path, outer) => "the list {path} can't be inside the list {outer}"
+      :crosses_list(from, to) => "renaming {from} to {to} would move it into or out of a list"
+      :list_has_no_default(path) => "{path} is a list, so it has no default"
+      :list_of_records(path) => "{path} is a list of records, so only its fields have types"
     }
   }
 }

@@ -5,27 +5,34 @@ import ./readings { applied, stays_exact }
 import ./steps { Method, SharedConversion, Step }
 import ./values { FieldType, Value }
 
-// A field keeps its id through every change, and no other field of its history ever has it.
+// A field or a list keeps its id through every change, and no other in its history ever has it.
 pub type FieldId = distinct Int
 
-// A field as it is in one layout.
+// A field as it is in one layout. A plain list's values are one too, with the list's id and path.
 pub type Field {
   pub readonly path: Text,
+  // The list whose items have this field, or none if the row itself has it.
+  pub readonly list: FieldId?,
   pub readonly field_type: FieldType,
-  // What a new row gets if it leaves this field out. With none, it has to give a value.
+  // What a new row or item gets if it leaves this field out. With none, it has to give a value.
   pub readonly default: Value?,
   // What a row reads as if its own layout lacks this field: the default that it was added with,
-  // in the field's present type.
-  pub readonly backfill: Value,
+  // in the field's present type. Only a plain list has none, since its items can't lack their
+  // value.
+  pub readonly backfill: Value?,
   // Each cast of the backfill starts from this, as each cast of a row starts from what was stored.
-  uncast_backfill: Value,
+  uncast_backfill: Value?,
   is_uncast_backfill_exact: Bool = true,
   // The conversions that the field has been through, oldest first.
   internal readonly conversions: List<Converted> = [],
 }
-  claim @field_type.holds(@backfill)
+  claim if @backfill is some(value) { @field_type.holds(value) }
   claim if @default is some(value) { @field_type.holds(value) }
-  claim identical(cast(@uncast_backfill, @field_type), some(@backfill))
+  claim if @uncast_backfill is some(uncast) {
+    @backfill is not none and identical(cast(uncast, @field_type), @backfill)
+  } else {
+    @backfill is none
+  }
 
 internal data Converted { name: Text, conversion: SharedConversion, from: FieldType, to: FieldType }
 
@@ -43,12 +50,16 @@ internal fn Converted.backward(self) -> Step? {
   Step { from: @to, to: @from, method: :conversion(@name, try @conversion.backward) }
 }
 
-internal fn Field.new(path: Str, field_type: FieldType, default: Value) -> Field fails ChangeError {
-  claim if succeeds { identical(result.backfill, default) }
+internal fn Field.new(path: Str, list: FieldId?, field_type: FieldType, default: Value?) -> Field
+    fails ChangeError {
+  claim if succeeds { result.list == list and identical(result.backfill, default) }
   claim if succeeds { result.has(Lineage.added(path, field_type, default)) }
 
-  if not field_type.holds(default) { fail :unfit_default(path, default, field_type) }
-  Field { path, field_type, default, backfill: default, uncast_backfill: default }
+  if default is some(value) and not field_type.holds(value) {
+    fail :unfit_default(path, value, field_type)
+  }
+
+  Field { path, list, field_type, default, backfill: default, uncast_backfill: default }
 }
 
 internal fn Field.with_default(self, default: Value?) -> Field fails ChangeError {
@@ -73,7 +84,7 @@ internal fn Field.retyped(self, to: FieldType) -> Field fails ChangeError {
   if not can_cast(@field_type, to) { fail :needs_conversion(@path, @field_type, to) }
   step = Step { from: @field_type, to }
   backfill = @carry(@uncast_backfill, step)
-  Field { ..self, field_type: to, default: @default.map(value => @carry(value, step)), backfill }
+  Field { ..self, field_type: to, default: @carry(@default, step), backfill }
 }
 
 internal fn Field.converted(self, to: FieldType, name: Str, conversion: SharedConversion) -> Field
@@ -93,12 +104,14 @@ internal fn Field.converted(self, to: FieldType, name: Str, conversion: SharedCo
   backfill = @carry(@backfill, step)
   Field {
     path: @path,
+    list: @list,
     field_type: to,
-    default: @default.map(value => @carry(value, step)),
+    default: @carry(@default, step),
     backfill,
     uncast_backfill: backfill,
     is_uncast_backfill_exact: @is_backfill_exact()
-      and (step.is_exact() or step.keeps_null(@backfill)),
+      and @backfill is some(value)
+      and (step.is_exact() or step.keeps_null(value)),
     conversions: @conversions + [converted],
   }
 }
@@ -115,15 +128,19 @@ spec fn Field.follows(self, before: Field, step: Step) -> Bool {
 }
 
 // Takes a default to the field's new type.
-fn Field.carry(self, default: Value, step: Step) -> Value fails ChangeError {
-  step.apply(default) else match step.method {
-    :cast => fail :unfit_default(@path, default, step.to)
-    :conversion(name, _) => fail :unconverted_default(@path, default, name)
+fn Field.carry(self, default: Value?, step: Step) -> Value? fails ChangeError {
+  value = try default
+  step.apply(value) else match step.method {
+    :cast => fail :unfit_default(@path, value, step.to)
+    :conversion(name, _) => fail :unconverted_default(@path, value, name)
   }
 }
 
 internal fn Field.is_backfill_exact(self) -> Bool {
-  @is_uncast_backfill_exact and is_unchanged(@uncast_backfill, @backfill)
+  @is_uncast_backfill_exact
+    and @uncast_backfill is some(uncast)
+    and @backfill is some(backfill)
+    and is_unchanged(uncast, backfill)
 }
 
 internal fn Field.moved_to(self, path: Str) -> Field { Field { ..self, path } }
@@ -142,14 +159,20 @@ internal spec fn Field.has(self, lineage: Lineage) -> Bool {
     and @field_type == lineage.field_type
     and identical(@default, lineage.default)
     and identical(@conversions[..], lineage.conversions[..])
-    and identical(some(@uncast_backfill), applied(lineage.first_default, @conversions))
-    and @is_uncast_backfill_exact == stays_exact(lineage.first_default, @conversions)
+    and if lineage.first_default is some(first) {
+      @uncast_backfill is not none
+        and identical(@uncast_backfill, applied(first, @conversions))
+        and @is_uncast_backfill_exact == stays_exact(first, @conversions)
+    } else {
+      @uncast_backfill is none
+    }
 }
 
 // Whether this could be the same field later on. Conversions are only ever added to the end, and
 // nothing else alters the value that the backfill is cast from.
 internal spec fn Field.descends_from(self, earlier: Field) -> Bool {
-  earlier.conversions.size <= @conversions.size
+  @list == earlier.list
+    and earlier.conversions.size <= @conversions.size
     and identical(@conversions[..earlier.conversions.size], earlier.conversions[..])
     and (earlier.is_converted_to(self) or identical(@uncast_backfill, earlier.uncast_backfill))
 }

@@ -113,6 +113,7 @@ fn test_of(source: Source, condition: Condition) -> StoredFilter {
   match source {
     :stored(path, route) => :field(path, route, condition)
     :constant(value, _) => :constant(condition.accepts(value))
+    :no_items => :constant(false)  // There's no value to meet it.
   }
 }
 

@@ -1,9 +1,9 @@
-// One version of the record: its fields, how a change alters them, and which rows fit them.
+// One version of the record: its fields and lists, how a change alters them, and which rows fit.
 
 import json
-import ./changes { Change, ChangeError }
+import ./changes { Change, ChangeError, ItemType }
 import ./fields { Field, FieldId }
-import ./lineages { Lineage, Past, is_add, lineage_of }
+import ./lineages { Lineage, Past, is_add, lineage_of, list_path_of, path_after }
 import ./paths
 import ./row_json
 import ./rows { Row, RowError }
@@ -12,13 +12,20 @@ import ./values { FieldType, Value }
 
 pub type Layout {
   pub readonly version: Int,
-  // These are in the order that they were added.
-  pub readonly fields: Map<FieldId, Field>,
-  // This counts the dropped fields too, so that their ids aren't used again.
-  internal readonly fields_ever_added: Int,
+  // These are in the order that they were added, and include the fields of each list's items.
+  pub readonly fields: Map<FieldId, Field> = Map(),
+  pub readonly lists: Map<FieldId, ListLayout> = Map(),
+  // The fields that are in no list.
+  own_ids: Set<FieldId> = Set(),
+  // This counts lists and what was dropped too, so that no id is used again.
+  internal readonly fields_ever_added: Int = 0,
 }
   claim every id, _ in @fields { Int(id) < @fields_ever_added }
+  claim every id, _ in @lists { Int(id) < @fields_ever_added }
   claim have_distinct_paths(@fields)
+
+// A list as it is in one layout. With `field_ids`, an item costs no more in a wide layout.
+pub data ListLayout { path: Text, field_ids: Set<FieldId> = Set() }
 
 internal spec fn have_distinct_paths(fields: Map<FieldId, Field>) -> Bool {
   every id, field in fields {
@@ -26,7 +33,7 @@ internal spec fn have_distinct_paths(fields: Map<FieldId, Field>) -> Bool {
   }
 }
 
-internal fn Layout.empty() -> Layout { Layout { version: 0, fields: Map(), fields_ever_added: 0 } }
+internal fn Layout.empty() -> Layout { Layout { version: 0 } }
 
 // Returns the permanent identity of the field that has this path here.
 pub fn Layout.id_of(self, path: Str) -> FieldId? {
@@ -35,6 +42,33 @@ pub fn Layout.id_of(self, path: Str) -> FieldId? {
 
   for id, field in @fields {
     if field.path == path { return id }
+  }
+
+  none
+}
+
+// The same for a list, of either kind.
+pub fn Layout.list_id_of(self, path: Str) -> FieldId? {
+  claim if result is some(id) { @lists.has(id) and @lists[id].path == path }
+  claim every id, list in @lists { list.path != path or result == id }
+
+  for id, list in @lists {
+    if list.path == path { return id }
+  }
+
+  none
+}
+
+// Whether this list holds plain values, and not records.
+pub fn Layout.is_plain(self, list: FieldId) -> Bool { @lists.has(list) and @fields.has(list) }
+
+// Whether a row has a place for the fields of this list. None stands for the row itself.
+pub fn Layout.can_hold(self, list: FieldId?) -> Bool { @lists.has(list else return true) }
+
+// Returns the list whose items a field at this path would be in.
+fn Layout.list_around(self, path: Str) -> FieldId? {
+  for id, list in @lists {
+    if paths.is_nested_in(path, list.path) { return id }
   }
 
   none
@@ -150,15 +184,20 @@ internal fn Layout.next(self, changes: [Change], conversions: Map<Text, SharedCo
   next
 }
 
-// Every field here is either one of the earlier layout's, or has an id that was unused then.
+// Every field or list here is either one of the earlier layout's, or has an id that was unused
+// then.
 internal spec fn Layout.descends_from(self, earlier: Layout) -> Bool {
-  @fields_ever_added >= earlier.fields_ever_added and every id, field in @fields {
-    if earlier.fields.get(id) is some(before) {
-      field.descends_from(before)
-    } else {
-      Int(id) >= earlier.fields_ever_added
+  @fields_ever_added >= earlier.fields_ever_added
+    and (every id, _ in @lists {
+      earlier.lists.has(id) or Int(id) >= earlier.fields_ever_added
+    })
+    and every id, field in @fields {
+      if earlier.fields.get(id) is some(before) {
+        field.descends_from(before)
+      } else {
+        Int(id) >= earlier.fields_ever_added
+      }
     }
-  }
 }
 
 fn Layout.apply(edit self, change: Change, conversions: Map<Text, SharedConversion>)
@@ -170,10 +209,11 @@ fn Layout.apply(edit self, change: Change, conversions: Map<Text, SharedConversi
 
   match change {
     :add(path, field_type, default) => @add(path, field_type, default)
+    :add_list(path, item_type) => @add_list(path, item_type)
     :rename(from, to) => @rename(from, to)
     :drop(path) => @drop(path)
-    :set_default(path, default) => @alter(path, field => field.with_default(default))
-    :clear_default(path) => @alter(path, field => field.with_default(none))
+    :set_default(path, default) => @set_default(path, default)
+    :clear_default(path) => @set_default(path, none)
     :retype(path, to) => @alter(path, field => field.retyped(to))
     :convert(path, to, name) => {
       conversion = conversions.get(name) else fail :unknown_conversion(name)
@@ -187,25 +227,34 @@ internal spec fn Layout.results_from(self, change: Change, before: Layout) -> Bo
   match change {
     :add(path, _, default) => @fields.get(FieldId(before.fields_ever_added)) is some(added)
       and added.path == path
-      and identical(added.backfill, default)
+      and identical(added.backfill, some(default))
     :rename(from, to) => every id, field in before.fields {
       @fields.has(id) and is_renamed(field, @fields[id], from, to)
     }
     :set_default(_, _) | :clear_default(_) => every id, field in before.fields {
       @fields.has(id) and @fields[id].differs_only_in_default(field)
     }
-    :drop(_) | :retype(_, _) | :convert(_, _, _) => true
+    :add_list(_, _) | :drop(_) | :retype(_, _) | :convert(_, _, _) => true
   }
 }
 
-// Whether this has just the fields that those changes leave, each as they leave it.
+// Whether this has just the fields and lists that those changes leave, each as they leave it.
 internal spec fn Layout.agrees_with(
   self,
   past: [Change],
   conversions: Map<Text, SharedConversion>,
 ) -> Bool {
-  @fields_ever_added == past.count(is_add)
-    and every id: FieldId { @has(id, lineage_of(Int(id), past, conversions)) }
+  @fields_ever_added == past.count(is_add) and every id: FieldId {
+    @has(id, lineage_of(Int(id), past, conversions)) and @has_list(id, list_path_of(Int(id), past))
+  }
+}
+
+spec fn Layout.has_list(self, id: FieldId, path: [u8]?) -> Bool {
+  if @lists.get(id) is some(list) {
+    path is some(told) and list.path.bytes == told
+  } else {
+    path is none
+  }
 }
 
 spec fn Layout.has(self, id: FieldId, lineage: Lineage?) -> Bool {
@@ -235,17 +284,20 @@ spec fn Layout.carries_lineages(
   change: Change,
   conversions: Map<Text, SharedConversion>,
 ) -> Bool {
-  every id, field in before.fields {
-    every lineage: Lineage {
-      if field.has(lineage) { @has(id, lineage.after(change, conversions)) }
+  (every id, list in before.lists { @has_list(id, path_after(list.path, change)) })
+    and every id, field in before.fields {
+      every lineage: Lineage {
+        if field.has(lineage) { @has(id, lineage.after(change, conversions)) }
+      }
     }
-  }
 }
 
 spec fn Layout.adds_only(self, change: Change, before: Layout) -> Bool {
-  if change is :add(path, field_type, default) {
+  unused = FieldId(before.fields_ever_added)
+  if is_add(change) {
     @fields_ever_added == before.fields_ever_added + 1
-      and @has(FieldId(before.fields_ever_added), Lineage.added(path, field_type, default))
+      and @has(unused, Lineage.added_by(change))
+      and @has_list(unused, if change is :add_list(path, _) { path.bytes } else { none })
   } else {
     @fields_ever_added == before.fields_ever_added
   }
@@ -273,8 +325,25 @@ fn Layout.add(edit self, path: Str, field_type: FieldType, default: Value) fails
     id == unused or identical(@fields.get(id), (old @fields).get(id))
   }
 
-  check_free(@fields, path)
-  @fields[FieldId(@fields_ever_added)] = Field(path, field_type, default)
+  list = @list_around(path)
+  @check_free(path, list)
+  id = FieldId(@fields_ever_added)
+  @fields[id] = Field(path, list, field_type, default)
+  if list is some(outer) { @lists[outer].field_ids.add(id) } else { @own_ids.add(id) }
+  @fields_ever_added += 1
+}
+
+fn Layout.add_list(edit self, path: Str, item_type: ItemType) fails ChangeError {
+  if @list_around(path) is some(outer) { fail :list_in_list(path, @lists[outer].path) }
+  @check_free(path, none)
+  id = FieldId(@fields_ever_added)
+  var list = ListLayout { path }
+  if item_type is :values(field_type) {
+    @fields[id] = Field(path, id, field_type, none)
+    list.field_ids.add(id)
+  }
+
+  @lists[id] = list
   @fields_ever_added += 1
 }
 
@@ -284,8 +353,27 @@ fn Layout.rename(edit self, from: Str, to: Str) fails ChangeError {
     every id, field in old @fields { @fields.has(id) and is_renamed(field, @fields[id], from, to) }
   }
 
-  @check_has(from)
-  staying = @fields.filter((_, field) => not paths.is_within(field.path, from))
+  var staying = copy self
+  staying.drop(from)
+  if staying.list_around(from) != staying.list_around(to) { fail :crosses_list(from, to) }
+  (@lists, @fields) = (@renamed_lists(from, to, staying), @renamed_fields(from, to, staying))
+}
+
+fn Layout.renamed_lists(self, from: Str, to: Str, staying: Layout) -> Map<FieldId, ListLayout>
+    fails ChangeError {
+  var renamed = copy @lists
+  for id, list in @lists {
+    if not paths.is_within(list.path, from) { continue }
+    path = paths.renamed(list.path, from, to)
+    staying.check_free(path, none)
+    renamed[id].path = path
+  }
+
+  renamed
+}
+
+fn Layout.renamed_fields(self, from: Str, to: Str, staying: Layout) -> Map<FieldId, Field>
+    fails ChangeError {
   var renamed = copy @fields
   for id, field in @fields {
     invariant every each: FieldId { renamed.has(each) == @fields.has(each) }
@@ -296,7 +384,7 @@ fn Layout.rename(edit self, from: Str, to: Str) fails ChangeError {
     invariant every done, before in @fields {
       _rest.has(done)
         or not paths.is_within(before.path, from)
-        or every _, other in staying { other.path != renamed[done].path }
+        or every _, other in staying.fields { other.path != renamed[done].path }
     }
 
     invariant every left, before in @fields {
@@ -305,7 +393,7 @@ fn Layout.rename(edit self, from: Str, to: Str) fails ChangeError {
 
     if not paths.is_within(field.path, from) { continue }
     path = paths.renamed(field.path, from, to)
-    check_free(staying, path)
+    staying.check_free(path, field.list)
     renamed[id] = field.moved_to(path)
   }
 
@@ -315,7 +403,7 @@ fn Layout.rename(edit self, from: Str, to: Str) fails ChangeError {
     paths.renaming_keeps_apart(first.path, second.path, from, to)
   }
 
-  @fields = renamed
+  renamed
 }
 
 spec fn is_renamed(before: Field, after: Field, from: Str, to: Str) -> Bool {
@@ -338,26 +426,43 @@ fn Layout.drop(edit self, path: Str) fails ChangeError {
 
   @check_has(path)
   @fields.retain((_, field) => not paths.is_within(field.path, path))
+  @lists.retain((_, list) => not paths.is_within(list.path, path))
+  @own_ids.retain(id => @fields.has(id))
+  for _, edit list in @lists { list.field_ids.retain(id => @fields.has(id)) }
+}
+
+fn Layout.set_default(edit self, path: Str, default: Value?) fails ChangeError {
+  if @list_id_of(path) is not none { fail :list_has_no_default(path) }
+  @alter(path, field => field.with_default(default))
 }
 
 fn Layout.alter(edit self, path: Str, altered: fn(Field) -> Field fails ChangeError)
     fails ChangeError {
+  if @list_id_of(path) is some(list) and not @is_plain(list) { fail :list_of_records(path) }
   id = @id_of(path) else fail :no_such_field(path)
   @fields[id] = altered(@fields[id])
 }
 
-// Fails unless the path is that of a field or a group.
+// Fails unless the path is that of a field, a list or a group.
 fn Layout.check_has(self, path: Str) fails ChangeError {
-  if not @fields.any((_, field) => paths.is_within(field.path, path)) { fail :no_such_field(path) }
+  if not @fields.any((_, field) => paths.is_within(field.path, path))
+      and not @lists.any((_, list) => paths.is_within(list.path, path)) {
+    fail :no_such_field(path)
+  }
 }
 
-fn check_free(fields: Map<FieldId, Field>, path: Str) fails ChangeError {
+// Fails if the path clashes with anything here but the list that it's meant to be in.
+fn Layout.check_free(self, path: Str, outer: FieldId?) fails ChangeError {
   claim if succeeds {
-    every _, field in fields { field.path != path }
+    every _, field in @fields { field.path != path }
   }
 
   if not paths.is_valid(path) { fail :invalid_path(path) }
-  for _, field in fields {
+  for id, list in @lists {
+    if id != outer and paths.clash(path, list.path) { fail :path_taken(path, list.path) }
+  }
+
+  for _, field in @fields {
     if paths.clash(path, field.path) { fail :path_taken(path, field.path) }
   }
 }

@@ -16,11 +16,12 @@ pub spec data Lineage {
   path: List<u8>,
   field_type: FieldType,
   default: Value?,
-  first_default: Value,
+  // A plain list has none.
+  first_default: Value?,
   conversions: List<Converted>,
 }
 
-internal spec fn is_add(change: Change) -> Bool { change is :add(_, _, _) }
+internal spec fn is_add(change: Change) -> Bool { change is :add(_, _, _) | :add_list(_, _) }
 
 // Follows the field whose `:add` had `serial` others before it. Gives none if that's still to come,
 // or if the field was dropped.
@@ -31,10 +32,29 @@ internal spec fn lineage_of(
 ) -> Lineage? {
   last = try changes.last()
   earlier = changes[..changes.size - 1]
-  if last is :add(path, field_type, default) and earlier.count(is_add) == serial {
-    Lineage.added(path, field_type, default)
+  if is_add(last) and earlier.count(is_add) == serial {
+    Lineage.added_by(last)
   } else {
     (try lineage_of(serial, earlier, known)).after(last, known)
+  }
+}
+
+// Follows a list in the same way, and gives its path.
+internal spec fn list_path_of(serial: Int, changes: [Change]) -> [u8]? {
+  last = try changes.last()
+  earlier = changes[..changes.size - 1]
+  if last is :add_list(path, _) and earlier.count(is_add) == serial {
+    path.bytes
+  } else {
+    path_after(try list_path_of(serial, earlier), last)
+  }
+}
+
+internal spec fn path_after(path: [u8], change: Change) -> [u8]? {
+  match change {
+    :rename(from, to) if is_within(path, from) => to.bytes + path[from.size..]
+    :drop(outer) if is_within(path, outer) => none
+    else => path
   }
 }
 
@@ -44,12 +64,24 @@ internal proof fn first_default_never_changes(
   known: Map<Text, SharedConversion>,
 ) {
   claim if lineage_of(serial, changes, known) is some(lineage) {
-    changes.filter(is_add).get(serial) is some(:add(_, _, default))
-      and identical(lineage.first_default, default)
+    changes.filter(is_add).get(serial) is some(change)
+      and if change is :add(_, _, default) {
+        identical(lineage.first_default, some(default))
+      } else {
+        lineage.first_default is none
+      }
   }
 }
 
-internal spec fn Lineage.added(path: [u8], field_type: FieldType, default: Value) -> Lineage {
+internal spec fn Lineage.added_by(change: Change) -> Lineage? {
+  match change {
+    :add(path, field_type, default) => Lineage.added(path, field_type, default)
+    :add_list(path, :values(field_type)) => Lineage.added(path, field_type, none)
+    else => none
+  }
+}
+
+internal spec fn Lineage.added(path: [u8], field_type: FieldType, default: Value?) -> Lineage {
   Lineage { path, field_type, default, first_default: default, conversions: [] }
 }
 
@@ -66,8 +98,11 @@ internal spec fn Lineage.after(
   }
 
   match change {
-    :rename(from, to) if @is_within(from) => Lineage { ..self, path: to.bytes + @path[from.size..] }
-    :drop(path) if @is_within(path) => none
+    :rename(from, to) if is_within(@path, from) => Lineage {
+      ..self,
+      path: to.bytes + @path[from.size..],
+    }
+    :drop(path) if is_within(@path, path) => none
     :set_default(path, default) if path.bytes == @path => Lineage { ..self, default }
     :clear_default(path) if path.bytes == @path => Lineage { ..self, default: none }
     :retype(path, to) if path.bytes == @path => @retyped(to)
@@ -76,8 +111,8 @@ internal spec fn Lineage.after(
   }
 }
 
-spec fn Lineage.is_within(self, outer: [u8]) -> Bool {
-  outer.is_prefix_of(@path) and (@path.size == outer.size or @path[outer.size] == '.')
+spec fn is_within(path: [u8], outer: [u8]) -> Bool {
+  outer.is_prefix_of(path) and (path.size == outer.size or path[outer.size] == '.')
 }
 
 internal spec fn Lineage.retyped(self, to: FieldType) -> Lineage {
@@ -105,13 +140,14 @@ internal spec fn Lineage.converted(
 
 // The first default, taken through each conversion since, and then cast to the present type.
 pub spec fn Lineage.backfill(self) -> Value? {
-  cast(try applied(@first_default, @conversions), @field_type)
+  cast(try applied(try @first_default, @conversions), @field_type)
 }
 
 // Whether that took no rounding, and no lossy function.
 pub spec fn Lineage.is_backfill_exact(self) -> Bool {
-  stays_exact(@first_default, @conversions)
-    and applied(@first_default, @conversions) is some(converted)
+  @first_default is some(first)
+    and stays_exact(first, @conversions)
+    and applied(first, @conversions) is some(converted)
     and @backfill() is some(backfill)
     and is_unchanged(converted, backfill)
 }

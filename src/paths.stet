@@ -1,5 +1,5 @@
 // A field's path is its name, after the names of the groups that it's nested in, as in
-// "address.city". A group has no identity of its own, and exists while some field is in it.
+// "address.city". A group has no identity of its own, and exists while something is in it.
 
 internal fn is_valid(path: Str) -> Bool { path.split('.').all(name => not name.is_empty()) }
 
@@ -7,6 +7,8 @@ internal fn is_valid(path: Str) -> Bool { path.split('.').all(name => not name.i
 internal fn is_within(path: Str, outer: Str) -> Bool {
   path.starts_with(outer) and (path.size == outer.size or path[outer.size] == '.')
 }
+
+internal fn is_nested_in(path: Str, outer: Str) -> Bool { is_within(path, outer) and path != outer }
 
 // Returns the paths that are nested in a group. Sorting has put them next to each other.
 internal fn in_group(sorted: [Str], group: Str) -> [Str] {

@@ -19,7 +19,12 @@ pub type Plan {
   claim every at in 0..@sources.size { @sources.key_at(at) == @to.fields.value_at(at).path }
   claim every path, _ in @sources { @to.id_of(path) is not none }
   claim every id, field in @to.fields {
-    @sources.get(field.path) is some(source) and source.joins(@from.fields.get(id), field)
+    @sources.get(field.path) is some(source)
+      and if @from.can_hold(field.list) {
+        source.joins(@from.fields.get(id), field)
+      } else {
+        source is :no_items
+      }
   }
 
 // The paths are those of the layout that rows would be read under.
@@ -59,12 +64,20 @@ internal fn Plan.new(take from: Frozen<Layout>, take to: Frozen<Layout>, allow_l
 
     invariant every done, field in to.fields {
       _rest.has(done)
-        or (not is_one_way(from.fields.get(done), field)
-          and found.get(field.path) is some(source)
-          and source.is_exact() == is_lossless(from.fields.get(done), field))
+        or (found.get(field.path) is some(source)
+          and if from.can_hold(field.list) {
+            not is_one_way(from.fields.get(done), field)
+              and source.is_exact() == is_lossless(from.fields.get(done), field)
+          } else {
+            source is :no_items
+          })
     }
 
-    found[wanted.path] = Source(from.fields.get(id), wanted)
+    found[wanted.path] = if from.can_hold(wanted.list) {
+      Source(from.fields.get(id), wanted)
+    } else {
+      :no_items
+    }
   }
 
   for done, path in allow_loss {
@@ -82,8 +95,10 @@ internal fn Plan.new(take from: Frozen<Layout>, take to: Frozen<Layout>, allow_l
 // Whether a plan should be made.
 pub spec fn is_permitted(from: Layout, to: Layout, allow_loss: [Text]) -> Bool {
   (every path in allow_loss { to.id_of(path) is not none }) and every id, wanted in to.fields {
-    not is_one_way(from.fields.get(id), wanted)
-      and (is_lossless(from.fields.get(id), wanted) or allow_loss.has(wanted.path))
+    if from.can_hold(wanted.list) {
+      not is_one_way(from.fields.get(id), wanted)
+        and (is_lossless(from.fields.get(id), wanted) or allow_loss.has(wanted.path))
+    }
   }
 }
 
@@ -130,7 +145,7 @@ pub fn Plan.read(self, row: Row) -> Row fails RowError {
   // A field that the row's layout lacks gets nothing from the row.
   claim if succeeds {
     every id, wanted in @to.fields {
-      @from.fields.has(id) or identical(result.get(wanted.path), some(wanted.backfill))
+      @from.fields.has(id) or identical(result.get(wanted.path), wanted.backfill)
     }
   }
 

@@ -12,6 +12,8 @@ pub type Source =
   | stored(path: Text, route: List<Step>)
   // The same value for every row, since the stored layout lacks the field.
   | constant(value: Value, is_exact: Bool)
+  // The stored layout lacks the field's list, so no row needs a value.
+  | no_items
 
 // `stored` is what the stored row's layout has for the wanted field's id.
 internal fn Source.new(stored: read Field?, wanted: Field) -> Source fails PlanError {
@@ -19,8 +21,9 @@ internal fn Source.new(stored: read Field?, wanted: Field) -> Source fails PlanE
   claim if succeeds { result.joins(stored, wanted) }
   claim if succeeds { result.is_exact() == is_lossless(stored, wanted) }
 
-  field = stored else return :constant(wanted.backfill, wanted.is_backfill_exact())
-  :stored(field.path, route_between(field, wanted))
+  if stored is some(field) { return :stored(field.path, route_between(field, wanted)) }
+  backfill = wanted.backfill else panic("a layout that has a plain list has its values too")
+  :constant(backfill, wanted.is_backfill_exact())
 }
 
 fn route_between(from: Field, to: Field) -> List<Step> fails PlanError {
@@ -70,8 +73,9 @@ internal spec fn Source.joins(self, stored: Field?, wanted: Field) -> Bool {
     :stored(path, route) =>
       stored is some(field) and path == field.path and is_route(route, field, wanted)
     :constant(value, is_exact) => stored is none
-      and identical(value, wanted.backfill)
+      and identical(some(value), wanted.backfill)
       and is_exact == wanted.is_backfill_exact()
+    :no_items => false
   }
 }
 
@@ -94,6 +98,7 @@ pub fn Source.is_exact(self) -> Bool {
   match self {
     :stored(_, route) => route.all(step => step.is_exact())
     :constant(_, is_exact) => is_exact
+    :no_items => true
   }
 }
 
@@ -103,6 +108,7 @@ internal fn Source.value_in(self, values: Values) -> Value fails RowError {
   match self {
     :stored(path, route) => follow(route, path, values)
     :constant(value, _) => value
+    :no_items => panic("a list with no items has no values to read")
   }
 }
 
@@ -111,6 +117,7 @@ internal spec fn Source.gives(self, values: Values, value: Value) -> Bool {
     :stored(path, route) =>
       values.get(path) is some(stored) and identical(along(route, stored), some(value))
     :constant(fixed, _) => identical(fixed, value)
+    :no_items => false
   }
 }
 

@@ -1,0 +1,130 @@
+import oldrows { Change, ChangeError, History }
+import ./orders { first_orders, order_history }
+import ./prices { conversions }
+
+fn field_paths(history: History) -> List<Text> {
+  history.latest().fields.map((_, field) => field.path)
+}
+
+fn list_paths(history: History) -> List<Text> { history.latest().lists.map((_, list) => list.path) }
+
+// The list "home.visits" has no fields, and is all that's in its group.
+fn expect_refused(change: Change, error: ChangeError) {
+  var history = first_orders()
+  history.record([
+    :add_list("home.visits", :records),
+    :add("work.visits.count", :required(:int8), :int(0)),
+    :add("lines.size.width", :required(:int8), :int(0)),
+  ])
+
+  before = copy history
+  expect history.record([:add_list("spare", :records), change]) fails error
+  expect history == before
+}
+
+test "a list and its fields keep their identities when they're renamed" {
+  var history = order_history()
+  history.record([:rename("order", "sale")])
+  (first, last) = (history.layout(1), history.latest())
+  expect last.list_id_of("sale.items") is some(id) and first.list_id_of("lines") == id
+  expect last.id_of("sale.items.product.code") is some(code)
+    and first.id_of("lines.sku") == code
+    and last.fields[code].list == last.list_id_of("sale.items")
+}
+
+test "a list can be nested under its own name, and taken out again" {
+  var history = first_orders()
+  history.record([:rename("lines", "lines.old"), :rename("tags", "tags.old")])
+  expect list_paths(history) == ["tags.old", "lines.old"]
+  history.record([:rename("lines.old", "lines"), :rename("tags.old", "tags")])
+  expect history.latest().fields == history.layout(1).fields
+  expect history.latest().lists == history.layout(1).lists
+}
+
+test "a group in an item is renamed, merged and dropped like any other" {
+  var history = first_orders()
+  history.record([:rename("lines.sku", "lines.a.sku"), :rename("lines.qty", "lines.b.qty")])
+  history.record([:rename("lines.a", "lines.b")])
+  expect field_paths(history) == ["id", "tags", "lines.b.sku", "lines.b.qty", "lines.price"]
+  history.record([:drop("lines.b")])
+  expect field_paths(history) == ["id", "tags", "lines.price"]
+}
+
+test "a list that's dropped takes its fields along, and its identity isn't used again" {
+  var history = order_history()
+  history.record([:drop(each("order", "order.items")), :drop("tags")])
+  expect field_paths(history) == ["id"] and list_paths(history).is_empty()
+  history.record([:add_list("order.items", :records)])
+  expect history.latest().list_id_of("order.items") is some(id)
+    and not history.layout(2).lists.has(id)
+}
+
+test "a list exists even with no fields, and so does its group" {
+  var history = first_orders()
+  history.record([:drop("lines.sku"), :drop("lines.qty"), :drop("lines.price")])
+  history.record([:rename("lines", "order.items"), :rename("order", "sale")])
+  expect list_paths(history) == ["tags", "sale.items"]
+}
+
+test "no list is inside a list, and no field is inside a plain one" {
+  item_type = each(:records, oldrows.ItemType.values(:required(:text)))
+  expect_refused(:add_list("lines.parts", item_type), :list_in_list("lines.parts", "lines"))
+  expect_refused(:add_list("tags.a.b", item_type), :list_in_list("tags.a.b", "tags"))
+  expect_refused(:add("tags.x", :optional(:text), :null), :path_taken("tags.x", "tags"))
+}
+
+test "nothing is renamed into a list, out of one or between two" {
+  (from, to) = each(
+    ("id", "lines.id"),
+    ("id", "tags.id"),
+    ("work", "home.visits.work"),
+    ("tags", "lines.tags"),
+    ("home", "lines.home"),
+    ("lines.sku", "sku"),
+    ("lines.sku", "lines"),
+    ("lines.size", "size"),
+    ("lines.size", "lines"),
+    ("lines.sku", "home.visits.sku"),
+  )
+
+  expect_refused(:rename(from, to), :crosses_list(from, to))
+}
+
+test "a list never merges with another list or a group" {
+  expect_refused(:rename("lines", "home.visits"), :path_taken("home.visits", "home.visits"))
+  expect_refused(:rename("lines", "home"), :path_taken("home", "home.visits"))
+  expect_refused(:rename("lines", "work"), :path_taken("work", "work.visits.count"))
+  expect_refused(:rename("work", "lines"), :path_taken("lines.visits.count", "lines"))
+  expect_refused(:rename("home", "lines"), :path_taken("lines.visits", "lines"))
+  expect_refused(:rename("home", "work"), :path_taken("work.visits", "work.visits.count"))
+  expect_refused(:rename("work", "home"), :path_taken("home.visits.count", "home.visits"))
+}
+
+test "a list needs a path of its own, even if it has no fields" {
+  path = each("home", "home.visits")
+  expect_refused(:add(path, :optional(:text), :null), :path_taken(path, "home.visits"))
+  expect_refused(:add_list(path, :records), :path_taken(path, "home.visits"))
+  expect_refused(:rename("id", path), :path_taken(path, "home.visits"))
+  expect_refused(:add_list("work", :records), :path_taken("work", "work.visits.count"))
+  expect_refused(:add_list("id.parts", :records), :path_taken("id.parts", "id"))
+  expect_refused(:add_list("parts.", :records), :invalid_path("parts."))
+}
+
+test "a list has no default, and a list of records has no type" {
+  list = each("tags", "lines")
+  expect_refused(:clear_default(list), :list_has_no_default(list))
+  expect_refused(:set_default(list, :text("")), :list_has_no_default(list))
+  expect_refused(:retype("lines", :required(:int64)), :list_of_records("lines"))
+  expect_refused(:convert("lines", :required(:int64), "cents"), :list_of_records("lines"))
+}
+
+test "a saved history keeps its lists, in a spelling that has to stay readable" {
+  expect History.decode(order_history().encode(), conversions()) == order_history()
+
+  var history = History()
+  history.record([:add_list("a", :values(:optional(:bool))), :add_list("b", :records)])
+  spelling = `{"changes":[[{"add_list":["a",{"values":{"optional":"bool"}}]},`
+    + `{"add_list":["b","records"]}]]}`
+
+  expect history.encode() == spelling and History.decode(spelling) == history
+}

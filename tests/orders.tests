@@ -1,0 +1,33 @@
+// A history that the tests of lists share, in which an order has tags and lines.
+
+import oldrows { History }
+import ./prices { conversions }
+
+pub fn first_orders() -> History {
+  var history = History(conversions())
+  history.record([
+    :add("id", :required(:int32), :int(0)),
+    :add_list("tags", :values(:required(:text))),
+    :add_list("lines", :records),
+    :add("lines.sku", :required(:text), :text("")),
+    :add("lines.qty", :required(:int16), :int(1)),
+    :add("lines.price", :required(:int32), :int(0)),
+  ])
+
+  history
+}
+
+// Layout 2 moves the lines, widens their quantity, has their price in cents and adds a tax.
+pub fn order_history() -> History {
+  var history = first_orders()
+  history.record([
+    :rename("lines", "order.items"),
+    :rename("order.items.sku", "order.items.product.code"),
+    :retype("order.items.qty", :required(:int64)),
+    :convert("order.items.price", :required(:int64), "cents"),
+    :add("order.items.tax", :required(:text), :text("legacy")),
+    :set_default("order.items.tax", :text("standard")),
+  ])
+
+  history
+}
