@@ -22,6 +22,8 @@ pub type Value = values.Value
 pub type Kind = values.Kind
 pub type FieldType = values.FieldType
 pub type Row = rows.Row
+pub type Values = rows.Values
+pub type NewItems = rows.NewItems
 pub type RowError = rows.RowError
 
 // Recording changes

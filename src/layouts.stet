@@ -1,4 +1,6 @@
-// One version of the record: its fields and lists, how a change alters them, and which rows fit.
+// One version of the record: its fields and lists, and how a change alters them.
+
+part layout_rows
 
 import json
 import ./changes { Change, ChangeError, ItemType }
@@ -6,7 +8,7 @@ import ./fields { Field, FieldId }
 import ./lineages { Lineage, Past, is_add, lineage_of, list_path_of, path_after }
 import ./paths
 import ./row_json
-import ./rows { Row, RowError }
+import ./rows { NewItems, Row, RowError, Values, map_items }
 import ./steps { SharedConversion }
 import ./values { FieldType, Value }
 
@@ -62,6 +64,11 @@ pub fn Layout.list_id_of(self, path: Str) -> FieldId? {
 // Whether this list holds plain values, and not records.
 pub fn Layout.is_plain(self, list: FieldId) -> Bool { @lists.has(list) and @fields.has(list) }
 
+// The fields of a list's items, or with none, those of the row itself.
+internal fn Layout.ids_in(self, list: FieldId?) -> read Set<FieldId> {
+  if list is some(id) { @lists[id].field_ids } else { @own_ids }
+}
+
 // Whether a row has a place for the fields of this list. None stands for the row itself.
 pub fn Layout.can_hold(self, list: FieldId?) -> Bool { @lists.has(list else return true) }
 
@@ -72,84 +79,6 @@ fn Layout.list_around(self, path: Str) -> FieldId? {
   }
 
   none
-}
-
-// Makes a row that's tagged with this layout. A field that's left out gets this layout's default.
-pub fn Layout.row(self, take given: List<(Text, Value)>) -> Row fails RowError {
-  claim if succeeds { @describes(result) }
-  claim if succeeds {
-    every pair in old given { identical(result.get(pair.0), some(pair.1)) }
-  }
-
-  // So a field with no default can't be left out.
-  claim if succeeds {
-    every _, field in @fields {
-      (any pair in old given { pair.0 == field.path })
-        or identical(result.get(field.path), field.default)
-    }
-  }
-
-  var values = Map<Text, Value>()
-  for done, (path, value) in take given {
-    invariant every pair in (old given)[..done] { identical(values.get(pair.0), some(pair.1)) }
-    invariant every key, _ in values {
-      any pair in old given { pair.0 == key }
-    }
-
-    if values.has(path) { fail :repeated_field(path) }
-    values[path] = value
-  }
-
-  for _, field in @fields {
-    invariant every pair in old given { identical(values.get(pair.0), some(pair.1)) }
-    invariant every _, each in @fields {
-      (any pair in old given { pair.0 == each.path })
-        or not values.has(each.path)
-        or identical(values.get(each.path), each.default)
-    }
-
-    if not values.has(field.path) and field.default is some(default) {
-      values[field.path] = default
-    }
-  }
-
-  row = Row { version: @version, values }
-  @validate(row)
-  row
-}
-
-// Writes a row as a plain JSON object, for a store that keeps the tag somewhere else.
-pub fn Layout.encode_untagged(self, row: Row) -> Text fails RowError { row_json.encode(self, row) }
-
-// Makes a row from a plain JSON object, as `row` does from a list of values.
-pub fn Layout.decode_untagged(self, source: [u8]) -> Row fails json.Error | RowError | TooDeep {
-  row_json.decode(self, source)
-}
-
-// Fails unless the row has this layout's tag and exactly its fields, each with a value of its type.
-pub fn Layout.validate(self, row: Row) fails RowError {
-  claim succeeds == @describes(row)
-
-  if row.version != @version { fail :wrong_layout(@version, row.version) }
-  for _, field in @fields {
-    value = row.get(field.path) else fail :missing_field(field.path)
-    if not field.field_type.holds(value) { fail :wrong_type(field.path, field.field_type) }
-  }
-
-  // The row has every field, so it has nothing else if it's the same size.
-  proof pigeonhole(@fields.entry_list(), entry => entry.value.path, row.values.keys())
-  if row.values.size == @fields.size { return }
-  for path, _ in row.values {
-    if @id_of(path) is none { fail :unknown_field(path) }
-  }
-}
-
-pub spec fn Layout.describes(self, row: Row) -> Bool {
-  row.version == @version
-    and (every path, _ in row.values { @id_of(path) is not none })
-    and every _, field in @fields {
-      row.get(field.path) is some(value) and field.field_type.holds(value)
-    }
 }
 
 // Returns the layout that follows this one. Each change sees the paths that the one before it left.

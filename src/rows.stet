@@ -1,10 +1,13 @@
 import ./values { FieldType, Value }
 
-// Values by the full paths of their fields.
+// A row's or an item's values by full path. A plain list's item has one, at the list's own path.
 pub type Values = Map<Text, Value>
 
-// A row's values, tagged with the version of the layout that it was written under.
-pub data Row { version: Int, values: Values }
+// A row's values and lists, tagged with the version of the layout that it was written under.
+pub data Row { version: Int, values: Values, lists: Map<Text, List<Values>> = Map() }
+
+// What a new row is given for one of its lists. A record's values go by their full paths.
+pub type NewItems = values(List<Value>) | records(List<List<(Text, Value)>>)
 
 // The paths are those of the row's own layout. None of these holds a value of the row.
 pub type RowError =
@@ -15,6 +18,9 @@ pub type RowError =
   | wrong_type(path: Text, expected: FieldType)
   | does_not_fit(path: Text, wanted: FieldType)
   | not_converted(path: Text, conversion: Text, wanted: FieldType)
+  | unknown_list(Text)
+  // What's wrong with the item at this position, which counts from 0.
+  | in_item(position: Int, error: RowError)
 
 pub RowError is Shown {
   fn text(self) -> Text {
@@ -27,9 +33,20 @@ pub RowError is Shown {
       :does_not_fit(path, wanted) => "the row's {path} can't be read as {wanted}"
       :not_converted(path, name, wanted) =>
         "the conversion {name} gave no {wanted} for the row's {path}"
+      :unknown_list(path) => "the row has items at {path}, which isn't a list of its layout"
+      :in_item(position, error) => "{error}, in the item at position {position}"
     }
   }
 }
 
 // Returns none if the row has no such field, and :null if the field is empty.
 pub fn Row.get(self, path: Str) -> read Value? { @values.get(path) }
+
+// Returns none if the row has no such list.
+pub fn Row.items(self, path: Str) -> [Values]? { (try @lists.get(path))[..] }
+
+// Makes one item from each of these, in order, and says which one failed.
+internal fn map_items<T>(items: [T], make: fn(T) -> Values fails RowError) -> List<Values>
+    fails RowError {
+  List.filled_by(items.size, at => make(items[at]) catch error { fail RowError.in_item(at, error) })
+}

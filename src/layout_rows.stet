@@ -1,0 +1,150 @@
+// How a layout makes rows, and which rows fit it. Where a function takes an optional list, it works
+// on one of that list's items, or with none, on the row's own values.
+
+part of layouts
+
+// Makes a row that's tagged with this layout. A field that the row or an item leaves out gets this
+// layout's default, and a list that's left out has no items.
+pub fn Layout.row(self, take given: List<(Text, Value)>, lists: [(Text, NewItems)] = []) -> Row
+    fails RowError {
+  claim if succeeds {
+    @describes(result) and @is_filled_from(result.values, old given, none)
+  }
+
+  row = Row { version: @version, values: @filled(given, none), lists: @new_lists(lists) }
+  @validate(row)
+  row
+}
+
+fn Layout.new_lists(self, given: [(Text, NewItems)]) -> Map<Text, List<Values>> fails RowError {
+  var left_out = Map<Text, FieldId>(), lists = Map<Text, List<Values>>()
+  for id, list in @lists { left_out[list.path] = id }
+  for (path, items) in given {
+    if lists.has(path) { fail :repeated_field(path) }
+    id = left_out.swap_remove(path) else fail :unknown_list(path)
+    lists[path] = @new_items(items, id)
+  }
+
+  for path, _ in left_out { lists[path] = [] }
+  lists
+}
+
+fn Layout.new_items(self, given: NewItems, list: FieldId) -> List<Values> fails RowError {
+  match given {
+    :values(values) => values.map(value => @filled([(@lists[list].path, value)], list))
+    :records(records) => map_items(records, record => @filled(record, list))
+  }
+}
+
+fn Layout.filled(self, take given: List<(Text, Value)>, list: FieldId?) -> Values fails RowError {
+  claim if succeeds { @is_filled_from(result, old given, list) }
+
+  var values = Values()
+  for done, (path, value) in take given {
+    invariant every pair in (old given)[..done] { identical(values.get(pair.0), some(pair.1)) }
+    invariant every key, _ in values {
+      any pair in old given { pair.0 == key }
+    }
+
+    if values.has(path) { fail :repeated_field(path) }
+    values[path] = value
+  }
+
+  for id in @ids_in(list) {
+    invariant every pair in old given { identical(values.get(pair.0), some(pair.1)) }
+    invariant every _, each in @fields {
+      (any pair in old given { pair.0 == each.path })
+        or not values.has(each.path)
+        or identical(values.get(each.path), each.default)
+    }
+
+    field = @fields[id]
+    if not values.has(field.path) and field.default is some(default) {
+      values[field.path] = default
+    }
+  }
+
+  values
+}
+
+// A field with no default can't be left out, since a row that fits has a value for each.
+spec fn Layout.is_filled_from(
+  self,
+  values: Values,
+  given: [(Text, Value)],
+  list: FieldId?,
+) -> Bool {
+  (every pair in given { identical(values.get(pair.0), some(pair.1)) })
+    and every _, field in @fields {
+      field.list != list
+        or (any pair in given { pair.0 == field.path })
+        or identical(values.get(field.path), field.default)
+    }
+}
+
+// Writes a row as a plain JSON object, for a store that keeps the tag somewhere else.
+pub fn Layout.encode_untagged(self, row: Row) -> Text fails RowError { row_json.encode(self, row) }
+
+// Makes a row from a plain JSON object, as `row` does from a list of values.
+pub fn Layout.decode_untagged(self, source: [u8]) -> Row fails json.Error | RowError | TooDeep {
+  row_json.decode(self, source)
+}
+
+// Fails unless the row has this layout's tag and exactly its lists, and it and its items have
+// exactly their fields, each with a value of its type.
+pub fn Layout.validate(self, row: Row) fails RowError {
+  claim succeeds == @describes(row)
+
+  if row.version != @version { fail :wrong_layout(@version, row.version) }
+  @check_fits(row.values, none)
+  for id, list in @lists {
+    items = row.lists.get(list.path) else fail :missing_field(list.path)
+    for at, item in items {
+      @check_fits(item, id) catch error { fail :in_item(at, error) }
+    }
+  }
+
+  proof pigeonhole(@lists.entry_list(), entry => entry.value.path, row.lists.keys())
+  if row.lists.size == @lists.size { return }
+  for path, _ in row.lists {
+    if @list_id_of(path) is none { fail :unknown_list(path) }
+  }
+}
+
+fn Layout.check_fits(self, values: Values, list: FieldId?) fails RowError {
+  claim succeeds == @fits(values, list)
+
+  ids = @ids_in(list)
+  for id in ids {
+    field = @fields[id]
+    value = values.get(field.path) else fail :missing_field(field.path)
+    if not field.field_type.holds(value) { fail :wrong_type(field.path, field.field_type) }
+  }
+
+  // Every field has a value, so there's nothing else if the sizes are the same.
+  proof pigeonhole(ids.keys(), id => @fields.get(id)?.path else "", values.keys())
+  if values.size == ids.size { return }
+  for path, _ in values {
+    if not (@id_of(path) is some(id) and ids.has(id)) { fail :unknown_field(path) }
+  }
+}
+
+pub spec fn Layout.describes(self, row: Row) -> Bool {
+  row.version == @version
+    and @fits(row.values, none)
+    and (every path, _ in row.lists { @list_id_of(path) is not none })
+    and every id, list in @lists {
+      row.lists.get(list.path) is some(items) and every item in items { @fits(item, id) }
+    }
+}
+
+pub spec fn Layout.fits(self, values: Values, list: FieldId?) -> Bool {
+  (every path, _ in values {
+    @id_of(path) is some(id) and @fields.get(id) is some(field) and field.list == list
+  })
+    and every _, field in @fields {
+      if field.list == list {
+        values.get(field.path) is some(value) and field.field_type.holds(value)
+      }
+    }
+}
