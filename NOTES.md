@@ -61,8 +61,8 @@ None.
 - In JSON, an integer field takes 41.0 as 41, up to 15 digits, but refuses 41.000 and 1e2. An integer
   from 2^53 up may be in quotes. A row of 1 GiB or more isn't read.
 - In JSON, NaN and the infinities are in quotes. A dotted name stands for a nested field, which is
-  how one is written past 4,096 levels. Objects that nest deeper than that aren't read. A list's
-  array counts as a level.
+  how one is written past 4,096 levels. Objects that nest deeper than that aren't read. A list is
+  written that way two levels sooner, to leave room for its items.
 - A list never merges with a group, even one of its own items'. So `lines.product` can't be renamed
   to `lines`, though `lines.product.code` can be to `lines.code`.
 - A list can be nested under its own name, as a field can. Renaming `lines` to `lines.old` moves the

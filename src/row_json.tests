@@ -129,3 +129,21 @@ test "a field reads back however deeply it's nested" {
   row = history.latest().row([(path, :int(1)), (path + "c", :int(2))])
   expect history.decode_row(history.encode_row(row)) == row
 }
+
+test "a list reads back however deeply it or its fields are nested" {
+  var history = History()
+  group = "a" + ".b".repeat(each(0, max_levels - 5, max_levels - 4, max_levels - 3, max_levels))
+  field = group + ".lines.c" + ".d".repeat(each(0, 1, max_levels))
+  history.record([
+    :add(group + ".id", :required(:int8), :int(1)),
+    :add_list(group + ".tags", :values(:required(:int8))),
+    :add_list(group + ".lines", :records),
+    :add(field, :required(:int8), :int(0)),
+  ])
+
+  row = history.latest().row(
+    [],
+    [(group + ".tags", :values([:int(2)])), (group + ".lines", :records([[(field, :int(3))]]))],
+  )
+  expect history.decode_row(history.encode_row(row)) == row
+}

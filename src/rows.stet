@@ -19,6 +19,8 @@ pub type RowError =
   | does_not_fit(path: Text, wanted: FieldType)
   | not_converted(path: Text, conversion: Text, wanted: FieldType)
   | unknown_list(Text)
+  | not_a_list(Text)
+  | not_a_record(Text)
   // What's wrong with the item at this position, which counts from 0.
   | in_item(position: Int, error: RowError)
 
@@ -34,6 +36,8 @@ pub RowError is Shown {
       :not_converted(path, name, wanted) =>
         "the conversion {name} gave no {wanted} for the row's {path}"
       :unknown_list(path) => "the row has items at {path}, which isn't a list of its layout"
+      :not_a_list(path) => "the row's {path} isn't a list"
+      :not_a_record(path) => "the row's {path} has something other than a record"
       :in_item(position, error) => "{error}, in the item at position {position}"
     }
   }
@@ -45,8 +49,10 @@ pub fn Row.get(self, path: Str) -> read Value? { @values.get(path) }
 // Returns none if the row has no such list.
 pub fn Row.items(self, path: Str) -> [Values]? { (try @lists.get(path))[..] }
 
-// Makes one item from each of these, in order, and says which one failed.
-internal fn map_items<T>(items: [T], make: fn(T) -> Values fails RowError) -> List<Values>
-    fails RowError {
-  List.filled_by(items.size, at => make(items[at]) catch error { fail RowError.in_item(at, error) })
+// Goes through the items in order, and adds the position to a RowError.
+internal fn map_items<T, U: Owned, E>(items: [T], make: fn(T) -> U fails RowError | E) -> List<U>
+    fails RowError | E {
+  List.filled_by(items.size, at => make(items[at]) catch RowError(error) {
+    fail RowError.in_item(at, error)
+  })
 }

@@ -31,3 +31,12 @@ pub fn order_history() -> History {
 
   history
 }
+
+// Rows A and B are of layout 1, and C is of layout 2.
+pub const row_a = `{"layout":1,"row":{"id":1,"tags":["gift","rush"],`
+  + `"lines":[{"sku":"A","qty":2,"price":5},{"sku":"B","price":30}]}}`
+
+pub const row_b = `{"layout":1,"row":{"id":2,"tags":null}}`
+
+pub const row_c = `{"layout":2,"row":{"id":3,`
+  + `"order":{"items":[{"product":{"code":"B"},"qty":2,"price":250},{"qty":40000}]}}}`
