@@ -237,7 +237,7 @@ pub spec fn Query.translates(self, filter: Filter, plan: Plan) -> Bool {
 // Whether a stored row is sure of this answer, from just those of its values that can be read.
 pub spec fn Filter.is_sure(self, answer: Bool, row: Row, plan: Plan) -> Bool {
   match self {
-    :field(path, condition) => plan.value_at(path, row) is some(value)
+    :field(path, condition) => plan.value_at(path, row.values) is some(value)
       and meets(value, condition, path, plan.to.value) == answer
     :all_of(parts) => if answer {
       every part in parts { part.is_sure(true, row, plan) }

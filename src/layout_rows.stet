@@ -129,6 +129,12 @@ fn Layout.check_fits(self, values: Values, list: FieldId?) fails RowError {
   }
 }
 
+// Returns the items of a row that fits, by their list's identity. There are none if this layout
+// lacks the list.
+pub fn Layout.items_in(self, row: Row, list: FieldId) -> [Values] {
+  if @lists.get(list) is some(known) and row.items(known.path) is some(items) { items } else { [] }
+}
+
 pub spec fn Layout.describes(self, row: Row) -> Bool {
   row.version == @version
     and @fits(row.values, none)

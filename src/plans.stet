@@ -1,11 +1,11 @@
-// How to read the rows of one layout under another, earlier or later. Fields are matched by their
-// ids, and never by their names.
+// How to read the rows of one layout under another, earlier or later. Fields and lists are matched
+// by their ids, and never by their names.
 
-import ./fields { Field }
+import ./fields { Field, FieldId }
 import ./filters { Filter, FilterError, Query }
 import ./layouts { Layout }
 import ./readings { is_lossless, is_one_way }
-import ./rows { Row, RowError }
+import ./rows { Row, RowError, Values, map_items }
 import ./sources { Source }
 import ./values { Value }
 
@@ -124,18 +124,28 @@ pub fn Plan.read(self, row: Row) -> Row fails RowError {
     @from.describes(row) and @to.describes(result) and @reads_as(row, result)
   }
 
-  claim if succeeds {
-    every id, wanted in @to.fields {
-      identical(result.get(wanted.path), readings.reading(row.values, @from.fields.get(id), wanted))
-    }
+  @from.validate(row)
+  values = @read_values(row.values, none)
+  var lists = Map<Text, List<Values>>()
+  for id, list in @to.lists {
+    lists[list.path] = map_items(@from.items_in(row, id), item => @read_values(item, id))
   }
+
+  Row { version: @to.version, values, lists }
+}
+
+// Reads one item of this list, or with none, the row's own values.
+fn Plan.read_values(self, stored: Values, list: FieldId?) -> Values fails RowError {
+  claim succeeds == @can_read_values(stored, list)
+  claim if succeeds { @to.fits(result, list) and @gives(stored, result, list) }
 
   // A field keeps its data, whatever it's called now, unless it was converted or no longer fits.
   claim if succeeds {
     every id, wanted in @to.fields {
-      if @from.fields.get(id) is some(stored)
-          and not stored.is_converted_to(wanted)
-          and row.get(stored.path) is some(value)
+      if wanted.list == list
+          and @from.fields.get(id) is some(field)
+          and not field.is_converted_to(wanted)
+          and stored.get(field.path) is some(value)
           and wanted.field_type.holds(value) {
         identical(result.get(wanted.path), some(value))
       }
@@ -145,41 +155,60 @@ pub fn Plan.read(self, row: Row) -> Row fails RowError {
   // A field that the row's layout lacks gets nothing from the row.
   claim if succeeds {
     every id, wanted in @to.fields {
-      @from.fields.has(id) or identical(result.get(wanted.path), wanted.backfill)
+      wanted.list != list
+        or @from.fields.has(id)
+        or identical(result.get(wanted.path), wanted.backfill)
     }
   }
 
-  @from.validate(row)
-  var values = Map<Text, Value>()
-  values.reserve(@sources.size)
-  for path, source in @sources {
-    invariant every made, _ in values { @sources.has(made) }
-    invariant every done, each in @sources {
-      _rest.has(done) or (values.get(done) is some(value) and each.gives(row.values, value))
-    }
-
-    values[path] = source.value_in(row.values)
+  ids = @to.ids_in(list)
+  var values = Values()
+  values.reserve(ids.size)
+  for id in ids {
+    at = @to.fields.position(id) else panic("a layout lists only its own fields")
+    values[@sources.key_at(at)] = @sources.value_at(at).value_in(stored)
   }
 
-  Row { version: @to.version, values }
+  values
 }
 
 // Whether the row fits `from`, and each value that's needed has a counterpart under `to`.
 pub spec fn Plan.can_read(self, row: Row) -> Bool {
-  @from.describes(row) and every id, wanted in @to.fields {
-    readings.reading(row.values, @from.fields.get(id), wanted) is not none
+  @from.describes(row) and @can_read_values(row.values, none) and every id, _ in @to.lists {
+    every item in @from.items_in(row, id) { @can_read_values(item, id) }
+  }
+}
+
+pub spec fn Plan.can_read_values(self, stored: Values, list: FieldId?) -> Bool {
+  every id, wanted in @to.fields {
+    wanted.list != list or readings.reading(stored, @from.fields.get(id), wanted) is not none
   }
 }
 
 // What one field of `to` reads as, even if the rest of the row can't be read.
-pub spec fn Plan.value_at(self, path: Str, row: Row) -> Value? {
+pub spec fn Plan.value_at(self, path: Str, stored: Values) -> Value? {
   id = try @to.id_of(path)
-  readings.reading(row.values, @from.fields.get(id), try @to.fields.get(id))
+  readings.reading(stored, @from.fields.get(id), try @to.fields.get(id))
 }
 
+// Each list has as many items as were stored, and each comes from the one at its own position.
 pub spec fn Plan.reads_as(self, stored: Row, reading: Row) -> Bool {
-  every path, source in @sources {
-    reading.get(path) is some(value) and source.gives(stored.values, value)
+  @gives(stored.values, reading.values, none) and every id, list in @to.lists {
+    reading.lists.get(list.path) is some(items)
+      and items.size == @from.items_in(stored, id).size
+      and every at, item in @from.items_in(stored, id) { @gives(item, items[at], id) }
+  }
+}
+
+pub spec fn Plan.gives(self, stored: Values, reading: Values, list: FieldId?) -> Bool {
+  every id, wanted in @to.fields {
+    if wanted.list == list {
+      reading.has(wanted.path)
+        and identical(
+          reading.get(wanted.path),
+          readings.reading(stored, @from.fields.get(id), wanted),
+        )
+    }
   }
 }
 

@@ -1,4 +1,4 @@
-// A history that the tests of lists share, in which an order has tags and lines.
+// Histories and rows that the tests of lists share. In most, an order has tags and lines.
 
 import oldrows { History }
 import ./prices { conversions }
@@ -40,3 +40,32 @@ pub const row_b = `{"layout":1,"row":{"id":2,"tags":null}}`
 
 pub const row_c = `{"layout":2,"row":{"id":3,`
   + `"order":{"items":[{"product":{"code":"B"},"qty":2,"price":250},{"qty":40000}]}}}`
+
+// Layout 3 reuses the name of a field in the list, and layout 4 that of the list.
+pub fn reused_orders() -> History {
+  var history = order_history()
+  history.record([:drop("order.items.qty"), :add("order.items.qty", :required(:int64), :int(9))])
+  history.record([
+    :drop("order"),
+    :add_list("order.items", :records),
+    :add("order.items.qty", :required(:int64), :int(1)),
+  ])
+
+  history
+}
+
+// Two plain lists, whose types change in layout 2. "parse" refuses an empty text.
+pub fn rate_history() -> History {
+  var history = History(conversions())
+  history.record([
+    :add_list("rates", :values(:optional(:float64))),
+    :add_list("codes", :values(:required(:text))),
+  ])
+
+  history.record([
+    :retype("rates", :optional(:float32)),
+    :convert("codes", :required(:int32), "parse"),
+  ])
+
+  history
+}

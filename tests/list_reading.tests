@@ -1,0 +1,84 @@
+import oldrows { History, PlanError, RowError }
+import ./orders { first_orders, order_history, rate_history, reused_orders, row_a, row_b, row_c }
+import ./prices { conversions }
+
+const losses: List<Text> = ["lines.qty", "lines.price"]
+
+fn shown(history: History, stored: Str, to: Int, allow_loss: [Text] = []) -> Text {
+  row = history.decode_row(history.encode_row(history.decode_row(stored)))
+  history.layout(to).encode_untagged(history.reader(to, allow_loss).read(row))
+}
+
+test "each item reads as a row would, before and after the history is saved" {
+  history = each(order_history(), History.decode(order_history().encode(), conversions()))
+  expect shown(history, row_a, 2)
+    == `{"id":1,"tags":["gift","rush"],"order":{"items":[`
+      + `{"product":{"code":"A"},"qty":2,"price":500,"tax":"legacy"},`
+      + `{"product":{"code":"B"},"qty":1,"price":3000,"tax":"legacy"}]}}`
+  expect shown(history, row_b, 2) == `{"id":2,"tags":[],"order":{"items":[]}}`
+  expect shown(history, row_c, 2).count(`"tax":"standard"`) == 2
+}
+
+test "a loss is allowed by the path of an item's field, and not by its list's" {
+  history = order_history()
+  expect history.plan(2, 1) fails PlanError.loses_precision(["lines.qty", "lines.price"])
+  expect history.plan(2, 1, ["lines.qty"]) fails PlanError.loses_precision(["lines.price"])
+  expect history.plan(2, 1, ["lines.price"]) fails PlanError.loses_precision(["lines.qty"])
+  expect history.plan(2, 1, ["lines"]) fails PlanError.unknown_allowance("lines")
+  expect history.plan(2, 1, losses + ["lines"]) fails PlanError.unknown_allowance("lines")
+}
+
+test "one bad value fails the row, and the error gives its path and position" {
+  history = order_history()
+  plan = history.plan(2, 1, losses)
+  var row = history.decode_row(row_c)
+  error = RowError.in_item(1, :does_not_fit("order.items.qty", :required(:int16)))
+  expect plan.read(row) fails error
+  expect "{error}" == "the row's order.items.qty can't be read as int16, in the item at position 1"
+
+  row.lists["order.items"].truncate(1)
+  expect history.layout(1).encode_untagged(plan.read(row))
+    == `{"id":3,"tags":[],"lines":[{"sku":"B","qty":2,"price":2}]}`
+}
+
+test "a field that reuses a name in a list inherits no data" {
+  history = reused_orders()
+  reading = history.reader(3).read(history.decode_row(each(row_a, row_c)))
+  expect reading.lists["order.items"].map(item => item["order.items.qty"]) == [:int(9), :int(9)]
+}
+
+test "a list that reuses a name shares no items with the dropped one" {
+  history = reused_orders()
+  expect history.reader(4).read(history.decode_row(each(row_a, row_c))).lists["order.items"] == []
+  expect shown(history, `{"layout":4,"row":{"order":{"items":[{}]}}}`, 3)
+    == `{"id":0,"tags":[],"order":{"items":[]}}`
+}
+
+test "a list with no fields keeps its number of items" {
+  var history = first_orders()
+  history.record([:drop("lines.sku"), :drop("lines.qty"), :drop("lines.price")])
+  expect shown(history, row_a, 2) == `{"id":1,"tags":["gift","rush"],"lines":[{},{}]}`
+  expect shown(history, `{"layout":2,"row":{"lines":[{}]}}`, 1)
+    == `{"id":0,"tags":[],"lines":[{"sku":"","qty":1,"price":0}]}`
+}
+
+test "a rounded first default needs permission only if the row's layout has the list" {
+  var history = first_orders()
+  history.record([:add("lines.weight", :required(:float64), :float(0.5))])
+  history.record([:retype("lines.weight", :required(:int8))])
+  expect history.plan(1, 3) fails PlanError.loses_precision(["lines.weight"])
+  expect history.plan(0, 3).sources[each("tags", "lines.weight")] == :no_items
+  expect shown(history, `{"layout":0,"row":{}}`, 3) == `{"id":0,"tags":[],"lines":[]}`
+}
+
+test "a plain list is retyped or converted a value at a time" {
+  history = rate_history()
+  expect history.plan(1, 2) fails PlanError.loses_precision(["rates"])
+
+  stored = `{"layout":1,"row":{"rates":[59.9,null,59.9],"codes":["7","12"]}}`
+  expect shown(history, stored, 2, ["rates"]) == `{"rates":[59.9,null,59.9],"codes":[7,12]}`
+  expect shown(history, `{"layout":2,"row":{"codes":[7]}}`, 1) == `{"rates":[],"codes":["7"]}`
+
+  bad = `{"layout":1,"row":{"codes":["7","x"]}}`
+  expect shown(history, bad, 2, ["rates"]) fails RowError.in_item(1, :not_converted("codes", _, _))
+}
