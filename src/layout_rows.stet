@@ -17,15 +17,17 @@ pub fn Layout.row(self, take given: List<(Text, Value)>, lists: [(Text, NewItems
 }
 
 fn Layout.new_lists(self, given: [(Text, NewItems)]) -> Map<Text, List<Values>> fails RowError {
-  var left_out = Map<Text, FieldId>(), lists = Map<Text, List<Values>>()
-  for id, list in @lists { left_out[list.path] = id }
+  var lists = Map<Text, List<Values>>()
   for (path, items) in given {
     if lists.has(path) { fail :repeated_field(path) }
-    id = left_out.swap_remove(path) else fail :unknown_list(path)
+    id = @list_id_of(path) else fail :unknown_list(path)
     lists[path] = @new_items(items, id)
   }
 
-  for path, _ in left_out { lists[path] = [] }
+  for _, list in @lists {
+    if not lists.has(list.path) { lists[list.path] = [] }
+  }
+
   lists
 }
 

@@ -17,6 +17,7 @@ pub type Layout {
   // These are in the order that they were added, and include the fields of each list's items.
   pub readonly fields: Map<FieldId, Field> = Map(),
   pub readonly lists: Map<FieldId, ListLayout> = Map(),
+  list_ids: Map<Text, FieldId> = Map(),
   // The fields that are in no list.
   own_ids: Set<FieldId> = Set(),
   // This counts lists and what was dropped too, so that no id is used again.
@@ -54,11 +55,7 @@ pub fn Layout.list_id_of(self, path: Str) -> FieldId? {
   claim if result is some(id) { @lists.has(id) and @lists[id].path == path }
   claim every id, list in @lists { list.path != path or result == id }
 
-  for id, list in @lists {
-    if list.path == path { return id }
-  }
-
-  none
+  @list_ids.get(path)
 }
 
 // Whether this list holds plain values, and not records.
@@ -273,6 +270,7 @@ fn Layout.add_list(edit self, path: Str, item_type: ItemType) fails ChangeError 
   }
 
   @lists[id] = list
+  @list_ids[path] = id
   @fields_ever_added += 1
 }
 
@@ -286,6 +284,13 @@ fn Layout.rename(edit self, from: Str, to: Str) fails ChangeError {
   staying.drop(from)
   if staying.list_around(from) != staying.list_around(to) { fail :crosses_list(from, to) }
   (@lists, @fields) = (@renamed_lists(from, to, staying), @renamed_fields(from, to, staying))
+  @list_ids = ids_by_path(@lists)
+}
+
+fn ids_by_path(lists: Map<FieldId, ListLayout>) -> Map<Text, FieldId> {
+  var ids = Map<Text, FieldId>()
+  for id, list in lists { ids[list.path] = id }
+  ids
 }
 
 fn Layout.renamed_lists(self, from: Str, to: Str, staying: Layout) -> Map<FieldId, ListLayout>
@@ -356,6 +361,7 @@ fn Layout.drop(edit self, path: Str) fails ChangeError {
   @check_has(path)
   @fields.retain((_, field) => not paths.is_within(field.path, path))
   @lists.retain((_, list) => not paths.is_within(list.path, path))
+  @list_ids.retain((_, id) => @lists.has(id))
   @own_ids.retain(id => @fields.has(id))
   for _, edit list in @lists { list.field_ids.retain(id => @fields.has(id)) }
 }
