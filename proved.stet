@@ -271,7 +271,7 @@ pub fn a_translated_filter_never_guesses(plan: Plan, filter: Filter, row: Row) -
   claim if succeeds { result }
 
   is_picked = plan.translate(filter).matches(row)
-  proof_only(filter.is_sure(is_picked, row, plan))
+  proof_only(filter.is_sure(is_picked, row, row.values, plan))
 }
 
 // So the laws about a plan hold for a reader too.

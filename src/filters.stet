@@ -1,9 +1,10 @@
 // Translates a filter on one layout's fields into one that runs on the stored rows of another.
 
 import ./conditions { Condition }
+import ./fields { FieldId }
 import ./layouts { Layout }
 import ./plans { Plan }
-import ./rows { Row, RowError }
+import ./rows { Row, RowError, Values }
 import ./sources { Source, follow }
 import ./steps { Step, along }
 import ./values { FieldType, Value }
@@ -14,6 +15,11 @@ pub type Filter =
   | all_of(List<Filter>)
   | any_of(List<Filter>)
   | negated(Filter)
+  // The inner filter tests one item at a time. It names the list's fields by their full paths, or
+  // the list itself if that's plain.
+  | some_item(list: Text, filter: Filter)
+  | every_item(list: Text, filter: Filter)
+  | item_count(list: Text, condition: Condition)
 
 // A filter in terms of the layout that rows were stored under.
 pub type StoredFilter =
@@ -24,11 +30,19 @@ pub type StoredFilter =
   | negated(StoredFilter)
   // The answer for every row of the layout.
   | constant(Bool)
+  | some_item(list: Text, filter: StoredFilter)
+  | every_item(list: Text, filter: StoredFilter)
+  | item_count(list: Text, condition: Condition)
 
 // A path means another field in another layout, so a translated filter is kept with its own.
 pub type Query { pub readonly layout: Frozen<Layout>, pub readonly filter: StoredFilter }
 
-pub type FilterError = no_such_field(Text) | unsuited(path: Text, field_type: FieldType)
+pub type FilterError =
+  | no_such_field(Text)
+  | unsuited(path: Text, field_type: FieldType)
+  | no_such_list(Text)
+  | needs_item(path: Text, list: Text)
+  | not_in_item(path: Text, list: Text)
 
 pub FilterError is Shown {
   fn text(self) -> Text {
@@ -36,72 +50,169 @@ pub FilterError is Shown {
       :no_such_field(path) => "the filter tests {path}, which isn't a field"
       :unsuited(path, field_type) =>
         "the filter's test of {path} doesn't suit its type, {field_type}"
+      :no_such_list(path) => "the filter tests the items of {path}, which isn't a list"
+      :needs_item(path, list) => "the filter can test {path} only in some or every item of {list}"
+      :not_in_item(path, list) => "the filter's test of {path} isn't about one item of {list}"
     }
   }
 }
+
+const count_type = FieldType.required(:int64)
 
 internal fn Query.new(plan: Plan, filter: Filter) -> Query fails FilterError {
   claim succeeds == filter.suits(plan.to.value)
   claim if succeeds { result.translates(filter, plan) }
 
-  Query { layout: plan.from, filter: translate(filter, plan) }
+  Query { layout: plan.from, filter: translate(filter, plan, none) }
 }
 
-// Converts only the fields that the filter has to test.
+// Converts only the fields and items that the filter has to test.
 pub fn Query.matches(self, row: Row) -> Bool fails RowError {
-  claim if succeeds { @layout.describes(row) and result == @filter.picks(row) }
-  claim if succeeds { @filter.is_settled_by(row) }
-  claim if @layout.describes(row) and @filter.can_test(row) { succeeds }
+  claim if succeeds {
+    @layout.describes(row) and result == @filter.picks(row, row.values)
+  }
+
+  claim if succeeds { @filter.is_settled_by(row, row.values) }
+  claim if @layout.describes(row) and @filter.can_test(row, row.values) { succeeds }
 
   @layout.validate(row)
-  @filter.matches(row)
+  @filter.matches(row, row.values)
 }
 
-fn StoredFilter.matches(self, row: Row) -> Bool fails RowError {
-  claim if succeeds { result == @picks(row) and @is_settled_by(row) }
-  claim if @can_test(row) { succeeds }
+// Here and below, `values` are those of the item that's being tested, or else the row's own.
+fn StoredFilter.matches(self, row: Row, values: Values) -> Bool fails RowError {
+  claim if succeeds {
+    result == @picks(row, values) and @is_settled_by(row, values)
+  }
+
+  claim if @can_test(row, values) { succeeds }
 
   match self {
-    :field(path, route, condition) => condition.accepts(follow(route, path, row.values))
-    :all_of(parts) => parts.all(part => part.matches(row))
-    :any_of(parts) => parts.any(part => part.matches(row))
-    :negated(part) => not part.matches(row)
+    :field(path, route, condition) => condition.accepts(follow(route, path, values))
+    :all_of(parts) => parts.all(part => part.matches(row, values))
+    :any_of(parts) => parts.any(part => part.matches(row, values))
+    :negated(part) => not part.matches(row, values)
     :constant(answer) => answer
+    :some_item(list, inner) => inner.gives_for_some_item(true, row, list)
+    :every_item(list, inner) => not inner.gives_for_some_item(false, row, list)
+    :item_count(list, condition) => condition.accepts(:int(row.lists[list].size))
   }
 }
 
-fn translate(filter: Filter, plan: Plan) -> StoredFilter fails FilterError {
-  claim succeeds == filter.suits(plan.to.value)
-  claim if succeeds { is_translation(result, filter, plan) }
-  claim if succeeds { never_guesses(result, filter, plan) }
+// Tries the items in order, and stops at the first that gets this answer or can't be tested.
+fn StoredFilter.gives_for_some_item(self, answer: Bool, row: Row, list: Str) -> Bool
+    fails RowError {
+  spec items = items_at(row, list)
+
+  claim if succeeds and result {
+    any item in items { @is_settled_by(row, item) and @picks(row, item) == answer }
+  }
+
+  claim if succeeds and not result {
+    every item in items { @is_settled_by(row, item) and @picks(row, item) != answer }
+  }
+
+  claim if every item in items { @can_test(row, item) } { succeeds }
+
+  for at, item in row.lists[list] {
+    found = @matches(row, item) catch error { fail :in_item(at, error) }
+    if found == answer { return true }
+  }
+
+  false
+}
+
+// Here and below, `list` is the one whose items the filter is about, or none if it's about the row.
+fn translate(filter: Filter, plan: Plan, list: FieldId?) -> StoredFilter fails FilterError {
+  claim succeeds == filter.suits_in(plan.to.value, list)
+  claim if succeeds { is_translation(result, filter, plan, list) }
+  claim if succeeds { never_guesses(result, filter, plan, list) }
 
   match filter {
-    :field(path, condition) => translate_field(path, condition, plan)
-    :all_of(parts) => all_of(translate_each(parts, plan))
-    :any_of(parts) => any_of(translate_each(parts, plan))
-    :negated(part) => negated(translate(part, plan))
+    :field(path, condition) => translate_field(path, condition, plan, list)
+    :all_of(parts) => all_of(translate_each(parts, plan, list))
+    :any_of(parts) => any_of(translate_each(parts, plan, list))
+    :negated(part) => negated(translate(part, plan, list))
+    :some_item(path, inner) => translate_some(path, inner, plan, list)
+    :every_item(path, inner) => translate_every(path, inner, plan, list)
+    :item_count(path, condition) => translate_count(path, condition, plan, list)
   }
 }
 
-fn translate_each(parts: [Filter], plan: Plan) -> List<StoredFilter> fails FilterError {
-  claim succeeds == every part in parts { part.suits(plan.to.value) }
-  claim if succeeds { is_translation(:all_of(result), :all_of(parts), plan) }
-  claim if succeeds { is_translation(:any_of(result), :any_of(parts), plan) }
-  claim if succeeds { never_guesses(:all_of(result), :all_of(parts), plan) }
-  claim if succeeds { never_guesses(:any_of(result), :any_of(parts), plan) }
+fn translate_each(parts: [Filter], plan: Plan, list: FieldId?) -> List<StoredFilter>
+    fails FilterError {
+  claim succeeds == every part in parts { part.suits_in(plan.to.value, list) }
+  claim if succeeds { is_translation(:all_of(result), :all_of(parts), plan, list) }
+  claim if succeeds { is_translation(:any_of(result), :any_of(parts), plan, list) }
+  claim if succeeds { never_guesses(:all_of(result), :all_of(parts), plan, list) }
+  claim if succeeds { never_guesses(:any_of(result), :any_of(parts), plan, list) }
 
-  parts.map(part => translate(part, plan))
+  parts.map(part => translate(part, plan, list))
 }
 
-fn translate_field(path: Str, condition: Condition, plan: Plan) -> StoredFilter fails FilterError {
-  claim succeeds == Filter.field(path, condition).suits(plan.to.value)
-  claim if succeeds { is_translation(result, :field(path, condition), plan) }
-  claim if succeeds { never_guesses(result, :field(path, condition), plan) }
+fn translate_some(path: Str, inner: Filter, plan: Plan, list: FieldId?) -> StoredFilter
+    fails FilterError {
+  claim succeeds == Filter.some_item(path, inner).suits_in(plan.to.value, list)
+  claim if succeeds { is_translation(result, :some_item(path, inner), plan, list) }
+  claim if succeeds { never_guesses(result, :some_item(path, inner), plan, list) }
 
-  field_type = plan.wanted_field(path)?.field_type else fail :no_such_field(path)
-  if not condition.suits(field_type) { fail :unsuited(path, field_type) }
+  id = tested_list(path, plan, list)
+  translated = translate(inner, plan, id)
+  stored = plan.from.lists.get(id) else return :constant(false)
+  if translated is :constant(false) { translated } else { :some_item(stored.path, translated) }
+}
+
+fn translate_every(path: Str, inner: Filter, plan: Plan, list: FieldId?) -> StoredFilter
+    fails FilterError {
+  claim succeeds == Filter.every_item(path, inner).suits_in(plan.to.value, list)
+  claim if succeeds { is_translation(result, :every_item(path, inner), plan, list) }
+  claim if succeeds { never_guesses(result, :every_item(path, inner), plan, list) }
+
+  id = tested_list(path, plan, list)
+  translated = translate(inner, plan, id)
+  stored = plan.from.lists.get(id) else return :constant(true)
+  if translated is :constant(true) { translated } else { :every_item(stored.path, translated) }
+}
+
+fn translate_count(path: Str, condition: Condition, plan: Plan, list: FieldId?) -> StoredFilter
+    fails FilterError {
+  claim succeeds == Filter.item_count(path, condition).suits_in(plan.to.value, list)
+  claim if succeeds {
+    is_translation(result, :item_count(path, condition), plan, list)
+  }
+
+  claim if succeeds {
+    never_guesses(result, :item_count(path, condition), plan, list)
+  }
+
+  id = tested_list(path, plan, list)
+  if not condition.suits(count_type) { fail :unsuited(path, count_type) }
+  stored = plan.from.lists.get(id) else return :constant(condition.accepts(:int(0)))
+  :item_count(stored.path, condition)
+}
+
+// An item has no lists, so only a filter about the row can test one.
+fn tested_list(path: Str, plan: Plan, list: FieldId?) -> FieldId fails FilterError {
+  id = plan.to.list_id_of(path) else fail :no_such_list(path)
+  if list is some(outer) { fail :not_in_item(path, plan.to.lists[outer].path) }
+  id
+}
+
+fn translate_field(path: Str, condition: Condition, plan: Plan, list: FieldId?) -> StoredFilter
+    fails FilterError {
+  claim succeeds == Filter.field(path, condition).suits_in(plan.to.value, list)
+  claim if succeeds { is_translation(result, :field(path, condition), plan, list) }
+  claim if succeeds { never_guesses(result, :field(path, condition), plan, list) }
+
+  field = plan.wanted_field(path) else fail :no_such_field(path)
+  if field.list != list {
+    if list is some(outer) { fail :not_in_item(path, plan.to.lists[outer].path) }
+    if field.list is some(own) { fail :needs_item(path, plan.to.lists[own].path) }
+  }
+
+  if not condition.suits(field.field_type) { fail :unsuited(path, field.field_type) }
   source = plan.sources[path]
-  if field_type.kind() is :float32 {
+  if field.field_type.kind() is :float32 {
     test_of(source, condition.for_float32())
   } else {
     test_of(source, condition)
@@ -121,15 +232,23 @@ fn test_of(source: Source, condition: Condition) -> StoredFilter {
 
 fn all_of(take parts: List<StoredFilter>) -> StoredFilter {
   claim every row: Row {
-    result.picks(row) == every part in old parts { part.picks(row) }
+    every values: Values {
+      result.picks(row, values) == every part in old parts { part.picks(row, values) }
+    }
   }
 
   claim every row: Row {
-    if every part in old parts { part.can_test(row) } { result.can_test(row) }
+    every values: Values {
+      if every part in old parts { part.can_test(row, values) } { result.can_test(row, values) }
+    }
   }
 
   claim every row: Row {
-    if result.is_settled_by(row) { StoredFilter.all_of(old parts).is_settled_by(row) }
+    every values: Values {
+      if result.is_settled_by(row, values) {
+        StoredFilter.all_of(old parts).is_settled_by(row, values)
+      }
+    }
   }
 
   if parts.any(part => part is :constant(false)) { return :constant(false) }
@@ -139,15 +258,23 @@ fn all_of(take parts: List<StoredFilter>) -> StoredFilter {
 
 fn any_of(take parts: List<StoredFilter>) -> StoredFilter {
   claim every row: Row {
-    result.picks(row) == any part in old parts { part.picks(row) }
+    every values: Values {
+      result.picks(row, values) == any part in old parts { part.picks(row, values) }
+    }
   }
 
   claim every row: Row {
-    if every part in old parts { part.can_test(row) } { result.can_test(row) }
+    every values: Values {
+      if every part in old parts { part.can_test(row, values) } { result.can_test(row, values) }
+    }
   }
 
   claim every row: Row {
-    if result.is_settled_by(row) { StoredFilter.any_of(old parts).is_settled_by(row) }
+    every values: Values {
+      if result.is_settled_by(row, values) {
+        StoredFilter.any_of(old parts).is_settled_by(row, values)
+      }
+    }
   }
 
   if parts.any(part => part is :constant(true)) { return :constant(true) }
@@ -163,14 +290,27 @@ fn negated(take part: StoredFilter) -> StoredFilter {
 
 // The layout is the one that the row was read under.
 pub spec fn Filter.picks(self, row: Row, layout: Layout) -> Bool {
+  @is_met_by(row, row.values, layout)
+}
+
+spec fn Filter.is_met_by(self, row: Row, values: Values, layout: Layout) -> Bool {
   match self {
     :field(path, condition) =>
-      row.get(path) is some(value) and meets(value, condition, path, layout)
-    :all_of(parts) => every part in parts { part.picks(row, layout) }
-    :any_of(parts) => any part in parts { part.picks(row, layout) }
-    :negated(part) => not part.picks(row, layout)
+      values.get(path) is some(value) and meets(value, condition, path, layout)
+    :all_of(parts) => every part in parts { part.is_met_by(row, values, layout) }
+    :any_of(parts) => any part in parts { part.is_met_by(row, values, layout) }
+    :negated(part) => not part.is_met_by(row, values, layout)
+    :some_item(list, inner) => any item in items_at(row, list) {
+      inner.is_met_by(row, item, layout)
+    }
+    :every_item(list, inner) => every item in items_at(row, list) {
+      inner.is_met_by(row, item, layout)
+    }
+    :item_count(list, condition) => condition.accepts(:int(items_at(row, list).size))
   }
 }
+
+spec fn items_at(row: Row, list: Str) -> [Values] { row.items(list) else [] }
 
 // Whether the value meets the condition, as a value of the layout's field at this path.
 spec fn meets(value: Value, condition: Condition, path: Str, layout: Layout) -> Bool {
@@ -183,92 +323,152 @@ spec fn meets(value: Value, condition: Condition, path: Str, layout: Layout) -> 
     }
 }
 
-pub spec fn StoredFilter.picks(self, row: Row) -> Bool {
+pub spec fn StoredFilter.picks(self, row: Row, values: Values) -> Bool {
   match self {
-    :field(path, route, condition) => row.get(path) is some(stored)
+    :field(path, route, condition) => values.get(path) is some(stored)
       and along(route, stored) is some(value)
       and condition.accepts(value)
-    :all_of(parts) => every part in parts { part.picks(row) }
-    :any_of(parts) => any part in parts { part.picks(row) }
-    :negated(part) => not part.picks(row)
+    :all_of(parts) => every part in parts { part.picks(row, values) }
+    :any_of(parts) => any part in parts { part.picks(row, values) }
+    :negated(part) => not part.picks(row, values)
     :constant(answer) => answer
+    :some_item(list, inner) => any item in items_at(row, list) { inner.picks(row, item) }
+    :every_item(list, inner) => every item in items_at(row, list) { inner.picks(row, item) }
+    :item_count(list, condition) => condition.accepts(:int(items_at(row, list).size))
   }
 }
 
-// Whether each test is of one of the layout's fields, and makes sense for its type.
-pub spec fn Filter.suits(self, layout: Layout) -> Bool {
+// Whether each test is of something that the row or the item has, and makes sense for its type.
+pub spec fn Filter.suits(self, layout: Layout) -> Bool { @suits_in(layout, none) }
+
+spec fn Filter.suits_in(self, layout: Layout, list: FieldId?) -> Bool {
   match self {
     :field(path, condition) => layout.id_of(path) is some(id)
       and layout.fields.get(id) is some(field)
+      and field.list == list
       and condition.suits(field.field_type)
-    :all_of(parts) | :any_of(parts) => every part in parts { part.suits(layout) }
-    :negated(part) => part.suits(layout)
+    :all_of(parts) | :any_of(parts) => every part in parts { part.suits_in(layout, list) }
+    :negated(part) => part.suits_in(layout, list)
+    :some_item(path, inner) | :every_item(path, inner) =>
+      list is none and layout.list_id_of(path) is some(id) and inner.suits_in(layout, id)
+    :item_count(path, condition) =>
+      list is none and layout.list_id_of(path) is not none and condition.suits(:required(:int64))
   }
 }
 
 // Whether each of the row's values that's tested gets to the end of its route.
-pub spec fn StoredFilter.can_test(self, row: Row) -> Bool {
+pub spec fn StoredFilter.can_test(self, row: Row, values: Values) -> Bool {
   match self {
-    :field(path, route, _) => row.get(path) is some(value) and along(route, value) is not none
-    :all_of(parts) | :any_of(parts) => every part in parts { part.can_test(row) }
-    :negated(part) => part.can_test(row)
-    :constant(_) => true
+    :field(path, route, _) => values.get(path) is some(value) and along(route, value) is not none
+    :all_of(parts) | :any_of(parts) => every part in parts { part.can_test(row, values) }
+    :negated(part) => part.can_test(row, values)
+    :constant(_) | :item_count(_, _) => true
+    :some_item(list, inner) | :every_item(list, inner) => every item in items_at(row, list) {
+      inner.can_test(row, item)
+    }
   }
 }
 
 // Whether the answer follows from just those values that do.
-pub spec fn StoredFilter.is_settled_by(self, row: Row) -> Bool {
+pub spec fn StoredFilter.is_settled_by(self, row: Row, values: Values) -> Bool {
   match self {
-    :field(_, _, _) | :constant(_) => @can_test(row)
-    :all_of(parts) => (every part in parts { part.is_settled_by(row) })
-      or any part in parts { part.is_settled_by(row) and not part.picks(row) }
-    :any_of(parts) => (every part in parts { part.is_settled_by(row) })
-      or any part in parts { part.is_settled_by(row) and part.picks(row) }
-    :negated(part) => part.is_settled_by(row)
+    :field(_, _, _) | :constant(_) | :item_count(_, _) => @can_test(row, values)
+    :all_of(parts) => (every part in parts { part.is_settled_by(row, values) })
+      or any part in parts {
+        part.is_settled_by(row, values) and not part.picks(row, values)
+      }
+    :any_of(parts) => (every part in parts { part.is_settled_by(row, values) })
+      or any part in parts { part.is_settled_by(row, values) and part.picks(row, values) }
+    :negated(part) => part.is_settled_by(row, values)
+    :some_item(list, inner) => (every item in items_at(row, list) {
+      inner.is_settled_by(row, item)
+    })
+      or any item in items_at(row, list) {
+        inner.is_settled_by(row, item) and inner.picks(row, item)
+      }
+    :every_item(list, inner) => (every item in items_at(row, list) {
+      inner.is_settled_by(row, item)
+    })
+      or any item in items_at(row, list) {
+        inner.is_settled_by(row, item) and not inner.picks(row, item)
+      }
   }
 }
 
 pub spec fn Query.translates(self, filter: Filter, plan: Plan) -> Bool {
   identical(@layout, plan.from)
-    and is_translation(@filter, filter, plan)
-    and never_guesses(@filter, filter, plan)
+    and is_translation(@filter, filter, plan, none)
+    and never_guesses(@filter, filter, plan, none)
 }
 
 // Whether a stored row is sure of this answer, from just those of its values that can be read.
-pub spec fn Filter.is_sure(self, answer: Bool, row: Row, plan: Plan) -> Bool {
+pub spec fn Filter.is_sure(self, answer: Bool, row: Row, values: Values, plan: Plan) -> Bool {
   match self {
-    :field(path, condition) => plan.value_at(path, row.values) is some(value)
+    :field(path, condition) => plan.value_at(path, values) is some(value)
       and meets(value, condition, path, plan.to.value) == answer
     :all_of(parts) => if answer {
-      every part in parts { part.is_sure(true, row, plan) }
+      every part in parts { part.is_sure(true, row, values, plan) }
     } else {
-      any part in parts { part.is_sure(false, row, plan) }
+      any part in parts { part.is_sure(false, row, values, plan) }
     }
     :any_of(parts) => if answer {
-      any part in parts { part.is_sure(true, row, plan) }
+      any part in parts { part.is_sure(true, row, values, plan) }
     } else {
-      every part in parts { part.is_sure(false, row, plan) }
+      every part in parts { part.is_sure(false, row, values, plan) }
     }
-    :negated(part) => part.is_sure(not answer, row, plan)
+    :negated(part) => part.is_sure(not answer, row, values, plan)
+    :some_item(list, inner) => if answer {
+      any item in plan.items_at(list, row) { inner.is_sure(true, row, item, plan) }
+    } else {
+      every item in plan.items_at(list, row) { inner.is_sure(false, row, item, plan) }
+    }
+    :every_item(list, inner) => if answer {
+      every item in plan.items_at(list, row) { inner.is_sure(true, row, item, plan) }
+    } else {
+      any item in plan.items_at(list, row) { inner.is_sure(false, row, item, plan) }
+    }
+    :item_count(list, condition) => condition.accepts(:int(plan.items_at(list, row).size)) == answer
   }
 }
 
-pub spec fn is_translation(translated: StoredFilter, filter: Filter, plan: Plan) -> Bool {
+pub spec fn is_translation(
+  translated: StoredFilter,
+  filter: Filter,
+  plan: Plan,
+  list: FieldId?,
+) -> Bool {
   every stored: Row {
     every reading: Row {
-      if plan.reads_as(stored, reading) {
-        translated.can_test(stored)
-          and translated.picks(stored) == filter.picks(reading, plan.to.value)
+      every before: Values {
+        every after: Values {
+          if plan.reads_as(stored, reading)
+              and plan.from.can_hold(list)
+              and plan.gives(before, after, list) {
+            translated.can_test(stored, before)
+              and translated.picks(stored, before)
+                == filter.is_met_by(reading, after, plan.to.value)
+          }
+        }
       }
     }
   }
 }
 
 // This covers the rows that can't be read, which `is_translation` leaves out.
-pub spec fn never_guesses(translated: StoredFilter, filter: Filter, plan: Plan) -> Bool {
+pub spec fn never_guesses(
+  translated: StoredFilter,
+  filter: Filter,
+  plan: Plan,
+  list: FieldId?,
+) -> Bool {
   every row: Row {
-    if plan.from.describes(row) and translated.is_settled_by(row) {
-      filter.is_sure(translated.picks(row), row, plan)
+    every values: Values {
+      if plan.from.describes(row)
+          and plan.from.can_hold(list)
+          and plan.from.fits(values, list)
+          and translated.is_settled_by(row, values) {
+        filter.is_sure(translated.picks(row, values), row, values, plan)
+      }
     }
   }
 }

@@ -136,6 +136,8 @@ pub fn Plan.read(self, row: Row) -> Row fails RowError {
 
 // Reads one item of this list, or with none, the row's own values.
 fn Plan.read_values(self, stored: Values, list: FieldId?) -> Values fails RowError {
+  proved require @from.can_hold(list) and @from.fits(stored, list)
+
   claim succeeds == @can_read_values(stored, list)
   claim if succeeds { @to.fits(result, list) and @gives(stored, result, list) }
 
@@ -191,6 +193,11 @@ pub spec fn Plan.value_at(self, path: Str, stored: Values) -> Value? {
   readings.reading(stored, @from.fields.get(id), try @to.fields.get(id))
 }
 
+// The stored items of one of the lists of `to`.
+pub spec fn Plan.items_at(self, path: Str, row: Row) -> [Values] {
+  if @to.list_id_of(path) is some(id) { @from.items_in(row, id) } else { [] }
+}
+
 // Each list has as many items as were stored, and each comes from the one at its own position.
 pub spec fn Plan.reads_as(self, stored: Row, reading: Row) -> Bool {
   @gives(stored.values, reading.values, none) and every id, list in @to.lists {
@@ -201,7 +208,7 @@ pub spec fn Plan.reads_as(self, stored: Row, reading: Row) -> Bool {
 }
 
 pub spec fn Plan.gives(self, stored: Values, reading: Values, list: FieldId?) -> Bool {
-  every id, wanted in @to.fields {
+  @from.fits(stored, list) and every id, wanted in @to.fields {
     if wanted.list == list {
       reading.has(wanted.path)
         and identical(
