@@ -52,7 +52,7 @@ fn Layout.filled(self, take given: List<(Text, Value)>, list: FieldId?) -> Value
     values[path] = value
   }
 
-  for id in @ids_in(list) {
+  for at in @positions_in(list) {
     invariant every pair in old given { identical(values.get(pair.0), some(pair.1)) }
     invariant every _, each in @fields {
       (any pair in old given { pair.0 == each.path })
@@ -60,7 +60,7 @@ fn Layout.filled(self, take given: List<(Text, Value)>, list: FieldId?) -> Value
         or identical(values.get(each.path), each.default)
     }
 
-    field = @fields[id]
+    field = @fields.value_at(at)
     if not values.has(field.path) and field.default is some(default) {
       values[field.path] = default
     }
@@ -116,18 +116,18 @@ pub fn Layout.validate(self, row: Row) fails RowError {
 fn Layout.check_fits(self, values: Values, list: FieldId?) fails RowError {
   claim succeeds == @fits(values, list)
 
-  ids = @ids_in(list)
-  for id in ids {
-    field = @fields[id]
+  positions = @positions_in(list)
+  for at in positions {
+    field = @fields.value_at(at)
     value = values.get(field.path) else fail :missing_field(field.path)
     if not field.field_type.holds(value) { fail :wrong_type(field.path, field.field_type) }
   }
 
   // Every field has a value, so there's nothing else if the sizes are the same.
-  proof pigeonhole(ids.keys(), id => @fields.get(id)?.path else "", values.keys())
-  if values.size == ids.size { return }
+  proof pigeonhole(positions, at => @fields.entry_list().get(at)?.value.path else "", values.keys())
+  if values.size == positions.size { return }
   for path, _ in values {
-    if not (@id_of(path) is some(id) and ids.has(id)) { fail :unknown_field(path) }
+    if not (@id_of(path) is some(id) and @fields[id].list == list) { fail :unknown_field(path) }
   }
 }
 

@@ -18,8 +18,8 @@ pub type Layout {
   pub readonly fields: Map<FieldId, Field> = Map(),
   pub readonly lists: Map<FieldId, ListLayout> = Map(),
   list_ids: Map<Text, FieldId> = Map(),
-  // The fields that are in no list.
-  own_ids: Set<FieldId> = Set(),
+  // Where each list's fields are in `fields`, so that an item costs no more in a wide layout.
+  positions: Map<FieldId?, List<Int>> = Map(),
   // This counts lists and what was dropped too, so that no id is used again.
   internal readonly fields_ever_added: Int = 0,
 }
@@ -27,8 +27,8 @@ pub type Layout {
   claim every id, _ in @lists { Int(id) < @fields_ever_added }
   claim have_distinct_paths(@fields)
 
-// A list as it is in one layout. With `field_ids`, an item costs no more in a wide layout.
-pub data ListLayout { path: Text, field_ids: Set<FieldId> = Set() }
+// A list as it is in one layout.
+pub data ListLayout { path: Text }
 
 internal spec fn have_distinct_paths(fields: Map<FieldId, Field>) -> Bool {
   every id, field in fields {
@@ -61,9 +61,9 @@ pub fn Layout.list_id_of(self, path: Str) -> FieldId? {
 // Whether this list holds plain values, and not records.
 pub fn Layout.is_plain(self, list: FieldId) -> Bool { @lists.has(list) and @fields.has(list) }
 
-// The fields of a list's items, or with none, those of the row itself.
-internal fn Layout.ids_in(self, list: FieldId?) -> read Set<FieldId> {
-  if list is some(id) { @lists[id].field_ids } else { @own_ids }
+// Where `fields` has the fields of a list's items, or with none, those of the row itself.
+internal fn Layout.positions_in(self, list: FieldId?) -> [Int] {
+  if @positions.get(list) is some(found) { found } else { [] }
 }
 
 // Whether a row has a place for the fields of this list. None stands for the row itself.
@@ -253,9 +253,8 @@ fn Layout.add(edit self, path: Str, field_type: FieldType, default: Value) fails
 
   list = @list_around(path)
   @check_free(path, list)
-  id = FieldId(@fields_ever_added)
-  @fields[id] = Field(path, list, field_type, default)
-  if list is some(outer) { @lists[outer].field_ids.add(id) } else { @own_ids.add(id) }
+  @fields[FieldId(@fields_ever_added)] = Field(path, list, field_type, default)
+  @positions.get_or_insert(list, []).push(@fields.size - 1)
   @fields_ever_added += 1
 }
 
@@ -263,13 +262,12 @@ fn Layout.add_list(edit self, path: Str, item_type: ItemType) fails ChangeError 
   if @list_around(path) is some(outer) { fail :list_in_list(path, @lists[outer].path) }
   @check_free(path, none)
   id = FieldId(@fields_ever_added)
-  var list = ListLayout { path }
   if item_type is :values(field_type) {
     @fields[id] = Field(path, id, field_type, none)
-    list.field_ids.add(id)
+    @positions.get_or_insert(id, []).push(@fields.size - 1)
   }
 
-  @lists[id] = list
+  @lists[id] = ListLayout { path }
   @list_ids[path] = id
   @fields_ever_added += 1
 }
@@ -362,8 +360,16 @@ fn Layout.drop(edit self, path: Str) fails ChangeError {
   @fields.retain((_, field) => not paths.is_within(field.path, path))
   @lists.retain((_, list) => not paths.is_within(list.path, path))
   @list_ids.retain((_, id) => @lists.has(id))
-  @own_ids.retain(id => @fields.has(id))
-  for _, edit list in @lists { list.field_ids.retain(id => @fields.has(id)) }
+  @positions = positions_by_list(@fields)
+}
+
+fn positions_by_list(fields: Map<FieldId, Field>) -> Map<FieldId?, List<Int>> {
+  var positions = Map<FieldId?, List<Int>>()
+  for at in 0..fields.size {
+    positions.get_or_insert(fields.value_at(at).list, []).push(at)
+  }
+
+  positions
 }
 
 fn Layout.set_default(edit self, path: Str, default: Value?) fails ChangeError {

@@ -163,11 +163,10 @@ fn Plan.read_values(self, stored: Values, list: FieldId?) -> Values fails RowErr
     }
   }
 
-  ids = @to.ids_in(list)
+  positions = @to.positions_in(list)
   var values = Values()
-  values.reserve(ids.size)
-  for id in ids {
-    at = @to.fields.position(id) else panic("a layout lists only its own fields")
+  values.reserve(positions.size)
+  for at in positions {
     values[@sources.key_at(at)] = @sources.value_at(at).value_in(stored)
   }
 

@@ -55,8 +55,8 @@ fn parse(source: [u8]) -> json.Doc fails json.Error {
 
 fn leaves_of(values: Values, list: FieldId?, layout: Layout) -> List<Leaf> {
   written = if list is some(id) { layout.lists[id].path.size + 1 } else { 0 }
-  layout.ids_in(list).map(id => {
-    field = layout.fields[id]
+  layout.positions_in(list).map(at => {
+    field = layout.fields.value_at(at)
     Leaf {
       path: field.path[written..],
       content: :value(values[field.path], field.field_type.kind()),
@@ -131,8 +131,8 @@ fn write_value(value: Value, kind: Kind, edit out: json.Encoder) {
 }
 
 fn FieldIndex.new(layout: Layout, list: FieldId?) -> FieldIndex {
-  types = Map.of_pairs(layout.ids_in(list).map(id => {
-    field = layout.fields[id]
+  types = Map.of_pairs(layout.positions_in(list).map(at => {
+    field = layout.fields.value_at(at)
     (field.path[..], field.field_type)
   }))
 
