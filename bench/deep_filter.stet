@@ -24,8 +24,8 @@ fn main() {
   ])
 
   rows = [history.latest().decode_untagged(`{"rates":[59.9]}`)]
-  rate = Filter.field("rates", :equals(:float(59.9)))
   for wrapping in Wrapping.all {
+    rate = Filter.field("rates", :equals(:float(59.9)))
     filters = [
       wrapping.deepened(:field("price", :equals(:float(59.9)))),
       wrapping.deepened(:every_item("rates", rate)),

@@ -80,12 +80,11 @@ fn write_group(leaves: [Leaf], layout: Layout, levels_left: Size, edit out: json
     if members is [leaf] and leaf.path == name {
       match leaf.content {
         :value(value, kind) => write_value(value, kind, edit out)
+        // allow(deep-input): levels_left starts at max_levels, and counts down.
         :items(items, list) => write_items(items, list, layout, levels_left - 1, edit out)
       }
     } else {
       inner = members.map(leaf => Leaf { ..leaf, path: leaf.path[name.size + 1..] })
-
-      // allow(deep-input): levels_left starts at max_levels, and counts down.
       write_group(inner, layout, levels_left - 1, edit out)
     }
   }

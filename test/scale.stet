@@ -151,6 +151,73 @@ fn with_each_group(paths: [Text], value: Str) -> Text {
   `{` + paths.map(path => "\"{path.cut('.').0}\":{value}").join(",") + `}`
 }
 
+fn to_cents(value: Value) -> Value? {
+  :int(dollars) = value else return none
+  :int(dollars * 100)
+}
+
+fn order_history() -> History {
+  cents = Conversion { forward: :exact(to_cents), backward: none }
+  var history = History(Map.of_pairs([("cents", cents)]))
+  history.record([
+    :add("id", :required(:int32), :int(0)),
+    :add_list("tags", :values(:required(:text))),
+    :add_list("lines", :records),
+    :add("lines.sku", :required(:text), :text("")),
+    :add("lines.qty", :required(:int16), :int(1)),
+    :add("lines.price", :required(:int32), :int(0)),
+  ])
+
+  history.record([
+    :rename("lines", "order.items"),
+    :rename("order.items.sku", "order.items.product.code"),
+    :retype("order.items.qty", :required(:int64)),
+    :convert("order.items.price", :required(:int64), "cents"),
+    :add("order.items.tax", :required(:text), :text("legacy")),
+    :set_default("order.items.tax", :text("standard")),
+  ])
+
+  history
+}
+
+// Only the last line of each order meets the filter.
+fn orders_of_many_lines(order_count: Size, line_count: Size) -> Bool {
+  history = order_history()
+  lines = List.filled_by(line_count, at => `{"sku":"A","qty":2.0,"price":` + "{at}}")
+  stored = `{"layout":1,"row":{"lines":[` + lines.join(",") + "]}}"
+  rows = List.filled_by(order_count, _ => history.decode_row(stored))
+  dearest = Value.int((line_count - 1) * 100)
+  filter = Filter.some_item("order.items", :field("order.items.price", :equals(dearest)))
+  found = history.reader(2).select(rows, filter)
+  found.size == order_count and found.all(row => {
+    row.lists["order.items"][line_count - 1]["order.items.price"] == dearest
+      and history.decode_row(history.encode_row(row)) == row
+  })
+}
+
+fn long_list_in_a_wide_row(take history: History) -> Bool {
+  history.record([:add_list("tags", :values(:required(:int64)))])
+  row = history.latest().row([], [("tags", :values(List.filled_by(100_000, at => Value.int(at))))])
+  history.plan(2, 2).read(history.decode_row(history.encode_row(row))) == row
+}
+
+fn history_of_lists(count: Size) -> History {
+  var history = History()
+  history.record(List.filled_by(count, at => Change.add_list("g{at}.n", :values(:required(:int8)))))
+  history
+}
+
+fn naming_every_list(history: History) -> Bool {
+  layout = history.latest()
+  paths = layout.lists.map((_, list) => list.path)
+  stored = with_each_group(paths, `{"n":[1]}`)
+  filter = Filter.all_of(paths.map(path => Filter.some_item(path, :field(path, :equals(:int(1))))))
+  List.filled(10, stored).all(source => {
+    found = history.reader(1).select([layout.decode_untagged(source)], filter)
+    found is [row] and layout.encode_untagged(row) == stored
+  })
+}
+
 fn passes<E: Copy + Shown>(title: Str, case: concurrent fn() -> Bool fails E) -> Bool {
   start = Clock.monotonic()
   is_right = tasks.isolated(limits, () => case()) catch problem {
@@ -180,6 +247,12 @@ fn main() -> u8 {
   for naming in Naming.all {
     results.push(passes("every field in {naming}", () => naming_every_field(wide, naming)))
   }
+
+  results.push(passes("an order of 100,000 lines", () => orders_of_many_lines(1, 100_000)))
+  results.push(passes("10,000 orders of 10 lines", () => orders_of_many_lines(10_000, 10)))
+  results.push(passes("a long list in a wide row", () => long_list_in_a_wide_row(wide)))
+  many_lists = history_of_lists(10_000)
+  results.push(passes("a row of many lists", () => naming_every_list(many_lists)))
 
   if results.has(false) { 1 } else { 0 }
 }
