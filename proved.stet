@@ -2,22 +2,65 @@
 // proofs, and users can't import it. Each law returns whether its promise was kept.
 
 import ./oldrows {
-  Change, Condition, Conversion, FieldId, FieldType, Filter, History, Mapping, Plan, Row, Value,
+  Change, Condition, Conversion, Field, FieldId, FieldType, Filter, History, ItemType, Layout,
+  Mapping, Plan, Row, Value, Values,
 }
 import ./src/casts
-import ./src/history { lineage_in }
+import ./src/history { lineage_in, list_path_in }
 import ./src/readings
 
 // A layout to read under, and the losses that are allowed there.
 pub data Target { version: Int, allow_loss: List<Text> }
 
-pub fn renaming_keeps_data(take history: History, from: Str, to: Str, row: Row) -> ProofOnly<Bool> {
+// The laws about a field hold in lists too. Each takes the position of an item, which makes no
+// difference if the field is the row's own.
+spec fn holder_of(field: Field, layout: Layout, row: Row, position: Int) -> Values? {
+  if field.list is some(list) { layout.items_in(row, list).get(position) } else { row.values }
+}
+
+spec fn value_of(id: FieldId, layout: Layout, row: Row, position: Int) -> Value? {
+  field = try layout.fields.get(id)
+  (try holder_of(field, layout, row, position)).get(field.path)
+}
+
+proof fn each_holder_is_read(plan: Plan, row: Row, reading: Row, id: FieldId, position: Int) {
+  require plan.reads_as(row, reading)
+
+  claim if plan.to.fields.get(id) is some(wanted) {
+    if holder_of(wanted, plan.from.value, row, position) is some(stored) {
+      plan.from.can_hold(wanted.list)
+        and plan.from.fits(stored, wanted.list)
+        and value_of(id, plan.to.value, reading, position) is some(value)
+        and identical(some(value), readings.reading(stored, plan.from.fields.get(id), wanted))
+    } else {
+      holder_of(wanted, plan.to.value, reading, position) is none
+    }
+  }
+}
+
+pub fn renaming_keeps_data(
+  take history: History,
+  from: Str,
+  to: Str,
+  row: Row,
+  position: Int,
+) -> ProofOnly<Bool> {
   claim if succeeds { result }
 
   before = copy history.latest()
   after = history.record([:rename(from, to)])
-  reading = history.plan(before.version, after).read(row)
-  proof_only(before.id_of(from) is none or identical(reading.get(to), row.get(from)))
+  plan = history.plan(before.version, after)
+  reading = plan.read(row)
+  id = before.id_of(from) else return proof_only(true)
+  proof each_holder_is_read(plan, row, reading, id, position)
+  prove plan.to.fields.has(id) and plan.to.fields[id].path == to
+  proof_only(
+    plan.to.id_of(to) == id
+      and identical(
+        value_of(id, plan.to.value, reading, position),
+        value_of(id, before.value, row, position),
+      )
+  )
 }
 
 // The same for any lists of changes, between any two layouts, in either direction.
@@ -26,21 +69,26 @@ pub fn a_field_keeps_its_data(
   row: Row,
   to: Target,
   serial: Int,
+  position: Int,
 ) -> ProofOnly<Bool> {
   claim if succeeds { result }
 
   plan = history.plan(row.version, to.version, to.allow_loss)
   reading = plan.read(row)
+  id = FieldId(serial)
   spec stored = lineage_in(history, row.version, serial)
   spec wanted = lineage_in(history, to.version, serial)
-  prove plan.from.fields.has(FieldId(serial)) == (stored is not none)
-  prove plan.to.fields.has(FieldId(serial)) == (wanted is not none)
+  prove plan.from.fields.has(id) == (stored is not none)
+  prove plan.to.fields.has(id) == (wanted is not none)
+  proof each_holder_is_read(plan, row, reading, id, position)
   proof_only(
     if stored is some(then)
         and wanted is some(now)
-        and then.conversions.size == now.conversions.size {
-      then.value_in(row) is some(value)
-        and (not now.field_type.holds(value) or identical(now.value_in(reading), some(value)))
+        and then.conversions.size == now.conversions.size
+        and holder_of(plan.from.fields[id], plan.from.value, row, position) is some(before) {
+      holder_of(plan.to.fields[id], plan.to.value, reading, position) is some(after)
+        and then.value_in(before) is some(value)
+        and (not now.field_type.holds(value) or identical(now.value_in(after), some(value)))
     }
   )
 }
@@ -53,12 +101,21 @@ pub fn a_new_field_inherits_nothing(
   default: Value,
   row: Row,
   allow_loss: [Text],
+  position: Int,
 ) -> ProofOnly<Bool> {
   claim if succeeds { result }
 
   after = history.record([:add(path, field_type, default)])
-  reading = history.plan(row.version, after, allow_loss).read(row)
-  proof_only(row.version == after or identical(reading.get(path), some(default)))
+  plan = history.plan(row.version, after, allow_loss)
+  reading = plan.read(row)
+  id = plan.to.id_of(path) else return proof_only(false)
+  proof each_holder_is_read(plan, row, reading, id, position)
+  proof_only(
+    if row.version != after
+        and holder_of(plan.to.fields[id], plan.to.value, reading, position) is some(holder) {
+      identical(holder.get(path), some(default))
+    }
+  )
 }
 
 // The same whatever else was recorded, under any layout that has the field. The row may be from
@@ -68,21 +125,71 @@ pub fn a_missing_field_reads_as_its_first_default(
   row: Row,
   to: Target,
   serial: Int,
+  position: Int,
 ) -> ProofOnly<Bool> {
   claim if succeeds { result }
 
   plan = history.plan(row.version, to.version, to.allow_loss)
   reading = plan.read(row)
+  id = FieldId(serial)
   spec stored = lineage_in(history, row.version, serial)
   spec wanted = lineage_in(history, to.version, serial)
-  prove plan.from.fields.has(FieldId(serial)) == (stored is not none)
-  prove plan.to.fields.has(FieldId(serial)) == (wanted is not none)
+  prove plan.from.fields.has(id) == (stored is not none)
+  prove plan.to.fields.has(id) == (wanted is not none)
+  proof each_holder_is_read(plan, row, reading, id, position)
   proof_only(
-    if stored is none and wanted is some(now) {
-      identical(now.value_in(reading), now.backfill())
+    if stored is none
+        and wanted is some(now)
+        and holder_of(plan.to.fields[id], plan.to.value, reading, position) is some(holder) {
+      identical(now.value_in(holder), now.backfill())
         and (now.is_backfill_exact() or any path in to.allow_loss { path.bytes == now.path })
     }
   )
+}
+
+// The list is followed by its name. The laws above say what the item at each position holds.
+pub fn a_list_keeps_its_items(
+  history: History,
+  row: Row,
+  to: Target,
+  serial: Int,
+) -> ProofOnly<Bool> {
+  claim if succeeds { result }
+
+  plan = history.plan(row.version, to.version, to.allow_loss)
+  reading = plan.read(row)
+  spec stored = list_path_in(history, row.version, serial)
+  spec wanted = list_path_in(history, to.version, serial)
+  prove plan.from.lists.has(FieldId(serial)) == (stored is not none)
+  prove plan.to.lists.has(FieldId(serial)) == (wanted is not none)
+  proof_only(
+    if wanted is some(now) {
+      reading.lists.get(now) is some(items)
+        and if stored is some(then) {
+          row.lists.get(then) is some(before) and items.size == before.size
+        } else {
+          items.is_empty()
+        }
+    }
+  )
+}
+
+// The row is of any earlier layout, which may have had another list at this path.
+pub fn a_new_list_inherits_nothing(
+  take history: History,
+  path: Str,
+  item_type: ItemType,
+  row: Row,
+  allow_loss: [Text],
+) -> ProofOnly<Bool> {
+  claim if succeeds { result }
+
+  after = history.record([:add_list(path, item_type)])
+  plan = history.plan(row.version, after, allow_loss)
+  prove plan.to.list_id_of(path) is some(id)
+    and (row.version == after or not plan.from.lists.has(id))
+  reading = plan.read(row)
+  proof_only(row.version == after or reading.items(path) is some([]))
 }
 
 pub fn later_changes_alter_no_plan(
@@ -106,26 +213,29 @@ pub fn a_new_default_alters_no_old_row(
   default: Value,
   row: Row,
   allow_loss: [Text],
+  id: FieldId,
+  position: Int,
 ) -> ProofOnly<Bool> {
   claim if succeeds { result }
 
   layout = copy history.latest()
+  field = layout.fields.get(id) else return proof_only(true)
   old_plan = history.plan(row.version, layout.version, allow_loss)
   version = history.record([:set_default(path, default)])
   new_plan = history.plan(row.version, version, allow_loss)
   prove identical(old_plan.from, new_plan.from)
-  prove every id, field in layout.fields {
-    new_plan.to.fields.has(id) and new_plan.to.fields[id].path == field.path
-  }
-
-  prove every _, field in layout.fields {
-    identical(old_plan.sources.get(field.path), new_plan.sources.get(field.path))
-  }
+  prove new_plan.to.fields.has(id) and new_plan.to.fields[id].path == field.path
 
   before = old_plan.read(row)
   after = new_plan.read(row)
+  proof each_holder_is_read(old_plan, row, before, id, position)
+  proof each_holder_is_read(new_plan, row, after, id, position)
   proof_only(
-    every _, field in layout.fields { identical(before.get(field.path), after.get(field.path)) },
+    new_plan.to.id_of(field.path) == id
+      and identical(
+        value_of(id, layout.value, before, position),
+        value_of(id, new_plan.to.value, after, position),
+      ),
   )
 }
 
@@ -136,6 +246,8 @@ pub fn only_a_new_type_alters_a_reading(
   row: Row,
   first: Target,
   second: Target,
+  id: FieldId,
+  position: Int,
 ) -> ProofOnly<Bool> {
   claim if succeeds { result }
 
@@ -143,14 +255,17 @@ pub fn only_a_new_type_alters_a_reading(
   second_plan = history.plan(row.version, second.version, second.allow_loss)
   first_reading = first_plan.read(row)
   second_reading = second_plan.read(row)
+  proof each_holder_is_read(first_plan, row, first_reading, id, position)
+  proof each_holder_is_read(second_plan, row, second_reading, id, position)
   proof_only(
-    every id,
-    field in first_plan.to.fields {
-      if second_plan.to.fields.get(id) is some(same)
-          and same.field_type == field.field_type
-          and not field.is_converted_to(same) {
-        identical(first_reading.get(field.path), second_reading.get(same.path))
-      }
+    if first_plan.to.fields.get(id) is some(field)
+        and second_plan.to.fields.get(id) is some(same)
+        and same.field_type == field.field_type
+        and not field.is_converted_to(same) {
+      identical(
+        value_of(id, first_plan.to.value, first_reading, position),
+        value_of(id, second_plan.to.value, second_reading, position),
+      )
     },
   )
 }
@@ -162,19 +277,21 @@ pub fn no_loss_without_permission(
   row: Row,
   to: Target,
   id: FieldId,
+  position: Int,
 ) -> ProofOnly<Bool> {
   claim if succeeds { result }
 
   plan = history.plan(row.version, to.version, to.allow_loss)
   reading = plan.read(row)
+  spec before = value_of(id, plan.from.value, row, position)
+  proof each_holder_is_read(plan, row, reading, id, position)
   proof_only(
     if plan.from.fields.get(id) is some(stored)
         and plan.to.fields.get(id) is some(wanted)
         and not stored.is_converted_to(wanted)
         and not to.allow_loss.has(wanted.path) {
-      identical(reading.get(wanted.path), row.get(stored.path))
-        or (row.get(stored.path) is some(:int(number))
-          and has_digits_for(wanted.field_type, number))
+      identical(value_of(id, plan.to.value, reading, position), before)
+        or (before is some(:int(number)) and has_digits_for(wanted.field_type, number))
     }
   )
 }
@@ -185,6 +302,7 @@ pub fn a_widening_fails_no_row(
   row: Row,
   to: Target,
   id: FieldId,
+  position: Int,
 ) -> ProofOnly<Bool> {
   claim if succeeds { result }
 
@@ -192,16 +310,19 @@ pub fn a_widening_fails_no_row(
   plan.from.validate(row)
   stored = plan.from.fields.get(id) else return proof_only(true)
   wanted = plan.to.fields.get(id) else return proof_only(true)
-  prove if not stored.is_converted_to(wanted) and not to.allow_loss.has(wanted.path) {
-    readings.reading(row.values, stored, wanted) is not none
+  spec is_exact = not stored.is_converted_to(wanted) and not to.allow_loss.has(wanted.path)
+  spec holder = holder_of(stored, plan.from.value, row, position)
+  prove if is_exact and holder is some(values) {
+    readings.reading(values, stored, wanted) is not none
   } by {
-    casts.widening_loses_nothing(row.values[stored.path], stored.field_type, wanted.field_type)
+    if holder is some(values) {
+      prove plan.from.fits(values, stored.list)
+      casts.widening_loses_nothing(values[stored.path], stored.field_type, wanted.field_type)
+    }
   }
 
   proof_only(
-    if not stored.is_converted_to(wanted) and not to.allow_loss.has(wanted.path) {
-      readings.reading(row.values, stored, wanted) is not none
-    }
+    if is_exact and holder is some(values) { readings.reading(values, stored, wanted) is not none }
   )
 }
 

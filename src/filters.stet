@@ -41,8 +41,8 @@ pub type FilterError =
   | no_such_field(Text)
   | unsuited(path: Text, field_type: FieldType)
   | no_such_list(Text)
-  | needs_item(path: Text, list: Text)
-  | not_in_item(path: Text, list: Text)
+  | needs_item(Text)
+  | not_in_item(Text)
 
 pub FilterError is Shown {
   fn text(self) -> Text {
@@ -51,8 +51,8 @@ pub FilterError is Shown {
       :unsuited(path, field_type) =>
         "the filter's test of {path} doesn't suit its type, {field_type}"
       :no_such_list(path) => "the filter tests the items of {path}, which isn't a list"
-      :needs_item(path, list) => "the filter can test {path} only in some or every item of {list}"
-      :not_in_item(path, list) => "the filter's test of {path} isn't about one item of {list}"
+      :needs_item(path) => "the filter can test {path} only for some item or every item of its list"
+      :not_in_item(path) => "the filter tests {path} in an item that doesn't have it"
     }
   }
 }
@@ -95,7 +95,7 @@ fn StoredFilter.matches(self, row: Row, values: Values) -> Bool fails RowError {
     :constant(answer) => answer
     :some_item(list, inner) => inner.gives_for_some_item(true, row, list)
     :every_item(list, inner) => not inner.gives_for_some_item(false, row, list)
-    :item_count(list, condition) => condition.accepts(:int(row.lists[list].size))
+    :item_count(list, condition) => condition.accepts(:int(tested_items(row, list).size))
   }
 }
 
@@ -112,14 +112,18 @@ fn StoredFilter.gives_for_some_item(self, answer: Bool, row: Row, list: Str) -> 
     every item in items { @is_settled_by(row, item) and @picks(row, item) != answer }
   }
 
-  claim if every item in items { @can_test(row, item) } { succeeds }
+  claim if row.lists.has(list) and every item in items { @can_test(row, item) } { succeeds }
 
-  for at, item in row.lists[list] {
+  for at, item in tested_items(row, list) {
     found = @matches(row, item) catch error { fail :in_item(at, error) }
     if found == answer { return true }
   }
 
   false
+}
+
+fn tested_items(row: Row, list: Str) -> [Values] fails RowError {
+  row.items(list) else fail :missing_field(list)
 }
 
 // Here and below, `list` is the one whose items the filter is about, or none if it's about the row.
@@ -194,7 +198,7 @@ fn translate_count(path: Str, condition: Condition, plan: Plan, list: FieldId?) 
 // An item has no lists, so only a filter about the row can test one.
 fn tested_list(path: Str, plan: Plan, list: FieldId?) -> FieldId fails FilterError {
   id = plan.to.list_id_of(path) else fail :no_such_list(path)
-  if list is some(outer) { fail :not_in_item(path, plan.to.lists[outer].path) }
+  if list is not none { fail :not_in_item(path) }
   id
 }
 
@@ -206,8 +210,7 @@ fn translate_field(path: Str, condition: Condition, plan: Plan, list: FieldId?) 
 
   field = plan.wanted_field(path) else fail :no_such_field(path)
   if field.list != list {
-    if list is some(outer) { fail :not_in_item(path, plan.to.lists[outer].path) }
-    if field.list is some(own) { fail :needs_item(path, plan.to.lists[own].path) }
+    if list is none { fail :needs_item(path) } else { fail :not_in_item(path) }
   }
 
   if not condition.suits(field.field_type) { fail :unsuited(path, field.field_type) }
@@ -362,10 +365,10 @@ pub spec fn StoredFilter.can_test(self, row: Row, values: Values) -> Bool {
     :field(path, route, _) => values.get(path) is some(value) and along(route, value) is not none
     :all_of(parts) | :any_of(parts) => every part in parts { part.can_test(row, values) }
     :negated(part) => part.can_test(row, values)
-    :constant(_) | :item_count(_, _) => true
-    :some_item(list, inner) | :every_item(list, inner) => every item in items_at(row, list) {
-      inner.can_test(row, item)
-    }
+    :constant(_) => true
+    :item_count(list, _) => row.lists.has(list)
+    :some_item(list, inner) | :every_item(list, inner) => row.lists.has(list)
+      and every item in items_at(row, list) { inner.can_test(row, item) }
   }
 }
 
@@ -397,8 +400,15 @@ pub spec fn StoredFilter.is_settled_by(self, row: Row, values: Values) -> Bool {
 
 pub spec fn Query.translates(self, filter: Filter, plan: Plan) -> Bool {
   identical(@layout, plan.from)
-    and is_translation(@filter, filter, plan, none)
     and never_guesses(@filter, filter, plan, none)
+    and every stored: Row {
+      every reading: Row {
+        if plan.reads_as(stored, reading) {
+          @filter.can_test(stored, stored.values)
+            and @filter.picks(stored, stored.values) == filter.picks(reading, plan.to.value)
+        }
+      }
+    }
 }
 
 // Whether a stored row is sure of this answer, from just those of its values that can be read.

@@ -1,7 +1,7 @@
 import json { Json }
 import ./changes { Change, ChangeError }
 import ./layouts { Layout }
-import ./lineages { Lineage, lineage_of }
+import ./lineages { Lineage, lineage_of, list_path_of }
 import ./plans { Plan, PlanError, is_permitted }
 import ./readers { Reader }
 import ./row_json
@@ -167,10 +167,15 @@ spec fn replayed(lists: [List<Change>], conversions: Map<Text, SharedConversion>
   if before.next(changes, conversions) returns next { next } else { none }
 }
 
-// What the changes up to a layout have made of a field. Serial 0 is that of the first `:add`.
+// What the changes up to a layout have made of a field. Serials count fields and lists from 0.
 pub spec fn lineage_in(history: History, version: Int, serial: Int) -> Lineage? {
   if version < 0 or version > history.changes.size { return none }
   lineage_of(serial, joined(history.changes[..version]), history.conversions)
+}
+
+pub spec fn list_path_in(history: History, version: Int, serial: Int) -> [u8]? {
+  if version < 0 or version > history.changes.size { return none }
+  list_path_of(serial, joined(history.changes[..version]))
 }
 
 spec fn joined(lists: [List<Change>]) -> [Change] { lists.flat_map(changes => changes) }

@@ -11,20 +11,28 @@ pub fn Layout.row(self, take given: List<(Text, Value)>, lists: [(Text, NewItems
     @describes(result) and @is_filled_from(result.values, old given, none)
   }
 
+  claim if succeeds { @has_lists_from(result.lists, lists) }
+
   row = Row { version: @version, values: @filled(given, none), lists: @new_lists(lists) }
   @validate(row)
   row
 }
 
 fn Layout.new_lists(self, given: [(Text, NewItems)]) -> Map<Text, List<Values>> fails RowError {
+  claim if succeeds { @has_lists_from(result, given) }
+
   var lists = Map<Text, List<Values>>()
-  for (path, items) in given {
+  for done, (path, items) in given {
+    invariant @has_lists_from(lists, given[..done])
+
     if lists.has(path) { fail :repeated_field(path) }
     id = @list_id_of(path) else fail :unknown_list(path)
     lists[path] = @new_items(items, id)
   }
 
   for _, list in @lists {
+    invariant @has_lists_from(lists, given)
+
     if not lists.has(list.path) { lists[list.path] = [] }
   }
 
@@ -32,6 +40,8 @@ fn Layout.new_lists(self, given: [(Text, NewItems)]) -> Map<Text, List<Values>> 
 }
 
 fn Layout.new_items(self, given: NewItems, list: FieldId) -> List<Values> fails RowError {
+  claim if succeeds { @are_items_from(result, given, list) }
+
   match given {
     :values(values) => values.map(value => @filled([(@lists[list].path, value)], list))
     :records(records) => map_items(records, record => @filled(record, list))
@@ -52,7 +62,12 @@ fn Layout.filled(self, take given: List<(Text, Value)>, list: FieldId?) -> Value
     values[path] = value
   }
 
-  for at in @positions_in(list) {
+  positions = @positions_in(list)
+  for done, at in positions {
+    invariant every earlier in positions[..done] {
+      values.has(@fields.value_at(earlier).path) or @fields.value_at(earlier).default is none
+    }
+
     invariant every pair in old given { identical(values.get(pair.0), some(pair.1)) }
     invariant every _, each in @fields {
       (any pair in old given { pair.0 == each.path })
@@ -67,6 +82,31 @@ fn Layout.filled(self, take given: List<(Text, Value)>, list: FieldId?) -> Value
   }
 
   values
+}
+
+spec fn Layout.has_lists_from(
+  self,
+  lists: Map<Text, List<Values>>,
+  given: [(Text, NewItems)],
+) -> Bool {
+  (every path, items in lists {
+    items.is_empty() or any pair in given { pair.0 == path }
+  })
+    and every pair in given {
+      @list_id_of(pair.0) is some(id)
+        and lists.get(pair.0) is some(items)
+        and @are_items_from(items, pair.1, id)
+    }
+}
+
+spec fn Layout.are_items_from(self, items: [Values], given: NewItems, list: FieldId) -> Bool {
+  match given {
+    :values(values) => items.size == values.size and every at, value in values {
+      @lists.get(list) is some(plain) and identical(items[at].get(plain.path), some(value))
+    }
+    :records(records) => items.size == records.size
+      and every at, record in records { @is_filled_from(items[at], record, list) }
+  }
 }
 
 // A field with no default can't be left out, since a row that fits has a value for each.

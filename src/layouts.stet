@@ -26,6 +26,9 @@ pub type Layout {
   claim every id, _ in @fields { Int(id) < @fields_ever_added }
   claim every id, _ in @lists { Int(id) < @fields_ever_added }
   claim have_distinct_paths(@fields)
+  claim are_placed(@fields, @lists)
+  claim are_ids_of(@list_ids, @lists)
+  claim are_positions_of(@positions, @fields, @fields.size)
 
 // A list as it is in one layout.
 pub data ListLayout { path: Text }
@@ -34,6 +37,39 @@ internal spec fn have_distinct_paths(fields: Map<FieldId, Field>) -> Bool {
   every id, field in fields {
     every other_id, other in fields { id == other_id or field.path != other.path }
   }
+}
+
+// A field is in just the list that its path says.
+spec fn are_placed(fields: Map<FieldId, Field>, lists: Map<FieldId, ListLayout>) -> Bool {
+  opaque
+
+  every _, field in fields {
+    (if field.list is some(id) { lists.has(id) })
+      and every id, list in lists { (field.list == id) == paths.is_within(field.path, list.path) }
+  }
+}
+
+spec fn are_ids_of(ids: Map<Text, FieldId>, lists: Map<FieldId, ListLayout>) -> Bool {
+  (every id, list in lists { ids.get(list.path) == id })
+    and every path, id in ids { lists.get(id) is some(list) and list.path == path }
+}
+
+// Whether each of the first `count` fields is listed just once, under its own list.
+spec fn are_positions_of(
+  positions: Map<FieldId?, List<Int>>,
+  fields: Map<FieldId, Field>,
+  count: Int,
+) -> Bool {
+  opaque
+
+  count <= fields.size
+    and (every at in 0..count {
+      positions.get(fields.value_at(at).list) is some(found) and found.has(at)
+    })
+    and every list, found in positions {
+      found.all_distinct(at => at)
+        and every at in found { 0 <= at < count and fields.value_at(at).list == list }
+    }
 }
 
 internal fn Layout.empty() -> Layout { Layout { version: 0 } }
@@ -63,6 +99,12 @@ pub fn Layout.is_plain(self, list: FieldId) -> Bool { @lists.has(list) and @fiel
 
 // Where `fields` has the fields of a list's items, or with none, those of the row itself.
 internal fn Layout.positions_in(self, list: FieldId?) -> [Int] {
+  claim result.all_distinct(at => at)
+  claim every at in result { 0 <= at < @fields.size and @fields.value_at(at).list == list }
+  claim every id, field in @fields {
+    field.list != list or (@fields.position(id) is some(at) and result.has(at))
+  }
+
   if @positions.get(list) is some(found) { found } else { [] }
 }
 
@@ -71,6 +113,12 @@ pub fn Layout.can_hold(self, list: FieldId?) -> Bool { @lists.has(list else retu
 
 // Returns the list whose items a field at this path would be in.
 fn Layout.list_around(self, path: Str) -> FieldId? {
+  claim if result is some(id) {
+    @lists.has(id) and paths.is_nested_in(path, @lists[id].path)
+  } else {
+    every _, list in @lists { not paths.is_nested_in(path, list.path) }
+  }
+
   for id, list in @lists {
     if paths.is_nested_in(path, list.path) { return id }
   }
@@ -126,6 +174,14 @@ internal spec fn Layout.descends_from(self, earlier: Layout) -> Bool {
     }
 }
 
+// No change moves a field into a list or out of one, so this holds for any two layouts of a
+// history.
+internal spec fn Layout.places_fields_as(self, other: Layout) -> Bool {
+  every id, field in other.fields {
+    if @fields.get(id) is some(same) { same.list == field.list }
+  }
+}
+
 fn Layout.apply(edit self, change: Change, conversions: Map<Text, SharedConversion>)
     fails ChangeError {
   claim if succeeds { @version == old @version and @descends_from(old self) }
@@ -160,7 +216,9 @@ internal spec fn Layout.results_from(self, change: Change, before: Layout) -> Bo
     :set_default(_, _) | :clear_default(_) => every id, field in before.fields {
       @fields.has(id) and @fields[id].differs_only_in_default(field)
     }
-    :add_list(_, _) | :drop(_) | :retype(_, _) | :convert(_, _, _) => true
+    :add_list(path, _) =>
+      @lists.get(FieldId(before.fields_ever_added)) is some(added) and added.path == path
+    :drop(_) | :retype(_, _) | :convert(_, _, _) => true
   }
 }
 
@@ -278,14 +336,36 @@ fn Layout.rename(edit self, from: Str, to: Str) fails ChangeError {
     every id, field in old @fields { @fields.has(id) and is_renamed(field, @fields[id], from, to) }
   }
 
+  claim if succeeds {
+    every id, list in old @lists {
+      @lists.has(id) and paths.is_renamed(list.path, @lists[id].path, from, to)
+    }
+  }
+
   var staying = copy self
   staying.drop(from)
   if staying.list_around(from) != staying.list_around(to) { fail :crosses_list(from, to) }
-  (@lists, @fields) = (@renamed_lists(from, to, staying), @renamed_fields(from, to, staying))
+  lists = @renamed_lists(from, to, staying)
+  fields = @renamed_fields(from, to, staying)
+  prove every id, field in fields { @fields.has(id) and field.list == @fields[id].list }
+  prove every field_id, field in fields {
+    every id, list in lists { (field.list == id) == paths.is_within(field.path, list.path) }
+  } by {
+    renaming_keeps_place(self, staying, field_id, id, field.path, list.path, from, to)
+  }
+
+  @fields = fields
+  @lists = lists
   @list_ids = ids_by_path(@lists)
 }
 
 fn ids_by_path(lists: Map<FieldId, ListLayout>) -> Map<Text, FieldId> {
+  proved require every a, first in lists {
+    every b, second in lists { a == b or first.path != second.path }
+  }
+
+  claim are_ids_of(result, lists)
+
   var ids = Map<Text, FieldId>()
   for id, list in lists { ids[list.path] = id }
   ids
@@ -293,12 +373,52 @@ fn ids_by_path(lists: Map<FieldId, ListLayout>) -> Map<Text, FieldId> {
 
 fn Layout.renamed_lists(self, from: Str, to: Str, staying: Layout) -> Map<FieldId, ListLayout>
     fails ChangeError {
+  proved require staying.is_without(from, self)
+
+  claim if succeeds {
+    every id: FieldId { result.has(id) == @lists.has(id) }
+  }
+
+  claim if succeeds {
+    every id, list in @lists {
+      paths.is_renamed(list.path, result[id].path, from, to)
+        and (staying.lists.has(id) or staying.is_free(result[id].path, none))
+    }
+  }
+
+  claim if succeeds {
+    every a, first in result {
+      every b, second in result { a == b or first.path != second.path }
+    }
+  }
+
   var renamed = copy @lists
   for id, list in @lists {
+    invariant every each: FieldId { renamed.has(each) == @lists.has(each) }
+    invariant every each, before in @lists {
+      if _rest.has(each) {
+        renamed[each].path == before.path
+      } else {
+        paths.is_renamed(before.path, renamed[each].path, from, to)
+      }
+    }
+
+    invariant every done, before in @lists {
+      _rest.has(done)
+        or not paths.is_within(before.path, from)
+        or staying.is_free(renamed[done].path, none)
+    }
+
     if not paths.is_within(list.path, from) { continue }
     path = paths.renamed(list.path, from, to)
     staying.check_free(path, none)
     renamed[id].path = path
+  }
+
+  prove every a, first in @lists {
+    every b, second in @lists { a == b or renamed[a].path != renamed[b].path }
+  } by {
+    paths.renaming_keeps_apart(first.path, second.path, from, to)
   }
 
   renamed
@@ -306,8 +426,26 @@ fn Layout.renamed_lists(self, from: Str, to: Str, staying: Layout) -> Map<FieldI
 
 fn Layout.renamed_fields(self, from: Str, to: Str, staying: Layout) -> Map<FieldId, Field>
     fails ChangeError {
+  proved require staying.is_without(from, self)
+
+  claim if succeeds {
+    have_distinct_paths(result) and have_same_order(result, @fields)
+  }
+
+  claim if succeeds {
+    every id: FieldId { result.has(id) == @fields.has(id) }
+  }
+
+  claim if succeeds {
+    every id, field in @fields {
+      is_renamed(field, result[id], from, to)
+        and (staying.fields.has(id) or staying.is_free(result[id].path, field.list))
+    }
+  }
+
   var renamed = copy @fields
   for id, field in @fields {
+    invariant have_same_order(renamed, @fields)
     invariant every each: FieldId { renamed.has(each) == @fields.has(each) }
     invariant every done, before in @fields {
       _rest.has(done) or is_renamed(before, renamed[done], from, to)
@@ -316,7 +454,7 @@ fn Layout.renamed_fields(self, from: Str, to: Str, staying: Layout) -> Map<Field
     invariant every done, before in @fields {
       _rest.has(done)
         or not paths.is_within(before.path, from)
-        or every _, other in staying.fields { other.path != renamed[done].path }
+        or staying.is_free(renamed[done].path, before.list)
     }
 
     invariant every left, before in @fields {
@@ -338,34 +476,79 @@ fn Layout.renamed_fields(self, from: Str, to: Str, staying: Layout) -> Map<Field
   renamed
 }
 
+proof fn renaming_keeps_place(
+  before: Layout,
+  staying: Layout,
+  field_id: FieldId,
+  list_id: FieldId,
+  field_path: Str,
+  list_path: Str,
+  from: Str,
+  to: Str,
+) {
+  require before.fields.has(field_id), before.lists.has(list_id)
+  require staying.is_without(from, before), staying.list_around(from) == staying.list_around(to)
+  require paths.is_renamed(before.fields[field_id].path, field_path, from, to)
+  require paths.is_renamed(before.lists[list_id].path, list_path, from, to)
+  require staying.fields.has(field_id) or staying.is_free(field_path, before.fields[field_id].list)
+  require staying.lists.has(list_id) or staying.is_free(list_path, none)
+
+  claim (before.fields[field_id].list == list_id) == paths.is_within(field_path, list_path)
+
+  field = before.fields[field_id]
+  list = before.lists[list_id]
+  prove (field.list == list_id) == paths.is_within(field.path, list.path)
+  paths.nesting_is_a_tree(field.path, list.path, from)
+  paths.renaming_keeps_nesting(field.path, list.path, field_path, list_path, from, to)
+  if staying.list_around(from) is some(outer) {
+    paths.nesting_is_a_tree(field.path, from, staying.lists[outer].path)
+    paths.nesting_is_a_tree(field_path, to, list.path)
+  }
+}
+
 spec fn is_renamed(before: Field, after: Field, from: Str, to: Str) -> Bool {
-  after.differs_only_in_path(before)
-    and if paths.is_within(before.path, from) {
-      after.path == to + before.path[from.size..]
-    } else {
-      after.path == before.path
+  after.differs_only_in_path(before) and paths.is_renamed(before.path, after.path, from, to)
+}
+
+spec fn have_same_order(a: Map<FieldId, Field>, b: Map<FieldId, Field>) -> Bool {
+  a.size == b.size and every at in 0..a.size { a.value_at(at).list == b.value_at(at).list }
+}
+
+spec fn Layout.is_without(self, path: Str, before: Layout) -> Bool {
+  (every id, field in before.fields {
+    identical(@fields.get(id), if paths.is_within(field.path, path) { none } else { some(field) })
+  })
+    and (every id, _ in @lists { before.lists.has(id) })
+    and every id, list in before.lists {
+      identical(@lists.get(id), if paths.is_within(list.path, path) { none } else { some(list) })
     }
 }
 
 fn Layout.drop(edit self, path: Str) fails ChangeError {
-  claim every id, field in old @fields {
-    if paths.is_within(field.path, path) {
-      not @fields.has(id)
-    } else {
-      identical(@fields.get(id), some(field))
-    }
-  }
+  claim @is_without(path, old self)
 
   @check_has(path)
+  prove every _, field in @fields {
+    every id, list in @lists {
+      if field.list == id and paths.is_within(list.path, path) { paths.is_within(field.path, path) }
+    }
+  } by {
+    paths.nesting_is_a_tree(field.path, list.path, path)
+  }
+
   @fields.retain((_, field) => not paths.is_within(field.path, path))
   @lists.retain((_, list) => not paths.is_within(list.path, path))
-  @list_ids.retain((_, id) => @lists.has(id))
+  @list_ids = ids_by_path(@lists)
   @positions = positions_by_list(@fields)
 }
 
 fn positions_by_list(fields: Map<FieldId, Field>) -> Map<FieldId?, List<Int>> {
+  claim are_positions_of(result, fields, fields.size)
+
   var positions = Map<FieldId?, List<Int>>()
   for at in 0..fields.size {
+    invariant are_positions_of(positions, fields, at)
+
     positions.get_or_insert(fields.value_at(at).list, []).push(at)
   }
 
@@ -394,9 +577,7 @@ fn Layout.check_has(self, path: Str) fails ChangeError {
 
 // Fails if the path clashes with anything here but the list that it's meant to be in.
 fn Layout.check_free(self, path: Str, outer: FieldId?) fails ChangeError {
-  claim if succeeds {
-    every _, field in @fields { field.path != path }
-  }
+  claim if succeeds { @is_free(path, outer) }
 
   if not paths.is_valid(path) { fail :invalid_path(path) }
   for id, list in @lists {
@@ -406,4 +587,11 @@ fn Layout.check_free(self, path: Str, outer: FieldId?) fails ChangeError {
   for _, field in @fields {
     if paths.clash(path, field.path) { fail :path_taken(path, field.path) }
   }
+}
+
+spec fn Layout.is_free(self, path: Str, outer: FieldId?) -> Bool {
+  (every _, field in @fields { field.path != path and not paths.clash(path, field.path) })
+    and every id, list in @lists {
+      id == outer or (list.path != path and not paths.clash(path, list.path))
+    }
 }

@@ -5,7 +5,7 @@ import ./casts { cast, is_unchanged }
 import ./changes { Change }
 import ./fields { Converted }
 import ./readings { applied, stays_exact }
-import ./rows { Row }
+import ./rows { Values }
 import ./steps { SharedConversion }
 import ./values { FieldType, Value }
 
@@ -152,4 +152,4 @@ pub spec fn Lineage.is_backfill_exact(self) -> Bool {
     and is_unchanged(converted, backfill)
 }
 
-pub spec fn Lineage.value_in(self, row: Row) -> Value? { row.values.get(@path) }
+pub spec fn Lineage.value_in(self, values: Values) -> Value? { values.get(@path) }

@@ -23,6 +23,10 @@ internal fn clash(a: Str, b: Str) -> Bool { is_within(a, b) or is_within(b, a) }
 // Where a path within `from` ends up when that's renamed.
 internal fn renamed(path: Str, from: Str, to: Str) -> Text { to + path.trim_prefix(from) }
 
+internal spec fn is_renamed(before: Str, after: Str, from: Str, to: Str) -> Bool {
+  if is_within(before, from) { after == to + before[from.size..] } else { after == before }
+}
+
 internal proof fn renaming_keeps_apart(a: Str, b: Str, from: Str, to: Str) {
   claim if is_within(a, from) and is_within(b, from) and a != b {
     to + a[from.size..] != to + b[from.size..]
@@ -32,6 +36,30 @@ internal proof fn renaming_keeps_apart(a: Str, b: Str, from: Str, to: Str) {
   if is_within(a, from) and is_within(b, from) {
     prove a == from + (to + a[from.size..])[to.size..]
     prove b == from + (to + b[from.size..])[to.size..]
+  }
+}
+
+internal proof fn nesting_is_a_tree(path: Str, a: Str, b: Str) {
+  claim if is_within(path, a) and is_within(a, b) { is_within(path, b) }
+  claim if is_within(path, a) and is_within(path, b) { is_within(a, b) or is_nested_in(b, a) }
+}
+
+internal proof fn renaming_keeps_nesting(
+  a: Str,
+  b: Str,
+  new_a: Str,
+  new_b: Str,
+  from: Str,
+  to: Str,
+) {
+  require is_renamed(a, new_a, from, to), is_renamed(b, new_b, from, to)
+
+  claim if is_within(a, from) { is_within(new_a, to) }
+  claim if is_within(a, from) and is_within(b, from) { is_within(new_a, new_b) == is_within(a, b) }
+
+  if is_within(a, from) and is_within(b, from) {
+    prove a == from + new_a[to.size..]
+    prove b == from + new_b[to.size..]
   }
 }
 

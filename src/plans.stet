@@ -15,6 +15,7 @@ pub type Plan {
   // The keys are the paths in `to`, in the order of its fields.
   pub readonly sources: Map<Text, Source>,
 }
+  claim @from.places_fields_as(@to.value)
   claim @sources.size == @to.fields.size
   claim every at in 0..@sources.size { @sources.key_at(at) == @to.fields.value_at(at).path }
   claim every path, _ in @sources { @to.id_of(path) is not none }
@@ -46,6 +47,8 @@ pub PlanError is Shown {
 
 internal fn Plan.new(take from: Frozen<Layout>, take to: Frozen<Layout>, allow_loss: [Text]) -> Plan
     fails PlanError {
+  proved require from.places_fields_as(to.value)
+
   claim if succeeds {
     identical(result.from, old from) and identical(result.to, old to)
   }
@@ -128,10 +131,26 @@ pub fn Plan.read(self, row: Row) -> Row fails RowError {
   values = @read_values(row.values, none)
   var lists = Map<Text, List<Values>>()
   for id, list in @to.lists {
-    lists[list.path] = map_items(@from.items_in(row, id), item => @read_values(item, id))
+    invariant every made, _ in lists { @to.list_id_of(made) is not none }
+    invariant every done, each in @to.lists {
+      _rest.has(done)
+        or (lists.get(each.path) is some(items)
+          and @gives_items(@from.items_in(row, done), items, done))
+    }
+
+    lists[list.path] = @read_items(row, id)
   }
 
   Row { version: @to.version, values, lists }
+}
+
+fn Plan.read_items(self, row: Row, list: FieldId) -> List<Values> fails RowError {
+  proved require @from.describes(row)
+
+  claim succeeds == every item in @from.items_in(row, list) { @can_read_values(item, list) }
+  claim if succeeds { @gives_items(@from.items_in(row, list), result, list) }
+
+  map_items(@from.items_in(row, list), item => @read_values(item, list))
 }
 
 // Reads one item of this list, or with none, the row's own values.
@@ -166,7 +185,21 @@ fn Plan.read_values(self, stored: Values, list: FieldId?) -> Values fails RowErr
   positions = @to.positions_in(list)
   var values = Values()
   values.reserve(positions.size)
-  for at in positions {
+  for done, at in positions {
+    invariant every made, _ in values {
+      @to.id_of(made) is some(id) and @to.fields[id].list == list
+    }
+
+    invariant every earlier in positions[..done] {
+      @gives_field(stored, values, @to.fields.key_at(earlier), @to.fields.value_at(earlier))
+    }
+
+    spec id = @to.fields.key_at(at)
+    spec wanted = @to.fields.value_at(at)
+    prove identical(@to.fields.get(id), some(wanted)) and wanted.list == list
+    prove @sources.key_at(at) == wanted.path
+    prove identical(@sources.get(wanted.path), some(@sources.value_at(at)))
+    prove @sources.value_at(at).joins(@from.fields.get(id), wanted)
     values[@sources.key_at(at)] = @sources.value_at(at).value_in(stored)
   }
 
@@ -197,25 +230,38 @@ pub spec fn Plan.items_at(self, path: Str, row: Row) -> [Values] {
   if @to.list_id_of(path) is some(id) { @from.items_in(row, id) } else { [] }
 }
 
-// Each list has as many items as were stored, and each comes from the one at its own position.
 pub spec fn Plan.reads_as(self, stored: Row, reading: Row) -> Bool {
-  @gives(stored.values, reading.values, none) and every id, list in @to.lists {
-    reading.lists.get(list.path) is some(items)
-      and items.size == @from.items_in(stored, id).size
-      and every at, item in @from.items_in(stored, id) { @gives(item, items[at], id) }
+  @from.describes(stored)
+    and @gives(stored.values, reading.values, none)
+    and every id, list in @to.lists {
+      reading.lists.get(list.path) is some(items)
+        and @gives_items(@from.items_in(stored, id), items, id)
+    }
+}
+
+// There are as many items as were stored, and each comes from the one at its own position.
+pub spec fn Plan.gives_items(self, stored: [Values], reading: [Values], list: FieldId) -> Bool {
+  reading.size == stored.size and every at in 0..stored.size {
+    @to.fits(reading[at], list) and @gives(stored[at], reading[at], list)
   }
 }
 
 pub spec fn Plan.gives(self, stored: Values, reading: Values, list: FieldId?) -> Bool {
   @from.fits(stored, list) and every id, wanted in @to.fields {
-    if wanted.list == list {
-      reading.has(wanted.path)
-        and identical(
-          reading.get(wanted.path),
-          readings.reading(stored, @from.fields.get(id), wanted),
-        )
-    }
+    wanted.list != list or @gives_field(stored, reading, id, wanted)
   }
+}
+
+spec fn Plan.gives_field(
+  self,
+  stored: Values,
+  reading: Values,
+  id: FieldId,
+  wanted: Field,
+) -> Bool {
+  reading.get(wanted.path) is some(value)
+    and wanted.field_type.holds(value)
+    and identical(some(value), readings.reading(stored, @from.fields.get(id), wanted))
 }
 
 // Takes a filter on the fields of `to`, and returns one that runs on the rows of `from`.

@@ -88,8 +88,8 @@ test "a test of a list that the old layout lacks is a constant" {
 
 test "a test in the wrong place is refused, even for a layout that lacks the list" {
   plan = order_history().plan(each(0, 1), 1)
-  expect plan.translate(:field("lines.qty", :is_null)) fails :needs_item("lines.qty", "lines")
-  expect plan.translate(:field("tags", :is_null)) fails :needs_item("tags", "tags")
+  expect plan.translate(:field("lines.qty", :is_null)) fails :needs_item("lines.qty")
+  expect plan.translate(:field("tags", :is_null)) fails :needs_item("tags")
 
   (path, inner) = each(
     ("id", Filter.field("id", :is_null)),
@@ -99,8 +99,8 @@ test "a test in the wrong place is refused, even for a layout that lacks the lis
     ("lines", Filter.item_count("lines", :equals(:int(1)))),
   )
 
-  expect plan.translate(:some_item("lines", inner)) fails :not_in_item(path, "lines")
-  expect plan.translate(:every_item("lines", inner)) fails :not_in_item(path, "lines")
+  expect plan.translate(:some_item("lines", inner)) fails :not_in_item(path)
+  expect plan.translate(:every_item("lines", inner)) fails :not_in_item(path)
 }
 
 test "a test of a list has to name one, and suit its type" {
