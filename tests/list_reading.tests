@@ -82,3 +82,25 @@ test "a plain list is retyped or converted a value at a time" {
   bad = `{"layout":1,"row":{"codes":["7","x"]}}`
   expect shown(history, bad, 2, ["rates"]) fails RowError.in_item(1, :not_converted("codes", _, _))
 }
+
+test "a null in a plain list is treated as one in a field is" {
+  var history = History(conversions())
+  history.record([:add_list("n", :values(:optional(:int8)))])
+  stored = `{"layout":1,"row":{"n":[5,null]}}`
+  var retyped = copy history
+  retyped.record([:retype("n", :required(:int8))])
+  expect retyped.plan(1, 2) fails PlanError.loses_precision(["n"])
+  expect shown(retyped, stored, 2, ["n"]) fails RowError.in_item(1, :does_not_fit("n", _))
+
+  history.record([:convert("n", :required(:int8), "fill")])
+  expect shown(history, stored, 2) == `{"n":[5,0]}`
+  expect history.plan(2, 1) fails PlanError.one_way("n", "fill")
+}
+
+test "two lists that swap names take their items with them" {
+  var history = first_orders()
+  history.record([:rename("tags", "spare"), :rename("lines", "tags"), :rename("spare", "lines")])
+  expect shown(history, row_a, 2)
+    == `{"id":1,"lines":["gift","rush"],`
+      + `"tags":[{"sku":"A","qty":2,"price":5},{"sku":"B","qty":1,"price":30}]}`
+}
