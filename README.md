@@ -37,7 +37,8 @@ fn main() {
 }
 ```
 
-[demo/main.stet](demo/main.stet) goes on to a conversion, a reused name and a refused plan.
+[demo/main.stet](demo/main.stet) goes on to a conversion, a reused name and a refused plan. Rows can
+also hold [lists](#lists).
 
 ## Recording changes
 Each call of `history.record` makes the next layout, and returns its number. Stored rows refer to
@@ -48,8 +49,9 @@ Keep the calls in your code, or save them with `history.encode()` and load them 
 | Change | What it does |
 |-|-|
 | `:add(path, type, default)` | Adds a field with a new identity. A row whose layout lacks the field always reads as this default. |
-| `:rename(from, to)` | Renames a field or a whole group. A path such as `address.city` nests it. |
-| `:drop(path)` | Drops a field or a whole group. |
+| `:add_list(path, items)` | Adds a list with a new identity, of `:values(type)` or of `:records`. |
+| `:rename(from, to)` | Renames a field, or a whole group or list. A path such as `address.city` nests it. |
+| `:drop(path)` | Drops a field, or a whole group or list. |
 | `:set_default(path, value)`, `:clear_default(path)` | Sets what new rows get if they leave the field out, or makes them give it. |
 | `:retype(path, type)` | Widens or narrows a number, or makes a field optional or required. |
 | `:convert(path, type, name)` | Changes a type or a unit by one of the conversions given to `History(conversions)`. |
@@ -65,9 +67,9 @@ that it converts to is required. So `forward` fills the nulls of a field that's 
 ## Reading rows
 | Call | What it does |
 |-|-|
-| `layout.row(values)` | Makes a tagged row, with that layout's defaults. |
+| `layout.row(values, lists)` | Makes a tagged row, with that layout's defaults. You can leave out `lists`. |
 | `history.encode_row(row)`, `decode_row(json)` | Write and read a row as JSON, with its tag. |
-| `layout.encode_untagged(row)`, `decode_untagged(json)` | The same, if you keep the tag elsewhere. For other formats, build a `Row { version, values }`. |
+| `layout.encode_untagged(row)`, `decode_untagged(json)` | The same, if you keep the tag elsewhere. For other formats, build a `Row { version, values, lists }`. |
 | `history.plan(from, to, allow_loss)` | Composes a plan between any two layouts, in either direction. `plan.sources` shows where each field comes from. |
 | `plan.read(row)` | Reads one row. |
 | `plan.translate(filter)` | Returns a query, whose `matches(row)` runs on a stored row. |
@@ -101,24 +103,98 @@ rounds nothing.
 
 On one core, [bench/main.stet](bench/main.stet) reads a million rows of ten fields in 0.4 to 1 s,
 and makes a reader for 1,000 layouts of 1,000 fields in about 0.2 s. Each layout and each plan lists all
-its fields, so that history and reader take about 330 MB.
+its fields, so that history and reader take about 350 MB.
+
+## Lists
+```stet
+import local/oldrows { Filter, History }
+
+fn main() {
+  var history = History()
+  first = history.record([
+    :add_list("tags", :values(:required(:text))),
+    :add_list("lines", :records),
+    :add("lines.sku", :required(:text), :text("")),
+    :add("lines.qty", :required(:int16), :int(1)),
+  ])
+
+  order = history.layout(first).row([], lists: [
+    ("tags", :values([:text("gift")])),
+    ("lines", :records([[("lines.sku", :text("A"))], [("lines.qty", :int(3))]])),
+  ])
+
+  second = history.record([:rename("lines", "items"), :rename("items.sku", "items.code")])
+  reader = history.reader(second)
+  now = reader.read(order)
+
+  // This prints {"tags":["gift"],"items":[{"code":"A","qty":1},{"code":"","qty":3}]}.
+  Console.print(history.layout(second).encode_untagged(now))
+
+  // An item has its values by full path. This prints "gift", and then 1 and 3.
+  for tag in now.lists["tags"] { Console.print("{tag["tags"]}") }
+  for item in now.lists["items"] { Console.print("{item["items.qty"]}") }
+
+  // This prints 1.
+  in_bulk = Filter.some_item("items", :field("items.qty", :at_least(:int(2))))
+  Console.print("{reader.select([order], in_bulk).size}")
+}
+```
+
+A list holds plain values of one type, or records. Every change works on a record's fields as on any
+others, and retyping or converting a plain list applies to each value. In JSON a list is an array, and
+a record is an object. Everywhere else, **an item's field goes by its full path, and a plain list's
+value by the list's path.** That includes filters and `allow_loss`.
+
+Under another layout, each item reads as a row would. A row whose layout lacks the list has no items.
+One bad value fails the whole row with `:in_item(position, error)`, where the position counts from 0,
+and the inner error has the path. `row.items(path)` is like `row.lists[path]`, but gives none if
+there's no such list.
+
+| Filter | What it asks |
+|-|-|
+| `:some_item(list, filter)` | Whether one item meets the whole inner filter. With no items, it's false. |
+| `:every_item(list, filter)` | Whether each item does. With no items, it's true. |
+| `:item_count(list, condition)` | Whether the number of items meets the condition. |
+
+Items are tried in order until the answer is settled, and one that can't be tested before then fails
+the row. `query.filter` has the same three cases, or a `:constant` if the old layout lacks the list.
+
+**Their limits:**
+- A list can be in a group, but not in another list. A plain list has no fields.
+- A rename can't move anything into a list, out of one or between two, or merge a list with anything.
+- A list is never null, and has no default. One that's left out, or is null in JSON, has no items.
+- A list of records can't be retyped, converted or named in `allow_loss`. Name its fields.
+- A list's values and fields can be tested only inside `:some_item` or `:every_item`, and nothing else
+  can be tested there.
+- A row's lists are held whole in memory, where each value takes about 130 bytes, even if it's a
+  default. There's no other limit on their length, except that a row's JSON has to be under 1 GiB.
+
+If you look into a layout, `layout.lists` has its lists, and `layout.list_id_of(path)` finds one.
+`layout.fields` and `plan.sources` include the items' fields, and `field.list` says whose they are. A
+plain list is there as a field too, with no `default` or `backfill`.
 
 ## What's proved
-These hold for every history and row, between any two layouts, in either direction.
+These hold for every history and row, between any two layouts, in either direction. What they say of a
+field holds in each item of a list too.
 [proved.stet](proved.stet) has the main laws. They rest on [src/lineages.stet](src/lineages.stet),
 which says what each change means, and [src/readings.stet](src/readings.stet), which says what a value
 should read as.
 
 **Histories**
-- Each layout has just the fields that the changes before it leave, with the paths, types and
-  defaults that they give them. A dropped field's identity is never used again.
+- Each layout has just the fields and lists that the changes before it leave, with the paths, types
+  and defaults that they give them. The identity of one that's dropped is never used again.
+- A field is in just the list that its path says, and never moves into a list or out of one.
 - Recording changes alters no earlier layout or plan. A refused list leaves the history as it was.
 - A history that's saved, and loaded with the same conversions, comes back identical, so each stored
   tag names the layout that it did.
 - A cleared default stays cleared until a `:set_default`. A row that `layout.row` makes has the values
-  that it was given and the layout's defaults for the rest, so it can't leave that field out.
+  that it was given and the layout's defaults for the rest, so it can't leave that field out. It
+  has just the items that it was given, in order, and each is filled in the same way.
 
 **Reading**
+- Under any layout that has the same list, a row has as many items as it was stored with, and each is
+  read from the stored item at its own position alone. If the row's layout lacks the list, it has no
+  items, whatever used to have that name, and needs no permission.
 - A field keeps its data when it's renamed or nested. A stored value reads as itself if it fits the
   field's new type and no conversion came between. Otherwise it goes through each conversion between
   the two layouts, in order, or is taken back through them in reverse.
@@ -136,9 +212,10 @@ should read as.
   counterpart. The result has the new layout's tag and just its fields, each with a value of its type.
 
 **Filters and readers**
-- A filter is accepted exactly if each test is of one of the layout's fields, and suits its type.
-  Once translated, it answers for every row that can be read, as the filter would once the row is
-  read. For a row that can't be read, it answers only if the values that can be read settle it.
+- A filter is accepted exactly if each test is of a field or a list that the row has, or inside
+  `:some_item` or `:every_item`, of a field that the item has, and suits its type. Once translated, it
+  answers for every row that can be read, as the filter would once the row is read. For a row that
+  can't be read, it answers only if the values that can be read settle it.
 - Two integers compare by their values, a text or a bool equals only itself, and a null meets only
   `:is_null`.
 - A float meets `:equals` of another exactly if they're equal, or if its field is a float32 and it's
@@ -150,7 +227,7 @@ should read as.
 
 **Where the proofs stop.** They say nothing of a call that panics or never ends, as your conversion
 might. They say when a call fails, but not with which error. And they use the code's own helpers for
-the first item below, to look up a row's value, and to call your function.
+the first item below, to look up a row's value or list, and to call your function.
 
 **Only tested:**
 - Which values a type holds, how numbers round, how a float compares with an integer or an unequal
@@ -158,15 +235,17 @@ the first item below, to look up a row's value, and to call your function.
   suit a type. That includes that an integer equals the float that it's widened to, that a rounded
   default is noticed, and that no harmless change of type counts as a narrowing.
 - Which changes `record` accepts, and that `layout.row` accepts good values.
-- Which error is reported, such as that of the first bad row in `select`.
+- Which error is reported, such as that of the first bad row in `select`, and a bad item's position.
+- That a filter tries items in order, and so isn't failed by one that comes after its answer.
 - Rows as JSON, including that the number shown for a float32 is one that finds it, and that a saved
   history's spelling stays the same.
 
 [tests/model.tests](tests/model.tests) compares random histories of names and groups with a plain
 model, between every pair of their layouts. [tests/types_model.tests](tests/types_model.tests) does the
-same for types, conversions, defaults, refusals and a filter's numbers. [test/scale.stet](test/scale.stet)
-runs deep filters, wide layouts and large conversions under limits on time and memory, and
-[test/deep_filter.sh](test/deep_filter.sh) runs a filter of 400,000 levels.
+same for types, conversions, defaults, refusals and a filter's numbers, and
+[tests/list_model.tests](tests/list_model.tests) for lists. [test/scale.stet](test/scale.stet) runs deep
+filters, wide layouts, long lists and large conversions under limits on time and memory, and
+[test/deep_filter.sh](test/deep_filter.sh) runs filters of 100,000 levels.
 
 **Checked at run time:** that a stored row fits the layout in its tag, and that a conversion returns
 a value of its type. That a conversion is `:exact` is taken on your word.
