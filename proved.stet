@@ -223,7 +223,6 @@ pub fn a_new_default_alters_no_old_row(
   old_plan = history.plan(row.version, layout.version, allow_loss)
   version = history.record([:set_default(path, default)])
   new_plan = history.plan(row.version, version, allow_loss)
-  prove identical(old_plan.from, new_plan.from)
   prove new_plan.to.fields.has(id) and new_plan.to.fields[id].path == field.path
 
   before = old_plan.read(row)

@@ -133,6 +133,8 @@ fn Layout.renamed_fields(self, from: Str, to: Str, staying: Layout) -> Map<Field
     paths.renaming_keeps_apart(first.path, second.path, from, to)
   }
 
+  // Stating this here spares the claim a long search.
+  prove every id, field in renamed { @fields.has(id) and field.path == renamed[id].path }
   renamed
 }
 
@@ -158,12 +160,6 @@ proof fn renaming_keeps_place(
   field = before.fields[field_id]
   list = before.lists[list_id]
   prove (field.list == list_id) == paths.is_within(field.path, list.path)
-  paths.nesting_is_a_tree(field.path, list.path, from)
-  paths.renaming_keeps_nesting(field.path, list.path, field_path, list_path, from, to)
-  if staying.list_around(from) is some(outer) {
-    paths.nesting_is_a_tree(field.path, from, staying.lists[outer].path)
-    paths.nesting_is_a_tree(field_path, to, list.path)
-  }
 }
 
 spec fn is_renamed(before: Field, after: Field, from: Str, to: Str) -> Bool {

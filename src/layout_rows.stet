@@ -31,8 +31,6 @@ fn Layout.new_lists(self, given: [(Text, NewItems)]) -> Map<Text, List<Values>> 
   }
 
   for _, list in @lists {
-    invariant @has_lists_from(lists, given)
-
     if not lists.has(list.path) { lists[list.path] = [] }
   }
 

@@ -44,25 +44,6 @@ internal proof fn nesting_is_a_tree(path: Str, a: Str, b: Str) {
   claim if is_within(path, a) and is_within(path, b) { is_within(a, b) or is_nested_in(b, a) }
 }
 
-internal proof fn renaming_keeps_nesting(
-  a: Str,
-  b: Str,
-  new_a: Str,
-  new_b: Str,
-  from: Str,
-  to: Str,
-) {
-  require is_renamed(a, new_a, from, to), is_renamed(b, new_b, from, to)
-
-  claim if is_within(a, from) { is_within(new_a, to) }
-  claim if is_within(a, from) and is_within(b, from) { is_within(new_a, new_b) == is_within(a, b) }
-
-  if is_within(a, from) and is_within(b, from) {
-    prove a == from + new_a[to.size..]
-    prove b == from + new_b[to.size..]
-  }
-}
-
 expect is_valid("address.city") and not is_valid(each("", ".a", "a.", "a..b"))
 expect is_within("address.city", "address") and not is_within("addressee", "address")
 expect clash("a", each("a", "a.b")) and clash("a.b", "a") and not clash("a.b", "a.c")

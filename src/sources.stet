@@ -148,6 +148,7 @@ internal fn follow(route: [Step], path: Str, values: Values) -> Value fails RowE
   var value = copy (values.get(path) else fail :missing_field(path))
   spec start = value
   for done, step in route {
+    // The value has been through the steps so far.
     invariant identical(along(route[..done], start), some(value))
 
     prove if along(route, start) is not none { along(route[..done + 1], start) is not none }
