@@ -1,7 +1,8 @@
 # Notes
 
 ## Open questions
-None.
+- Should a group inside an item be able to spill into the item, by renaming `lines.product` to `lines`?
+  It's refused for now, since a list never merges with a group. Allowing it later would break no history.
 
 ## Rules that must always hold
 1. A field that's renamed or nested keeps its data.
@@ -22,7 +23,8 @@ None.
     items, and a later default alters no old item.
 
 ## Other rules
-- Layout 0 has no fields. Changing just a default makes a new layout too, and so does an empty list.
+- Layout 0 has no fields. Changing just a default makes a new layout too, and so does an empty list
+  of changes.
 - A default that was cleared stays cleared through a change of type or a conversion.
 - A tag is only a number, so a row of another history is refused only if its fields don't fit.
 - A name can't be empty or have a dot, and can't be both a field and a group. Case matters.
