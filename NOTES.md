@@ -1,8 +1,10 @@
 # Notes
 
 ## Open questions
-- Should a group inside an item be able to spill into the item, by renaming `lines.product` to `lines`?
-  It's refused for now, since a list never merges with a group. Allowing it later would break no history.
+- Should a restore follow a list that was renamed since the drop? After dropping `lines.qty` and renaming
+  `lines` to `items`, restoring `lines.qty` is refused for now, since that path is no longer in its list.
+  Renaming the list back, restoring and renaming it again works, even in one list of changes. Allowing
+  it later would break no history.
 
 ## Rules that must always hold
 1. A field that's renamed or nested keeps its data.
@@ -21,6 +23,9 @@
     lost, made up or given another's values.
 11. The rules above hold for lists and inside them. So a list that reuses a dropped name has no old
     items, and a later default alters no old item.
+12. If I drop something and restore it straight away, every earlier row reads just as it did before the
+    drop.
+13. A history with restores reads every row the same after I save and load it.
 
 ## Other rules
 - Layout 0 has no fields. Changing just a default makes a new layout too, and so does an empty list
@@ -31,7 +36,7 @@
 - A group exists only while it has a field or a list. Renaming one onto another merges them, if
   nothing clashes.
 - There are no decimals or bytes.
-- A dropped field reads as the default that it was added with, for a row written after the drop.
+- A dropped field reads as the default that it was added with, for a row written while it was gone.
   That's why every field needs one, even in the first layout.
 - Optional to required counts as a loss, as do int32 to float32 and int64 to either float. Leaving
   out a field that the layout to read under lacks doesn't.
@@ -76,3 +81,10 @@
   Only `layout.row` and JSON fill in one that's left out.
 - An item that doesn't fit the row's own layout fails every filter, even one that's settled before it.
 - In JSON, an item's field is refused outside its array, even by a dotted name.
+- What's restored goes back to its old place in the order of the fields or lists, and so in a row's JSON.
+- A restored group merges with one that has its name by then, if nothing clashes. The error for a clash
+  gives the path of the field or list that can't come back, such as `address.city`.
+- If the latest drop of a path can't be undone, the restore is refused, and no earlier drop is tried.
+- A rename isn't a drop, so the name that it leaves can't be restored.
+- An item's field is restored only into the list that it was dropped from, and never into a new list of
+  the same name. Its full path is what it was, even if that list has since moved from `a.b` to `a`.
