@@ -15,7 +15,7 @@ fn Layout.rename(edit self, from: Str, to: Str) fails ChangeError {
   }
 
   var staying = copy self
-  staying.drop(from)
+  staying.remove(from)
   if staying.list_around(from) != staying.list_around(to) { fail :crosses_list(from, to) }
   lists = @renamed_lists(from, to, staying)
   fields = @renamed_fields(from, to, staying)

@@ -4,6 +4,7 @@ part layout_renames, layout_rows
 
 import json
 import ./changes { Change, ChangeError, ItemType }
+import ./drops { Drops, Taken }
 import ./fields { Field, FieldId }
 import ./lineages { Lineage, Past, is_add, lineage_of, list_path_of, path_after }
 import ./paths
@@ -22,6 +23,7 @@ pub type Layout {
   positions: Map<FieldId?, List<Int>> = Map(),
   // This counts lists and what was dropped too, so that no id is used again.
   internal readonly fields_ever_added: Int = 0,
+  drops: Drops = Drops.empty(),
 }
   claim every id, _ in @fields { Int(id) < @fields_ever_added }
   claim every id, _ in @lists { Int(id) < @fields_ever_added }
@@ -339,6 +341,16 @@ spec fn Layout.is_without(self, path: Str, before: Layout) -> Bool {
 }
 
 fn Layout.drop(edit self, path: Str) fails ChangeError {
+  taken = Taken {
+    fields: @fields.filter((_, field) => paths.is_within(field.path, path)),
+    lists: @lists.filter((_, list) => paths.is_within(list.path, path)),
+  }
+
+  @remove(path)
+  @drops = @drops.after_drop(path, taken)
+}
+
+fn Layout.remove(edit self, path: Str) fails ChangeError {
   claim @is_without(path, old self)
 
   @check_has(path)
