@@ -23,6 +23,9 @@ pub type Change =
   | convert(path: Text, to: FieldType, conversion: Text)
   // Adds a list with a new identity. A row whose layout lacks the list has no items.
   | add_list(path: Text, item_type: ItemType)
+  // Undoes the latest drop of this path that hasn't been undone. All that it took comes back as it
+  // was then, with its identity, so older rows have their values again.
+  | restore(path: Text)
 
 pub type ChangeError =
   | no_such_field(Text)
@@ -36,6 +39,8 @@ pub type ChangeError =
   | crosses_list(from: Text, to: Text)
   | list_has_no_default(Text)
   | list_of_records(Text)
+  | no_such_drop(Text)
+  | outside_its_list(Text)
 
 pub ChangeError is Shown {
   fn text(self) -> Text {
@@ -53,6 +58,8 @@ pub ChangeError is Shown {
       :crosses_list(from, to) => "renaming {from} to {to} would move it into or out of a list"
       :list_has_no_default(path) => "{path} is a list, so it has no default"
       :list_of_records(path) => "{path} is a list of records, so only its fields have types"
+      :no_such_drop(path) => "there's no drop of {path} to undo"
+      :outside_its_list(path) => "{path} can't be restored, since its list was dropped or renamed"
     }
   }
 }

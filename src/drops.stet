@@ -1,7 +1,9 @@
 // What each drop took, so that a restore can put it back.
 
+import ./changes { Change }
 import ./fields { Field, FieldId }
 import ./layouts { ListLayout }
+import ./lineages { Absence }
 
 // The fields and lists that one drop took, as they were then.
 internal data Taken { fields: Map<FieldId, Field>, lists: Map<FieldId, ListLayout> }
@@ -40,4 +42,33 @@ internal fn Drops.latest(self, path: Str) -> Taken? {
   }
 
   none
+}
+
+// What the entries mean, for the claims.
+
+// A plain list is there twice, as a list and as a field.
+internal type Member = field(FieldId) | list(FieldId)
+
+internal spec fn Taken.has(self, member: Member) -> Bool {
+  match member {
+    :field(id) => @fields.has(id)
+    :list(id) => @lists.has(id)
+  }
+}
+
+internal spec data Held { taken: Taken, absence: Absence }
+
+// The drop that took this, unless it has been undone.
+internal spec fn Drops.holding(self, member: Member) -> Held? {
+  entry = try @newest
+  if entry.taken is some(taken) and taken.has(member) {
+    return Held { taken, absence: Absence { path: entry.path.bytes } }
+  }
+
+  held = try entry.earlier.holding(member)
+  Held { ..held, absence: try held.absence.after(entry.change()) }
+}
+
+spec fn Entry.change(self) -> Change {
+  if @taken is none { :restore(@path) } else { :drop(@path) }
 }

@@ -1,7 +1,7 @@
 import json { Json }
 import ./changes { Change, ChangeError }
 import ./layouts { Layout }
-import ./lineages { Lineage, lineage_of, list_path_of }
+import ./lineages { Lineage, lineage_of, list_lineage_of }
 import ./plans { Plan, PlanError, is_permitted }
 import ./readers { Reader }
 import ./row_json
@@ -28,7 +28,7 @@ pub type History {
     layout.agrees_with(joined(@changes[..version]), @conversions)
   }
 
-  // Once a field has been dropped, its id never comes back.
+  // An id is only ever that of one field, which may be dropped and restored.
   claim every later in 0..@layouts.size {
     every earlier in 0..later { @layouts[later].descends_from(@layouts[earlier].value) }
   }
@@ -167,15 +167,18 @@ spec fn replayed(lists: [List<Change>], conversions: Map<Text, SharedConversion>
   if before.next(changes, conversions) returns next { next } else { none }
 }
 
-// What the changes up to a layout have made of a field. Serials count fields and lists from 0.
+// What the changes up to a layout have made of a field, if they leave it there. Serials count
+// fields and lists from 0.
 pub spec fn lineage_in(history: History, version: Int, serial: Int) -> Lineage? {
   if version < 0 or version > history.changes.size { return none }
-  lineage_of(serial, joined(history.changes[..version]), history.conversions)
+  lineage = try lineage_of(serial, joined(history.changes[..version]), history.conversions)
+  if lineage.absence is none { lineage } else { none }
 }
 
 pub spec fn list_path_in(history: History, version: Int, serial: Int) -> [u8]? {
   if version < 0 or version > history.changes.size { return none }
-  list_path_of(serial, joined(history.changes[..version]))
+  lineage = try list_lineage_of(serial, joined(history.changes[..version]))
+  if lineage.absence is none { lineage.path[..] } else { none }
 }
 
 spec fn joined(lists: [List<Change>]) -> [Change] { lists.flat_map(changes => changes) }

@@ -1,12 +1,12 @@
 // One version of the record: its fields and lists, and how a change alters them.
 
-part layout_renames, layout_rows
+part layout_renames, layout_restores, layout_rows
 
 import json
 import ./changes { Change, ChangeError, ItemType }
 import ./drops { Drops, Taken }
 import ./fields { Field, FieldId }
-import ./lineages { Lineage, Past, is_add, lineage_of, list_path_of, path_after }
+import ./lineages { Lineage, ListLineage, Past, is_add, lineage_of, list_lineage_of }
 import ./paths
 import ./row_json
 import ./rows { NewItems, Row, RowError, Values, map_items }
@@ -160,17 +160,31 @@ internal fn Layout.next(self, changes: [Change], conversions: Map<Text, SharedCo
   next
 }
 
-// Every field or list here is one of the earlier layout's, or has an id that was unused then.
+// The field with this id as it is here, or else as it was when it was dropped.
+spec fn Layout.known_field(self, id: FieldId) -> Field? {
+  @fields.get(id) else (try @drops.holding(:field(id))).taken.fields.get(id)
+}
+
+spec fn Layout.known_list(self, id: FieldId) -> ListLayout? {
+  @lists.get(id) else (try @drops.holding(:list(id))).taken.lists.get(id)
+}
+
+// Every field or list that's known here was known to the earlier layout, or has an id that was
+// unused then.
 internal spec fn Layout.descends_from(self, earlier: Layout) -> Bool {
   @fields_ever_added >= earlier.fields_ever_added
-    and (every id, _ in @lists {
-      earlier.lists.has(id) or Int(id) >= earlier.fields_ever_added
+    and (every id: FieldId {
+      @known_list(id) is none
+        or earlier.known_list(id) is not none
+        or Int(id) >= earlier.fields_ever_added
     })
-    and every id, field in @fields {
-      if earlier.fields.get(id) is some(before) {
-        field.descends_from(before)
-      } else {
-        Int(id) >= earlier.fields_ever_added
+    and every id: FieldId {
+      if @known_field(id) is some(field) {
+        if earlier.known_field(id) is some(before) {
+          field.descends_from(before)
+        } else {
+          Int(id) >= earlier.fields_ever_added
+        }
       }
     }
 }
@@ -194,6 +208,7 @@ fn Layout.apply(edit self, change: Change, conversions: Map<Text, SharedConversi
     :add_list(path, item_type) => @add_list(path, item_type)
     :rename(from, to) => @rename(from, to)
     :drop(path) => @drop(path)
+    :restore(path) => @restore(path)
     :set_default(path, default) => @set_default(path, default)
     :clear_default(path) => @set_default(path, none)
     :retype(path, to) => @alter(path, field => field.retyped(to))
@@ -218,7 +233,7 @@ internal spec fn Layout.results_from(self, change: Change, before: Layout) -> Bo
     }
     :add_list(path, _) =>
       @lists.get(FieldId(before.fields_ever_added)) is some(added) and added.path == path
-    :drop(_) | :retype(_, _) | :convert(_, _, _) => true
+    :drop(_) | :restore(_) | :retype(_, _) | :convert(_, _, _) => true
   }
 }
 
@@ -229,21 +244,26 @@ internal spec fn Layout.agrees_with(
   conversions: Map<Text, SharedConversion>,
 ) -> Bool {
   @fields_ever_added == past.count(is_add) and every id: FieldId {
-    @has(id, lineage_of(Int(id), past, conversions)) and @has_list(id, list_path_of(Int(id), past))
+    @has(id, lineage_of(Int(id), past, conversions))
+      and @has_list(id, list_lineage_of(Int(id), past))
   }
 }
 
-spec fn Layout.has_list(self, id: FieldId, path: [u8]?) -> Bool {
-  if @lists.get(id) is some(list) {
-    path is some(told) and list.path.bytes == told
+spec fn Layout.has_list(self, id: FieldId, lineage: ListLineage?) -> Bool {
+  if @known_list(id) is some(list) {
+    lineage is some(told)
+      and list.path.bytes == told.path
+      and identical(@drops.holding(:list(id))?.absence, told.absence)
   } else {
-    path is none
+    lineage is none
   }
 }
 
 spec fn Layout.has(self, id: FieldId, lineage: Lineage?) -> Bool {
-  if @fields.get(id) is some(field) {
-    lineage is some(told) and field.has(told)
+  if @known_field(id) is some(field) {
+    lineage is some(told)
+      and field.has(told)
+      and identical(@drops.holding(:field(id))?.absence, told.absence)
   } else {
     lineage is none
   }
@@ -268,10 +288,14 @@ spec fn Layout.carries_lineages(
   change: Change,
   conversions: Map<Text, SharedConversion>,
 ) -> Bool {
-  (every id, list in before.lists { @has_list(id, path_after(list.path, change)) })
-    and every id, field in before.fields {
+  (every id: FieldId {
+    every lineage: ListLineage {
+      if before.has_list(id, lineage) { @has_list(id, lineage.after(change)) }
+    }
+  })
+    and every id: FieldId {
       every lineage: Lineage {
-        if field.has(lineage) { @has(id, lineage.after(change, conversions)) }
+        if before.has(id, lineage) { @has(id, lineage.after(change, conversions)) }
       }
     }
 }
@@ -281,7 +305,10 @@ spec fn Layout.adds_only(self, change: Change, before: Layout) -> Bool {
   if is_add(change) {
     @fields_ever_added == before.fields_ever_added + 1
       and @has(unused, Lineage.added_by(change))
-      and @has_list(unused, if change is :add_list(path, _) { path.bytes } else { none })
+      and @has_list(
+        unused,
+        if change is :add_list(path, _) { ListLineage { path: path.bytes } } else { none },
+      )
   } else {
     @fields_ever_added == before.fields_ever_added
   }

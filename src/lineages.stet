@@ -19,12 +19,31 @@ pub spec data Lineage {
   // A plain list has none.
   first_default: Value?,
   conversions: List<Converted>,
+  absence: Absence? = none,
+}
+
+internal spec data ListLineage { path: List<u8>, absence: Absence? = none }
+
+// Why a field or a list is gone: the path that its drop was given, and how many later drops of that
+// path have to be undone first.
+pub spec data Absence { path: List<u8>, later_drops: Int = 0 }
+
+// Gives none if this is the restore that brings it back.
+internal spec fn Absence.after(self, change: Change) -> Absence? {
+  match change {
+    :drop(path) if path.bytes == @path => Absence { ..self, later_drops: @later_drops + 1 }
+    :restore(path) if path.bytes == @path => if @later_drops == 0 {
+      none
+    } else {
+      Absence { ..self, later_drops: @later_drops - 1 }
+    }
+    else => self
+  }
 }
 
 internal spec fn is_add(change: Change) -> Bool { change is :add(_, _, _) | :add_list(_, _) }
 
-// Follows the field whose `:add` had `serial` others before it. Gives none if that's still to come,
-// or if the field was dropped.
+// Follows the field whose `:add` had `serial` others before it. Gives none if that's still to come.
 internal spec fn lineage_of(
   serial: Int,
   changes: [Change],
@@ -39,22 +58,31 @@ internal spec fn lineage_of(
   }
 }
 
-// Follows a list in the same way, and gives its path.
-internal spec fn list_path_of(serial: Int, changes: [Change]) -> [u8]? {
+// Follows a list in the same way.
+internal spec fn list_lineage_of(serial: Int, changes: [Change]) -> ListLineage? {
   last = try changes.last()
   earlier = changes[..changes.size - 1]
   if last is :add_list(path, _) and earlier.count(is_add) == serial {
-    path.bytes
+    ListLineage { path: path.bytes }
   } else {
-    path_after(try list_path_of(serial, earlier), last)
+    (try list_lineage_of(serial, earlier)).after(last)
   }
 }
 
-internal spec fn path_after(path: [u8], change: Change) -> [u8]? {
+internal spec fn ListLineage.after(self, change: Change) -> ListLineage {
+  if @absence is some(absence) {
+    return ListLineage { ..self, absence: absence.after(change) }
+  }
+
   match change {
-    :rename(from, to) if is_within(path, from) => to.bytes + path[from.size..]
-    :drop(outer) if is_within(path, outer) => none
-    else => path
+    :rename(from, to) if is_within(@path, from) => ListLineage {
+      path: to.bytes + @path[from.size..],
+    }
+    :drop(path) if is_within(@path, path) => ListLineage {
+      ..self,
+      absence: Absence { path: path.bytes },
+    }
+    else => self
   }
 }
 
@@ -97,12 +125,17 @@ internal spec fn Lineage.after(
     next.default is none
   }
 
+  // Nothing alters a field while it's gone.
+  if @absence is some(absence) { return Lineage { ..self, absence: absence.after(change) } }
   match change {
     :rename(from, to) if is_within(@path, from) => Lineage {
       ..self,
       path: to.bytes + @path[from.size..],
     }
-    :drop(path) if is_within(@path, path) => none
+    :drop(path) if is_within(@path, path) => Lineage {
+      ..self,
+      absence: Absence { path: path.bytes },
+    }
     :set_default(path, default) if path.bytes == @path => Lineage { ..self, default }
     :clear_default(path) if path.bytes == @path => Lineage { ..self, default: none }
     :retype(path, to) if path.bytes == @path => @retyped(to)

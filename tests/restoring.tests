@@ -1,0 +1,194 @@
+import oldrows { Change, ChangeError, Filter, History, Row }
+import ./prices { conversions }
+
+// Layout 2 has the price in cents, and layout 3 drops most of what there is.
+fn dropped_history() -> History {
+  var history = History(conversions())
+  history.record([
+    :add("id", :required(:int32), :int(0)),
+    :add("phone", :required(:text), :text("none")),
+    :add("price", :required(:int32), :int(0)),
+    :add("address.city", :required(:text), :text("")),
+    :add_list("lines", :records),
+    :add("lines.sku", :required(:text), :text("")),
+    :add("lines.qty", :required(:int16), :int(1)),
+  ])
+
+  history.record([
+    :set_default("phone", :text("unknown")),
+    :convert("price", :required(:int64), "cents"),
+  ])
+
+  history.record([:drop("phone"), :drop("price"), :drop("address"), :drop("lines.qty")])
+  history
+}
+
+// Layout 4 restores all of that.
+fn restored_history() -> History {
+  var history = dropped_history()
+  history.record([:restore("phone"), :restore("price"), :restore("address"), :restore("lines.qty")])
+  history
+}
+
+// Layout 5 drops the lines, and layout 6 restores them as items.
+fn history_with_items() -> History {
+  var history = restored_history()
+  history.record([:drop("lines")])
+  history.record([
+    :restore("lines"),
+    :rename("lines", "items"),
+    :retype("items.qty", :required(:int64)),
+  ])
+
+  history
+}
+
+const row_a = `{"layout":1,"row":{"id":1,"phone":"555","price":5,"address":{"city":"Oslo"},`
+  + `"lines":[{"sku":"A","qty":2}]}}`
+
+const row_b = `{"layout":3,"row":{"id":2,"lines":[{"sku":"B"}]}}`
+const row_c = `{"layout":4,"row":{"id":3,"price":250}}`
+
+fn shown(history: History, stored: Str, version: Int, allow_loss: [Text] = []) -> Text {
+  reading = history.reader(version, allow_loss).read(history.decode_row(stored))
+  history.layout(version).encode_untagged(reading)
+}
+
+fn phone_of(history: History, stored: Str) -> oldrows.Value {
+  history.reader(history.latest().version).read(history.decode_row(stored)).values["phone"]
+}
+
+test "older rows have their values again, and rows from in between get the first defaults" {
+  recorded = restored_history()
+  history = each(recorded, History.decode(recorded.encode(), conversions()))
+  [a, b, c] = [row_a, row_b, row_c].map(row => recorded.encode_row(recorded.decode_row(row)))
+    else panic("there are three rows")
+
+  expect shown(history, a, 4)
+    == `{"id":1,"phone":"555","price":500,"address":{"city":"Oslo"},"lines":[{"sku":"A","qty":2}]}`
+  expect shown(history, b, 4)
+    == `{"id":2,"phone":"none","price":0,"address":{"city":""},"lines":[{"sku":"B","qty":1}]}`
+  expect phone_of(history, c) == :text("unknown")
+  expect shown(history, a, 3) == `{"id":1,"lines":[{"sku":"A"}]}`
+}
+
+test "a row from after the restore reads under older layouts, with the usual permissions" {
+  history = restored_history()
+  expect history.plan(4, 1) fails :loses_precision(["price"])
+  expect shown(history, row_c, 1, allow_loss: ["price"])
+    == `{"id":3,"phone":"unknown","price":2,"address":{"city":""},"lines":[]}`
+  expect history.plan(4, 2).read(history.decode_row(row_c)).get("price") == :int(250)
+}
+
+fn picked_ids(filter: Filter) -> List<Text> {
+  history = restored_history()
+  rows = [row_a, row_b, row_c].map(stored => history.decode_row(stored))
+  history.reader(4).select(rows, filter).map(row => "{row.values["id"]}")
+}
+
+test "a filter tests what was restored" {
+  by_phone = Filter.field("phone", :equals(:text("555")))
+  expect picked_ids(by_phone) == ["1"]
+  expect restored_history().plan(3, 4).translate(by_phone).filter is :constant(false)
+  expect picked_ids(:field("price", :at_least(:int(250)))) == ["1", "3"]
+  expect picked_ids(:some_item("lines", :field("lines.qty", :equals(:int(1))))) == ["2"]
+}
+
+test "a restored list has its items again, and can be changed as usual" {
+  history = history_with_items()
+  expect shown(history, row_a, 6).ends_with(`"items":[{"sku":"A","qty":2}]}`)
+  expect shown(history, row_b, 6).ends_with(`"items":[{"sku":"B","qty":1}]}`)
+  expect shown(history, `{"layout":5,"row":{}}`, 6).ends_with(`"items":[]}`)
+}
+
+test "a restore in the same list as its drop keeps what that list changed before the drop" {
+  var history = history_with_items()
+  history.record([:clear_default("phone"), :drop("phone"), :restore("phone")])
+  expect [row_a, row_b, row_c].map(stored => phone_of(history, stored))
+    == [:text("555"), :text("none"), :text("unknown")]
+  expect history.layout(7).row([]) fails :missing_field("phone")
+}
+
+fn expect_refused(changes: [Change], error: ChangeError) {
+  var history = dropped_history()
+  expect history.record(changes) fails error
+  expect history == dropped_history()
+}
+
+test "only a drop of just that path can be undone, and only once" {
+  path = each("fax", "id", "address.city", "lines", "")
+  expect_refused([:restore(path)], :no_such_drop(path))
+  expect_refused([:restore("phone"), :restore("phone")], :no_such_drop("phone"))
+  expect_refused([:rename("id", "key"), :restore("id")], :no_such_drop("id"))
+}
+
+test "a restore never overwrites anything" {
+  other = each("phone", "phone.home")
+  expect_refused([:rename("id", other), :restore("phone")], :path_taken("phone", other))
+  expect_refused([:add_list(other, :records), :restore("phone")], :path_taken("phone", other))
+  expect_refused(
+    [:drop("lines"), :rename("id", "lines"), :restore("lines")],
+    :path_taken("lines", "lines"),
+  )
+  expect_refused(
+    [:rename("lines.sku", "lines.qty"), :restore("lines.qty")],
+    :path_taken("lines.qty", "lines.qty"),
+  )
+}
+
+test "a restore moves nothing into a list or out of one" {
+  expect_refused(
+    [:rename("lines", "address"), :restore("address")],
+    :path_taken("address.city", "address"),
+  )
+
+  expect_refused(
+    [:rename("lines", "lines.qty"), :restore("lines.qty")],
+    :path_taken("lines.qty", "lines.qty"),
+  )
+
+  changes: List<Change> = each(
+    [:drop("lines")],
+    [:rename("lines", "items")],
+    [:drop("lines"), :add_list("lines", :records)],
+    [:rename("lines", "items"), :add_list("lines", :records)],
+  )
+
+  expect_refused(changes + [:restore("lines.qty")], :outside_its_list("lines.qty"))
+}
+
+test "an item's field can be restored once its list is back where it was" {
+  var history = dropped_history()
+  (away, back) = each(
+    (Change.drop("lines"), Change.restore("lines")),
+    (Change.rename("lines", "items"), Change.rename("items", "lines")),
+  )
+
+  history.record([away])
+  history.record([back])
+  expect shown(history, row_a, 5) == `{"id":1,"lines":[{"sku":"A"}]}`
+  history.record([:restore("lines.qty")])
+  expect shown(history, row_a, 6) == `{"id":1,"lines":[{"sku":"A","qty":2}]}`
+}
+
+test "a restored group merges with one that has its name by then" {
+  var history = dropped_history()
+  history.record([:rename("id", "address.id"), :restore("address")])
+  expect shown(history, row_a, 4) == `{"address":{"id":1,"city":"Oslo"},"lines":[{"sku":"A"}]}`
+}
+
+test "the latest drop of a path is undone first" {
+  var history = dropped_history()
+  history.record([:add("phone", :required(:text), :text("new")), :drop("phone")])
+  history.record([:restore("phone")])
+  expect phone_of(history, row_a) == :text("new")
+  history.record([:rename("phone", "mobile"), :restore("phone")])
+  expect phone_of(history, row_a) == :text("555")
+}
+
+test "a restore is saved in a spelling that has to stay readable" {
+  var history = History()
+  history.record([:add_list("a", :records), :drop("a"), :restore("a")])
+  spelling = `{"changes":[[{"add_list":["a","records"]},{"drop":"a"},{"restore":"a"}]]}`
+  expect history.encode() == spelling and History.decode(spelling) == history
+}
