@@ -18,14 +18,23 @@ table Place | path: Str {
 
 type Shape = field | plain | records
 
-// A u8 picks one of the columns.
-type Edit = add(Place, Shape) | rename(Place, Place) | drop(Place) | set_default(u8) | to_cents(u8)
+// A u8 picks one of the columns, or for a restore, the path of one of the drops.
+type Edit =
+  | add(Place, Shape)
+  | rename(Place, Place)
+  | drop(Place)
+  | restore(u8)
+  | set_default(u8)
+  | to_cents(u8)
 
 // The tests try every pair of layouts, so their time grows with the cube of this size.
 type Edits = List<Edit> where it.size <= 40
 
 // A column's first default is its serial, and it shows a fact multiplied by its scale.
 data Column { serial: Int, path: Text, shape: Shape, default: Int, scale: Int = 1 }
+
+// A drop that hasn't been undone, with all the columns that there were before it.
+data Drop { path: Text, before: List<Column> }
 data Written { row: Row, counts: Map<Int, Int>, facts: Map<(Int, Int), Int> }
 data World { history: History, layouts: List<List<Column>>, written: List<Written> = [] }
 
@@ -42,7 +51,7 @@ fn fields_in(columns: [Column], list: Int?) -> List<Column> {
 fn lists_in(columns: [Column]) -> List<Column> { columns.filter(each => each.shape is not :field) }
 
 // Makes the edit in the model, and returns the change that stands for it, if there's one to try.
-fn apply(edit columns: List<Column>, step: Edit, serial: Int) -> Change? {
+fn apply(edit columns: List<Column>, edit drops: List<Drop>, step: Edit, serial: Int) -> Change? {
   match step {
     :add(place, shape) => {
       columns.push(Column { serial, path: place.path, shape, default: serial })
@@ -60,8 +69,16 @@ fn apply(edit columns: List<Column>, step: Edit, serial: Int) -> Change? {
       :rename(from.path, to.path)
     }
     :drop(place) => {
+      drops.push(Drop { path: place.path, before: columns })
       columns.retain(column => not column.is_under(place.path))
       :drop(place.path)
+    }
+    :restore(_) if drops.is_empty() => none
+    :restore(pick) => {
+      path = copy drops[Int(pick) % drops.size].path
+      undone = drops.remove(try drops.find_last_where(drop => drop.path == path))
+      columns += undone.before.filter(column => column.is_under(path))
+      :restore(path)
     }
     :set_default(_) | :to_cents(_) if columns.is_empty() => none
     :set_default(pick) => {
@@ -85,7 +102,8 @@ fn Column.meets_a_group(self, from: Str, to: Str) -> Bool {
     or (from.starts_with("{@path}.") and not to.starts_with("{@path}."))
 }
 
-fn is_allowed(change: Change, before: [Column], after: [Column]) -> Bool {
+// `homes` has the list that each column was added to, by serial.
+fn is_allowed(change: Change, before: [Column], after: [Column], homes: Map<Int, Int?>) -> Bool {
   has_target = match change {
     :rename(from, to) => before.any(column => column.is_under(from))
       and not lists_in(before).any(list => list.meets_a_group(from, to))
@@ -97,10 +115,9 @@ fn is_allowed(change: Change, before: [Column], after: [Column]) -> Bool {
 
   has_target and after.all(column => {
     outers = after.filter(other => other != column and column.is_under(other.path))
-    was = before.first_where(other => other.serial == column.serial)
     outers.all(
       outer => outer.shape is :records and column.shape is :field and outer.path != column.path
-    ) and not (was is some(earlier) and earlier.list_in(before) != column.list_in(after))
+    ) and not (homes.get(column.serial) is some(home) and home != column.list_in(after))
   })
 }
 
@@ -144,13 +161,16 @@ fn World.write_row(edit self, columns: [Column]) {
 
 fn World.new(edits: Edits) -> World {
   var world = World { history: History(conversions()), layouts: [[]] }, columns = List<Column>()
+  var drops = List<Drop>(), homes = Map<Int, Int?>()
   start: Edits = [:add(:a, :records), :add(:a_a_a, :field), :add(:b_a, :plain)]
   for serial, step in start + edits {
-    var after = copy columns
-    change = apply(edit after, step, serial) else continue
-    if is_allowed(change, columns, after) {
+    var after = copy columns, drops_after = copy drops
+    change = apply(edit after, edit drops_after, step, serial) else continue
+    if is_allowed(change, columns, after, homes) {
       expect world.history.record([change]) == world.layouts.size
       columns = after
+      drops = drops_after
+      if step is :add(_, _) { homes[serial] = columns[columns.size - 1].list_in(columns) }
       world.write_row(columns)
       world.layouts.push(columns)
     } else {
@@ -198,6 +218,24 @@ test "a history with lists, and its rows, come back the same when they're saved"
   expect loaded == world.history
   for written in world.written {
     expect loaded.decode_row(world.history.encode_row(written.row)) == written.row
+  }
+}
+
+test "a drop can always be undone at once, and then each row's JSON is as it was" (
+  edits: Edits,
+  place: Place,
+) {
+  world = World(edits)
+  before = world.history.latest()
+  if not world.layouts[before.version].any(column => column.is_under(place.path)) { return }
+  var history = copy world.history
+  history.record([:drop(place.path)])
+  after = history.record([:restore(place.path)])
+  old_reader = world.reader(before.version)
+  new_reader = history.reader(after, allow_loss: before.fields.map((_, field) => field.path))
+  for written in world.written {
+    expect history.layout(after).encode_untagged(new_reader.read(written.row))
+      == before.encode_untagged(old_reader.read(written.row))
   }
 }
 

@@ -21,7 +21,12 @@ table Number | kind: Kind {
 }
 
 // A u8 picks one of the columns, and an i8 is a fact.
-type Edit = add(Place, Number, i8) | rename(Place, Place) | drop(Place) | alter(u8, Alteration)
+type Edit =
+  | add(Place, Number, i8)
+  | rename(Place, Place)
+  | drop(Place)
+  | restore(Place)
+  | alter(u8, Alteration)
 
 // How many lists are recorded after an edit. With 0 its list goes on, and with 2 an empty one
 // follows.
@@ -42,6 +47,9 @@ data Column {
   sign: Int = 1,
   offset: Int = 0,
 }
+
+// The columns that each drop took, oldest first, until it's undone.
+type Bin = List<(Place, List<Column>)>
 
 // A fact of none is a null.
 data Written { row: Row, facts: Map<Int, Int?> }
@@ -111,7 +119,7 @@ fn Column.alter(edit self, alteration: Alteration) -> Change {
 }
 
 // Makes the edit in the model, and returns the change that stands for it.
-fn apply(edit columns: List<Column>, step: Edit, serial: Int) -> Change {
+fn apply(edit columns: List<Column>, edit bin: Bin, step: Edit, serial: Int) -> Change {
   match step {
     :add(place, number, fact) => {
       column = Column {
@@ -135,8 +143,13 @@ fn apply(edit columns: List<Column>, step: Edit, serial: Int) -> Change {
       :rename(from.path, to.path)
     }
     :drop(place) => {
+      bin.push((place, columns.filter(column => column.is_under(names_of(place)))))
       columns.retain(column => not column.is_under(names_of(place)))
       :drop(place.path)
+    }
+    :restore(place) => {
+      if bin.find_last_where(drop => drop.0 == place) is some(at) { columns += bin.remove(at).1 }
+      :restore(place.path)
     }
     :alter(pick, alteration) => columns[Int(pick) % columns.size].alter(alteration)
   }
@@ -148,6 +161,7 @@ fn is_allowed(step: Edit, before: [Column], after: [Column]) -> Bool {
     return false
   }
 
+  if step is :restore(_) and after == before { return false }
   after.all(column => after.count(other => other.is_under(column.names)) == 1)
 }
 
@@ -172,20 +186,22 @@ fn World.record(edit self, changes: [Change], columns: [Column]) {
 
 fn World.new(edits: Edits) -> World {
   var world = World { history: History(conversions()), layouts: [[]] }
-  var columns = List<Column>(), pending = List<Change>()
+  var columns = List<Column>(), bin = Bin(), pending = List<Change>()
   start: Edits = [(:add(:a_in_a, :short, 1), 1), (:add(:b, :double, 2), 1)]
   for serial, (step, list_count) in start + edits {
     if columns.is_empty() and step is :alter(_, _) { continue }
-    var after = copy columns
-    change = apply(edit after, step, serial)
+    var after = copy columns, bin_after = copy bin
+    change = apply(edit after, edit bin_after, step, serial)
     if is_allowed(step, columns, after) {
       columns = after
+      bin = bin_after
       pending.push(change)
       for _ in 0..list_count { world.record(replace(edit pending, []), columns) }
     } else {
       before = copy world.history
       expect world.history.record(pending + [change]) fails ChangeError.path_taken(_, _)
         | ChangeError.no_such_field(_)
+        | ChangeError.no_such_drop(_)
       expect world.history == before
     }
   }

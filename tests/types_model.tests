@@ -222,6 +222,7 @@ type Action =
   | clear_default
   | swap_names
   | drop_and_add(FieldType, u8)
+  | swap_with_dropped
 
 type ColumnIndex = Int where 0 <= it <= 1
 
@@ -269,7 +270,13 @@ fn needs_conversion(from: Kind, to: Kind) -> Bool {
 }
 
 // Makes the edit in the model. Returns the changes that stand for it, and whether they're allowed.
-fn apply(edit columns: List<Column>, step: Edit, serial: Int) -> (List<Change>, Bool) {
+// `dropped` has the columns that are gone, in the order that they went.
+fn apply(
+  edit columns: List<Column>,
+  edit dropped: List<Column>,
+  step: Edit,
+  serial: Int,
+) -> (List<Change>, Bool) {
   at = step.column
   path = copy columns[at].path
   from = columns[at].field_type()
@@ -299,8 +306,26 @@ fn apply(edit columns: List<Column>, step: Edit, serial: Int) -> (List<Change>, 
       ([:rename("a", "spare"), :rename("b", "a"), :rename("spare", "b")], true)
     }
     :drop_and_add(field_type, pick) => {
-      columns.remove(at)
+      dropped.push(columns.remove(at))
       ([:drop(path), add(edit columns, serial, path, field_type, pick)], true)
+    }
+    :swap_with_dropped => {
+      latest = dropped.find_last_where(column => column.path == path)
+        else return ([:drop(path), :restore(path)], true)
+
+      // The two change places, so that the next swap brings this one back.
+      swap(edit columns[at], edit dropped[latest])
+      columns.sort_by(column => column.serial)
+      changes: List<Change> = [
+        :rename(path, "leaving"),
+        :restore(path),
+        :rename(path, "spare"),
+        :rename("leaving", path),
+        :drop(path),
+        :rename("spare", path),
+      ]
+
+      (changes, true)
     }
   }
 }
@@ -334,10 +359,10 @@ fn World.new(story: Story) -> World {
   second = add(edit columns, 1, "b", story.second, story.pick)
   world.record([first, second], columns)
 
-  var pending = List<Change>()
+  var pending = List<Change>(), dropped = List<Column>()
   for at, step in story.edits {
     var after = copy columns
-    (changes, is_allowed) = apply(edit after, step, at + 2)
+    (changes, is_allowed) = apply(edit after, edit dropped, step, at + 2)
     if not is_allowed {
       expect world.history.record(pending + changes) fails ChangeError.needs_conversion(_, _, _)
         | ChangeError.unfit_default(_, _, _)
