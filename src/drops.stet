@@ -27,7 +27,7 @@ internal fn Drops.after_restore(self, path: Str) -> Drops {
 
 // Returns what was taken by the latest drop of this path that hasn't been undone.
 internal fn Drops.latest(self, path: Str) -> Taken? {
-  var rest = copy self, undone = 0
+  var rest: read Drops = self, undone = 0
   while rest.newest is some(entry) {
     if entry.path == path {
       if entry.taken is some(taken) {

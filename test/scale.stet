@@ -218,6 +218,28 @@ fn naming_every_list(history: History) -> Bool {
   })
 }
 
+// Only the oldest drop is undone, so the restore has to pass all the others.
+fn restore_after_many_drops() -> Bool {
+  var history = History()
+  history.record([:add("phone", :required(:text), :text(""))])
+  row = history.latest().row([("phone", :text("555"))])
+  history.record([:drop("phone")])
+  for _ in 0..100_000 {
+    history.record([:add("spare", :optional(:text), :null), :drop("spare")])
+  }
+
+  last = history.record([:restore("phone")])
+  history.plan(1, last).read(row).values == row.values
+}
+
+fn restore_of_a_wide_group() -> Bool {
+  var history = History()
+  history.record(List.filled_by(5000, at => Change.add("g.n{at}", :optional(:int64), :null)))
+  row = history.latest().row([("g.n7", :int(7))])
+  history.record([:drop("g"), :restore("g")])
+  history.plan(1, 2).read(row).values == row.values
+}
+
 fn passes<E: Copy + Shown>(title: Str, case: concurrent fn() -> Bool fails E) -> Bool {
   start = Clock.monotonic()
   is_right = tasks.isolated(limits, () => case()) catch problem {
@@ -253,6 +275,8 @@ fn main() -> u8 {
   results.push(passes("a long list in a wide row", () => long_list_in_a_wide_row(wide)))
   many_lists = history_of_lists(10_000)
   results.push(passes("a row of many lists", () => naming_every_list(many_lists)))
+  results.push(passes("a restore after 100,000 drops", restore_after_many_drops))
+  results.push(passes("a restore of a wide group", restore_of_a_wide_group))
 
   if results.has(false) { 1 } else { 0 }
 }
