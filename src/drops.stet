@@ -14,10 +14,14 @@ internal type Drops { newest: Frozen<Entry>? }
 
 // A restore takes nothing.
 type Entry { path: Text, taken: Taken?, earlier: Drops }
+  // A drop never takes what's already gone.
+  claim if @taken is some(taken) { @earlier.holds_none_of(taken) }
 
 internal fn Drops.empty() -> Drops { Drops { newest: none } }
 
 internal fn Drops.after_drop(self, path: Str, take taken: Taken) -> Drops {
+  proved require @holds_none_of(taken)
+
   Drops { newest: Frozen.of(Entry { path, taken, earlier: self }) }
 }
 
@@ -27,8 +31,19 @@ internal fn Drops.after_restore(self, path: Str) -> Drops {
 
 // Returns what was taken by the latest drop of this path that hasn't been undone.
 internal fn Drops.latest(self, path: Str) -> Taken? {
+  claim if result is some(taken) {
+    every member: Member {
+      identical(@taken_at(path, 0, member), if taken.has(member) { some(taken) } else { none })
+    }
+  }
+
   var rest: read Drops = self, undone = 0
   while rest.newest is some(entry) {
+    invariant undone >= 0
+    invariant every member: Member {
+      identical(@taken_at(path, 0, member), rest.taken_at(path, undone, member))
+    }
+
     if entry.path == path {
       if entry.taken is some(taken) {
         if undone == 0 { return taken }
@@ -60,6 +75,8 @@ internal spec data Held { taken: Taken, absence: Absence }
 
 // The drop that took this, unless it has been undone.
 internal spec fn Drops.holding(self, member: Member) -> Held? {
+  claim if result is some(held) { held.taken.has(member) and held.absence.later_drops >= 0 }
+
   entry = try @newest
   if entry.taken is some(taken) and taken.has(member) {
     return Held { taken, absence: Absence { path: entry.path.bytes } }
@@ -67,6 +84,31 @@ internal spec fn Drops.holding(self, member: Member) -> Held? {
 
   held = try entry.earlier.holding(member)
   Held { ..held, absence: try held.absence.after(entry.change()) }
+}
+
+internal spec fn Drops.absence_of(self, member: Member) -> Absence? { @holding(member)?.absence }
+
+internal spec fn Drops.carries_absences(self, before: Drops, change: Change) -> Bool {
+  every member: Member {
+    if before.absence_of(member) is some(absence) {
+      identical(@absence_of(member), absence.after(change))
+    }
+  }
+}
+
+internal spec fn Drops.holds_none_of(self, taken: Taken) -> Bool {
+  every member: Member { not taken.has(member) or @holding(member) is none }
+}
+
+// What was taken along with this, if it went in a drop of this path with so many later ones to
+// undo.
+internal spec fn Drops.taken_at(self, path: Str, later_drops: Int, member: Member) -> Taken? {
+  held = try @holding(member)
+  if held.absence.path == path.bytes and held.absence.later_drops == later_drops {
+    held.taken
+  } else {
+    none
+  }
 }
 
 spec fn Entry.change(self) -> Change {

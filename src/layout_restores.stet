@@ -3,20 +3,87 @@
 part of layouts
 
 fn Layout.restore(edit self, path: Str) fails ChangeError {
+  claim if succeeds { @knows_the_same_as(old self) }
+  claim if succeeds { @drops.carries_absences(old @drops, :restore(path)) }
+  claim if succeeds {
+    every member: Member {
+      (old @drops).holding(member) is not none or @drops.holding(member) is none
+    }
+  }
+
   taken = @drops.latest(path) else fail :no_such_drop(path)
-  for id, list in taken.lists { @put_back_list(id, list) }
-  for id, field in taken.fields { @put_back_field(id, field) }
-  @sort()
   @drops = @drops.after_restore(path)
+  @put_back(taken)
+  @sort()
+}
+
+fn Layout.put_back(edit self, taken: Taken) fails ChangeError {
+  proved require every id, _ in taken.lists {
+    Int(id) < @fields_ever_added and not @lists.has(id) and @drops.holding(:list(id)) is none
+  }
+
+  proved require every id, _ in taken.fields {
+    Int(id) < @fields_ever_added and not @fields.has(id) and @drops.holding(:field(id)) is none
+  }
+
+  claim if succeeds {
+    every id: FieldId {
+      identical(@lists.get(id), taken.lists.get(id) else (old @lists).get(id))
+    }
+  }
+
+  claim if succeeds {
+    every id: FieldId {
+      identical(@fields.get(id), taken.fields.get(id) else (old @fields).get(id))
+    }
+  }
+
+  for id, list in taken.lists {
+    invariant every each: FieldId {
+      identical(
+        @lists.get(each),
+        if taken.lists.has(each) and not _rest.has(each) {
+          taken.lists.get(each)
+        } else {
+          (old @lists).get(each)
+        },
+      )
+    }
+
+    @put_back_list(id, list)
+  }
+
+  for id, field in taken.fields {
+    invariant every each: FieldId {
+      identical(
+        @fields.get(each),
+        if taken.fields.has(each) and not _rest.has(each) {
+          taken.fields.get(each)
+        } else {
+          (old @fields).get(each)
+        },
+      )
+    }
+
+    @put_back_field(id, field)
+  }
 }
 
 fn Layout.put_back_list(edit self, id: FieldId, list: ListLayout) fails ChangeError {
+  proved require Int(id) < @fields_ever_added
+    and not @lists.has(id)
+    and @drops.holding(:list(id)) is none
+
   @check_free(list.path, none)
   @lists[id] = list
   @list_ids[list.path] = id
 }
 
 fn Layout.put_back_field(edit self, id: FieldId, field: Field) fails ChangeError {
+  proved require Int(id) < @fields_ever_added
+    and not @fields.has(id)
+    and @drops.holding(:field(id)) is none
+
   // An item's field needs its own list, which may since have been dropped or renamed.
   if field.list is some(list) {
     outer = @lists.get(list) else fail :outside_its_list(field.path)
@@ -37,5 +104,7 @@ fn Layout.sort(edit self) {
 }
 
 fn sorted_by_id<T: Copy + Owned>(items: Map<FieldId, T>) -> Map<FieldId, T> {
+  claim every id: FieldId { identical(result.get(id), items.get(id)) }
+
   Map.of(items.keys().sorted_by(id => Int(id)), id => (id, items[id]))
 }

@@ -4,9 +4,9 @@ part layout_renames, layout_restores, layout_rows
 
 import json
 import ./changes { Change, ChangeError, ItemType }
-import ./drops { Drops, Taken }
+import ./drops { Drops, Member, Taken }
 import ./fields { Field, FieldId }
-import ./lineages { Lineage, ListLineage, Past, is_add, lineage_of, list_lineage_of }
+import ./lineages { Absence, Lineage, ListLineage, Past, is_add, lineage_of, list_lineage_of }
 import ./paths
 import ./row_json
 import ./rows { NewItems, Row, RowError, Values, map_items }
@@ -27,6 +27,7 @@ pub type Layout {
 }
   claim every id, _ in @fields { Int(id) < @fields_ever_added }
   claim every id, _ in @lists { Int(id) < @fields_ever_added }
+  claim are_gone(@drops, @fields, @lists, @fields_ever_added)
   claim have_distinct_paths(@fields)
   claim are_placed(@fields, @lists)
   claim are_ids_of(@list_ids, @lists)
@@ -39,6 +40,21 @@ internal spec fn have_distinct_paths(fields: Map<FieldId, Field>) -> Bool {
   every id, field in fields {
     every other_id, other in fields { id == other_id or field.path != other.path }
   }
+}
+
+// Whatever a drop still holds was added once, and isn't in the layout.
+spec fn are_gone(
+  drops: Drops,
+  fields: Map<FieldId, Field>,
+  lists: Map<FieldId, ListLayout>,
+  ever_added: Int,
+) -> Bool {
+  (every id: FieldId {
+    drops.holding(:field(id)) is none or (Int(id) < ever_added and not fields.has(id))
+  })
+    and every id: FieldId {
+      drops.holding(:list(id)) is none or (Int(id) < ever_added and not lists.has(id))
+    }
 }
 
 // A field is in just the list that its path says.
@@ -253,7 +269,7 @@ spec fn Layout.has_list(self, id: FieldId, lineage: ListLineage?) -> Bool {
   if @known_list(id) is some(list) {
     lineage is some(told)
       and list.path.bytes == told.path
-      and identical(@drops.holding(:list(id))?.absence, told.absence)
+      and identical(@drops.absence_of(:list(id)), told.absence)
   } else {
     lineage is none
   }
@@ -263,7 +279,7 @@ spec fn Layout.has(self, id: FieldId, lineage: Lineage?) -> Bool {
   if @known_field(id) is some(field) {
     lineage is some(told)
       and field.has(told)
-      and identical(@drops.holding(:field(id))?.absence, told.absence)
+      and identical(@drops.absence_of(:field(id)), told.absence)
   } else {
     lineage is none
   }
@@ -367,7 +383,36 @@ spec fn Layout.is_without(self, path: Str, before: Layout) -> Bool {
     }
 }
 
+// What a drop or a restore does. It alters no field or list, but just which of them are gone.
+spec fn Layout.knows_the_same_as(self, before: Layout) -> Bool {
+  @version == before.version
+    and @fields_ever_added == before.fields_ever_added
+    and (every id: FieldId { identical(@known_field(id), before.known_field(id)) })
+    and every id: FieldId { identical(@known_list(id), before.known_list(id)) }
+}
+
 fn Layout.drop(edit self, path: Str) fails ChangeError {
+  claim if succeeds { @knows_the_same_as(old self) }
+  claim if succeeds {
+    every id, field in old @fields {
+      identical(
+        @drops.absence_of(:field(id)),
+        if paths.is_within(field.path, path) { some(Absence { path: path.bytes }) } else { none },
+      )
+    }
+  }
+
+  claim if succeeds {
+    every id, list in old @lists {
+      identical(
+        @drops.absence_of(:list(id)),
+        if paths.is_within(list.path, path) { some(Absence { path: path.bytes }) } else { none },
+      )
+    }
+  }
+
+  claim if succeeds { @drops.carries_absences(old @drops, :drop(path)) }
+
   taken = Taken {
     fields: @fields.filter((_, field) => paths.is_within(field.path, path)),
     lists: @lists.filter((_, list) => paths.is_within(list.path, path)),
