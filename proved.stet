@@ -7,6 +7,7 @@ import ./oldrows {
 }
 import ./src/casts
 import ./src/history { lineage_in, list_path_in }
+import ./src/plans { is_permitted }
 import ./src/readings
 
 // A layout to read under, and the losses that are allowed there.
@@ -190,6 +191,154 @@ pub fn a_new_list_inherits_nothing(
     and (row.version == after or not plan.from.lists.has(id))
   reading = plan.read(row)
   proof_only(row.version == after or reading.items(path) is some([]))
+}
+
+// The row is of any layout. If it couldn't be read before the drop, it can't after the restore.
+pub fn restoring_undoes_dropping(
+  take history: History,
+  path: Str,
+  is_one_list: Bool,
+  row: Row,
+  allow_loss: [Text],
+) -> ProofOnly<Bool> {
+  claim if succeeds { result }
+
+  before = history.changes.size
+  after = drop_and_restore(edit history, path, is_one_list)
+  reads_alike(history, row, before, after, allow_loss)
+}
+
+fn drop_and_restore(edit history: History, path: Str, is_one_list: Bool) -> Int {
+  spec before = (old history).changes.size
+
+  claim if succeeds {
+    result == history.changes.size
+      and result > before
+      and identical(history.layouts[..before + 1], (old history).layouts[..])
+  }
+
+  claim if succeeds {
+    history.layouts[result].has_the_same_as(history.layouts[before].value)
+  }
+
+  if is_one_list {
+    history.record([:drop(path), :restore(path)])
+  } else {
+    history.record([:drop(path)])
+    history.record([:restore(path)])
+  }
+
+  proof history.restore_undoes_drop(before, history.changes.size, path)
+  history.changes.size
+}
+
+fn reads_alike(
+  history: History,
+  row: Row,
+  first: Int,
+  second: Int,
+  allow_loss: [Text],
+) -> ProofOnly<Bool> {
+  proved require 0 <= first < second < history.layouts.size
+  proved require history.layouts[second].has_the_same_as(history.layouts[first].value)
+
+  claim succeeds and result
+
+  prove history.permits(row.version, first, allow_loss)
+      == history.permits(row.version, second, allow_loss) by {
+    if history.layouts.get(row.version) is some(from) {
+      same_plans_are_permitted(
+        from.value,
+        history.layouts[first].value,
+        history.layouts[second].value,
+        allow_loss,
+      )
+      same_plans_are_permitted(
+        from.value,
+        history.layouts[second].value,
+        history.layouts[first].value,
+        allow_loss,
+      )
+    }
+  }
+
+  first_plan = some(history.plan(row.version, first, allow_loss)) catch _ { none }
+  second_plan = some(history.plan(row.version, second, allow_loss)) catch _ { none }
+  old_plan = first_plan else return proof_only(second_plan is none)
+  new_plan = second_plan else return proof_only(false)
+  proof same_rows_can_be_read(old_plan, new_plan, row)
+  proof same_rows_can_be_read(new_plan, old_plan, row)
+  first_reading = some(old_plan.read(row)) catch _ { none }
+  second_reading = some(new_plan.read(row)) catch _ { none }
+  then = first_reading else return proof_only(second_reading is none)
+  now = second_reading else return proof_only(false)
+  proof rows_read_the_same(old_plan, new_plan, row, then, now)
+  proof_only(holds_the_same(then, now))
+}
+
+proof fn same_plans_are_permitted(from: Layout, a: Layout, b: Layout, allow_loss: [Text]) {
+  require a.has_the_same_as(b)
+
+  claim if is_permitted(from, a, allow_loss) { is_permitted(from, b, allow_loss) }
+}
+
+proof fn same_rows_can_be_read(a: Plan, b: Plan, row: Row) {
+  require identical(a.from, b.from), a.to.has_the_same_as(b.to.value)
+
+  claim if a.can_read(row) { b.can_read(row) }
+}
+
+proof fn rows_read_the_same(a: Plan, b: Plan, row: Row, first: Row, second: Row) {
+  require identical(a.from, b.from), a.to.has_the_same_as(b.to.value)
+  require a.reads_as(row, first), a.to.describes(first)
+  require b.reads_as(row, second), b.to.describes(second)
+
+  claim holds_the_same(first, second)
+
+  values_read_the_same(a, b, row.values, first.values, second.values, none)
+  prove every id, list in a.to.lists {
+    every at, item in a.from.items_in(row, id) {
+      first.lists.get(list.path) is some(items)
+        and second.lists.get(list.path) is some(others)
+        and at < items.size
+        and at < others.size
+        and are_same_values(items[at], others[at])
+    }
+  } by {
+    values_read_the_same(a, b, item, first.lists[list.path][at], second.lists[list.path][at], id)
+  }
+}
+
+proof fn values_read_the_same(
+  a: Plan,
+  b: Plan,
+  stored: Values,
+  first: Values,
+  second: Values,
+  list: FieldId?,
+) {
+  require identical(a.from, b.from), a.to.has_the_same_as(b.to.value)
+  require a.gives(stored, first, list), a.to.fits(first, list)
+  require b.gives(stored, second, list), b.to.fits(second, list)
+
+  claim are_same_values(first, second)
+}
+
+// Whether two rows differ only in their tags, and perhaps in the order of their paths.
+spec fn holds_the_same(a: Row, b: Row) -> Bool {
+  are_same_values(a.values, b.values) and every path: Text {
+    if a.lists.get(path) is some(items) {
+      b.lists.get(path) is some(others)
+        and items.size == others.size
+        and every at in 0..items.size { are_same_values(items[at], others[at]) }
+    } else {
+      not b.lists.has(path)
+    }
+  }
+}
+
+spec fn are_same_values(a: Values, b: Values) -> Bool {
+  every path: Text { identical(a.get(path), b.get(path)) }
 }
 
 pub fn later_changes_alter_no_plan(

@@ -75,7 +75,7 @@ internal spec data Held { taken: Taken, absence: Absence }
 
 // The drop that took this, unless it has been undone.
 internal spec fn Drops.holding(self, member: Member) -> Held? {
-  claim if result is some(held) { held.taken.has(member) and held.absence.later_drops >= 0 }
+  claim if result is some(held) { held.taken.has(member) }
 
   entry = try @newest
   if entry.taken is some(taken) and taken.has(member) {

@@ -164,7 +164,7 @@ internal spec fn Field.has(self, lineage: Lineage) -> Bool {
         and identical(@uncast_backfill, applied(first, @conversions))
         and @is_uncast_backfill_exact == stays_exact(first, @conversions)
     } else {
-      @uncast_backfill is none
+      @uncast_backfill is none and @is_uncast_backfill_exact == @conversions.is_empty()
     }
 }
 

@@ -181,6 +181,27 @@ pub spec fn list_path_in(history: History, version: Int, serial: Int) -> [u8]? {
   if lineage.absence is none { lineage.path[..] } else { none }
 }
 
+// However they're shared among lists, a drop and then its restore leave a layout as it was.
+pub proof fn History.restore_undoes_drop(self, before: Int, after: Int, path: Str) {
+  require 0 <= before < after <= @changes.size
+  require identical(
+    joined(@changes[..after]),
+    joined(@changes[..before]) + [Change.drop(path)] + [Change.restore(path)],
+  )
+
+  claim @layouts[after].has_the_same_as(@layouts[before].value)
+
+  prove @layouts[after].descends_from(@layouts[before].value)
+
+  layouts.restore_undoes_drop(
+    @layouts[before].value,
+    @layouts[after].value,
+    joined(@changes[..before]),
+    path,
+    @conversions,
+  )
+}
+
 spec fn joined(lists: [List<Change>]) -> [Change] { lists.flat_map(changes => changes) }
 
 pub spec fn History.was_given(self, conversions: Map<Text, Conversion>) -> Bool {

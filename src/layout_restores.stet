@@ -108,3 +108,35 @@ fn sorted_by_id<T: Copy + Owned>(items: Map<FieldId, T>) -> Map<FieldId, T> {
 
   Map.of(items.keys().sorted_by(id => Int(id)), id => (id, items[id]))
 }
+
+pub spec fn Layout.has_the_same_as(self, other: Layout) -> Bool {
+  (every id: FieldId { identical(@fields.get(id), other.fields.get(id)) })
+    and every id: FieldId { identical(@lists.get(id), other.lists.get(id)) }
+}
+
+internal proof fn restore_undoes_drop(
+  before: Layout,
+  after: Layout,
+  past: [Change],
+  path: Str,
+  conversions: Map<Text, SharedConversion>,
+) {
+  spec all = past + [Change.drop(path)] + [Change.restore(path)]
+
+  require before.agrees_with(past, conversions), after.descends_from(before)
+  require after.agrees_with(past + [Change.drop(path)] + [Change.restore(path)], conversions)
+
+  claim after.has_the_same_as(before)
+
+  prove every id: FieldId {
+    identical(lineage_of(Int(id), all, conversions), lineage_of(Int(id), past, conversions))
+  } by {
+    lineages.restore_undoes_drop(Int(id), past, path, conversions)
+  }
+
+  prove every id: FieldId {
+    identical(list_lineage_of(Int(id), all), list_lineage_of(Int(id), past))
+  } by {
+    lineages.restore_undoes_drop(Int(id), past, path, conversions)
+  }
+}

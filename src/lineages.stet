@@ -26,7 +26,7 @@ internal spec data ListLineage { path: List<u8>, absence: Absence? = none }
 
 // Why a field or a list is gone: the path that its drop was given, and how many later drops of that
 // path have to be undone first.
-pub spec data Absence { path: List<u8>, later_drops: Int = 0 }
+pub spec data Absence { path: List<u8>, later_drops: Int = 0 } where later_drops >= 0
 
 // Gives none if this is the restore that brings it back.
 internal spec fn Absence.after(self, change: Change) -> Absence? {
@@ -99,6 +99,18 @@ internal proof fn first_default_never_changes(
         lineage.first_default is none
       }
   }
+}
+
+internal proof fn restore_undoes_drop(
+  serial: Int,
+  past: [Change],
+  path: Str,
+  known: Map<Text, SharedConversion>,
+) {
+  spec all = past + [Change.drop(path)] + [Change.restore(path)]
+
+  claim identical(lineage_of(serial, all, known), lineage_of(serial, past, known))
+  claim identical(list_lineage_of(serial, all), list_lineage_of(serial, past))
 }
 
 internal spec fn Lineage.added_by(change: Change) -> Lineage? {
