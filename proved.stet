@@ -7,7 +7,6 @@ import ./oldrows {
 }
 import ./src/casts
 import ./src/history { lineage_in, list_path_in }
-import ./src/plans { is_permitted }
 import ./src/readings
 
 // A layout to read under, and the losses that are allowed there.
@@ -244,24 +243,6 @@ fn reads_alike(
 
   claim succeeds and result
 
-  prove history.permits(row.version, first, allow_loss)
-      == history.permits(row.version, second, allow_loss) by {
-    if history.layouts.get(row.version) is some(from) {
-      same_plans_are_permitted(
-        from.value,
-        history.layouts[first].value,
-        history.layouts[second].value,
-        allow_loss,
-      )
-      same_plans_are_permitted(
-        from.value,
-        history.layouts[second].value,
-        history.layouts[first].value,
-        allow_loss,
-      )
-    }
-  }
-
   first_plan = some(history.plan(row.version, first, allow_loss)) catch _ { none }
   second_plan = some(history.plan(row.version, second, allow_loss)) catch _ { none }
   old_plan = first_plan else return proof_only(second_plan is none)
@@ -274,12 +255,6 @@ fn reads_alike(
   now = second_reading else return proof_only(false)
   proof rows_read_the_same(old_plan, new_plan, row, then, now)
   proof_only(holds_the_same(then, now))
-}
-
-proof fn same_plans_are_permitted(from: Layout, a: Layout, b: Layout, allow_loss: [Text]) {
-  require a.has_the_same_as(b)
-
-  claim if is_permitted(from, a, allow_loss) { is_permitted(from, b, allow_loss) }
 }
 
 proof fn same_rows_can_be_read(a: Plan, b: Plan, row: Row) {

@@ -191,8 +191,6 @@ pub proof fn History.restore_undoes_drop(self, before: Int, after: Int, path: St
 
   claim @layouts[after].has_the_same_as(@layouts[before].value)
 
-  prove @layouts[after].descends_from(@layouts[before].value)
-
   layouts.restore_undoes_drop(
     @layouts[before].value,
     @layouts[after].value,
