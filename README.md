@@ -38,7 +38,7 @@ fn main() {
 ```
 
 [demo/main.stet](demo/main.stet) goes on to a conversion, a reused name and a refused plan. Rows can
-also hold [lists](#lists).
+also hold [lists](#lists), and a drop can be [undone](#undoing-a-drop).
 
 ## Recording changes
 Each call of `history.record` makes the next layout, and returns its number. Stored rows refer to
@@ -52,6 +52,7 @@ Keep the calls in your code, or save them with `history.encode()` and load them 
 | `:add_list(path, items)` | Adds a list with a new identity, of `:values(type)` or of `:records`. |
 | `:rename(from, to)` | Renames a field, or a whole group or list. A path such as `address.city` nests it. |
 | `:drop(path)` | Drops a field, or a whole group or list. |
+| `:restore(path)` | [Undoes the latest drop](#undoing-a-drop) of that path, so older rows have their values again. |
 | `:set_default(path, value)`, `:clear_default(path)` | Sets what new rows get if they leave the field out, or makes them give it. |
 | `:retype(path, type)` | Widens or narrows a number, or makes a field optional or required. |
 | `:convert(path, type, name)` | Changes a type or a unit by one of the conversions given to `History(conversions)`. |
@@ -173,6 +174,50 @@ If you look into a layout, `layout.lists` has its lists, and `layout.list_id_of(
 `layout.fields` and `plan.sources` include the items' fields, and `field.list` says whose they are. A
 plain list is there as a field too, with no `default` or `backfill`.
 
+## Undoing a drop
+Adding a dropped name again makes a new field, which inherits nothing. To get the old one back, restore it.
+
+```stet
+import local/oldrows { History }
+
+fn main() {
+  var history = History()
+  history.record([:add("phone", :required(:text), :text("none"))])
+  older = history.latest().row([("phone", :text("555"))])
+
+  history.record([:drop("phone")])
+  in_between = history.latest().row([])
+
+  // This prints {"phone":"555"}, and then {"phone":"none"}.
+  restored = history.record([:restore("phone")])
+  reader = history.reader(restored)
+  for row in [older, in_between] {
+    Console.print(history.layout(restored).encode_untagged(reader.read(row)))
+  }
+}
+```
+
+Give `:restore` the path that you gave the drop, whether of a field, an item's field, a group or a
+list. It undoes the latest drop of that path that hasn't been undone, even in the same list of changes.
+All that the drop took comes back with the paths, types and defaults that it had then, and you can
+change or drop it again. Rows from before the drop have their values, with the usual conversions,
+permissions and filters.
+
+**Its limits:**
+- Rows from in between have nothing to get back. They read as the default that the field was added
+  with, or as having no items, and their layouts stay as they were. **That includes an older row that
+  you read and stored again under one of those layouts.**
+- A drop is undone whole, and only by its own path. After a drop of `address`, restoring `address.city`
+  fails with `:no_such_drop(path)`. Restore the group, and drop what you don't want.
+- Nothing is overwritten. If a path is in use by now, the restore fails with `:path_taken(path, other)`,
+  so rename what's there first. Dropping that by the same path won't help, since the restore would
+  then undo the newer drop.
+- An item's field needs its own list, or the restore fails with `:outside_its_list(path)`. If the list
+  was dropped or renamed since, restore it or rename it back first. A new list of that name won't do.
+- A history keeps what each drop took, at about 350 bytes for a drop of one field. A restore searches
+  back to its drop, which takes about 1 ms for each 100,000 drops and restores since.
+- An older release of this package can't load a history that has a restore.
+
 ## What's proved
 These hold for every history and row, between any two layouts, in either direction. What they say of a
 field holds in each item of a list too.
@@ -182,7 +227,9 @@ should read as.
 
 **Histories**
 - Each layout has just the fields and lists that the changes before it leave, with the paths, types
-  and defaults that they give them. The identity of one that's dropped is never used again.
+  and defaults that they give them. The identity of one that's dropped never goes to another.
+- A restore brings back just what was taken by the latest drop of its path that hadn't been undone,
+  with the identities, paths, types, defaults and conversions that it had then.
 - A field is in just the list that its path says, and never moves into a list or out of one.
 - Recording changes alters no earlier layout or plan. A refused list leaves the history as it was.
 - A history that's saved, and loaded with the same conversions, comes back identical, so each stored
@@ -202,6 +249,8 @@ should read as.
   its type. Neither a later default nor what used to have its name makes any difference.
 - A row reads the same under two layouts in each field that has the same type in both, and wasn't
   converted between them.
+- If a drop and then its restore are recorded with nothing between them, each row has the same values
+  and items after them as before, and one that couldn't be read still can't.
 - A plan between recorded layouts is refused exactly if it needs a conversion undone that has no way
   back, if `allow_loss` has an unknown path, or if a field that isn't listed there may lose precision.
   That means a narrowing or a `:lossy` conversion, or for rows that lack the field, a first default
@@ -234,7 +283,9 @@ the first item below, to look up a row's value or list, and to call your functio
   float, how texts and bools are ordered, `:starts_with`, `:one_of` for numbers, and which conditions
   suit a type. That includes that an integer equals the float that it's widened to, that a rounded
   default is noticed, and that no harmless change of type counts as a narrowing.
-- Which changes `record` accepts, and that `layout.row` accepts good values.
+- Which changes `record` accepts, including that a drop can always be undone at once, and that
+  `layout.row` accepts good values.
+- That what's restored goes back to its old place in the order of a row's JSON.
 - Which error is reported, such as that of the first bad row in `select`, and a bad item's position.
 - That a filter tries items in order, and so isn't failed by one that comes after its answer.
 - Rows as JSON, including that the number shown for a float32 is one that finds it, and that a saved
@@ -243,9 +294,10 @@ the first item below, to look up a row's value or list, and to call your functio
 [tests/model.tests](tests/model.tests) compares random histories of names and groups with a plain
 model, between every pair of their layouts. [tests/types_model.tests](tests/types_model.tests) does the
 same for types, conversions, defaults, refusals and a filter's numbers, and
-[tests/list_model.tests](tests/list_model.tests) for lists. [test/scale.stet](test/scale.stet) runs deep
-filters, wide layouts, long lists and large conversions under limits on time and memory, and
-[test/deep_filter.sh](test/deep_filter.sh) runs filters of 100,000 levels.
+[tests/list_model.tests](tests/list_model.tests) for lists. All three drop and restore.
+[test/scale.stet](test/scale.stet) runs deep filters, wide layouts, long lists, many drops and large
+conversions under limits on time and memory, and [test/deep_filter.sh](test/deep_filter.sh) runs filters
+of 100,000 levels.
 
 **Checked at run time:** that a stored row fits the layout in its tag, and that a conversion returns
 a value of its type. That a conversion is `:exact` is taken on your word.
