@@ -171,6 +171,22 @@ test "an item's field can be restored once its list is back where it was" {
   expect shown(history, row_a, 6) == `{"id":1,"lines":[{"sku":"A","qty":2}]}`
 }
 
+test "an item's field keeps its full path, if that's still in its list" {
+  var history = dropped_history()
+  history.record([:restore("lines.qty"), :rename("lines", "order.lines"), :drop("order.lines.qty")])
+  history.record([:rename("order.lines", "order"), :restore("order.lines.qty")])
+  expect shown(history, row_a, 5) == `{"id":1,"order":[{"sku":"A","lines":{"qty":2}}]}`
+}
+
+test "a plain list is restored with its values" {
+  var history = History()
+  history.record([:add_list("tags", :values(:required(:text)))])
+  history.record([:drop("tags")])
+  history.record([:restore("tags")])
+  expect shown(history, `{"layout":1,"row":{"tags":["a","b"]}}`, 3) == `{"tags":["a","b"]}`
+  expect shown(history, `{"layout":2,"row":{}}`, 3) == `{"tags":[]}`
+}
+
 test "a restored group merges with one that has its name by then" {
   var history = dropped_history()
   history.record([:rename("id", "address.id"), :restore("address")])
