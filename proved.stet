@@ -80,6 +80,16 @@ pub fn a_field_keeps_its_data(
   spec wanted = lineage_in(history, to.version, serial)
   prove plan.from.fields.has(id) == (stored is not none)
   prove plan.to.fields.has(id) == (wanted is not none)
+
+  // Stating this here spares the claim a long search.
+  prove if stored is some(then) and wanted is some(now) {
+    plan.from.fields[id].path.bytes == then.path
+      and plan.to.fields[id].path.bytes == now.path
+      and plan.to.fields[id].field_type == now.field_type
+      and plan.from.fields[id].is_converted_to(plan.to.fields[id])
+        == (then.conversions.size != now.conversions.size)
+  }
+
   proof each_holder_is_read(plan, row, reading, id, position)
   proof_only(
     if stored is some(then)

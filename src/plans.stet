@@ -76,6 +76,13 @@ internal fn Plan.new(take from: Frozen<Layout>, take to: Frozen<Layout>, allow_l
           })
     }
 
+    // Stating this here spares the type's claim a long search.
+    invariant every done, field in to.fields {
+      _rest.has(done)
+        or not from.can_hold(field.list)
+        or (found.get(field.path) is some(source) and source.joins(from.fields.get(done), field))
+    }
+
     found[wanted.path] = if from.can_hold(wanted.list) {
       Source(from.fields.get(id), wanted)
     } else {
