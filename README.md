@@ -219,77 +219,88 @@ permissions and filters.
 - An older release of this package can't load a history that has a restore.
 
 ## What's proved
-These hold for every history and row, between any two layouts, in either direction. What they say of a
-field holds in each item of a list too.
-[proved.stet](proved.stet) has the main laws. They rest on [src/lineages.stet](src/lineages.stet),
-which says what each change means, and [src/readings.stet](src/readings.stet), which says what a value
-should read as.
+These rules hold for every history and row, between any two layouts, in either direction. What they
+say of a field holds in each item of a list too. They're about a `Row` in memory, and **writing or
+reading a row's JSON is only tested.**
 
 **Histories**
 - Each layout has just the fields and lists that the changes before it leave, with the paths, types
   and defaults that they give them. The identity of one that's dropped never goes to another.
-- A restore brings back just what was taken by the latest drop of its path that hadn't been undone,
-  with the identities, paths, types, defaults and conversions that it had then.
+- A restore undoes the latest drop of its path that's still in force. It brings back just what that
+  drop took, with the identities, paths, types, defaults and conversions that it had then.
 - A field is in just the list that its path says, and never moves into a list or out of one.
-- Recording changes alters no earlier layout or plan. A refused list leaves the history as it was.
+- Recording changes alters no earlier layout or plan. If one is refused, the history stays as it was.
 - A history that's saved, and loaded with the same conversions, comes back identical, so each stored
   tag names the layout that it did.
-- A cleared default stays cleared until a `:set_default`. A row that `layout.row` makes has the values
-  that it was given and the layout's defaults for the rest, so it can't leave that field out. It
-  has just the items that it was given, in order, and each is filled in the same way.
+- A row that `layout.row` makes has the values that it was given, and the layout's defaults for the
+  rest. It has just the items that it was given, in order, and each is filled in the same way.
+- Once a default is cleared, `layout.row` needs a value for that field, until a `:set_default`.
 
 **Reading**
-- Under any layout that has the same list, a row has as many items as it was stored with, and each is
-  read from the stored item at its own position alone. If the row's layout lacks the list, it has no
-  items, whatever used to have that name, and needs no permission.
+- Under any layout that has the same list, a row has the same items in the same order, and none gets
+  another's values.
+- If a row's layout lacks a list, the row has no items there, whatever used to have that name. That
+  needs no permission.
 - A field keeps its data when it's renamed or nested. A stored value reads as itself if it fits the
-  field's new type and no conversion came between. Otherwise it goes through each conversion between
-  the two layouts, in order, or is taken back through them in reverse.
-- A row that lacks a field reads as the default that the field was added with, converted and cast to
-  its type. Neither a later default nor what used to have its name makes any difference.
-- A row reads the same under two layouts in each field that has the same type in both, and wasn't
-  converted between them.
+  field's new type and no conversion came between.
+- A value goes through each conversion between the two layouts, in order. Under an earlier layout,
+  it's taken back through them in reverse.
+- A row that lacks a field reads as the field's first default, the one that it was added with, taken
+  to its present type and unit. A later default, or what used to have its name, makes no difference.
+- If a field has the same type in two layouts, and wasn't converted between them, a row has the same
+  value for it under both.
 - If a drop and then its restore are recorded with nothing between them, each row has the same values
   and items after them as before, and one that couldn't be read still can't.
-- A plan between recorded layouts is refused exactly if it needs a conversion undone that has no way
-  back, if `allow_loss` has an unknown path, or if a field that isn't listed there may lose precision.
-  That means a narrowing or a `:lossy` conversion, or for rows that lack the field, a first default
-  that was rounded or went through one.
+- A plan between recorded layouts is refused in these cases, and no others:
+  - It has to undo a conversion that has no `backward`.
+  - `allow_loss` has a path that isn't a field.
+  - A field that isn't in `allow_loss` is narrowed, or goes through a `:lossy` conversion.
+  - The rows lack a field that isn't in `allow_loss`, and its first default was rounded or went
+    through a `:lossy` conversion.
 - A value that goes through no conversion, and whose field isn't in `allow_loss`, never fails its row.
   It's unchanged, unless it's an integer that's read as a float with enough digits for it.
-- A plan reads a row exactly if the row fits the plan's `from`, and each value that's needed has a
-  counterpart. The result has the new layout's tag and just its fields, each with a value of its type.
+- A plan fails a row exactly if the row doesn't fit the layout that the plan is from, or a value that's
+  needed can't be taken to its new type. **That a number out of range, or a null for a required field,
+  fails the row and isn't replaced, is only tested.**
+- A row that's been read has the new layout's tag and just its fields, each with a value of its type.
 
 **Filters and readers**
-- A filter is accepted exactly if each test is of a field or a list that the row has, or inside
-  `:some_item` or `:every_item`, of a field that the item has, and suits its type. Once translated, it
-  answers for every row that can be read, as the filter would once the row is read. For a row that
-  can't be read, it answers only if the values that can be read settle it.
+- A filter is accepted exactly if each test names a field or a list of the row, and suits its type.
+  Inside `:some_item` or `:every_item`, each has to name a field of the item.
+- For every row that can be read, a translated filter gives the answer that reading and then filtering
+  would. For any other row it fails, unless the values that can be read settle the answer.
 - Two integers compare by their values, a text or a bool equals only itself, and a null meets only
   `:is_null`.
-- A float meets `:equals` of another exactly if they're equal, or if its field is a float32 and it's
-  the finite, nonzero value that the other rounds to. It then meets `:at_most` and `:at_least` of that
-  number too, and not `:below` or `:above`.
+- `:equals(:float(x))` picks a float exactly if it's x. In a float32 field, it also picks the float32
+  that x rounds to, unless that's zero or an infinity. A float that it picks meets `:at_most` and
+  `:at_least` of x too, and not `:below` or `:above`.
 - `reader.read` gives what the plan from the row's layout does, and fails if that does.
-- `reader.select` gives the rows that reading and then filtering would, in their order. With a filter
-  that's accepted, it fails exactly if some row can't be tested, or is picked and can't be read.
+- `reader.select` gives the rows that reading and then filtering would, in their order. It passes over
+  a row that can't be read only if the filter rules that row out, and otherwise fails. It fails too for
+  a refused filter, or a row that has no plan or can't be tested, and for nothing else.
 
-**Where the proofs stop.** They say nothing of a call that panics or never ends, as your conversion
-might. They say when a call fails, but not with which error. And they use the code's own helpers for
-the first item below, to look up a row's value or list, and to call your function.
+**Where the proofs stop.** They say nothing of how long a call takes, or of one that panics or never
+ends, as your conversion might. They say when a call fails, but not with which error. They take on
+trust the few lines that look up a row's value or list, and that call your conversion.
 
 **Only tested:**
-- Which values a type holds, how numbers round, how a float compares with an integer or an unequal
-  float, how texts and bools are ordered, `:starts_with`, `:one_of` for numbers, and which conditions
-  suit a type. That includes that an integer equals the float that it's widened to, that a rounded
-  default is noticed, and that no harmless change of type counts as a narrowing.
+- Which values a type holds, how numbers round, and which values fail a narrowing.
+- That an integer equals the float that it's widened to.
+- Whether a first default counts as rounded, and that no harmless change of type counts as a narrowing.
+- Which conditions suit a type, and every comparison that isn't listed above. That includes a float
+  with an integer or an unequal float, the order of texts and bools, `:starts_with`, and `:one_of` for
+  numbers.
 - Which changes `record` accepts, including that a drop can always be undone at once, and that
   `layout.row` accepts good values.
-- That what's restored goes back to its old place in the order of a row's JSON.
 - Which error is reported, such as that of the first bad row in `select`, and a bad item's position.
 - That a filter tries items in order, and so isn't failed by one that comes after its answer.
-- Rows as JSON, including that the number shown for a float32 is one that finds it, and that a saved
-  history's spelling stays the same.
+- Rows as JSON, including that the number shown for a float32 is one that finds it, and that what's
+  restored goes back to its old place in the order.
+- That a saved history's spelling stays the same from one release to the next.
+
+[proved.stet](proved.stet) has the main proofs. They rest on [src/lineages.stet](src/lineages.stet),
+which says what each change means, and [src/readings.stet](src/readings.stet), which says what a value
+should read as.
 
 [tests/model.tests](tests/model.tests) compares random histories of names and groups with a plain
 model, between every pair of their layouts. [tests/types_model.tests](tests/types_model.tests) does the
