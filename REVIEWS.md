@@ -70,3 +70,51 @@ error, and each could hurt a user.
 - The three examples in README.md, which print what they say.
 - Two slips, planted in a copy: a number that's out of range, or a null, reads as 0 in place of failing
   its row, and a null default counts as rounded. Every claim was still proved.
+
+## 2027-01-08, of 19286b7
+A second look at the same code, where the first didn't. I found no new bug. The slow `:one_of` above is
+still open.
+
+### For the owner to decide
+These follow from README.md or NOTES.md too, and go on from the list above. I saw each happen.
+
+9. **A store's own query can miss rows, even if the route is empty.** README.md lets a user turn such a
+   test into their store's query, and warns of neither case here. Give `city` the default "Oslo", and
+   store `{"id":1}`, `{"id":2,"city":null}`, `{"id":3,"city":"Oslo"}` and `{"id":4,"city":"Rome"}`. For
+   "the city is Oslo", `select` picks 1 and 3, but SQLite picks only 3, since it knows no default. For
+   the negation, `select` picks 2 and 4, but SQLite picks only 4. Rows from `encode_row` have every
+   field, so only the second case touches them. Should README.md warn of both?
+10. **A row can be written that can't be read back.** `encode_row` and `encode_untagged` give no error
+    for JSON of 1 GiB or more, so the limit shows only when the row is loaded. A text of 180 MB gets
+    there if it's all control characters. Should writing refuse it?
+11. **A small row can take gigabytes to decode.** With 100 fields in an item, 300,000 items of `{}` are
+    900 KB of JSON, and `decode_row` takes 3.2 GB and 4 s. A caller can't limit the number of items,
+    which matters if the JSON comes from a stranger.
+12. **A row that goes back a layout and is stored there loses its newer fields, with no permission.**
+    Add `email` in layout 2, read a row that has one under layout 1, and read that under layout 2
+    again. Its email is now the default. An older program that edits a newer row would do this.
+13. **A first default can block a change of type long after it was replaced.** Add an int32 `qty` with
+    the default 1000, set the default to 1, and retype it to int8. That's refused with "qty has the
+    default 1000, which doesn't fit int8", which doesn't say that it means the first default.
+
+### What I tried
+- 6,000 random histories of types, defaults and conversions, with renames, drops, restores and both
+  kinds of list, against a separate model in Python that rounds by exact fractions. About 200,000 lists
+  of changes were accepted or refused as it said. So were 360,000 rows, each with a random `allow_loss`
+  and a nested filter, and those that could be read had the same values and the same verdict. About
+  half of the histories were saved and loaded first.
+- Every finite float32 from zero up. Each comes back from JSON, and the number that's shown for it
+  rounds to it by way of a float64, as a filter's does.
+- 500 histories without lists or restores, in the code from before restores (7852600), before lists
+  (ac5e7b5) and as first built (aad9153). All saved, read and refused exactly as today's does.
+- About 70 odd JSON rows, such as other spellings of numbers, escaped and repeated names, null groups
+  around lists, a row inside a row, and bad UTF-8. None was misread.
+- A program that gets the package by `stet add`, which builds and releases. One reader shared by four
+  cores, filters of 100,000 levels inside tasks, and a history of 300,000 drops returned from a task.
+- Sizes. Three are costly, but need too unusual a record to count as bugs:
+  - Refusing a row for one unknown field takes 1.6 ms with 1,000 fields, where making a good one takes
+    0.1 ms. With 100 fields it takes 0.03 ms.
+  - A million rows of `{"id":1,"lines":[]}` decode in 1.2 s if an item has one field, and 20 s if it
+    has 200.
+  - A history and a reader for 5,000 layouts, each converting one of 100 fields, take 1.7 GB. For 1,000
+    layouts they take 100 MB.
