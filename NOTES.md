@@ -1,10 +1,7 @@
 # Notes
 
 ## Open questions
-- Should a restore follow a list that was renamed since the drop? After dropping `lines.qty` and renaming
-  `lines` to `items`, restoring `lines.qty` is refused for now, since that path is no longer in its list.
-  Renaming the list back, restoring and renaming it again works, even in one list of changes. Allowing
-  it later would break no history.
+None.
 
 ## Rules that must always hold
 1. A field that's renamed or nested keeps its data.
@@ -26,6 +23,8 @@
 12. If I drop something and restore it straight away, every earlier row reads just as it did before the
     drop.
 13. A history with restores reads every row the same after I save and load it.
+14. A restore that I record never puts a field beside another group's data just because its own group
+    or list was renamed.
 
 ## Other rules
 - Layout 0 has no fields. Changing just a default makes a new layout too, and so does an empty list
@@ -86,5 +85,7 @@
   gives the path of the field or list that can't come back, such as `address.city`.
 - If the latest drop of a path can't be undone, the restore is refused, and no earlier drop is tried.
 - A rename isn't a drop, so the name that it leaves can't be restored.
-- An item's field is restored only into the list that it was dropped from, and never into a new list of
-  the same name. Its full path is what it was, even if that list has since moved from `a.b` to `a`.
+- If several groups around a dropped path were renamed, the restore's error names the outermost. It's
+  given before any clash.
+- Loading doesn't refuse a restore for a renamed group or list, even in a history that's written by hand.
+  What it brings back has the full path that it had, even if its list has moved from `a.b` to `a`.

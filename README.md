@@ -212,10 +212,23 @@ permissions and filters.
 - Nothing is overwritten. If a path is in use by now, the restore fails with `:path_taken(path, other)`,
   so rename what's there first. Dropping that by the same path won't help, since the restore would
   then undo the newer drop.
-- An item's field needs its own list, or the restore fails with `:outside_its_list(path)`. If the list
-  was dropped or renamed since, restore it or rename it back first. A new list of that name won't do.
+- **A restore never follows a rename.** It fails with `:needs_renaming_back(path, from, to)` while a group
+  or a list that held the path has been renamed since the drop, and not renamed back. Rename it back,
+  restore, and rename it again, in one list of changes if you like. Renaming fields one by one doesn't
+  count. A history that an older release saved with such a restore still loads, and reads as it did.
+- An item's field needs its own list. If that was dropped, or renamed so that the path is no longer in it,
+  the error is `:outside_its_list(path)`. Restore it or rename it back first. A new list of that name
+  won't do.
+- **A group is followed by its name,** so a reused name can be taken for it:
+  - Groups that were merged count as one. So does a group that was emptied or dropped, with the next to
+    take its name. A restore can then put a field beside that one's data, or ask for that one to be
+    renamed back. To rename an empty group back, first put a field in it.
+  - But a group that's dropped and restored is just where it was, whatever had its name in between. One
+    that was renamed and then dropped has to be restored before it can be renamed back.
+  - An outer group that has ended up in an inner one needn't be renamed back. So renaming `a.b` to `a`
+    is undone by renaming `a` to `a.b`.
 - A history keeps what each drop took, at about 350 bytes for a drop of one field. A restore searches
-  back to its drop, which takes about 1 ms for each 100,000 drops and restores since.
+  back to its drop, which takes about 10 ms for each 100,000 drops, restores and renames since.
 - An older release of this package can't load a history that has a restore.
 
 ## What's proved
@@ -290,8 +303,8 @@ trust the few lines that look up a row's value or list, and that call your conve
 - Which conditions suit a type, and every comparison that isn't listed above. That includes a float
   with an integer or an unequal float, the order of texts and bools, `:starts_with`, and `:one_of` for
   numbers.
-- Which changes `record` accepts, including that a drop can always be undone at once, and that
-  `layout.row` accepts good values.
+- Which changes `record` accepts, including that a drop can always be undone at once, and that a
+  restore is refused while its group or list is renamed. That `layout.row` accepts good values.
 - Which error is reported, such as that of the first bad row in `select`, and a bad item's position.
 - That a filter tries items in order, and so isn't failed by one that comes after its answer.
 - Rows as JSON, including that the number shown for a float32 is one that finds it, and that what's
@@ -306,6 +319,8 @@ should read as.
 model, between every pair of their layouts. [tests/types_model.tests](tests/types_model.tests) does the
 same for types, conversions, defaults, refusals and a filter's numbers, and
 [tests/list_model.tests](tests/list_model.tests) for lists. All three drop and restore.
+[tests/groups_model.tests](tests/groups_model.tests) moves groups at random, and checks that a restored
+field is in its own.
 [test/scale.stet](test/scale.stet) runs deep filters, wide layouts, long lists, many drops and large
 conversions under limits on time and memory, and [test/deep_filter.sh](test/deep_filter.sh) runs filters
 of 100,000 levels.

@@ -24,7 +24,8 @@ pub type Change =
   // Adds a list with a new identity. A row whose layout lacks the list has no items.
   | add_list(path: Text, item_type: ItemType)
   // Undoes the latest drop of this path that hasn't been undone. All that it took comes back as it
-  // was then, with its identity, so older rows have their values again.
+  // was then, with its identity, so older rows have their values again. A group or a list that held
+  // the path, and was renamed since, has to be renamed back first.
   | restore(path: Text)
 
 pub type ChangeError =
@@ -41,6 +42,7 @@ pub type ChangeError =
   | list_of_records(Text)
   | no_such_drop(Text)
   | outside_its_list(Text)
+  | needs_renaming_back(path: Text, from: Text, to: Text)
 
 pub ChangeError is Shown {
   fn text(self) -> Text {
@@ -59,7 +61,10 @@ pub ChangeError is Shown {
       :list_has_no_default(path) => "{path} is a list, so it has no default"
       :list_of_records(path) => "{path} is a list of records, so only its fields have types"
       :no_such_drop(path) => "there's no drop of {path} to undo"
-      :outside_its_list(path) => "{path} can't be restored, since its list was dropped or renamed"
+      :outside_its_list(path) =>
+        "{path} can't be restored until its list is restored or renamed back"
+      :needs_renaming_back(path, from, to) =>
+        "{path} can't be restored until {from} is renamed back to {to}"
     }
   }
 }

@@ -3,17 +3,26 @@
 import ./changes { Change }
 import ./fields { Field, FieldId }
 import ./layouts { ListLayout }
+import ./holders { Event }
 import ./lineages { Absence }
 
 // The fields and lists that one drop took, as they were then.
 internal data Taken { fields: Map<FieldId, Field>, lists: Map<FieldId, ListLayout> }
 
-// Every drop and restore up to some point, newest first. Each layout shares the older entries with
-// those before it, so a long history keeps just one copy of what was dropped.
+// The list that this was part of, if it was some of an item's fields.
+internal fn Taken.outer_list(self) -> FieldId? {
+  if @lists.is_empty() { @fields.value_at(0).list } else { none }
+}
+
+// Every drop and restore up to some point, and every rename of a group or a list, newest first.
+// Each layout shares the older entries with those before it, so a long history keeps just one copy
+// of what was dropped.
 internal type Drops { newest: Frozen<Entry>? }
 
-// A restore takes nothing.
-type Entry { path: Text, taken: Taken?, earlier: Drops }
+// Only a drop takes anything.
+type Entry { event: Event, taken: Taken? = none, earlier: Drops }
+  claim (@taken is not none) == (@event is :drop(_))
+
   // A drop never takes what's already gone.
   claim if @taken is some(taken) { @earlier.holds_none_of(taken) }
 
@@ -22,41 +31,61 @@ internal fn Drops.empty() -> Drops { Drops { newest: none } }
 internal fn Drops.after_drop(self, path: Str, take taken: Taken) -> Drops {
   proved require @holds_none_of(taken)
 
-  Drops { newest: Frozen.of(Entry { path, taken, earlier: self }) }
+  Drops { newest: Frozen.of(Entry { event: :drop(path), taken, earlier: self }) }
 }
 
 internal fn Drops.after_restore(self, path: Str) -> Drops {
-  Drops { newest: Frozen.of(Entry { path, taken: none, earlier: self }) }
+  Drops { newest: Frozen.of(Entry { event: :restore(path), earlier: self }) }
 }
 
-// Returns what was taken by the latest drop of this path that hasn't been undone.
-internal fn Drops.latest(self, path: Str) -> Taken? {
-  claim if result is some(taken) {
+internal fn Drops.after_rename(self, from: Str, to: Str, list: FieldId?) -> Drops {
+  claim every member: Member { identical(result.holding(member), @holding(member)) }
+
+  Drops { newest: Frozen.of(Entry { event: :rename(from, to, list), earlier: self }) }
+}
+
+// Returns what was taken by the latest drop of this path that hasn't been undone, and how many
+// entries came after that.
+internal fn Drops.latest(self, path: Str) -> (Taken, Size)? {
+  claim if result is some((taken, _)) {
     every member: Member {
       identical(@taken_at(path, 0, member), if taken.has(member) { some(taken) } else { none })
     }
   }
 
-  var rest: read Drops = self, undone = 0
+  var rest: read Drops = self, undone = 0, passed: Size = 0
   while rest.newest is some(entry) {
     invariant undone >= 0
     invariant every member: Member {
       identical(@taken_at(path, 0, member), rest.taken_at(path, undone, member))
     }
 
-    if entry.path == path {
-      if entry.taken is some(taken) {
-        if undone == 0 { return taken }
+    match entry.event {
+      :drop(dropped) if dropped == path => {
+        if undone == 0 { return (try entry.taken, passed) }
         undone -= 1
-      } else {
-        undone += 1
       }
+      :restore(restored) if restored == path => undone += 1
+      else => {}
     }
 
     rest = entry.earlier
+    passed += 1
   }
 
   none
+}
+
+// Returns the newest events, in the order that they happened.
+internal fn Drops.last_events(self, count: Size) -> List<read Event> {
+  var events = List<read Event>(), rest: read Drops = self
+  while events.size < count and rest.newest is some(entry) {
+    events.push(entry.event)
+    rest = entry.earlier
+  }
+
+  events.reverse()
+  events
 }
 
 // What the entries mean, for the claims.
@@ -78,8 +107,8 @@ internal spec fn Drops.holding(self, member: Member) -> Held? {
   claim if result is some(held) { held.taken.has(member) }
 
   entry = try @newest
-  if entry.taken is some(taken) and taken.has(member) {
-    return Held { taken, absence: Absence { path: entry.path.bytes } }
+  if entry.event is :drop(path) and entry.taken is some(taken) and taken.has(member) {
+    return Held { taken, absence: Absence { path: path.bytes } }
   }
 
   held = try entry.earlier.holding(member)
@@ -112,5 +141,9 @@ internal spec fn Drops.taken_at(self, path: Str, later_drops: Int, member: Membe
 }
 
 spec fn Entry.change(self) -> Change {
-  if @taken is none { :restore(@path) } else { :drop(@path) }
+  match @event {
+    :drop(path) => :drop(path)
+    :restore(path) => :restore(path)
+    :rename(from, to, _) => :rename(from, to)
+  }
 }

@@ -4,7 +4,7 @@ fn Drops.after_taking(self, path: Str, serial: Int) -> Drops {
   @after_drop(path, Taken { fields: Map(), lists })
 }
 
-fn Drops.latest_serial(self, path: Str) -> Int? { Int((try @latest(path)).lists.key_at(0)) }
+fn Drops.latest_serial(self, path: Str) -> Int? { Int((try @latest(path)).0.lists.key_at(0)) }
 
 test "the drops of each path are undone from the latest back" {
   var drops = Drops.empty().after_taking("a", 0).after_taking("a.b", 1).after_taking("a", 2)

@@ -1,6 +1,6 @@
 import json { Json }
 import ./changes { Change, ChangeError }
-import ./layouts { Layout }
+import ./layouts { Layout, Origin }
 import ./lineages { Lineage, lineage_of, list_lineage_of }
 import ./plans { Plan, PlanError, is_permitted }
 import ./readers { Reader }
@@ -75,9 +75,19 @@ pub fn History.record(edit self, changes: [Change]) -> ignorable Int fails Chang
     identical(@changes[..result - 1], old @changes) and identical(@changes[result - 1][..], changes)
   }
 
-  @layouts.push(Frozen.of(@latest().next(changes, @conversions)))
-  @changes.push(changes)
+  @append(changes, :new)
   @latest().version
+}
+
+fn History.append(edit self, changes: [Change], origin: Origin) fails ChangeError {
+  claim identical(@conversions, old @conversions)
+  claim if succeeds { identical(@changes[..], (old @changes)[..] + [changes]) }
+  claim if origin is :saved and (old self).latest().after(changes, @conversions) is not none {
+    succeeds
+  }
+
+  @layouts.push(Frozen.of(@latest().next(changes, @conversions, origin)))
+  @changes.push(changes)
 }
 
 pub fn History.latest(self) -> read Frozen<Layout> {
@@ -150,7 +160,7 @@ fn History.replay(saved: [List<Change>], conversions: Map<Text, SharedConversion
       replayed(saved[..done + 1], conversions) is not none
     }
 
-    history.record(changes)
+    history.append(changes, :saved)
   }
 
   history
@@ -163,8 +173,7 @@ spec fn replayed(lists: [List<Change>], conversions: Map<Text, SharedConversion>
   }
 
   changes = lists.last() else return Layout.empty()
-  before = try replayed(lists[..lists.size - 1], conversions)
-  if before.next(changes, conversions) returns next { next } else { none }
+  (try replayed(lists[..lists.size - 1], conversions)).after(changes, conversions)
 }
 
 // What the changes up to a layout have made of a field, if they leave it there. Serials count

@@ -26,9 +26,12 @@ fn Layout.rename(edit self, from: Str, to: Str) fails ChangeError {
     renaming_keeps_place(self, staying, field_id, id, field.path, list.path, from, to)
   }
 
+  list = @list_id_of(from) else staying.list_around(from)
+  drops = if @id_of(from) is none { @drops.after_rename(from, to, list) } else { copy @drops }
   @fields = fields
   @lists = lists
   @list_ids = ids_by_path(@lists)
+  @drops = drops
 }
 
 fn Layout.renamed_lists(self, from: Str, to: Str, staying: Layout) -> Map<FieldId, ListLayout>

@@ -11,10 +11,19 @@ fn Layout.restore(edit self, path: Str) fails ChangeError {
     }
   }
 
-  taken = @drops.latest(path) else fail :no_such_drop(path)
+  (taken, _) = @drops.latest(path) else fail :no_such_drop(path)
   @drops = @drops.after_restore(path)
   @put_back(taken)
   @sort()
+}
+
+// Fails if a group or a list that held the path has been renamed since its drop, and not back.
+fn Layout.check_holders(self, path: Str) fails ChangeError {
+  (taken, since) = @drops.latest(path) else fail :no_such_drop(path)
+  list = taken.outer_list()
+  moved = holders.moved_holder(path, list, @drops.last_events(since)) else return
+  if list is not none and @list_around(path) != list { fail :outside_its_list(path) }
+  fail :needs_renaming_back(path, moved.now, moved.then)
 }
 
 fn Layout.put_back(edit self, taken: Taken) fails ChangeError {

@@ -6,6 +6,7 @@ import json
 import ./changes { Change, ChangeError, ItemType }
 import ./drops { Drops, Member, Taken }
 import ./fields { Field, FieldId }
+import ./holders
 import ./lineages { Absence, Lineage, ListLineage, Past, is_add, lineage_of, list_lineage_of }
 import ./paths
 import ./row_json
@@ -144,15 +145,26 @@ fn Layout.list_around(self, path: Str) -> FieldId? {
   none
 }
 
+// A saved history may have a restore that would be refused as a new change, and still has to load.
+internal type Origin = new | saved
+
 // Returns the layout that follows this one. Each change sees the paths that the one before it left.
-internal fn Layout.next(self, changes: [Change], conversions: Map<Text, SharedConversion>) -> Layout
-    fails ChangeError {
+internal fn Layout.next(
+  self,
+  changes: [Change],
+  conversions: Map<Text, SharedConversion>,
+  origin: Origin,
+) -> Layout fails ChangeError {
   claim if succeeds {
     result.version == @version + 1 and result.descends_from(self)
   }
 
   claim if succeeds and changes is [change] { result.results_from(change, self) }
   claim if succeeds { result.continues(self, changes, conversions) }
+
+  // Whatever is recorded gives the same layout when it's loaded.
+  claim if succeeds { identical(@after(changes, conversions), some(result)) }
+  claim if origin is :saved and @after(changes, conversions) is not none { succeeds }
 
   var next = Layout { ..self, version: @version + 1 }
   for at, change in changes {
@@ -162,6 +174,9 @@ internal fn Layout.next(self, changes: [Change], conversions: Map<Text, SharedCo
     // The layout so far is what the changes so far say that it is.
     invariant next.continues(self, changes[..at], conversions)
 
+    invariant identical(@after(changes[..at], conversions), some(next))
+
+    if origin is :new and change is :restore(path) { next.check_holders(path) }
     spec before = next
     next.apply(change, conversions)
     prove every past: Past {
@@ -173,6 +188,28 @@ internal fn Layout.next(self, changes: [Change], conversions: Map<Text, SharedCo
     }
   }
 
+  next
+}
+
+// The layout that these changes lead to when they're loaded, or none if one of them is refused.
+internal spec fn Layout.after(
+  self,
+  changes: [Change],
+  conversions: Map<Text, SharedConversion>,
+) -> Layout? {
+  claim if result is not none {
+    every count in 0..changes.size { @after(changes[..count], conversions) is not none }
+  }
+
+  last = changes.last() else return Layout { ..self, version: try Int.of(@version + 1) }
+  before = try @after(changes[..changes.size - 1], conversions)
+  if before.with_change(last, conversions) returns next { next } else { none }
+}
+
+fn Layout.with_change(take self, change: Change, conversions: Map<Text, SharedConversion>) -> Layout
+    fails ChangeError {
+  var next = self
+  next.apply(change, conversions)
   next
 }
 

@@ -10,6 +10,16 @@ internal fn is_within(path: Str, outer: Str) -> Bool {
 
 internal fn is_nested_in(path: Str, outer: Str) -> Bool { is_within(path, outer) and path != outer }
 
+// Returns the groups, and any list, that a path is nested in, outermost first.
+internal fn around(path: Str) -> List<Str> {
+  var outers = List<Str>()
+  for at, byte in path.bytes {
+    if byte == '.' { outers.push(path[..at]) }
+  }
+
+  outers
+}
+
 // Returns the paths that are nested in a group. Sorting has put them next to each other.
 internal fn in_group(sorted: [Str], group: Str) -> [Str] {
   prefix = group + "."
@@ -47,3 +57,4 @@ internal proof fn nesting_is_a_tree(path: Str, a: Str, b: Str) {
 expect is_valid("address.city") and not is_valid(each("", ".a", "a.", "a..b"))
 expect is_within("address.city", "address") and not is_within("addressee", "address")
 expect clash("a", each("a", "a.b")) and clash("a.b", "a") and not clash("a.b", "a.c")
+expect around("a.b.c") == ["a", "a.b"] and around("a").is_empty()

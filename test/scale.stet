@@ -232,6 +232,25 @@ fn restore_after_many_drops() -> Bool {
   history.plan(1, last).read(row).values == row.values
 }
 
+// Each round gives the group's name to a new one, which is renamed there and back and then dropped.
+fn restore_after_many_renames() -> Bool {
+  var history = History()
+  history.record([:add("home.zip", :required(:text), :text(""))])
+  row = history.latest().row([("home.zip", :text("0150"))])
+  history.record([:drop("home.zip")])
+  for _ in 0..50_000 {
+    history.record([
+      :add("home.spare", :optional(:text), :null),
+      :rename("home", "former"),
+      :rename("former", "home"),
+      :drop("home"),
+    ])
+  }
+
+  last = history.record([:restore("home.zip")])
+  history.plan(1, last).read(row).values == row.values
+}
+
 fn restore_of_a_wide_group() -> Bool {
   var history = History()
   history.record(List.filled_by(5000, at => Change.add("g.n{at}", :optional(:int64), :null)))
@@ -276,6 +295,7 @@ fn main() -> u8 {
   many_lists = history_of_lists(10_000)
   results.push(passes("a row of many lists", () => naming_every_list(many_lists)))
   results.push(passes("a restore after 100,000 drops", restore_after_many_drops))
+  results.push(passes("a restore after 100,000 renames", restore_after_many_renames))
   results.push(passes("a restore of a wide group", restore_of_a_wide_group))
 
   if results.has(false) { 1 } else { 0 }

@@ -2,6 +2,7 @@
 // name. There a row is a count for each list, and a fact for each field and position.
 
 import oldrows { Change, Filter, History, NewItems, Row, Value, Values }
+import ./markers { Markers }
 import ./prices { conversions }
 
 // With so few places, random edits often reuse a name, clash with one or cross a list.
@@ -121,6 +122,13 @@ fn is_allowed(change: Change, before: [Column], after: [Column], homes: Map<Int,
   })
 }
 
+fn follow(edit markers: Markers, change: Change, before: [Column]) {
+  :rename(path, _) | :drop(path) | :restore(path) = change else return
+  is_of_a_field = before.any(column => column.path == path and column.shape is not :records)
+  list = lists_in(before).first_where(list => "{path}.".starts_with("{list.path}."))
+  markers.follow(change, is_of_a_field, list?.serial)
+}
+
 // Gives each field a fact that no other has, but leaves some out.
 fn write_values(
   edit facts: Map<(Int, Int), Int>,
@@ -161,13 +169,14 @@ fn World.write_row(edit self, columns: [Column]) {
 
 fn World.new(edits: Edits) -> World {
   var world = World { history: History(conversions()), layouts: [[]] }, columns = List<Column>()
-  var drops = List<Drop>(), homes = Map<Int, Int?>()
+  var drops = List<Drop>(), homes = Map<Int, Int?>(), markers = Markers()
   start: Edits = [:add(:a, :records), :add(:a_a_a, :field), :add(:b_a, :plain)]
   for serial, step in start + edits {
     var after = copy columns, drops_after = copy drops
     change = apply(edit after, edit drops_after, step, serial) else continue
-    if is_allowed(change, columns, after, homes) {
+    if is_allowed(change, columns, after, homes) and not markers.forbid(change) {
       expect world.history.record([change]) == world.layouts.size
+      follow(edit markers, change, columns)
       columns = after
       drops = drops_after
       if step is :add(_, _) { homes[serial] = columns[columns.size - 1].list_in(columns) }

@@ -2,6 +2,7 @@
 // column that it was written with, and a column knows only how it shows a fact in its own layout.
 
 import oldrows { Change, ChangeError, Conversion, Filter, History, Kind, Row, Value }
+import ./markers { Markers }
 
 // With so few places, random edits often reuse a name or clash with one.
 table Place | path: Str {
@@ -186,13 +187,17 @@ fn World.record(edit self, changes: [Change], columns: [Column]) {
 
 fn World.new(edits: Edits) -> World {
   var world = World { history: History(conversions()), layouts: [[]] }
-  var columns = List<Column>(), bin = Bin(), pending = List<Change>()
+  var columns = List<Column>(), bin = Bin(), pending = List<Change>(), markers = Markers()
   start: Edits = [(:add(:a_in_a, :short, 1), 1), (:add(:b, :double, 2), 1)]
   for serial, (step, list_count) in start + edits {
     if columns.is_empty() and step is :alter(_, _) { continue }
     var after = copy columns, bin_after = copy bin
     change = apply(edit after, edit bin_after, step, serial)
-    if is_allowed(step, columns, after) {
+    if markers.forbid(change) {
+      expect world.history.record(pending + [change]) fails ChangeError.needs_renaming_back(_, _, _)
+    } else if is_allowed(step, columns, after) {
+      is_of_a_field = change is :rename(from, _) and columns.any(column => column.path() == from)
+      markers.follow(change, is_of_a_field)
       columns = after
       bin = bin_after
       pending.push(change)

@@ -142,14 +142,10 @@ test "a restore moves nothing into a list or out of one" {
     :path_taken("address.city", "address"),
   )
 
-  expect_refused(
-    [:rename("lines", "lines.qty"), :restore("lines.qty")],
-    :path_taken("lines.qty", "lines.qty"),
-  )
-
   changes: List<Change> = each(
     [:drop("lines")],
     [:rename("lines", "items")],
+    [:rename("lines", "lines.qty")],
     [:drop("lines"), :add_list("lines", :records)],
     [:rename("lines", "items"), :add_list("lines", :records)],
   )
@@ -171,11 +167,13 @@ test "an item's field can be restored once its list is back where it was" {
   expect shown(history, row_a, 6) == `{"id":1,"lines":[{"sku":"A","qty":2}]}`
 }
 
-test "an item's field keeps its full path, if that's still in its list" {
+test "in a saved history, an item's field keeps its full path, if that's still in its list" {
   var history = dropped_history()
   history.record([:restore("lines.qty"), :rename("lines", "order.lines"), :drop("order.lines.qty")])
-  history.record([:rename("order.lines", "order"), :restore("order.lines.qty")])
-  expect shown(history, row_a, 5) == `{"id":1,"order":[{"sku":"A","lines":{"qty":2}}]}`
+  history.record([:rename("order.lines", "order")])
+  saved = history.encode().trim_suffix("]]}") + `,{"restore":"order.lines.qty"}]]}`
+  expect shown(History.decode(saved, conversions()), row_a, 5)
+    == `{"id":1,"order":[{"sku":"A","lines":{"qty":2}}]}`
 }
 
 test "a plain list is restored with its values" {

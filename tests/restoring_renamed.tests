@@ -94,3 +94,63 @@ test "an item's field doesn't come back a level deeper" {
   expect shown(history, `{"order":{"lines":[{"sku":"A","qty":2}]}}`)
     == `{"order":[{"sku":"A","qty":2}]}`
 }
+
+// Drops "a.b.zip", and then makes the changes.
+fn refusal_after(changes: [Change], others: [Text] = ["a.b.city", "w.city"]) -> ChangeError? {
+  var history = History()
+  history.record(texts(others + ["a.b.zip"]) + [:drop("a.b.zip")])
+  history.record(changes)
+  refusal(history, [:restore("a.b.zip")])
+}
+
+test "each group around the path has to be back, even one that the drop left empty" {
+  others: List<Text> = each(["a.b.city"], ["a.id"])
+  expect refusal_after([:rename("a", "x")], others) == :needs_renaming_back("a.b.zip", "x", "a")
+  expect refusal_after([:rename("a", "x"), :rename("x.b", "a.b")])
+    == :needs_renaming_back("a.b.zip", "x", "a")
+  to = each("x", "a", "a.c", "a.b.old", "w")
+  expect refusal_after([:rename("a.b", to)], ["a.b.street", "w.city"])
+    == :needs_renaming_back("a.b.zip", to, "a.b")
+}
+
+test "a group is back once it has its name again, by whatever way" {
+  changes: List<Change> = each(
+    [:rename("a.b", "a.b")],
+    [:rename("a.b", "a"), :rename("a", "a.b")],
+    [:rename("a.b", "a"), :rename("a", "x"), :rename("x", "a.b")],
+    [:rename("a.b", "a.b.old"), :rename("a.b.old", "a.b")],
+    [:rename("a", "x"), :rename("x", "y"), :rename("y", "a")],
+    [:rename("a.b", "x.b"), :rename("x", "a")],
+    [:rename("w", "a.w"), :rename("a", "x"), :drop("x.b"), :rename("x", "a")],
+    [:rename("a", "x"), :drop("x"), :restore("x"), :rename("x", "a")],
+  )
+
+  expect refusal_after(changes) is none
+}
+
+test "renaming a field or another list doesn't count, even if it had the group's name" {
+  changes: List<Change> = each(
+    [:rename("a.b.city", "town")],
+    [:rename("a.b.city", "a.b"), :rename("a.b", "a.c")],
+    [:drop("a.b.city"), :add_list("a.b", :records), :rename("a.b", "a.c")],
+    [:drop("a.b.city"), :add_list("a", :values(:required(:text))), :rename("a", "x")],
+  )
+
+  expect refusal_after(changes) is none
+}
+
+test "a group that's dropped isn't mistaken for one that has its name in the meantime" {
+  expect refusal_after([:drop("a"), :rename("w", "a"), :rename("a", "w"), :restore("a")]) is none
+  expect refusal_after([:rename("a", "x"), :drop("x"), :rename("w", "x"), :rename("x", "a")])
+    == :needs_renaming_back("a.b.zip", "x", "a")
+}
+
+test "a group that's left empty is one with the next to take its name" {
+  expect refusal_after([:rename("w", "a.b"), :rename("a.b", "w")], ["w.city"])
+    == :needs_renaming_back("a.b.zip", "w", "a.b")
+}
+
+test "a rename is the reason that's given, even if the path is taken too" {
+  expect refusal_after([:rename("a.b", "x"), :rename("w", "a.b")], ["a.b.city", "w.zip"])
+    == :needs_renaming_back("a.b.zip", "x", "a.b")
+}
