@@ -259,6 +259,15 @@ fn restore_of_a_wide_group() -> Bool {
   history.plan(1, 2).read(row).values == row.values
 }
 
+fn picking_by_many_ids() -> Bool {
+  var history = History()
+  history.record([:add("id", :required(:int64), :int(0))])
+  history.record([:rename("id", "key")])
+  rows = List.filled_by(200_000, at => history.layout(1).row([("id", Value.int(at))]))
+  ids = List.filled_by(50_000, at => Value.int(at * 4))
+  history.reader(2).select(rows, :field("key", :one_of(ids))).map(row => row.values["key"]) == ids
+}
+
 fn passes<E: Copy + Shown>(title: Str, case: concurrent fn() -> Bool fails E) -> Bool {
   start = Clock.monotonic()
   is_right = tasks.isolated(limits, () => case()) catch problem {
@@ -297,6 +306,7 @@ fn main() -> u8 {
   results.push(passes("a restore after 100,000 drops", restore_after_many_drops))
   results.push(passes("a restore after 100,000 renames", restore_after_many_renames))
   results.push(passes("a restore of a wide group", restore_of_a_wide_group))
+  results.push(passes("picking rows by 50,000 ids", picking_by_many_ids))
 
   if results.has(false) { 1 } else { 0 }
 }
