@@ -2,7 +2,7 @@
 // step with its size, and far over if it grows with the square. A test can't do this, since its
 // clock is simulated.
 
-import oldrows { Change, Conversion, Filter, History, Value }
+import oldrows { Change, Conversion, Condition, Filter, History, Kind, Value }
 import tasks
 
 const limits = tasks.Limits { cpu: :total(5s), memory: 256 << 20 }
@@ -268,6 +268,40 @@ fn picking_by_many_ids() -> Bool {
   history.reader(2).select(rows, :field("key", :one_of(ids))).map(row => row.values["key"]) == ids
 }
 
+// Each place where a filter can have a condition.
+type Asking = field | negation | some_item | every_item | item_count
+
+fn Asking.filter(self, condition: Condition) -> Filter {
+  match self {
+    :field => :field("n", condition)
+    :negation => :negated(:any_of([:negated(:all_of([:field("n", condition)]))]))
+    :some_item => :some_item("ns", :field("ns", condition))
+    :every_item => :every_item("ns", :field("ns", condition))
+    :item_count => :item_count("ns", condition)
+  }
+}
+
+// Every row has the value at 0, and none has any other. Numbers mix integers and floats.
+fn sample(kind: Kind, at: Int) -> Value {
+  match kind {
+    :bool => :bool(at == 0)
+    :text => :text("user{at}")
+    :float32 | :float64 if at % 2 == 0 => :float(F64(at) / 4.0 + 1.0)
+    else => if at % 2 == 0 { :int(1 + (at << 32)) } else { :float(F64(at) + 1.5) }
+  }
+}
+
+// The rows' value comes last, so a search from the start passes all the others.
+fn long_one_of(kind: Kind, asking: Asking) -> Bool {
+  var history = History()
+  (field_type, value) = (oldrows.FieldType.required(kind), sample(kind, 0))
+  history.record([:add("n", field_type, value), :add_list("ns", :values(field_type))])
+  rows = List.filled(20_000, history.latest().row([], [("ns", :values([value]))]))
+  filter = asking.filter(:one_of(List.filled_by(100_000, at => sample(kind, 99_999 - at))))
+  query = history.plan(1, 1).translate(filter)
+  rows.all(row => query.matches(row)) and history.reader(1).select(rows, filter) == rows
+}
+
 fn passes<E: Copy + Shown>(title: Str, case: concurrent fn() -> Bool fails E) -> Bool {
   start = Clock.monotonic()
   is_right = tasks.isolated(limits, () => case()) catch problem {
@@ -307,6 +341,12 @@ fn main() -> u8 {
   results.push(passes("a restore after 100,000 renames", restore_after_many_renames))
   results.push(passes("a restore of a wide group", restore_of_a_wide_group))
   results.push(passes("picking rows by 50,000 ids", picking_by_many_ids))
+  for asking in Asking.all {
+    for kind in Kind.all {
+      if asking is :item_count and kind is :bool | :text { continue }
+      results.push(passes("a long :one_of, {kind} in {asking}", () => long_one_of(kind, asking)))
+    }
+  }
 
   if results.has(false) { 1 } else { 0 }
 }
