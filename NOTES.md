@@ -25,6 +25,7 @@ None.
 13. A history with restores reads every row the same after I save and load it.
 14. A restore that I record never puts a field beside another group's data just because its own group
     or list was renamed.
+15. `:one_of` picks a row exactly if `:equals` picks it for one of the values.
 
 ## Other rules
 - Layout 0 has no fields. Changing just a default makes a new layout too, and so does an empty list

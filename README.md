@@ -87,7 +87,12 @@ That rule is about reading a stored row under another layout. **Two other roundi
 
 A filter is a `:field(path, condition)`, or an `:all_of`, `:any_of` or `:negated` of filters. The
 conditions are `:equals`, `:one_of`, `:below`, `:at_most`, `:at_least`, `:above`, `:starts_with` and
-`:is_null`. `query.filter` is plain data with the old layout's names. If it's `:constant(false)`, you
+`:is_null`. A long `:one_of` costs no more for each row than a short one, so picking 50,000 ids from a
+million rows takes about 0.1 s. Its values are put in a set when the filter is translated, which takes
+about 2 ms and 4 MB for that many. So translate once and keep the query. `select` does that once for each
+layout that its rows have.
+
+`query.filter` is plain data with the old layout's names. If it's `:constant(false)`, you
 needn't fetch that layout's rows at all. **Turn one of its `:field(path, route, condition)` tests into
 your store's own query only if the route is empty.** Otherwise the condition is in the new type and unit,
 such as cents where the store has dollars, so leave that test to `query.matches`.
@@ -99,8 +104,8 @@ given. So is any number for a field of another kind, and so is an `:int`. **Give
 `:float` even if it looks whole,** since JSON shows 123456792 as 123456790.
 
 `query.filter` has the rounded number, such as 59.900001525878906. So a store has to compare that with
-the float32 itself, and not with the 59.9 in its JSON. `condition.accepts(value)` knows of no field, and
-rounds nothing.
+the float32 itself, and not with the 59.9 in its JSON. `condition.accepts(value)` knows of no field, rounds
+nothing, and goes through a `:one_of` on each call.
 
 On one core, [bench/main.stet](bench/main.stet) reads a million rows of ten fields in 0.4 to 1 s,
 and makes a reader for 1,000 layouts of 1,000 fields in about 0.2 s. Each layout and each plan lists all
@@ -284,6 +289,7 @@ reading a row's JSON is only tested.**
   would. For any other row it fails, unless the values that can be read settle the answer.
 - Two integers compare by their values, a text or a bool equals only itself, and a null meets only
   `:is_null`.
+- `:one_of` picks a row or an item exactly if `:equals` picks it for one of the values.
 - `:equals(:float(x))` picks a float exactly if it's x. In a float32 field, it also picks the float32
   that x rounds to, unless that's zero or an infinity. A float that it picks meets `:at_most` and
   `:at_least` of x too, and not `:below` or `:above`.
@@ -301,8 +307,7 @@ trust the few lines that look up a row's value or list, and that call your conve
 - That an integer equals the float that it's widened to.
 - Whether a first default counts as rounded, and that no harmless change of type counts as a narrowing.
 - Which conditions suit a type, and every comparison that isn't listed above. That includes a float
-  with an integer or an unequal float, the order of texts and bools, `:starts_with`, and `:one_of` for
-  numbers.
+  with an integer or an unequal float, the order of texts and bools, and `:starts_with`.
 - Which changes `record` accepts, including that a drop can always be undone at once, and that a
   restore is refused while its group or list is renamed. That `layout.row` accepts good values.
 - Which error is reported, such as that of the first bad row in `select`, and a bad item's position.
@@ -321,9 +326,9 @@ same for types, conversions, defaults, refusals and a filter's numbers, and
 [tests/list_model.tests](tests/list_model.tests) for lists. All three drop and restore.
 [tests/groups_model.tests](tests/groups_model.tests) moves groups at random, and checks that a restored
 field is in its own.
-[test/scale.stet](test/scale.stet) runs deep filters, wide layouts, long lists, many drops and large
-conversions under limits on time and memory, and [test/deep_filter.sh](test/deep_filter.sh) runs filters
-of 100,000 levels.
+[test/scale.stet](test/scale.stet) runs deep filters, long `:one_of`s, wide layouts, long lists, many drops
+and large conversions under limits on time and memory, and
+[test/deep_filter.sh](test/deep_filter.sh) runs filters of 100,000 levels.
 
 **Checked at run time:** that a stored row fits the layout in its tag, and that a conversion returns
 a value of its type. That a conversion is `:exact` is taken on your word.

@@ -38,6 +38,25 @@ spec fn meets(value: Value, condition: Condition, path: Str, layout: Layout) -> 
     }
 }
 
+// This holds in a row or an item, and for a number of items too.
+pub proof fn one_of_is_any_equals(
+  path: Text,
+  choices: List<Value>,
+  row: Row,
+  values: Values,
+  layout: Layout,
+) {
+  claim Filter.field(path, :one_of(choices)).is_met_by(row, values, layout)
+    == any choice in choices {
+      Filter.field(path, :equals(choice)).is_met_by(row, values, layout)
+    }
+
+  claim Filter.item_count(path, :one_of(choices)).is_met_by(row, values, layout)
+    == any choice in choices {
+      Filter.item_count(path, :equals(choice)).is_met_by(row, values, layout)
+    }
+}
+
 pub spec fn StoredFilter.picks(self, row: Row, values: Values) -> Bool {
   match self {
     :field(path, route, condition) => values.get(path) is some(stored)

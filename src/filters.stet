@@ -5,6 +5,7 @@ part filter_meanings
 import ./conditions { Condition }
 import ./fields { FieldId }
 import ./layouts { Layout }
+import ./lookups { Lookup }
 import ./plans { Plan }
 import ./rows { Row, RowError, Values }
 import ./sources { Source, follow }
@@ -37,7 +38,12 @@ pub type StoredFilter =
   | item_count(list: Text, condition: Condition)
 
 // A path means another field in another layout, so a translated filter is kept with its own.
-pub type Query { pub readonly layout: Frozen<Layout>, pub readonly filter: StoredFilter }
+pub type Query {
+  pub readonly layout: Frozen<Layout>,
+  pub readonly filter: StoredFilter,
+  lookup: Lookup,
+}
+  claim @lookup.is_for(@filter)
 
 pub type FilterError =
   | no_such_field(Text)
@@ -65,7 +71,8 @@ internal fn Query.new(plan: Plan, filter: Filter) -> Query fails FilterError {
   claim succeeds == filter.suits(plan.to.value)
   claim if succeeds { result.translates(filter, plan) }
 
-  Query { layout: plan.from, filter: translate(filter, plan, none) }
+  translated = translate(filter, plan, none)
+  Query { layout: plan.from, lookup: Lookup(translated), filter: translated }
 }
 
 // Converts only the fields and items that the filter has to test.
@@ -78,11 +85,13 @@ pub fn Query.matches(self, row: Row) -> Bool fails RowError {
   claim if @layout.describes(row) and @filter.can_test(row, row.values) { succeeds }
 
   @layout.validate(row)
-  @filter.matches(row, row.values)
+  @filter.matches(row, row.values, @lookup)
 }
 
 // Here and below, `values` are those of the item that's being tested, or else the row's own.
-fn StoredFilter.matches(self, row: Row, values: Values) -> Bool fails RowError {
+fn StoredFilter.matches(self, row: Row, values: Values, lookup: Lookup) -> Bool fails RowError {
+  proved require lookup.is_for(self)
+
   claim if succeeds {
     result == @picks(row, values) and @is_settled_by(row, values)
   }
@@ -90,21 +99,35 @@ fn StoredFilter.matches(self, row: Row, values: Values) -> Bool fails RowError {
   claim if @can_test(row, values) { succeeds }
 
   match self {
-    :field(path, route, condition) => condition.accepts(follow(route, path, values))
-    :all_of(parts) => parts.all(part => part.matches(row, values))
-    :any_of(parts) => parts.any(part => part.matches(row, values))
-    :negated(part) => not part.matches(row, values)
+    :field(path, route, condition) => lookup.accepts(condition, follow(route, path, values))
+    :all_of(parts) => {
+      for at, part in parts {
+        if not part.matches(row, values, lookup.parts[at]) { return false }
+      }
+
+      true
+    }
+    :any_of(parts) => {
+      for at, part in parts {
+        if part.matches(row, values, lookup.parts[at]) { return true }
+      }
+
+      false
+    }
+    :negated(part) => not part.matches(row, values, lookup)
     :constant(answer) => answer
-    :some_item(list, inner) => inner.gives_for_some_item(true, row, list)
-    :every_item(list, inner) => not inner.gives_for_some_item(false, row, list)
-    :item_count(list, condition) => condition.accepts(:int(tested_items(row, list).size))
+    :some_item(list, inner) => inner.gives_for_some_item(true, row, list, lookup)
+    :every_item(list, inner) => not inner.gives_for_some_item(false, row, list, lookup)
+    :item_count(list, condition) => lookup.accepts(condition, :int(tested_items(row, list).size))
   }
 }
 
 // Tries the items in order, and stops at the first that gets this answer or can't be tested.
-fn StoredFilter.gives_for_some_item(self, answer: Bool, row: Row, list: Str) -> Bool
+fn StoredFilter.gives_for_some_item(self, answer: Bool, row: Row, list: Str, lookup: Lookup) -> Bool
     fails RowError {
   spec items = items_at(row, list)
+
+  proved require lookup.is_for(self)
 
   claim if succeeds and result {
     any item in items { @is_settled_by(row, item) and @picks(row, item) == answer }
@@ -117,7 +140,7 @@ fn StoredFilter.gives_for_some_item(self, answer: Bool, row: Row, list: Str) -> 
   claim if row.lists.has(list) and every item in items { @can_test(row, item) } { succeeds }
 
   for at, item in tested_items(row, list) {
-    found = @matches(row, item) catch error { fail :in_item(at, error) }
+    found = @matches(row, item, lookup) catch error { fail :in_item(at, error) }
     if found == answer { return true }
   }
 
