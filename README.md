@@ -95,7 +95,21 @@ layout that its rows have.
 `query.filter` is plain data with the old layout's names. If it's `:constant(false)`, you
 needn't fetch that layout's rows at all. **Turn one of its `:field(path, route, condition)` tests into
 your store's own query only if the route is empty.** Otherwise the condition is in the new type and unit,
-such as cents where the store has dollars, so leave that test to `query.matches`.
+such as cents where the store has dollars, so leave that test to `query.matches`. **Even then, your query
+misses rows unless it does both of these:**
+- **Use the default for a field that a row's JSON leaves out.** That's the default of the row's own layout,
+  which is the field's `default` in `query.layout`. It isn't for a field that's null, or in a null group.
+  A list that's left out or null has no items. Rows from `encode_row` and `encode_untagged` leave nothing out.
+- **Make each comparison false for a null or a NaN, before any negation.** Such a row passes a `:negated`
+  comparison, but SQL's `NOT (city = 'Oslo')` is unknown for a null, and skips it. So write each comparison as
+  `(…) IS TRUE`.
+
+If `city` has the default "Oslo", this is the negation of "the city is Oslo" in SQLite:
+
+```sql
+NOT ((CASE WHEN json_type(row, '$.city') IS NULL THEN 'Oslo' ELSE json_extract(row, '$.city') END
+  = 'Oslo') IS TRUE)
+```
 
 If a field is a float32 in the layout that rows are read under, a float in its condition stands for
 the nearest float32, and the even one in a tie. So `:equals(:float(59.9))` picks a row that shows 59.9,

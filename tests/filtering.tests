@@ -74,3 +74,19 @@ test "a row of another layout, or one that can't be converted, isn't just passed
     _,
   )
 }
+
+// README.md tells a store's own query to do the same.
+test "a field that's left out has the default in the query's layout, and a null doesn't" {
+  var history = History()
+  history.record([:add("city", :optional(:text), :text("Bergen"))])
+  history.record([:set_default("city", :text("Oslo"))])
+  history.record([:set_default("city", :text("Rome"))])
+  stored = [`{}`, `{"city":null}`, `{"city":"Oslo"}`, `{"city":"Rome"}`]
+  rows = stored.map(source => history.layout(2).decode_untagged(source))
+  in_oslo = Filter.field("city", :equals(:text("Oslo")))
+  query = history.plan(2, 3).translate(in_oslo)
+  expect query.layout.id_of("city") is some(id) and query.layout.fields[id].default == :text("Oslo")
+  expect rows.map(row => query.matches(row)) == [true, false, true, false]
+  opposite = history.plan(2, 3).translate(:negated(in_oslo))
+  expect rows.map(row => opposite.matches(row)) == [false, true, false, true]
+}
