@@ -40,5 +40,10 @@ fn main() {
     // Each of these characters takes six bytes in JSON.
     form.check_reads_back(history, "\u{1}".repeat(1_000_000))
     form.check_is_refused(history, "\u{1}".repeat(180_000_000))
+
+    // The largest row is one byte short of 1 GiB, counting its tag if it has one.
+    room = (1 << 30) - 1 - form.encode(history, history.latest().row([])).size
+    form.check_reads_back(history, "a".repeat(room))
+    form.check_is_refused(history, "a".repeat(room + 1))
   }
 }

@@ -126,6 +126,8 @@ pub fn History.reader(self, to: Int, allow_loss: [Text] = []) -> Reader
 
 // Writes a row with its tag, as in {"layout":2,"row":{"home":{"city":"Oslo"}}}.
 pub fn History.encode_row(self, row: Row) -> Text fails UnknownLayout | RowError {
+  claim if succeeds { result.size <= json.max_size }
+
   row_json.encode_tagged(self, row)
 }
 

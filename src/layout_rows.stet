@@ -123,7 +123,11 @@ spec fn Layout.is_filled_from(
 }
 
 // Writes a row as a plain JSON object, for a store that keeps the tag somewhere else.
-pub fn Layout.encode_untagged(self, row: Row) -> Text fails RowError { row_json.encode(self, row) }
+pub fn Layout.encode_untagged(self, row: Row) -> Text fails RowError {
+  claim if succeeds { result.size <= json.max_size }
+
+  row_json.encode(self, row)
+}
 
 // Makes a row from a plain JSON object, as `row` does from a list of values.
 pub fn Layout.decode_untagged(self, source: [u8]) -> Row fails json.Error | RowError | TooDeep {
