@@ -26,6 +26,7 @@ None.
 14. A restore that I record never puts a field beside another group's data just because its own group
     or list was renamed.
 15. `:one_of` picks a row exactly if `:equals` picks it for one of the values.
+16. Any row that's written as JSON without an error can be read back.
 
 ## Other rules
 - Layout 0 has no fields. Changing just a default makes a new layout too, and so does an empty list
@@ -66,7 +67,7 @@ None.
 - In JSON, a field that's left out gets the default of the row's own layout, a null group has a null
   in each field, and a name in the row that's not a field, a list or a group is refused.
 - In JSON, an integer field takes 41.0 as 41, up to 15 digits, but refuses 41.000 and 1e2. An integer
-  from 2^53 up may be in quotes. A row of 1 GiB or more isn't read.
+  from 2^53 up may be in quotes.
 - In JSON, NaN and the infinities are in quotes. A dotted name stands for a nested field, which is
   how one is written past 4,096 levels. Objects that nest deeper than that aren't read. A list is
   written that way two levels sooner, to leave room for its items.

@@ -76,6 +76,10 @@ that it converts to is required. So `forward` fills the nulls of a field that's 
 | `plan.translate(filter)` | Returns a query, whose `matches(row)` runs on a stored row. |
 | `history.reader(to, allow_loss)` | Has a plan from every layout, for `read(row)` and `select(rows, filter)`. Make it once and keep it. |
 
+**A row's JSON has to be under 1 GiB** (1,073,741,824 bytes), counting its tag if it has one. A larger one
+couldn't be read back, so `encode_row` and `encode_untagged` refuse it with `:too_large`. A control
+character takes up to six bytes there.
+
 A plan is refused if a field could lose precision, unless `allow_loss` lists that field's path in
 `to`. Numbers are then rounded, but a row with one that's out of range still fails.
 
@@ -343,6 +347,7 @@ field is in its own.
 [test/scale.stet](test/scale.stet) runs deep filters, long `:one_of`s, wide layouts, long lists, many drops
 and large conversions under limits on time and memory, and
 [test/deep_filter.sh](test/deep_filter.sh) runs filters of 100,000 levels.
+[test/large_row.sh](test/large_row.sh) writes the largest rows that can be read, and reads them back.
 
-**Checked at run time:** that a stored row fits the layout in its tag, and that a conversion returns
-a value of its type. That a conversion is `:exact` is taken on your word.
+**Checked at run time:** that a stored row fits the layout in its tag, that a conversion returns a value
+of its type, and on every call, that a row's JSON is small enough to read back. That a conversion is `:exact` is taken on your word.

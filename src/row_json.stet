@@ -23,7 +23,7 @@ data Members { values: List<(Text, Value)> = [], lists: List<(FieldId, json.Node
 
 internal fn encode_tagged(history: History, row: Row) -> Text fails UnknownLayout | RowError {
   values = encode(history.layout(row.version).value, row)
-  json.object().int("layout", row.version).raw("row", values).finish()
+  readable(json.object().int("layout", row.version).raw("row", values).finish())
 }
 
 internal fn decode_tagged(history: History, source: [u8]) -> Row
@@ -41,7 +41,12 @@ internal fn encode(layout: Layout, row: Row) -> Text fails RowError {
 
   var out = json.Encoder()
   write_group(leaves, layout, max_levels, edit out)
-  out.finish()
+  readable(out.finish())
+}
+
+fn readable(take written: Text) -> Text fails RowError {
+  if written.size > json.max_size { fail :too_large }
+  written
 }
 
 internal fn decode(layout: Layout, source: [u8]) -> Row fails json.Error | RowError | TooDeep {
