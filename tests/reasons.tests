@@ -26,3 +26,19 @@ test "a group that isn't an object is named by its full path" {
   expect row_error(each(`{"order":5}`, `{"order":[]}`))
     == "the row's order is a group, and has to be an object"
 }
+
+// Puts the value at this path of a row, and inside a list, in the item at position 2.
+fn row_with(names: [Str], value: Str) -> Text {
+  [name, ..] = names else return value
+  inner = row_with(names[1..], value)
+  member = if name == "items" and names.size > 1 { `[{},{},` + inner + "]" } else { inner }
+  `{"` + name + `":` + member + `}`
+}
+
+test "whatever is wrong with a row's member, the error says where it is" {
+  path = each("qty", "order", "order.items", "order.items.product", "order.items.product.code")
+  value = each("true", "0.5", "[0.5]", if path.ends_with("code") { `{}` } else { `"a"` })
+  error = row_error(row_with(path.split('.').list(), value))
+  expect error.starts_with("the row's {path} ")
+  expect error.ends_with("position 2") == path.starts_with("order.items.")
+}
