@@ -205,6 +205,7 @@ fn read_group(object: json.Node, prefix: Str, index: FieldIndex, edit found: Mem
         }
       }
     } else {
+      if member.value.as_object() is none { fail RowError.not_a_group(path) }
       read_group(member.value, path + ".", index, edit found)
     }
   }

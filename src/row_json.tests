@@ -66,7 +66,8 @@ test "nothing in a stored row is silently dropped or rounded to fit" {
   expect decoded(`{"home":{"spot":{"north":1e39}}}`) fails RowError.wrong_type("home.spot.north", _)
   expect decoded(`{"home":{"zip":null}}`) fails RowError.unknown_field("home.zip")
   expect decoded(`{"home":{"city":"a"},"home.city":"b"}`) fails RowError.repeated_field("home.city")
-  expect decoded(each(`{"home":3}`, `{"age":1,"age":2}`, "[]", "")) fails json.Error { .. }
+  expect decoded(`{"home":3}`) fails RowError.not_a_group("home")
+  expect decoded(each(`{"age":1,"age":2}`, "[]", "")) fails json.Error { .. }
 }
 
 test "a large integer has to be spelled as one" {

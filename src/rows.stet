@@ -21,6 +21,7 @@ pub type RowError =
   | unknown_list(Text)
   | not_a_list(Text)
   | not_a_record(Text)
+  | not_a_group(Text)
   | too_large
   // What's wrong with the item at this position, which counts from 0.
   | in_item(position: Int, error: RowError)
@@ -39,6 +40,7 @@ pub RowError is Shown {
       :unknown_list(path) => "the row has items at {path}, which isn't a list of its layout"
       :not_a_list(path) => "the row's {path} isn't a list"
       :not_a_record(path) => "the row's {path} has something other than a record"
+      :not_a_group(path) => "the row's {path} is a group, and has to be an object"
       :too_large => "the row's JSON has to be under 1 GiB (1,073,741,824 bytes) to be read back"
       :in_item(position, error) => "{error}, in the item at position {position}"
     }

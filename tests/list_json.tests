@@ -1,4 +1,3 @@
-import json
 import oldrows { Row, RowError }
 import ./orders { order_history, row_a, row_b, row_c }
 
@@ -68,5 +67,5 @@ test "a group in an item is read as one in a row is" {
     1,
     :wrong_type("order.items.product.code", _),
   )
-  expect decoded(2, start + "3}]}}") fails json.Error { path: "order.items[1].product", .. }
+  expect decoded(2, start + "3}]}}") fails RowError.in_item(1, :not_a_group("order.items.product"))
 }
