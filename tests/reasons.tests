@@ -1,6 +1,6 @@
 // What the errors say, where the wrong words would send a user to the wrong place.
 
-import oldrows { History }
+import oldrows { Change, History }
 import ./prices { conversions }
 
 fn orders() -> History {
@@ -41,4 +41,29 @@ test "whatever is wrong with a row's member, the error says where it is" {
   error = row_error(row_with(path.split('.').list(), value))
   expect error.starts_with("the row's {path} ")
   expect error.ends_with("position 2") == path.starts_with("order.items.")
+}
+
+fn change_error(changes: [Change]) -> Text {
+  var history = orders()
+  _ = history.record(changes) catch error { return "{error}" }
+  "accepted"
+}
+
+test "a change of type says when it's the first default that's in the way" {
+  earlier: List<Change> = each([], [:clear_default("qty")])
+  first = "the default that qty was added with, which older rows still read as"
+  expect change_error(earlier + [:retype("qty", :required(:int8))])
+    == "{first} 1000, doesn't fit int8"
+  expect change_error(earlier + [:convert("qty", :required(:int16), "cents")])
+    == "{first} 1000, has to be converted by the conversion cents"
+
+  // After a conversion, it's in the new unit.
+  in_cents = Change.convert("qty", :required(:int32), "cents")
+  expect change_error(earlier + [in_cents, :retype("qty", :required(:int16))])
+    == "{first} 100000, doesn't fit int16"
+}
+
+test "a change of type blames the present default only if the first one is fine" {
+  expect change_error([:set_default("qty", :int(70_000)), :retype("qty", :required(:int16))])
+    == "qty has the default 70000, which doesn't fit int16"
 }
