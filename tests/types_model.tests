@@ -367,6 +367,12 @@ fn World.new(story: Story) -> World {
       expect world.history.record(pending + changes) fails ChangeError.needs_conversion(_, _, _)
         | ChangeError.unfit_default(_, _, _)
         | ChangeError.unconverted_default(_, _, _)
+
+      // The first default is blamed whenever it's in the way, since a new default wouldn't help.
+      _ = world.history.record(pending + changes) catch error {
+        expect "{error}".contains("was added with") == (after[step.column].backfill() is none)
+      }
+
       continue
     }
 
