@@ -48,7 +48,8 @@ None.
 - Rounding is to the nearest value, and to the even one in a tie.
 - A change of type carries the field's first and present defaults with it, rounding them if it must.
   It's refused if either has no counterpart, so a field added with a null default needs a conversion
-  to become required.
+  to become required. If both are in the way, the error is about the first, and gives it as any
+  conversions have left it.
 - A `:retype` needs no permission to round the default for new rows. One of 0.5 that went to int8 and
   back stays 0, though rows that lack the field read as 0.5 again.
 - For rows that lack a field, a plan needs permission only if the field's first default was rounded,

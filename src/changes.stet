@@ -36,6 +36,9 @@ pub type ChangeError =
   | needs_conversion(path: Text, from: FieldType, to: FieldType)
   | unknown_conversion(Text)
   | unconverted_default(path: Text, default: Value, conversion: Text)
+  // These are for the default that a field was added with, in the unit that the field has now.
+  | unfit_first_default(path: Text, default: Value, field_type: FieldType)
+  | unconverted_first_default(path: Text, default: Value, conversion: Text)
   | list_in_list(path: Text, outer: Text)
   | crosses_list(from: Text, to: Text)
   | list_has_no_default(Text)
@@ -56,6 +59,10 @@ pub ChangeError is Shown {
       :unknown_conversion(name) => "the history wasn't given a conversion called {name}"
       :unconverted_default(path, default, name) =>
         "{path} has the default {default}, which the conversion {name} has to convert"
+      :unfit_first_default(path, default, field_type) =>
+        "{first_default(path, default)}, doesn't fit {field_type}"
+      :unconverted_first_default(path, default, name) =>
+        "{first_default(path, default)}, has to be converted by the conversion {name}"
       :list_in_list(path, outer) => "the list {path} can't be inside the list {outer}"
       :crosses_list(from, to) => "renaming {from} to {to} would move it into or out of a list"
       :list_has_no_default(path) => "{path} is a list, so it has no default"
@@ -67,4 +74,8 @@ pub ChangeError is Shown {
         "{path} can't be restored until {from} is renamed back to {to}"
     }
   }
+}
+
+fn first_default(path: Str, default: Value) -> Text {
+  "the default that {path} was added with, which older rows still read as {default}"
 }

@@ -83,8 +83,8 @@ internal fn Field.retyped(self, to: FieldType) -> Field fails ChangeError {
 
   if not can_cast(@field_type, to) { fail :needs_conversion(@path, @field_type, to) }
   step = Step { from: @field_type, to }
-  backfill = @carry(@uncast_backfill, step)
-  Field { ..self, field_type: to, default: @carry(@default, step), backfill }
+  backfill = @carry_backfill(@uncast_backfill, step)
+  Field { ..self, field_type: to, default: @carry_default(step), backfill }
 }
 
 internal fn Field.converted(self, to: FieldType, name: Str, conversion: SharedConversion) -> Field
@@ -101,12 +101,12 @@ internal fn Field.converted(self, to: FieldType, name: Str, conversion: SharedCo
 
   converted = Converted { name, conversion, from: @field_type, to }
   step = converted.forward()
-  backfill = @carry(@backfill, step)
+  backfill = @carry_backfill(@backfill, step)
   Field {
     path: @path,
     list: @list,
     field_type: to,
-    default: @carry(@default, step),
+    default: @carry_default(step),
     backfill,
     uncast_backfill: backfill,
     is_uncast_backfill_exact: @is_backfill_exact()
@@ -127,9 +127,17 @@ spec fn Field.follows(self, before: Field, step: Step) -> Bool {
     }
 }
 
-// Takes a default to the field's new type.
-fn Field.carry(self, default: Value?, step: Step) -> Value? fails ChangeError {
-  value = try default
+// This goes before the default for new rows. If both are in the way, a new default wouldn't help.
+fn Field.carry_backfill(self, backfill: Value?, step: Step) -> Value? fails ChangeError {
+  value = try backfill
+  step.apply(value) else match step.method {
+    :cast => fail :unfit_first_default(@path, value, step.to)
+    :conversion(name, _) => fail :unconverted_first_default(@path, value, name)
+  }
+}
+
+fn Field.carry_default(self, step: Step) -> Value? fails ChangeError {
+  value = try @default
   step.apply(value) else match step.method {
     :cast => fail :unfit_default(@path, value, step.to)
     :conversion(name, _) => fail :unconverted_default(@path, value, name)

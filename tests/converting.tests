@@ -97,8 +97,13 @@ test "a conversion has to be known, and to convert the default" {
   expect history.record([:convert("n", :required(:int8), "pares")]) fails :unknown_conversion(
     "pares"
   )
-  expect history.record([:convert("n", :required(:int8), "parse")]) fails :unconverted_default(
-    "n",
+  expect history.record([
+    :convert("n", :required(:int8), "parse"),
+  ]) fails :unconverted_first_default("n", :text(""), "parse")
+
+  history.record([:add("m", :required(:text), :text("5")), :set_default("m", :text(""))])
+  expect history.record([:convert("m", :required(:int8), "parse")]) fails :unconverted_default(
+    "m",
     :text(""),
     "parse",
   )

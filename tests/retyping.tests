@@ -66,7 +66,11 @@ test "a new type has to suit the field and both of its defaults" {
   history.record([:set_default("n", :int(70_000))])
   expect history.record([:retype("n", :required(:int16))]) fails :unfit_default(_, :int(70_000), _)
   history.record([:set_default("n", :int(1))])
-  expect history.record([:retype("n", :required(:int8))]) fails :unfit_default(_, :int(300), _)
+  expect history.record([:retype("n", :required(:int8))]) fails :unfit_first_default(
+    _,
+    :int(300),
+    _,
+  )
   history.record([:retype("n", :required(:float32))])
   expect history.latest().row([]).get("n") == :float(1.0)
 }

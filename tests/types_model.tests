@@ -364,13 +364,15 @@ fn World.new(story: Story) -> World {
     var after = copy columns
     (changes, is_allowed) = apply(edit after, edit dropped, step, at + 2)
     if not is_allowed {
-      expect world.history.record(pending + changes) fails ChangeError.needs_conversion(_, _, _)
-        | ChangeError.unfit_default(_, _, _)
-        | ChangeError.unconverted_default(_, _, _)
-
       // The first default is blamed whenever it's in the way, since a new default wouldn't help.
-      _ = world.history.record(pending + changes) catch error {
-        expect "{error}".contains("was added with") == (after[step.column].backfill() is none)
+      if after[step.column].backfill() is none {
+        expect world.history.record(pending + changes) fails ChangeError.unfit_first_default(
+          _, _, _,
+        ) | ChangeError.unconverted_first_default(_, _, _)
+      } else {
+        expect world.history.record(pending + changes) fails ChangeError.needs_conversion(_, _, _)
+          | ChangeError.unfit_default(_, _, _)
+          | ChangeError.unconverted_default(_, _, _)
       }
 
       continue
