@@ -67,3 +67,23 @@ test "a change of type blames the present default only if the first one is fine"
   expect change_error([:set_default("qty", :int(70_000)), :retype("qty", :required(:int16))])
     == "qty has the default 70000, which doesn't fit int16"
 }
+
+test "a clash with a list says so" {
+  change = each(
+    Change.rename("order.items.product", "order.items"),
+    Change.add("order.items", :required(:text), :text("")),
+  )
+
+  expect change_error([change]) == "order.items clashes with the list order.items"
+}
+
+test "a restore that clashes with a list says so, and works once the list is out of the way" {
+  changes: List<Change> = [
+    :add("g.x", :required(:text), :text("")),
+    :drop("g.x"),
+    :add_list("g", each(:records, oldrows.ItemType.values(:required(:text)))),
+  ]
+
+  expect change_error(changes + [:restore("g.x")]) == "g.x clashes with the list g"
+  expect change_error(changes + [:rename("g", "h"), :restore("g.x")]) == "accepted"
+}
