@@ -125,8 +125,25 @@ fn is_allowed(change: Change, before: [Column], after: [Column], homes: Map<Int,
 fn follow(edit markers: Markers, change: Change, before: [Column]) {
   :rename(path, _) | :drop(path) | :restore(path) = change else return
   is_of_a_field = before.any(column => column.path == path and column.shape is not :records)
-  list = lists_in(before).first_where(list => "{path}.".starts_with("{list.path}."))
-  markers.follow(change, is_of_a_field, list?.serial)
+  markers.follow(change, is_of_a_field, list_at(path, before))
+}
+
+// The list that a path is, or is in.
+fn list_at(path: Str, columns: [Column]) -> Int? {
+  lists_in(columns).first_where(list => "{path}.".starts_with("{list.path}."))?.serial
+}
+
+// Whether what a refusal says about fields and lists is so.
+fn is_true(reason: Str, change: Change, before: [Column]) -> Bool {
+  if reason.cut_text("clashes with the field ").1 is some(other) {
+    before.any(column => column.path == other and column.shape is :field)
+  } else if reason.cut_text("clashes with the list ").1 is some(other) {
+    lists_in(before).any(list => list.path == other)
+  } else if reason.ends_with("into or out of a list") {
+    change is :rename(from, to) and list_at(from, before) != list_at(to, before)
+  } else {
+    true
+  }
 }
 
 // Gives each field a fact that no other has, but leaves some out.
@@ -184,6 +201,7 @@ fn World.new(edits: Edits) -> World {
       world.layouts.push(columns)
     } else {
       expect world.history.record([change]) fails _
+      _ = world.history.record([change]) catch error { expect is_true("{error}", change, columns) }
     }
   }
 
