@@ -73,7 +73,8 @@ None.
   how one is written past 4,096 levels. Objects that nest deeper than that aren't read. A list is
   written that way two levels sooner, to leave room for its items.
 - A list never merges with a group, even one of its own items'. So `lines.product` can't be renamed
-  to `lines`, though `lines.product.code` can be to `lines.code`.
+  to `lines`, though `lines.product.code` can be to `lines.code`. Renaming an item's group or field to
+  its own list's path is refused as a clash with the list.
 - A list can be nested under its own name, as a field can. Renaming `lines` to `lines.old` moves the
   whole list.
 - A plain list never becomes a list of records, or the other way round.

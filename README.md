@@ -232,9 +232,9 @@ permissions and filters.
   you read and stored again under one of those layouts.**
 - A drop is undone whole, and only by its own path. After a drop of `address`, restoring `address.city`
   fails with `:no_such_drop(path)`. Restore the group, and drop what you don't want.
-- Nothing is overwritten. If a path is in use by now, the restore fails with `:path_taken(path, other)`,
-  so rename what's there first. Dropping that by the same path won't help, since the restore would
-  then undo the newer drop.
+- Nothing is overwritten. If a path is in use by now, the restore fails with `:path_taken(path, other)`
+  or `:clashes_with_list(path, list)`, so rename what's there first. Dropping that by the same path won't
+  help, since the restore would then undo the newer drop.
 - **A restore never follows a rename.** It fails with `:needs_renaming_back(path, from, to)` while a group
   or a list that held the path has been renamed since the drop, and not renamed back. Rename it back,
   restore, and rename it again, in one list of changes if you like. Renaming fields one by one doesn't

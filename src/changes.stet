@@ -32,6 +32,7 @@ pub type ChangeError =
   | no_such_field(Text)
   | invalid_path(Text)
   | path_taken(path: Text, other: Text)
+  | clashes_with_list(path: Text, list: Text)
   | unfit_default(path: Text, default: Value, field_type: FieldType)
   | needs_conversion(path: Text, from: FieldType, to: FieldType)
   | unknown_conversion(Text)
@@ -53,6 +54,7 @@ pub ChangeError is Shown {
       :no_such_field(path) => "there's no field {path} to change"
       :invalid_path(path) => "the path \"{path}\" has an empty name"
       :path_taken(path, other) => "{path} clashes with the field {other}"
+      :clashes_with_list(path, list) => "{path} clashes with the list {list}"
       :unfit_default(path, default, field_type) =>
         "{path} has the default {default}, which doesn't fit {field_type}"
       :needs_conversion(path, from, to) => "{path} needs a conversion to go from {from} to {to}"

@@ -16,7 +16,9 @@ fn Layout.rename(edit self, from: Str, to: Str) fails ChangeError {
 
   var staying = copy self
   staying.remove(from)
-  if staying.list_around(from) != staying.list_around(to) { fail :crosses_list(from, to) }
+  outer = staying.list_around(from)
+  if outer is not none and outer == staying.list_id_of(to) { fail :clashes_with_list(to, to) }
+  if outer != staying.list_around(to) { fail :crosses_list(from, to) }
   lists = @renamed_lists(from, to, staying)
   fields = @renamed_fields(from, to, staying)
   prove every id, field in fields { @fields.has(id) and field.list == @fields[id].list }
@@ -26,7 +28,7 @@ fn Layout.rename(edit self, from: Str, to: Str) fails ChangeError {
     renaming_keeps_place(self, staying, field_id, id, field.path, list.path, from, to)
   }
 
-  list = @list_id_of(from) else staying.list_around(from)
+  list = @list_id_of(from) else outer
   drops = if @id_of(from) is none { @drops.after_rename(from, to, list) } else { copy @drops }
   @fields = fields
   @lists = lists

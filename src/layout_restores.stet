@@ -97,7 +97,7 @@ fn Layout.put_back_field(edit self, id: FieldId, field: Field) fails ChangeError
   if field.list is some(list) {
     outer = @lists.get(list) else fail :outside_its_list(field.path)
     if not paths.is_within(field.path, outer.path) { fail :outside_its_list(field.path) }
-    if id != list and field.path == outer.path { fail :path_taken(field.path, outer.path) }
+    if id != list and field.path == outer.path { fail :clashes_with_list(field.path, outer.path) }
   }
 
   @check_free(field.path, field.list)

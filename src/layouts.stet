@@ -528,11 +528,13 @@ fn Layout.check_free(self, path: Str, outer: FieldId?) fails ChangeError {
 
   if not paths.is_valid(path) { fail :invalid_path(path) }
   for id, list in @lists {
-    if id != outer and paths.clash(path, list.path) { fail :path_taken(path, list.path) }
+    if id != outer and paths.clash(path, list.path) { fail :clashes_with_list(path, list.path) }
   }
 
-  for _, field in @fields {
-    if paths.clash(path, field.path) { fail :path_taken(path, field.path) }
+  for id, field in @fields {
+    if not paths.clash(path, field.path) { continue }
+    if @is_plain(id) { fail :clashes_with_list(path, field.path) }
+    fail :path_taken(path, field.path)
   }
 }
 

@@ -70,7 +70,7 @@ test "no list is inside a list, and no field is inside a plain one" {
   item_type = each(:records, oldrows.ItemType.values(:required(:text)))
   expect_refused(:add_list("lines.parts", item_type), :list_in_list("lines.parts", "lines"))
   expect_refused(:add_list("tags.a.b", item_type), :list_in_list("tags.a.b", "tags"))
-  expect_refused(:add("tags.x", :optional(:text), :null), :path_taken("tags.x", "tags"))
+  expect_refused(:add("tags.x", :optional(:text), :null), :clashes_with_list("tags.x", "tags"))
 }
 
 test "nothing is renamed into a list, out of one or between two" {
@@ -81,9 +81,8 @@ test "nothing is renamed into a list, out of one or between two" {
     ("tags", "lines.tags"),
     ("home", "lines.home"),
     ("lines.sku", "sku"),
-    ("lines.sku", "lines"),
     ("lines.size", "size"),
-    ("lines.size", "lines"),
+    ("lines.size", "home.visits"),
     ("lines.sku", "home.visits.sku"),
   )
 
@@ -91,20 +90,24 @@ test "nothing is renamed into a list, out of one or between two" {
 }
 
 test "a list never merges with another list or a group" {
-  expect_refused(:rename("lines", "home.visits"), :path_taken("home.visits", "home.visits"))
-  expect_refused(:rename("lines", "home"), :path_taken("home", "home.visits"))
+  expect_refused(
+    :rename(each("lines.size", "lines.sku"), "lines"),
+    :clashes_with_list("lines", "lines"),
+  )
+  expect_refused(:rename("lines", "home.visits"), :clashes_with_list("home.visits", "home.visits"))
+  expect_refused(:rename("lines", "home"), :clashes_with_list("home", "home.visits"))
   expect_refused(:rename("lines", "work"), :path_taken("work", "work.visits.count"))
-  expect_refused(:rename("work", "lines"), :path_taken("lines.visits.count", "lines"))
-  expect_refused(:rename("home", "lines"), :path_taken("lines.visits", "lines"))
+  expect_refused(:rename("work", "lines"), :clashes_with_list("lines.visits.count", "lines"))
+  expect_refused(:rename("home", "lines"), :clashes_with_list("lines.visits", "lines"))
   expect_refused(:rename("home", "work"), :path_taken("work.visits", "work.visits.count"))
-  expect_refused(:rename("work", "home"), :path_taken("home.visits.count", "home.visits"))
+  expect_refused(:rename("work", "home"), :clashes_with_list("home.visits.count", "home.visits"))
 }
 
 test "a list needs a path of its own, even if it has no fields" {
   path = each("home", "home.visits")
-  expect_refused(:add(path, :optional(:text), :null), :path_taken(path, "home.visits"))
-  expect_refused(:add_list(path, :records), :path_taken(path, "home.visits"))
-  expect_refused(:rename("id", path), :path_taken(path, "home.visits"))
+  expect_refused(:add(path, :optional(:text), :null), :clashes_with_list(path, "home.visits"))
+  expect_refused(:add_list(path, :records), :clashes_with_list(path, "home.visits"))
+  expect_refused(:rename("id", path), :clashes_with_list(path, "home.visits"))
   expect_refused(:add_list("work", :records), :path_taken("work", "work.visits.count"))
   expect_refused(:add_list("id.parts", :records), :path_taken("id.parts", "id"))
   expect_refused(:add_list("parts.", :records), :invalid_path("parts."))

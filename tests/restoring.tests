@@ -125,7 +125,10 @@ test "only a drop of just that path can be undone, and only once" {
 test "a restore never overwrites anything" {
   other = each("phone", "phone.home")
   expect_refused([:rename("id", other), :restore("phone")], :path_taken("phone", other))
-  expect_refused([:add_list(other, :records), :restore("phone")], :path_taken("phone", other))
+  expect_refused(
+    [:add_list(other, :records), :restore("phone")],
+    :clashes_with_list("phone", other),
+  )
   expect_refused(
     [:drop("lines"), :rename("id", "lines"), :restore("lines")],
     :path_taken("lines", "lines"),
@@ -139,7 +142,7 @@ test "a restore never overwrites anything" {
 test "a restore moves nothing into a list or out of one" {
   expect_refused(
     [:rename("lines", "address"), :restore("address")],
-    :path_taken("address.city", "address"),
+    :clashes_with_list("address.city", "address"),
   )
 
   changes: List<Change> = each(
