@@ -21,7 +21,11 @@ internal fn Lookup.new(filter: StoredFilter) -> Lookup {
 }
 
 fn set_for(condition: Condition) -> Box<ValueSet>? {
-  if condition is :one_of(values) { Box.of(ValueSet(values)) } else { none }
+  if condition is :one_of(values) and values.size <= value_sets.max_size {
+    Box.of(ValueSet(values))
+  } else {
+    none
+  }
 }
 
 internal fn Lookup.accepts(self, condition: Condition, value: Value) -> Bool {

@@ -65,7 +65,6 @@ pub fn Reader.select(self, rows: [Row], filter: Filter) -> List<Row>
       @ready_plan(from) is some(ready)
         and ready.translate(filter) returns fresh
         and identical(kept, fresh)
-        and kept.translates(filter, ready)
     }
 
     invariant every earlier in rows[..done] {

@@ -5,13 +5,19 @@ import ./values { Value, order }
 // Two values have the same key exactly if they're equal, as 3 and 3.0 are.
 type ValueKey = bool(Bool) | whole(Int) | other_float(bits: u64) | text(Text)
 
+// A Set has room for no more than this.
+internal const max_size = (1 << 32) - 1
+
 internal type ValueSet { keys: Set<ValueKey> }
 
 internal fn ValueSet.new(values: [Value]) -> ValueSet {
+  require values.size <= max_size
+
   claim result.is_of(values)
 
   var keys = Set<ValueKey>()
   for done, value in values {
+    invariant keys.size <= done
     invariant every key: ValueKey {
       keys.has(key) == any other in values[..done] { key_of(other) == key }
     }
