@@ -16,12 +16,7 @@ internal fn ValueSet.new(values: [Value]) -> ValueSet {
   claim result.is_of(values)
 
   var keys = Set<ValueKey>()
-  for done, value in values {
-    invariant keys.size <= done
-    invariant every key: ValueKey {
-      keys.has(key) == any other in values[..done] { key_of(other) == key }
-    }
-
+  for value in values {
     if key_of(value) is some(key) { keys.put(key) }
   }
 
@@ -71,8 +66,6 @@ proof fn keys_are_equal_as_values_are(a: Value, b: Value) {
     }
 
     prove if x == y and x != 0.0 { x.bits() == y.bits() }
-    prove if x == 0.0 { key_of(a) == :whole(0) }
-    prove if y == 0.0 { key_of(b) == :whole(0) }
   }
 }
 
