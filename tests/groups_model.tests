@@ -17,6 +17,9 @@ const places: List<Text> = ["a", "b", "c", "a.a", "a.b", "b.a", "c.a", "a.a.a", 
 type Place = Int where 0 <= it < 10
 type Edit = move(Group, Place) | move_back(Group) | drop(Group) | restore(Group)
 
+// Each edit copies the history, so the time grows with the square of this size.
+type Edits = List<Edit> where it.size <= 64
+
 fn path_of(history: History, name: Str) -> Text? {
   paths = history.latest().fields.map((_, field) => field.path)
   try paths.first_where(path => path.ends_with(".{name}"))
@@ -57,7 +60,7 @@ fn move(edit history: History, group: Group, to: Str) {
   }
 }
 
-test "a restored field is back in its own group, wherever the groups have gone" (edits: [Edit]) {
+test "a restored field is back in its own group, wherever the groups have gone" (edits: Edits) {
   var history = first_history(), before_drop = Map<Group, History>()
   for step in [Edit.drop(:home), :drop(:street), :drop(:visits), :drop(:guest)] + edits {
     match step {
