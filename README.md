@@ -103,10 +103,10 @@ such as cents where the store has dollars, so leave that test to `query.matches`
 misses rows unless it does both of these:**
 - **Use the default for a field that a row's JSON leaves out.** That's the default of the row's own layout,
   which is the field's `default` in `query.layout`. It isn't for a field that's null, or in a null group.
-  A list that's left out or null has no items. Rows from `encode_row` and `encode_untagged` leave nothing out.
+  A list that's left out or null has no items. The JSON that this package writes leaves nothing out.
 - **Make each comparison false for a null or a NaN, before any negation.** Such a row passes a `:negated`
-  comparison, but SQL's `NOT (city = 'Oslo')` is unknown for a null, and skips it. So write each comparison as
-  `(…) IS TRUE`.
+  comparison, but SQL's `NOT (city = 'Oslo')` is unknown for a null, and skips it. So write each
+  comparison as `(…) IS TRUE`. A NaN is stored as a quoted text, so rule that out too.
 
 If `city` has the default "Oslo", this is the negation of "the city is Oslo" in SQLite:
 
@@ -350,4 +350,5 @@ and large conversions under limits on time and memory, and
 [test/large_row.sh](test/large_row.sh) writes the largest rows that can be read, and reads them back.
 
 **Checked at run time:** that a stored row fits the layout in its tag, that a conversion returns a value
-of its type, and on every call, that a row's JSON is small enough to read back. That a conversion is `:exact` is taken on your word.
+of its type, and that the JSON that's written for a row is small enough to read back. That a conversion
+is `:exact` is taken on your word.
