@@ -338,7 +338,7 @@ trust the few lines that look up a row's value or list, and that call your conve
 which says what each change means, and [src/readings.stet](src/readings.stet), which says what a value
 should read as.
 
-[tests/model.tests](tests/model.tests) compares random histories of names and groups with a plain
+[tests/names_model.tests](tests/names_model.tests) compares random histories of names and groups with a plain
 model, between every pair of their layouts. [tests/types_model.tests](tests/types_model.tests) does the
 same for types, conversions, defaults, refusals and a filter's numbers, and
 [tests/list_model.tests](tests/list_model.tests) for lists. All three drop and restore.

@@ -1,5 +1,5 @@
 import oldrows { Change, History, RowError, Value }
-import ./prices { conversions, price_history }
+import ./helpers/prices { conversions, price_history }
 
 fn cents_of(price: Value, history: History = price_history()) -> Value {
   row = history.layout(1).row([("price", price)])

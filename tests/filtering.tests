@@ -1,5 +1,5 @@
 import oldrows { Condition, Filter, History, Value }
-import ./prices { price_history }
+import ./helpers/prices { price_history }
 
 fn matches(history: History, filter: Filter, price: Value) -> Bool {
   query = history.plan(1, history.latest().version).translate(filter)

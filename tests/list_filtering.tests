@@ -1,5 +1,5 @@
 import oldrows { Condition, Filter, RowError, StoredFilter, Value }
-import ./orders { order_history, rate_history, reused_orders, row_a, row_b, row_c }
+import ./helpers/orders { order_history, rate_history, reused_orders, row_a, row_b, row_c }
 
 // Selects among the three rows under layout 2, and returns their letters.
 fn picked(filter: Filter) -> Text {

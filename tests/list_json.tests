@@ -1,5 +1,5 @@
 import oldrows { Row, RowError }
-import ./orders { order_history, row_a, row_b, row_c }
+import ./helpers/orders { order_history, row_a, row_b, row_c }
 
 fn decoded(version: Int, source: Str) -> Row {
   order_history().layout(version).decode_untagged(source)

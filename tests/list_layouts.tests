@@ -1,6 +1,6 @@
 import oldrows { Change, ChangeError, History }
-import ./orders { first_orders, order_history }
-import ./prices { conversions }
+import ./helpers/orders { first_orders, order_history }
+import ./helpers/prices { conversions }
 
 fn field_paths(history: History) -> List<Text> {
   history.latest().fields.map((_, field) => field.path)

@@ -2,8 +2,8 @@
 // name. There a row is a count for each list, and a fact for each field and position.
 
 import oldrows { Change, Filter, History, NewItems, Row, Value, Values }
-import ./markers { Markers }
-import ./prices { conversions }
+import ./helpers/markers { Markers }
+import ./helpers/prices { conversions }
 
 // With so few places, random edits often reuse a name, clash with one or cross a list.
 table Place | path: Str {

@@ -1,6 +1,8 @@
 import oldrows { History, PlanError, RowError }
-import ./orders { first_orders, order_history, rate_history, reused_orders, row_a, row_b, row_c }
-import ./prices { conversions }
+import ./helpers/orders {
+  first_orders, order_history, rate_history, reused_orders, row_a, row_b, row_c,
+}
+import ./helpers/prices { conversions }
 
 const losses: List<Text> = ["lines.qty", "lines.price"]
 

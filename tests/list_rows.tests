@@ -1,5 +1,5 @@
 import oldrows { NewItems, Row, Value }
-import ./orders { first_orders, order_history }
+import ./helpers/orders { first_orders, order_history }
 
 fn with_list(path: Str, items: NewItems) -> Row { first_orders().latest().row([], [(path, items)]) }
 

@@ -1,5 +1,5 @@
 import oldrows { Filter, History, Row, RowError, UnknownLayout }
-import ./prices { price_history }
+import ./helpers/prices { price_history }
 
 fn mixed_rows(history: History) -> List<Row> {
   [

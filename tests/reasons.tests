@@ -1,7 +1,7 @@
 // What the errors say, where the wrong words would send a user to the wrong place.
 
 import oldrows { Change, History }
-import ./prices { conversions }
+import ./helpers/prices { conversions }
 
 fn orders() -> History {
   var history = History(conversions())

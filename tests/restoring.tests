@@ -1,5 +1,5 @@
 import oldrows { Change, ChangeError, Filter, History, Row }
-import ./prices { conversions }
+import ./helpers/prices { conversions }
 
 // Layout 2 has the price in cents, and layout 3 drops most of what there is.
 fn dropped_history() -> History {

@@ -1,6 +1,6 @@
 import json
 import oldrows { Change, ChangeError, History }
-import ./prices { conversions, price_history }
+import ./helpers/prices { conversions, price_history }
 
 // Users have files like this one, so it has to stay readable.
 const saved = `{"changes":[`

@@ -1,5 +1,5 @@
 // Compares the package with a model of types, defaults and losses, in which a field just lists the
-// types that it has had. model.tests covers names and groups, with values that always fit.
+// types that it has had. names_model.tests covers names and groups, with values that always fit.
 
 import oldrows {
   Change, ChangeError, Condition, Conversion, FieldType, Filter, History, Kind, Mapping, Row, Value,

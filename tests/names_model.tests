@@ -1,8 +1,9 @@
-// Compares the package with a model that has no plans. There a row is a set of facts, one for each
-// column that it was written with, and a column knows only how it shows a fact in its own layout.
+// Compares the package with a model of names and groups that has no plans. There a row is a set of
+// facts, one for each column that it was written with, and a column knows only how it shows a fact
+// in its own layout.
 
 import oldrows { Change, ChangeError, Conversion, Filter, History, Kind, Row, Value }
-import ./markers { Markers }
+import ./helpers/markers { Markers }
 
 // With so few places, random edits often reuse a name or clash with one.
 table Place | path: Str {
