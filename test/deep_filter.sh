@@ -2,5 +2,5 @@
 # This isn't part of scale.stet, since a script isn't optimized, and takes more stack for each level.
 set -e
 mkdir -p tmp
-stet build bench/deep_filter.stet -o tmp/deep_filter
+stet build tests/programs/deep_filter.stet -o tmp/deep_filter
 tmp/deep_filter
