@@ -1,10 +1,10 @@
 import oldrows { Condition, Filter, RowError, StoredFilter, Value }
-import ./helpers/orders { order_history, rate_history, reused_orders, row_a, row_b, row_c }
+import ./helpers/orders { order_history, rate_history, reused_orders, order_a, order_b, order_c }
 
 // Selects among the three rows under layout 2, and returns their letters.
 fn picked(filter: Filter) -> Text {
   history = order_history()
-  rows = [row_a, row_b, row_c].map(stored => history.decode_row(stored))
+  rows = [order_a, order_b, order_c].map(stored => history.decode_row(stored))
   letters = history.reader(2).select(rows, filter).map(row => match row.values["id"] {
     :int(1) => "A"
     :int(2) => "B"
@@ -44,7 +44,7 @@ test "items are tried in order until the answer is settled" {
   plan = history.plan(2, 1, ["lines.qty", "lines.price"])
   two = Filter.field("lines.qty", :equals(:int(2)))
   error = RowError.does_not_fit("order.items.qty", :required(:int16))
-  var row = history.decode_row(row_c)
+  var row = history.decode_row(order_c)
   expect plan.translate(:some_item("lines", two)).matches(row)
   expect not plan.translate(:every_item("lines", :negated(two))).matches(row)
   expect plan.translate(:every_item("lines", two)).matches(row) fails :in_item(1, error)
@@ -56,7 +56,7 @@ test "items are tried in order until the answer is settled" {
 
 test "a damaged item fails a filter that's settled before it" {
   history = order_history()
-  var row = history.decode_row(row_a)
+  var row = history.decode_row(order_a)
   row.lists["tags"][1]["tags"] = :null
   query = history.plan(1, 2).translate(:some_item("tags", :all_of([])))
   expect query.matches(row) fails :in_item(1, :wrong_type("tags", _))

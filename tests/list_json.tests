@@ -1,5 +1,5 @@
 import oldrows { Row, RowError }
-import ./helpers/orders { order_history, row_a, row_b, row_c }
+import ./helpers/orders { order_history, order_a, order_b, order_c }
 
 fn decoded(version: Int, source: Str) -> Row {
   order_history().layout(version).decode_untagged(source)
@@ -13,11 +13,11 @@ fn rewritten(stored: Str) -> Text {
 }
 
 test "a list is an array, and a record is an object with its layout's defaults" {
-  expect rewritten(row_a)
+  expect rewritten(order_a)
     == `{"id":1,"tags":["gift","rush"],`
       + `"lines":[{"sku":"A","qty":2,"price":5},{"sku":"B","qty":1,"price":30}]}`
-  expect rewritten(row_b) == `{"id":2,"tags":[],"lines":[]}`
-  expect rewritten(row_c)
+  expect rewritten(order_b) == `{"id":2,"tags":[],"lines":[]}`
+  expect rewritten(order_c)
     == `{"id":3,"tags":[],"order":{"items":[`
       + `{"product":{"code":"B"},"qty":2,"price":250,"tax":"standard"},`
       + `{"product":{"code":""},"qty":40000,"price":0,"tax":"standard"}]}}`

@@ -1,4 +1,5 @@
-import oldrows { Change, ChangeError, History }
+import oldrows { History }
+import ./helpers/checks { refusal }
 import ./helpers/orders { first_orders, order_history }
 import ./helpers/prices { conversions }
 
@@ -9,7 +10,7 @@ fn field_paths(history: History) -> List<Text> {
 fn list_paths(history: History) -> List<Text> { history.latest().lists.map((_, list) => list.path) }
 
 // The list "home.visits" has no fields, and is all that's in its group.
-fn expect_refused(change: Change, error: ChangeError) {
+fn crowded_orders() -> History {
   var history = first_orders()
   history.record([
     :add_list("home.visits", :records),
@@ -17,9 +18,7 @@ fn expect_refused(change: Change, error: ChangeError) {
     :add("lines.size.width", :required(:int8), :int(0)),
   ])
 
-  before = copy history
-  expect history.record([:add_list("spare", :records), change]) fails error
-  expect history == before
+  history
 }
 
 test "a list and its fields keep their identities when they're renamed" {
@@ -67,13 +66,17 @@ test "a list exists even with no fields, and so does its group" {
 }
 
 test "no list is inside a list, and no field is inside a plain one" {
+  history = crowded_orders()
   item_type = each(:records, oldrows.ItemType.values(:required(:text)))
-  expect_refused(:add_list("lines.parts", item_type), :list_in_list("lines.parts", "lines"))
-  expect_refused(:add_list("tags.a.b", item_type), :list_in_list("tags.a.b", "tags"))
-  expect_refused(:add("tags.x", :optional(:text), :null), :clashes_with_list("tags.x", "tags"))
+  expect refusal(history, [:add_list("lines.parts", item_type)])
+    == :list_in_list("lines.parts", "lines")
+  expect refusal(history, [:add_list("tags.a.b", item_type)]) == :list_in_list("tags.a.b", "tags")
+  expect refusal(history, [:add("tags.x", :optional(:text), :null)])
+    == :clashes_with_list("tags.x", "tags")
 }
 
 test "nothing is renamed into a list, out of one or between two" {
+  history = crowded_orders()
   (from, to) = each(
     ("id", "lines.id"),
     ("id", "tags.id"),
@@ -86,39 +89,46 @@ test "nothing is renamed into a list, out of one or between two" {
     ("lines.sku", "home.visits.sku"),
   )
 
-  expect_refused(:rename(from, to), :crosses_list(from, to))
+  expect refusal(history, [:rename(from, to)]) == :crosses_list(from, to)
 }
 
 test "a list never merges with another list or a group" {
-  expect_refused(
-    :rename(each("lines.size", "lines.sku"), "lines"),
-    :clashes_with_list("lines", "lines"),
-  )
-  expect_refused(:rename("lines", "home.visits"), :clashes_with_list("home.visits", "home.visits"))
-  expect_refused(:rename("lines", "home"), :clashes_with_list("home", "home.visits"))
-  expect_refused(:rename("lines", "work"), :path_taken("work", "work.visits.count"))
-  expect_refused(:rename("work", "lines"), :clashes_with_list("lines.visits.count", "lines"))
-  expect_refused(:rename("home", "lines"), :clashes_with_list("lines.visits", "lines"))
-  expect_refused(:rename("home", "work"), :path_taken("work.visits", "work.visits.count"))
-  expect_refused(:rename("work", "home"), :clashes_with_list("home.visits.count", "home.visits"))
+  history = crowded_orders()
+  expect refusal(history, [:rename(each("lines.size", "lines.sku"), "lines")])
+    == :clashes_with_list("lines", "lines")
+  expect refusal(history, [:rename("lines", "home.visits")])
+    == :clashes_with_list("home.visits", "home.visits")
+  expect refusal(history, [:rename("lines", "home")]) == :clashes_with_list("home", "home.visits")
+  expect refusal(history, [:rename("lines", "work")]) == :path_taken("work", "work.visits.count")
+  expect refusal(history, [:rename("work", "lines")])
+    == :clashes_with_list("lines.visits.count", "lines")
+  expect refusal(history, [:rename("home", "lines")]) == :clashes_with_list("lines.visits", "lines")
+  expect refusal(history, [:rename("home", "work")])
+    == :path_taken("work.visits", "work.visits.count")
+  expect refusal(history, [:rename("work", "home")])
+    == :clashes_with_list("home.visits.count", "home.visits")
 }
 
 test "a list needs a path of its own, even if it has no fields" {
+  history = crowded_orders()
   path = each("home", "home.visits")
-  expect_refused(:add(path, :optional(:text), :null), :clashes_with_list(path, "home.visits"))
-  expect_refused(:add_list(path, :records), :clashes_with_list(path, "home.visits"))
-  expect_refused(:rename("id", path), :clashes_with_list(path, "home.visits"))
-  expect_refused(:add_list("work", :records), :path_taken("work", "work.visits.count"))
-  expect_refused(:add_list("id.parts", :records), :path_taken("id.parts", "id"))
-  expect_refused(:add_list("parts.", :records), :invalid_path("parts."))
+  expect refusal(history, [:add(path, :optional(:text), :null)])
+    == :clashes_with_list(path, "home.visits")
+  expect refusal(history, [:add_list(path, :records)]) == :clashes_with_list(path, "home.visits")
+  expect refusal(history, [:rename("id", path)]) == :clashes_with_list(path, "home.visits")
+  expect refusal(history, [:add_list("work", :records)]) == :path_taken("work", "work.visits.count")
+  expect refusal(history, [:add_list("id.parts", :records)]) == :path_taken("id.parts", "id")
+  expect refusal(history, [:add_list("parts.", :records)]) == :invalid_path("parts.")
 }
 
 test "a list has no default, and a list of records has no type" {
+  history = crowded_orders()
   list = each("tags", "lines")
-  expect_refused(:clear_default(list), :list_has_no_default(list))
-  expect_refused(:set_default(list, :text("")), :list_has_no_default(list))
-  expect_refused(:retype("lines", :required(:int64)), :list_of_records("lines"))
-  expect_refused(:convert("lines", :required(:int64), "cents"), :list_of_records("lines"))
+  expect refusal(history, [:clear_default(list)]) == :list_has_no_default(list)
+  expect refusal(history, [:set_default(list, :text(""))]) == :list_has_no_default(list)
+  expect refusal(history, [:retype("lines", :required(:int64))]) == :list_of_records("lines")
+  expect refusal(history, [:convert("lines", :required(:int64), "cents")])
+    == :list_of_records("lines")
 }
 
 test "a saved history keeps its lists, in a spelling that has to stay readable" {

@@ -1,24 +1,20 @@
 import oldrows { History, PlanError, RowError }
+import ./helpers/checks { shown }
 import ./helpers/orders {
-  first_orders, order_history, rate_history, reused_orders, row_a, row_b, row_c,
+  first_orders, order_history, rate_history, reused_orders, order_a, order_b, order_c,
 }
 import ./helpers/prices { conversions }
 
 const losses: List<Text> = ["lines.qty", "lines.price"]
 
-fn shown(history: History, stored: Str, to: Int, allow_loss: [Text] = []) -> Text {
-  row = history.decode_row(history.encode_row(history.decode_row(stored)))
-  history.layout(to).encode_untagged(history.reader(to, allow_loss).read(row))
-}
-
 test "each item reads as a row would, before and after the history is saved" {
   history = each(order_history(), History.decode(order_history().encode(), conversions()))
-  expect shown(history, row_a, 2)
+  expect shown(history, order_a, 2)
     == `{"id":1,"tags":["gift","rush"],"order":{"items":[`
       + `{"product":{"code":"A"},"qty":2,"price":500,"tax":"legacy"},`
       + `{"product":{"code":"B"},"qty":1,"price":3000,"tax":"legacy"}]}}`
-  expect shown(history, row_b, 2) == `{"id":2,"tags":[],"order":{"items":[]}}`
-  expect shown(history, row_c, 2).count(`"tax":"standard"`) == 2
+  expect shown(history, order_b, 2) == `{"id":2,"tags":[],"order":{"items":[]}}`
+  expect shown(history, order_c, 2).count(`"tax":"standard"`) == 2
 }
 
 test "a loss is allowed by the path of an item's field, and not by its list's" {
@@ -33,7 +29,7 @@ test "a loss is allowed by the path of an item's field, and not by its list's" {
 test "one bad value fails the row, and the error gives its path and position" {
   history = order_history()
   plan = history.plan(2, 1, losses)
-  var row = history.decode_row(row_c)
+  var row = history.decode_row(order_c)
   error = RowError.in_item(1, :does_not_fit("order.items.qty", :required(:int16)))
   expect plan.read(row) fails error
   expect "{error}" == "the row's order.items.qty can't be read as int16, in the item at position 1"
@@ -45,13 +41,14 @@ test "one bad value fails the row, and the error gives its path and position" {
 
 test "a field that reuses a name in a list inherits no data" {
   history = reused_orders()
-  reading = history.reader(3).read(history.decode_row(each(row_a, row_c)))
+  reading = history.reader(3).read(history.decode_row(each(order_a, order_c)))
   expect reading.lists["order.items"].map(item => item["order.items.qty"]) == [:int(9), :int(9)]
 }
 
 test "a list that reuses a name shares no items with the dropped one" {
   history = reused_orders()
-  expect history.reader(4).read(history.decode_row(each(row_a, row_c))).lists["order.items"] == []
+  expect history.reader(4).read(history.decode_row(each(order_a, order_c))).lists["order.items"]
+    == []
   expect shown(history, `{"layout":4,"row":{"order":{"items":[{}]}}}`, 3)
     == `{"id":0,"tags":[],"order":{"items":[]}}`
 }
@@ -59,7 +56,7 @@ test "a list that reuses a name shares no items with the dropped one" {
 test "a list with no fields keeps its number of items" {
   var history = first_orders()
   history.record([:drop("lines.sku"), :drop("lines.qty"), :drop("lines.price")])
-  expect shown(history, row_a, 2) == `{"id":1,"tags":["gift","rush"],"lines":[{},{}]}`
+  expect shown(history, order_a, 2) == `{"id":1,"tags":["gift","rush"],"lines":[{},{}]}`
   expect shown(history, `{"layout":2,"row":{"lines":[{}]}}`, 1)
     == `{"id":0,"tags":[],"lines":[{"sku":"","qty":1,"price":0}]}`
 }
@@ -102,7 +99,7 @@ test "a null in a plain list is treated as one in a field is" {
 test "two lists that swap names take their items with them" {
   var history = first_orders()
   history.record([:rename("tags", "spare"), :rename("lines", "tags"), :rename("spare", "lines")])
-  expect shown(history, row_a, 2)
+  expect shown(history, order_a, 2)
     == `{"id":1,"lines":["gift","rush"],`
       + `"tags":[{"sku":"A","qty":2,"price":5},{"sku":"B","qty":1,"price":30}]}`
 }

@@ -1,6 +1,7 @@
 // What the errors say, where the wrong words would send a user to the wrong place.
 
 import oldrows { Change, History }
+import ./helpers/checks { refusal_text }
 import ./helpers/prices { conversions }
 
 fn orders() -> History {
@@ -43,29 +44,25 @@ test "whatever is wrong with a row's member, the error says where it is" {
   expect error.ends_with("position 2") == path.starts_with("order.items.")
 }
 
-fn change_error(changes: [Change]) -> Text {
-  var history = orders()
-  _ = history.record(changes) catch error { return "{error}" }
-  "accepted"
-}
-
 test "a change of type says when it's the first default that's in the way" {
   earlier: List<Change> = each([], [:clear_default("qty")])
   first = "the default that qty was added with, which older rows still read as"
-  expect change_error(earlier + [:retype("qty", :required(:int8))])
+  expect refusal_text(orders(), earlier + [:retype("qty", :required(:int8))])
     == "{first} 1000, doesn't fit int8"
-  expect change_error(earlier + [:convert("qty", :required(:int16), "cents")])
+  expect refusal_text(orders(), earlier + [:convert("qty", :required(:int16), "cents")])
     == "{first} 1000, has to be converted by the conversion cents"
 
   // After a conversion, it's in the new unit.
   in_cents = Change.convert("qty", :required(:int32), "cents")
-  expect change_error(earlier + [in_cents, :retype("qty", :required(:int16))])
+  expect refusal_text(orders(), earlier + [in_cents, :retype("qty", :required(:int16))])
     == "{first} 100000, doesn't fit int16"
 }
 
 test "a change of type blames the present default only if the first one is fine" {
-  expect change_error([:set_default("qty", :int(70_000)), :retype("qty", :required(:int16))])
-    == "qty has the default 70000, which doesn't fit int16"
+  expect refusal_text(orders(), [
+    :set_default("qty", :int(70_000)),
+    :retype("qty", :required(:int16)),
+  ]) == "qty has the default 70000, which doesn't fit int16"
 }
 
 test "a clash with a list says so" {
@@ -74,7 +71,7 @@ test "a clash with a list says so" {
     Change.add("order.items", :required(:text), :text("")),
   )
 
-  expect change_error([change]) == "order.items clashes with the list order.items"
+  expect refusal_text(orders(), [change]) == "order.items clashes with the list order.items"
 }
 
 test "a restore that clashes with a list says so, and works once the list is out of the way" {
@@ -84,6 +81,6 @@ test "a restore that clashes with a list says so, and works once the list is out
     :add_list("g", each(:records, oldrows.ItemType.values(:required(:text)))),
   ]
 
-  expect change_error(changes + [:restore("g.x")]) == "g.x clashes with the list g"
-  expect change_error(changes + [:rename("g", "h"), :restore("g.x")]) == "accepted"
+  expect refusal_text(orders(), changes + [:restore("g.x")]) == "g.x clashes with the list g"
+  expect refusal_text(orders(), changes + [:rename("g", "h"), :restore("g.x")]) is none
 }

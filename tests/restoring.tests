@@ -1,4 +1,5 @@
-import oldrows { Change, ChangeError, Filter, History, Row }
+import oldrows { Change, Filter, History }
+import ./helpers/checks { refusal, shown }
 import ./helpers/prices { conversions }
 
 // Layout 2 has the price in cents, and layout 3 drops most of what there is.
@@ -43,16 +44,12 @@ fn history_with_items() -> History {
   history
 }
 
-const row_a = `{"layout":1,"row":{"id":1,"phone":"555","price":5,"address":{"city":"Oslo"},`
+// These were stored before the drops, between them and the restores, and after the restores.
+const early_row = `{"layout":1,"row":{"id":1,"phone":"555","price":5,"address":{"city":"Oslo"},`
   + `"lines":[{"sku":"A","qty":2}]}}`
 
-const row_b = `{"layout":3,"row":{"id":2,"lines":[{"sku":"B"}]}}`
-const row_c = `{"layout":4,"row":{"id":3,"price":250}}`
-
-fn shown(history: History, stored: Str, version: Int, allow_loss: [Text] = []) -> Text {
-  reading = history.reader(version, allow_loss).read(history.decode_row(stored))
-  history.layout(version).encode_untagged(reading)
-}
+const between_row = `{"layout":3,"row":{"id":2,"lines":[{"sku":"B"}]}}`
+const late_row = `{"layout":4,"row":{"id":3,"price":250}}`
 
 fn phone_of(history: History, stored: Str) -> oldrows.Value {
   history.reader(history.latest().version).read(history.decode_row(stored)).values["phone"]
@@ -61,8 +58,9 @@ fn phone_of(history: History, stored: Str) -> oldrows.Value {
 test "older rows have their values again, and rows from in between get the first defaults" {
   recorded = restored_history()
   history = each(recorded, History.decode(recorded.encode(), conversions()))
-  [a, b, c] = [row_a, row_b, row_c].map(row => recorded.encode_row(recorded.decode_row(row)))
-    else panic("there are three rows")
+  [a, b, c] = [early_row, between_row, late_row].map(
+    row => recorded.encode_row(recorded.decode_row(row))
+  ) else panic("there are three rows")
 
   expect shown(history, a, 4)
     == `{"id":1,"phone":"555","price":500,"address":{"city":"Oslo"},"lines":[{"sku":"A","qty":2}]}`
@@ -75,14 +73,14 @@ test "older rows have their values again, and rows from in between get the first
 test "a row from after the restore reads under older layouts, with the usual permissions" {
   history = restored_history()
   expect history.plan(4, 1) fails :loses_precision(["price"])
-  expect shown(history, row_c, 1, allow_loss: ["price"])
+  expect shown(history, late_row, 1, allow_loss: ["price"])
     == `{"id":3,"phone":"unknown","price":2,"address":{"city":""},"lines":[]}`
-  expect history.plan(4, 2).read(history.decode_row(row_c)).get("price") == :int(250)
+  expect history.plan(4, 2).read(history.decode_row(late_row)).get("price") == :int(250)
 }
 
 fn picked_ids(filter: Filter) -> List<Text> {
   history = restored_history()
-  rows = [row_a, row_b, row_c].map(stored => history.decode_row(stored))
+  rows = [early_row, between_row, late_row].map(stored => history.decode_row(stored))
   history.reader(4).select(rows, filter).map(row => "{row.values["id"]}")
 }
 
@@ -96,54 +94,43 @@ test "a filter tests what was restored" {
 
 test "a restored list has its items again, and can be changed as usual" {
   history = history_with_items()
-  expect shown(history, row_a, 6).ends_with(`"items":[{"sku":"A","qty":2}]}`)
-  expect shown(history, row_b, 6).ends_with(`"items":[{"sku":"B","qty":1}]}`)
+  expect shown(history, early_row, 6).ends_with(`"items":[{"sku":"A","qty":2}]}`)
+  expect shown(history, between_row, 6).ends_with(`"items":[{"sku":"B","qty":1}]}`)
   expect shown(history, `{"layout":5,"row":{}}`, 6).ends_with(`"items":[]}`)
 }
 
 test "a restore in the same list as its drop keeps what that list changed before the drop" {
   var history = history_with_items()
   history.record([:clear_default("phone"), :drop("phone"), :restore("phone")])
-  expect [row_a, row_b, row_c].map(stored => phone_of(history, stored))
+  expect [early_row, between_row, late_row].map(stored => phone_of(history, stored))
     == [:text("555"), :text("none"), :text("unknown")]
   expect history.layout(7).row([]) fails :missing_field("phone")
 }
 
-fn expect_refused(changes: [Change], error: ChangeError) {
-  var history = dropped_history()
-  expect history.record(changes) fails error
-  expect history == dropped_history()
-}
-
 test "only a drop of just that path can be undone, and only once" {
+  history = dropped_history()
   path = each("fax", "id", "address.city", "lines", "")
-  expect_refused([:restore(path)], :no_such_drop(path))
-  expect_refused([:restore("phone"), :restore("phone")], :no_such_drop("phone"))
-  expect_refused([:rename("id", "key"), :restore("id")], :no_such_drop("id"))
+  expect refusal(history, [:restore(path)]) == :no_such_drop(path)
+  expect refusal(history, [:restore("phone"), :restore("phone")]) == :no_such_drop("phone")
+  expect refusal(history, [:rename("id", "key"), :restore("id")]) == :no_such_drop("id")
 }
 
 test "a restore never overwrites anything" {
+  history = dropped_history()
   other = each("phone", "phone.home")
-  expect_refused([:rename("id", other), :restore("phone")], :path_taken("phone", other))
-  expect_refused(
-    [:add_list(other, :records), :restore("phone")],
-    :clashes_with_list("phone", other),
-  )
-  expect_refused(
-    [:drop("lines"), :rename("id", "lines"), :restore("lines")],
-    :path_taken("lines", "lines"),
-  )
-  expect_refused(
-    [:rename("lines.sku", "lines.qty"), :restore("lines.qty")],
-    :path_taken("lines.qty", "lines.qty"),
-  )
+  expect refusal(history, [:rename("id", other), :restore("phone")]) == :path_taken("phone", other)
+  expect refusal(history, [:add_list(other, :records), :restore("phone")])
+    == :clashes_with_list("phone", other)
+  expect refusal(history, [:drop("lines"), :rename("id", "lines"), :restore("lines")])
+    == :path_taken("lines", "lines")
+  expect refusal(history, [:rename("lines.sku", "lines.qty"), :restore("lines.qty")])
+    == :path_taken("lines.qty", "lines.qty")
 }
 
 test "a restore moves nothing into a list or out of one" {
-  expect_refused(
-    [:rename("lines", "address"), :restore("address")],
-    :clashes_with_list("address.city", "address"),
-  )
+  history = dropped_history()
+  expect refusal(history, [:rename("lines", "address"), :restore("address")])
+    == :clashes_with_list("address.city", "address")
 
   changes: List<Change> = each(
     [:drop("lines")],
@@ -153,7 +140,7 @@ test "a restore moves nothing into a list or out of one" {
     [:rename("lines", "items"), :add_list("lines", :records)],
   )
 
-  expect_refused(changes + [:restore("lines.qty")], :outside_its_list("lines.qty"))
+  expect refusal(history, changes + [:restore("lines.qty")]) == :outside_its_list("lines.qty")
 }
 
 test "an item's field can be restored once its list is back where it was" {
@@ -165,9 +152,9 @@ test "an item's field can be restored once its list is back where it was" {
 
   history.record([away])
   history.record([back])
-  expect shown(history, row_a, 5) == `{"id":1,"lines":[{"sku":"A"}]}`
+  expect shown(history, early_row, 5) == `{"id":1,"lines":[{"sku":"A"}]}`
   history.record([:restore("lines.qty")])
-  expect shown(history, row_a, 6) == `{"id":1,"lines":[{"sku":"A","qty":2}]}`
+  expect shown(history, early_row, 6) == `{"id":1,"lines":[{"sku":"A","qty":2}]}`
 }
 
 test "in a saved history, an item's field keeps its full path, if that's still in its list" {
@@ -175,7 +162,7 @@ test "in a saved history, an item's field keeps its full path, if that's still i
   history.record([:restore("lines.qty"), :rename("lines", "order.lines"), :drop("order.lines.qty")])
   history.record([:rename("order.lines", "order")])
   saved = history.encode().trim_suffix("]]}") + `,{"restore":"order.lines.qty"}]]}`
-  expect shown(History.decode(saved, conversions()), row_a, 5)
+  expect shown(History.decode(saved, conversions()), early_row, 5)
     == `{"id":1,"order":[{"sku":"A","lines":{"qty":2}}]}`
 }
 
@@ -191,16 +178,16 @@ test "a plain list is restored with its values" {
 test "a restored group merges with one that has its name by then" {
   var history = dropped_history()
   history.record([:rename("id", "address.id"), :restore("address")])
-  expect shown(history, row_a, 4) == `{"address":{"id":1,"city":"Oslo"},"lines":[{"sku":"A"}]}`
+  expect shown(history, early_row, 4) == `{"address":{"id":1,"city":"Oslo"},"lines":[{"sku":"A"}]}`
 }
 
 test "the latest drop of a path is undone first" {
   var history = dropped_history()
   history.record([:add("phone", :required(:text), :text("new")), :drop("phone")])
   history.record([:restore("phone")])
-  expect phone_of(history, row_a) == :text("new")
+  expect phone_of(history, early_row) == :text("new")
   history.record([:rename("phone", "mobile"), :restore("phone")])
-  expect phone_of(history, row_a) == :text("555")
+  expect phone_of(history, early_row) == :text("555")
 }
 
 test "a restore is saved in a spelling that has to stay readable" {

@@ -1,6 +1,7 @@
 // Restores that come after a rename of the group or the list that held the dropped path.
 
 import oldrows { Change, ChangeError, History }
+import ./helpers/checks { refusal, refusal_text, shown }
 
 fn texts(paths: [Text]) -> List<Change> {
   paths.map(path => Change.add(path, :required(:text), :text("")))
@@ -13,39 +14,23 @@ fn without_zip() -> History {
   history
 }
 
-const row_a = `{"home":{"city":"Oslo","zip":"0150"},"work":{"city":"Rome"}}`
+const oslo_row = `{"layout":1,"row":{"home":{"city":"Oslo","zip":"0150"},"work":{"city":"Rome"}}}`
 const moving_house: List<Change> = [:rename("home", "former"), :rename("work", "home")]
-
-// Shows a row of layout 1 under the latest layout.
-fn shown(history: History, stored: Str) -> Text {
-  layout = history.latest()
-  row = history.layout(1).decode_untagged(stored)
-  layout.encode_untagged(history.plan(1, layout.version).read(row))
-}
-
-fn refusal(history: History, changes: [Change]) -> ChangeError? {
-  var tried = copy history
-  _ = tried.record(changes) catch error {
-    expect tried == history
-    return error
-  }
-
-  none
-}
 
 test "a restore is refused while its group has another name" {
   var history = without_zip()
   history.record(moving_house[..each(1, 2)])
   if each(false, true) { history = History.decode(history.encode()) }
-  expect refusal(history, [:restore("home.zip")]) is some(error)
-    and "{error}" == "home.zip can't be restored until former is renamed back to home"
+  expect refusal_text(history, [:restore("home.zip")])
+    == "home.zip can't be restored until former is renamed back to home"
 }
 
 test "renaming other fields or groups doesn't stop a restore" {
   var history = without_zip()
   history.record([:rename("home.city", "home.town"), :rename("work", "office")])
   history.record([:restore("home.zip")])
-  expect shown(history, row_a) == `{"home":{"town":"Oslo","zip":"0150"},"office":{"city":"Rome"}}`
+  expect shown(history, oslo_row, 4)
+    == `{"home":{"town":"Oslo","zip":"0150"},"office":{"city":"Rome"}}`
 }
 
 test "a group can be renamed back for a restore, in the same list of changes" {
@@ -53,7 +38,7 @@ test "a group can be renamed back for a restore, in the same list of changes" {
   history.record(moving_house)
   moving_back: List<Change> = [:rename("home", "work"), :rename("former", "home")]
   history.record(moving_back + [:restore("home.zip")] + moving_house)
-  expect shown(each(history, History.decode(history.encode())), row_a)
+  expect shown(each(history, History.decode(history.encode())), oslo_row, 4)
     == `{"former":{"city":"Oslo","zip":"0150"},"home":{"city":"Rome"}}`
 }
 
@@ -67,7 +52,8 @@ const saved_with_a_stray_zip = `{"changes":[`
 test "a saved history loads and reads as it did, even with a restore that would now be refused" {
   var history = History.decode(saved_with_a_stray_zip)
   expect history.encode() == saved_with_a_stray_zip
-  expect shown(history, row_a) == `{"former":{"city":"Oslo"},"home":{"zip":"0150","city":"Rome"}}`
+  expect shown(history, oslo_row, 4)
+    == `{"former":{"city":"Oslo"},"home":{"zip":"0150","city":"Rome"}}`
   history.record([:rename("home.zip", "former.zip")])
   expect History.decode(history.encode()) == history
 }
@@ -82,8 +68,8 @@ test "an item's field doesn't come back a level deeper" {
 
   history.record([:drop("order.lines.qty")])
   history.record([:rename("order.lines", "order")])
-  expect refusal(history, [:restore("order.lines.qty")]) is some(error)
-    and "{error}" == "order.lines.qty can't be restored until order is renamed back to order.lines"
+  expect refusal_text(history, [:restore("order.lines.qty")])
+    == "order.lines.qty can't be restored until order is renamed back to order.lines"
 
   history.record([
     :rename("order", "order.lines"),
@@ -91,7 +77,7 @@ test "an item's field doesn't come back a level deeper" {
     :rename("order.lines", "order"),
   ])
 
-  expect shown(history, `{"order":{"lines":[{"sku":"A","qty":2}]}}`)
+  expect shown(history, `{"layout":1,"row":{"order":{"lines":[{"sku":"A","qty":2}]}}}`, 4)
     == `{"order":[{"sku":"A","qty":2}]}`
 }
 

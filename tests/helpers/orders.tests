@@ -32,13 +32,13 @@ pub fn order_history() -> History {
   history
 }
 
-// Rows A and B are of layout 1, and C is of layout 2.
-pub const row_a = `{"layout":1,"row":{"id":1,"tags":["gift","rush"],`
+// Orders A and B are of layout 1, and C is of layout 2.
+pub const order_a = `{"layout":1,"row":{"id":1,"tags":["gift","rush"],`
   + `"lines":[{"sku":"A","qty":2,"price":5},{"sku":"B","price":30}]}}`
 
-pub const row_b = `{"layout":1,"row":{"id":2,"tags":null}}`
+pub const order_b = `{"layout":1,"row":{"id":2,"tags":null}}`
 
-pub const row_c = `{"layout":2,"row":{"id":3,`
+pub const order_c = `{"layout":2,"row":{"id":3,`
   + `"order":{"items":[{"product":{"code":"B"},"qty":2,"price":250},{"qty":40000}]}}}`
 
 // Layout 3 reuses the name of a field in the list, and layout 4 that of the list.
