@@ -36,6 +36,13 @@ test "a float32 is picked by the price that it was read from" {
   }
 }
 
+test "a filter's float is rounded for a float32 field, if the caller hasn't done it" {
+  history = price_of_type(:required(:float32), :float(F32(59.9)))
+  rows = [history.latest().row([])]
+  expect history.reader(1).select(rows, :field("price", :equals(:float(59.9)))) == rows
+  expect history.reader(1).select(rows, :field("price", :equals(:float(F32(59.9))))) == rows
+}
+
 test "a list of prices and a negation pick float32s as they were written" {
   history = prices()
   reader = history.reader(1)

@@ -69,3 +69,31 @@ test "a group in an item is read as one in a row is" {
   )
   expect decoded(2, start + "3}]}}") fails RowError.in_item(1, :not_a_group("order.items.product"))
 }
+
+fn error_text(source: Str) -> Text {
+  _ = decoded(2, source) catch error { return "{error}" }
+  "accepted"
+}
+
+test "a group that isn't an object is named by its full path" {
+  expect error_text(`{"order":{"items":[{},{"product":5}]}}`)
+    == "the row's order.items.product is a group, and has to be an object, in the item at position 1"
+  expect error_text(each(`{"order":5}`, `{"order":[]}`))
+    == "the row's order is a group, and has to be an object"
+}
+
+// Puts the value at this path of a row, and inside a list, in the item at position 2.
+fn row_with(names: [Str], value: Str) -> Text {
+  [name, ..] = names else return value
+  inner = row_with(names[1..], value)
+  member = if name == "items" and names.size > 1 { `[{},{},` + inner + "]" } else { inner }
+  `{"` + name + `":` + member + `}`
+}
+
+test "whatever is wrong with a row's member, the error says where it is" {
+  path = each("id", "order", "order.items", "order.items.product", "order.items.product.code")
+  value = each("true", "0.5", "[0.5]", if path.ends_with("code") { `{}` } else { `"a"` })
+  error = error_text(row_with(path.split('.').list(), value))
+  expect error.starts_with("the row's {path} ")
+  expect error.ends_with("position 2") == path.starts_with("order.items.")
+}

@@ -1,7 +1,6 @@
-import oldrows { History }
-import ./helpers/checks { refusal }
+import oldrows { Change, History }
+import ./helpers/checks { refusal, refusal_text }
 import ./helpers/orders { first_orders, order_history }
-import ./helpers/prices { conversions }
 
 fn field_paths(history: History) -> List<Text> {
   history.latest().fields.map((_, field) => field.path)
@@ -121,6 +120,15 @@ test "a list needs a path of its own, even if it has no fields" {
   expect refusal(history, [:add_list("parts.", :records)]) == :invalid_path("parts.")
 }
 
+test "a clash with a list says so" {
+  change = each(
+    Change.rename("order.items.product", "order.items"),
+    Change.add("order.items", :required(:text), :text("")),
+  )
+
+  expect refusal_text(order_history(), [change]) == "order.items clashes with the list order.items"
+}
+
 test "a list has no default, and a list of records has no type" {
   history = crowded_orders()
   list = each("tags", "lines")
@@ -129,15 +137,4 @@ test "a list has no default, and a list of records has no type" {
   expect refusal(history, [:retype("lines", :required(:int64))]) == :list_of_records("lines")
   expect refusal(history, [:convert("lines", :required(:int64), "cents")])
     == :list_of_records("lines")
-}
-
-test "a saved history keeps its lists, in a spelling that has to stay readable" {
-  expect History.decode(order_history().encode(), conversions()) == order_history()
-
-  var history = History()
-  history.record([:add_list("a", :values(:optional(:bool))), :add_list("b", :records)])
-  spelling = `{"changes":[[{"add_list":["a",{"values":{"optional":"bool"}}]},`
-    + `{"add_list":["b","records"]}]]}`
-
-  expect history.encode() == spelling and History.decode(spelling) == history
 }

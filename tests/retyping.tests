@@ -1,4 +1,6 @@
-import oldrows { FieldType, History, Value }
+import oldrows { Change, FieldType, History, Value }
+import ./helpers/checks { refusal_text }
+import ./helpers/prices { conversions }
 
 // Layout 1 adds "n" with the first type, and each later layout gives it the next.
 fn retyped(types: [FieldType], default: Value = :int(0)) -> History {
@@ -75,6 +77,37 @@ test "a new type has to suit the field and both of its defaults" {
   expect history.latest().row([]).get("n") == :float(1.0)
 }
 
+// The first default of "qty" is 1000, and its present one is 1.
+fn with_two_defaults() -> History {
+  var history = History(conversions())
+  history.record([:add("qty", :required(:int32), :int(1000))])
+  history.record([:set_default("qty", :int(1))])
+  history
+}
+
+test "a change of type says when it's the first default that's in the way" {
+  history = with_two_defaults()
+  earlier: List<Change> = each([], [:clear_default("qty")])
+  first = "the default that qty was added with, which older rows still read as"
+  expect refusal_text(history, earlier + [:retype("qty", :required(:int8))])
+    == "{first} 1000, doesn't fit int8"
+  expect refusal_text(history, earlier + [:convert("qty", :required(:int16), "cents")])
+    == "{first} 1000, has to be converted by the conversion cents"
+
+  // After a conversion, it's in the new unit.
+  in_cents = Change.convert("qty", :required(:int32), "cents")
+  expect refusal_text(history, earlier + [in_cents, :retype("qty", :required(:int16))])
+    == "{first} 100000, doesn't fit int16"
+}
+
+test "a change of type blames the present default only if the first one is fine" {
+  history = with_two_defaults()
+  expect refusal_text(history, [
+    :set_default("qty", :int(70_000)),
+    :retype("qty", :required(:int16)),
+  ]) == "qty has the default 70000, which doesn't fit int16"
+}
+
 test "a default of NaN isn't mistaken for a loss" {
   history = retyped([:required(:float64), :required(:float32)], :float(F64.nan()))
   expect history.plan(0, 2).sources["n"].is_exact()
@@ -98,11 +131,4 @@ test "a filter doesn't pass over an integer that no longer fits" {
   history = retyped([:required(each(:int16, :int32, :int64)), :required(:int8)])
   query = history.plan(1, 2, allow_loss: ["n"]).translate(:field("n", :below(:int(0))))
   expect query.matches(history.layout(1).row([("n", :int(300))])) fails :does_not_fit("n", _)
-}
-
-test "a filter's float is rounded for a float32 field, if the caller hasn't done it" {
-  history = retyped([:required(:float32)], :float(F32(59.9)))
-  rows = [history.latest().row([])]
-  expect history.reader(1).select(rows, :field("n", :equals(:float(59.9)))) == rows
-  expect history.reader(1).select(rows, :field("n", :equals(:float(F32(59.9))))) == rows
 }

@@ -1,5 +1,6 @@
 import json
 import oldrows { Change, ChangeError, History }
+import ./helpers/orders { order_history }
 import ./helpers/prices { conversions, price_history }
 
 // Users have files like this one, so it has to stay readable.
@@ -28,6 +29,24 @@ test "the other kinds of change and of value keep their spelling too" {
 
   expect history.encode() == spelling
   expect History.decode(spelling).changes == history.changes
+}
+
+test "a saved history keeps its lists, in a spelling that has to stay readable" {
+  expect History.decode(order_history().encode(), conversions()) == order_history()
+
+  var history = History()
+  history.record([:add_list("a", :values(:optional(:bool))), :add_list("b", :records)])
+  spelling = `{"changes":[[{"add_list":["a",{"values":{"optional":"bool"}}]},`
+    + `{"add_list":["b","records"]}]]}`
+
+  expect history.encode() == spelling and History.decode(spelling) == history
+}
+
+test "a restore is saved in a spelling that has to stay readable" {
+  var history = History()
+  history.record([:add_list("a", :records), :drop("a"), :restore("a")])
+  spelling = `{"changes":[[{"add_list":["a","records"]},{"drop":"a"},{"restore":"a"}]]}`
+  expect history.encode() == spelling and History.decode(spelling) == history
 }
 
 test "a list that changes nothing keeps its number when the history is saved and loaded" {
