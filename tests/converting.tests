@@ -61,6 +61,15 @@ test "a default that went through a lossy conversion needs permission, unless it
   }
 }
 
+test "a lossy conversion rounds the default for new rows without permission" {
+  var history = History(conversions())
+  history.record([:add("price", :required(:int64), :int(250))])
+  history.record([:convert("price", :required(:int64), "dollars")])
+  expect history.layout(2).row([]).get("price") == :int(2)
+  expect history.plan(0, 2) fails :loses_precision(["price"])
+  expect history.plan(0, 2, ["price"]).read(history.layout(0).row([])).get("price") == :int(2)
+}
+
 test "a conversion is given a null only when it has to replace it" {
   var history = price_history()
   expect cents_of(:null, history) == :null

@@ -1,4 +1,4 @@
-// Filters on a float32 field, whose values are seldom just the numbers that people write for them.
+// Filters on a float field, whose values are seldom just the numbers that people write for them.
 
 import json
 import oldrows { Condition, FieldType, Filter, History, Row, Value }
@@ -216,4 +216,13 @@ test "a large float32 looks whole in JSON, but only a float stands for it" {
   expect history.latest().encode_untagged(row) == `{"price":123456790}`
   expect history.reader(1).select([row], :field("price", :equals(:float(123_456_790.0)))) == [row]
   expect history.reader(1).select([row], :field("price", :equals(:int(123_456_790)))).is_empty()
+}
+
+test "a large float64 is found by the float that its JSON shows, or by its exact integer" {
+  (double, held) = (FieldType.required(:float64), Value.float(F64(1 << 60)))
+  layout = price_of_type(double, held).latest()
+  expect layout.encode_untagged(layout.row([])) == `{"price":1152921504606847000}`
+  expect not meets(double, held, :equals(:int(1_152_921_504_606_847_000)))
+  expect meets(double, held, :equals(:float(1_152_921_504_606_847_000.0)))
+  expect meets(double, held, :equals(:int(1_152_921_504_606_846_976)))
 }

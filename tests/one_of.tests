@@ -48,6 +48,26 @@ test "a float32 is found by the number that it shows" {
   expect picked(:optional(:float32), [:float(F32(59.9))], one_of([:float(59.9), :int(7)])) == [0]
 }
 
+test "a number of items is one of some numbers of either kind" {
+  var history = History()
+  history.record([:add_list("tags", :values(:required(:text))), :add("n", :optional(:int8), :null)])
+  plan = history.plan(1, 1)
+  row = history.latest().decode_untagged(`{"tags":["a","b"],"n":null}`)
+  with_two = one_of([:float(2.0), :int(5), :float(1.5)])
+  expect plan.translate(:item_count("tags", with_two)).matches(row)
+  expect not plan.translate(:item_count("tags", one_of([:int(5), :float(2.5)]))).matches(row)
+}
+
+test "a null isn't one of no values, and can't be among the values" {
+  small = FieldType.optional(:int8)
+  expect picked(small, [:null], :one_of([])).is_empty()
+  expect picked(small, [:null], :one_of([]), is_negated: true) == [0]
+  expect picked(small, [:null], :one_of([:int(0), :null])) fails oldrows.FilterError.unsuited(
+    "n",
+    small,
+  )
+}
+
 // Random numbers are seldom equal, so each comes with its neighbors of the other kinds.
 fn numbers_near(integer: Int, float: F64) -> List<Value> {
   floats = [float, -float, float.floor(), F64(integer), F64(F32(float)), F64(F32(integer))]

@@ -1,4 +1,5 @@
 import oldrows { Filter, History, Row, RowError, UnknownLayout }
+import ./helpers/checks { shown }
 import ./helpers/prices { price_history }
 
 fn mixed_rows(history: History) -> List<Row> {
@@ -31,6 +32,14 @@ test "a reader refuses just the rows whose plan would lose precision" {
   expect history.reader(3).read(rows[1]) fails :loses_precision(["price"])
   expect history.reader(3).select(rows, :field("price", :is_null)) fails :loses_precision(["price"])
   expect history.reader(3, allow_loss: ["price"]).read(rows[1]).get("price") == :int(6)
+}
+
+test "a row that's stored under an older layout loses its newer fields, with no permission" {
+  var history = History()
+  history.record([:add("name", :required(:text), :text(""))])
+  history.record([:add("email", :required(:text), :text("none"))])
+  expect shown(history, `{"layout":2,"row":{"name":"Ann","email":"a@b"}}`, 1) == `{"name":"Ann"}`
+  expect shown(history, `{"layout":1,"row":{"name":"Ann"}}`, 2) == `{"name":"Ann","email":"none"}`
 }
 
 test "a misspelled path is refused before any row comes" {

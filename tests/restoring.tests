@@ -341,3 +341,50 @@ test "a rename is the reason that's given, even if the path is taken too" {
   expect refusal_after([:rename("a.b", "x"), :rename("w", "a.b")], ["a.b.city", "w.zip"])
     == :needs_renaming_back("a.b.zip", "x", "a.b")
 }
+
+test "the groups around a path are renamed back from the outermost in" {
+  var history = History()
+  history.record(texts(["a.id", "a.b.city", "a.b.zip"]))
+  history.record([:drop("a.b.zip")])
+  history.record([:rename("a.b", "a.c"), :rename("a", "x")])
+  expect refusal_text(history, [:restore("a.b.zip")])
+    == "a.b.zip can't be restored until x is renamed back to a"
+  history.record([:rename("x", "a")])
+  expect refusal_text(history, [:restore("a.b.zip")])
+    == "a.b.zip can't be restored until a.c is renamed back to a.b"
+  history.record([:rename("a.c", "a.b")])
+  expect refusal(history, [:restore("a.b.zip")]) is none
+}
+
+test "an empty group needs a field before it can be renamed back" {
+  var history = History()
+  history.record(texts(["home.zip"]))
+  history.record([:drop("home.zip")])
+  history.record(texts(["home.city"]) + [:rename("home", "former"), :drop("former.city")])
+  expect refusal(history, [:restore("home.zip")])
+    == :needs_renaming_back("home.zip", "former", "home")
+  expect refusal(history, [:rename("former", "home")]) == :no_such_field("former")
+  history.record(
+    texts(["former.spare"]) + [:rename("former", "home"), :drop("home.spare"), :restore("home.zip")]
+  )
+  expect shown(history, `{"layout":1,"row":{"home":{"zip":"0150"}}}`, 4)
+    == `{"home":{"zip":"0150"}}`
+}
+
+test "a list that was renamed and dropped has to be both restored and renamed back" {
+  var history = History()
+  history.record([
+    :add_list("lines", :records),
+    :add("lines.sku", :required(:text), :text("")),
+    :add("lines.qty", :required(:int16), :int(0)),
+  ])
+
+  history.record([:drop("lines.qty")])
+  history.record([:rename("lines", "items"), :drop("items")])
+  earlier: List<Change> = each([], [:restore("items")])
+  expect refusal_text(history, earlier + [:restore("lines.qty")])
+    == "lines.qty can't be restored until its list is restored or renamed back"
+  history.record([:restore("items"), :rename("items", "lines"), :restore("lines.qty")])
+  expect shown(history, `{"layout":1,"row":{"lines":[{"sku":"A","qty":2}]}}`, 4)
+    == `{"lines":[{"sku":"A","qty":2}]}`
+}

@@ -63,6 +63,18 @@ test "a list that changes nothing keeps its number when the history is saved and
   expect loaded.reader(3).read(loaded.decode_row(stored)).get("name") == :text("new")
 }
 
+test "a tag doesn't say which history it's from" {
+  var ours = History()
+  ours.record([:add("name", :required(:text), :text("none"))])
+  var theirs = copy ours
+  ours.record([])
+  theirs.record([:rename("name", "nick"), :add("name", :required(:text), :text(""))])
+  stored = ours.encode_row(ours.latest().row([("name", :text("Ann"))]))
+  expect stored == `{"layout":2,"row":{"name":"Ann"}}`
+  expect theirs.latest().encode_untagged(theirs.decode_row(stored))
+    == `{"nick":"none","name":"Ann"}`
+}
+
 test "a default is saved exactly" (integer: Int, float: F64, text: Text) {
   var history = History()
   history.record([
