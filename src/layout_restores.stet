@@ -118,11 +118,6 @@ fn sorted_by_id<T: Copy + Owned>(items: Map<FieldId, T>) -> Map<FieldId, T> {
   Map.of(items.keys().sorted_by(id => Int(id)), id => (id, items[id]))
 }
 
-pub spec fn Layout.has_the_same_as(self, other: Layout) -> Bool {
-  (every id: FieldId { identical(@fields.get(id), other.fields.get(id)) })
-    and every id: FieldId { identical(@lists.get(id), other.lists.get(id)) }
-}
-
 internal proof fn restore_undoes_drop(
   before: Layout,
   after: Layout,

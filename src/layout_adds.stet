@@ -1,0 +1,33 @@
+// How adding a field or a list alters a layout. Each gets an id that has never been used.
+
+part of layouts
+
+fn Layout.add(edit self, path: Str, field_type: FieldType, default: Value) fails ChangeError {
+  // The path goes to an id that has never been used, and the other fields are left alone.
+  spec unused = FieldId(old @fields_ever_added)
+
+  claim if succeeds { @fields.has(unused) and @fields[unused].path == path }
+  claim every id: FieldId {
+    id == unused or identical(@fields.get(id), (old @fields).get(id))
+  }
+
+  list = @list_around(path)
+  @check_free(path, list)
+  @fields[FieldId(@fields_ever_added)] = Field(path, list, field_type, default)
+  @positions.get_or_insert(list, []).push(@fields.size - 1)
+  @fields_ever_added += 1
+}
+
+fn Layout.add_list(edit self, path: Str, item_type: ItemType) fails ChangeError {
+  if @list_around(path) is some(outer) { fail :list_in_list(path, @lists[outer].path) }
+  @check_free(path, none)
+  id = FieldId(@fields_ever_added)
+  if item_type is :values(field_type) {
+    @fields[id] = Field(path, id, field_type, none)
+    @positions.get_or_insert(id, []).push(@fields.size - 1)
+  }
+
+  @lists[id] = ListLayout { path }
+  @list_ids[path] = id
+  @fields_ever_added += 1
+}
