@@ -53,7 +53,7 @@ internal fn Converted.backward(self) -> Step? {
 internal fn Field.new(path: Str, list: FieldId?, field_type: FieldType, default: Value?) -> Field
     fails ChangeError {
   claim if succeeds { result.list == list and identical(result.backfill, default) }
-  claim if succeeds { result.has(Lineage.added(path, field_type, default)) }
+  claim if succeeds { result.agrees_with(Lineage.added(path, field_type, default)) }
 
   if default is some(value) and not field_type.holds(value) {
     fail :unfit_default(path, value, field_type)
@@ -77,7 +77,7 @@ internal fn Field.retyped(self, to: FieldType) -> Field fails ChangeError {
   claim if succeeds { result.descends_from(self) and not @is_converted_to(result) }
   claim if succeeds {
     every lineage: Lineage {
-      if @has(lineage) { result.has(lineage.retyped(to)) }
+      if @agrees_with(lineage) { result.agrees_with(lineage.retyped(to)) }
     }
   }
 
@@ -95,7 +95,7 @@ internal fn Field.converted(self, to: FieldType, name: Str, conversion: SharedCo
   claim if succeeds { result.descends_from(self) }
   claim if succeeds {
     every lineage: Lineage {
-      if @has(lineage) { result.has(lineage.converted(to, name, conversion)) }
+      if @agrees_with(lineage) { result.agrees_with(lineage.converted(to, name, conversion)) }
     }
   }
 
@@ -162,7 +162,7 @@ internal spec fn Field.differs_only_in_default(self, other: Field) -> Bool {
 }
 
 // Whether this is as the changes say. Its backfill comes from the first default alone.
-internal spec fn Field.has(self, lineage: Lineage) -> Bool {
+internal spec fn Field.agrees_with(self, lineage: Lineage) -> Bool {
   @path.bytes == lineage.path
     and @field_type == lineage.field_type
     and identical(@default, lineage.default)

@@ -13,8 +13,8 @@ fn Layout.add(edit self, path: Str, field_type: FieldType, default: Value) fails
 
   list = @list_around(path)
   @check_free(path, list)
-  @fields[FieldId(@fields_ever_added)] = Field(path, list, field_type, default)
-  @positions.get_or_insert(list, []).push(@fields.size - 1)
+  field = Field(path, list, field_type, default)
+  enter_field(edit @fields, edit @positions, FieldId(@fields_ever_added), field)
   @fields_ever_added += 1
 }
 
@@ -23,8 +23,7 @@ fn Layout.add_list(edit self, path: Str, item_type: ItemType) fails ChangeError 
   @check_free(path, none)
   id = FieldId(@fields_ever_added)
   if item_type is :values(field_type) {
-    @fields[id] = Field(path, id, field_type, none)
-    @positions.get_or_insert(id, []).push(@fields.size - 1)
+    enter_field(edit @fields, edit @positions, id, Field(path, id, field_type, none))
   }
 
   @lists[id] = ListLayout { path }

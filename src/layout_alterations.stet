@@ -7,6 +7,21 @@ fn Layout.set_default(edit self, path: Str, default: Value?) fails ChangeError {
   @alter(path, field => field.with_default(default))
 }
 
+fn Layout.retype(edit self, path: Str, to: FieldType) fails ChangeError {
+  @alter(path, field => field.retyped(to))
+}
+
+fn Layout.convert(
+  edit self,
+  path: Str,
+  to: FieldType,
+  name: Str,
+  conversions: Map<Text, SharedConversion>,
+) fails ChangeError {
+  conversion = conversions.get(name) else fail :unknown_conversion(name)
+  @alter(path, field => field.converted(to, name, conversion))
+}
+
 fn Layout.alter(edit self, path: Str, altered: fn(Field) -> Field fails ChangeError)
     fails ChangeError {
   if @list_id_of(path) is some(list) and not @is_plain(list) { fail :list_of_records(path) }

@@ -1,5 +1,5 @@
-// How a list of changes leads from one layout to the next. `apply` says which function makes each
-// kind of change.
+// How a list of changes leads from one layout to the next. `next` takes the whole list, and `apply`
+// hands each change to the part for its kind. `after` and `with_change` are only for the claims.
 
 part of layouts
 
@@ -64,11 +64,8 @@ fn Layout.apply(edit self, change: Change, conversions: Map<Text, SharedConversi
     :restore(path) => @restore(path)
     :set_default(path, default) => @set_default(path, default)
     :clear_default(path) => @set_default(path, none)
-    :retype(path, to) => @alter(path, field => field.retyped(to))
-    :convert(path, to, name) => {
-      conversion = conversions.get(name) else fail :unknown_conversion(name)
-      @alter(path, field => field.converted(to, name, conversion))
-    }
+    :retype(path, to) => @retype(path, to)
+    :convert(path, to, name) => @convert(path, to, name, conversions)
   }
 }
 
@@ -87,6 +84,8 @@ internal spec fn Layout.after(
   if before.with_change(last, conversions) returns next { next } else { none }
 }
 
+// `after` can't call `apply` itself, since a spec function can only ask what a call returns, and
+// `apply` edits its layout in place.
 fn Layout.with_change(take self, change: Change, conversions: Map<Text, SharedConversion>) -> Layout
     fails ChangeError {
   var next = self

@@ -3,7 +3,7 @@
 part of layouts
 
 // Fails unless the path is that of a field, a list or a group.
-fn Layout.check_has(self, path: Str) fails ChangeError {
+fn Layout.check_exists(self, path: Str) fails ChangeError {
   if not @fields.any((_, field) => paths.is_within(field.path, path))
       and not @lists.any((_, list) => paths.is_within(list.path, path)) {
     fail :no_such_field(path)

@@ -3,7 +3,7 @@
 part of layouts
 
 fn Layout.drop(edit self, path: Str) fails ChangeError {
-  claim if succeeds { @knows_the_same_as(old self) }
+  claim if succeeds { @differs_only_in_drops(old self) }
   claim if succeeds {
     every id, field in old @fields {
       identical(
@@ -36,7 +36,7 @@ fn Layout.drop(edit self, path: Str) fails ChangeError {
 fn Layout.remove(edit self, path: Str) fails ChangeError {
   claim @is_without(path, old self)
 
-  @check_has(path)
+  @check_exists(path)
   prove every _, field in @fields {
     every id, list in @lists {
       if field.list == id and paths.is_within(list.path, path) { paths.is_within(field.path, path) }

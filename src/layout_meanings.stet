@@ -39,13 +39,14 @@ internal spec fn Layout.places_fields_as(self, other: Layout) -> Bool {
 }
 
 // What a drop or a restore does. It alters no field or list, but just which of them are gone.
-spec fn Layout.knows_the_same_as(self, before: Layout) -> Bool {
+spec fn Layout.differs_only_in_drops(self, before: Layout) -> Bool {
   @version == before.version
     and @fields_ever_added == before.fields_ever_added
     and (every id: FieldId { identical(@known_field(id), before.known_field(id)) })
     and every id: FieldId { identical(@known_list(id), before.known_list(id)) }
 }
 
+// Whether both have just the same fields and lists, whatever they have dropped.
 pub spec fn Layout.has_the_same_as(self, other: Layout) -> Bool {
   (every id: FieldId { identical(@fields.get(id), other.fields.get(id)) })
     and every id: FieldId { identical(@lists.get(id), other.lists.get(id)) }
@@ -76,22 +77,23 @@ internal spec fn Layout.agrees_with(
   conversions: Map<Text, SharedConversion>,
 ) -> Bool {
   @fields_ever_added == past.count(is_add) and every id: FieldId {
-    @has(id, lineage_of(Int(id), past, conversions))
-      and @has_list(id, list_lineage_of(Int(id), past))
+    @agrees_on_field(id, lineage_of(Int(id), past, conversions))
+      and @agrees_on_list(id, list_lineage_of(Int(id), past))
   }
 }
 
-spec fn Layout.has(self, id: FieldId, lineage: Lineage?) -> Bool {
+// Whether the field with this id is as its lineage says, and is here or dropped as that says too.
+spec fn Layout.agrees_on_field(self, id: FieldId, lineage: Lineage?) -> Bool {
   if @known_field(id) is some(field) {
     lineage is some(told)
-      and field.has(told)
+      and field.agrees_with(told)
       and identical(@drops.absence_of(:field(id)), told.absence)
   } else {
     lineage is none
   }
 }
 
-spec fn Layout.has_list(self, id: FieldId, lineage: ListLineage?) -> Bool {
+spec fn Layout.agrees_on_list(self, id: FieldId, lineage: ListLineage?) -> Bool {
   if @known_list(id) is some(list) {
     lineage is some(told)
       and list.path.bytes == told.path
@@ -122,12 +124,14 @@ spec fn Layout.carries_lineages(
 ) -> Bool {
   (every id: FieldId {
     every lineage: ListLineage {
-      if before.has_list(id, lineage) { @has_list(id, lineage.after(change)) }
+      if before.agrees_on_list(id, lineage) { @agrees_on_list(id, lineage.after(change)) }
     }
   })
     and every id: FieldId {
       every lineage: Lineage {
-        if before.has(id, lineage) { @has(id, lineage.after(change, conversions)) }
+        if before.agrees_on_field(id, lineage) {
+          @agrees_on_field(id, lineage.after(change, conversions))
+        }
       }
     }
 }
@@ -136,8 +140,8 @@ spec fn Layout.adds_only(self, change: Change, before: Layout) -> Bool {
   unused = FieldId(before.fields_ever_added)
   if is_add(change) {
     @fields_ever_added == before.fields_ever_added + 1
-      and @has(unused, Lineage.added_by(change))
-      and @has_list(
+      and @agrees_on_field(unused, Lineage.added_by(change))
+      and @agrees_on_list(
         unused,
         if change is :add_list(path, _) { ListLineage { path: path.bytes } } else { none },
       )

@@ -3,7 +3,7 @@
 part of layouts
 
 fn Layout.restore(edit self, path: Str) fails ChangeError {
-  claim if succeeds { @knows_the_same_as(old self) }
+  claim if succeeds { @differs_only_in_drops(old self) }
   claim if succeeds { @drops.carries_absences(old @drops, :restore(path)) }
   claim if succeeds {
     every member: Member {
@@ -101,8 +101,7 @@ fn Layout.put_back_field(edit self, id: FieldId, field: Field) fails ChangeError
   }
 
   @check_free(field.path, field.list)
-  @fields[id] = field
-  @positions.get_or_insert(field.list, []).push(@fields.size - 1)
+  enter_field(edit @fields, edit @positions, id, field)
 }
 
 // Puts the fields and lists back in the order that they were added.

@@ -93,6 +93,18 @@ fn Layout.list_around(self, path: Str) -> FieldId? {
   none
 }
 
+// Puts a field after the others, and notes its position. This isn't a method, since a layout can't
+// be passed on while it's only partly changed.
+fn enter_field(
+  edit fields: Map<FieldId, Field>,
+  edit positions: Map<FieldId?, List<Int>>,
+  id: FieldId,
+  take field: Field,
+) {
+  positions.get_or_insert(field.list, []).push(fields.size)
+  fields[id] = field
+}
+
 fn ids_by_path(lists: Map<FieldId, ListLayout>) -> Map<Text, FieldId> {
   proved require every a, first in lists {
     every b, second in lists { a == b or first.path != second.path }
