@@ -2,13 +2,8 @@
 // now. A group has no identity, so each is followed by its name.
 
 import ./fields { FieldId }
+import ./journal { Event }
 import ./paths
-
-internal type Event =
-  | drop(Text)
-  | restore(Text)
-  // This is never of a single field. `list` is the list that `from` was, or was in.
-  | rename(from: Text, to: Text, list: FieldId?)
 
 internal data Move { then: Text, now: Text }
 
@@ -39,7 +34,7 @@ fn followed(holder: Str, list: FieldId?, events: [read Event], restores: Map<Int
           if path == holder { is_lost = false }
         }
       }
-      :drop(dropped) if paths.is_within(path, dropped) => {
+      :drop(dropped, _) if paths.is_within(path, dropped) => {
         // Nothing that happens between a drop and its restore is about what the drop took.
         if restores.get(at) is some(restore) { at = restore } else { is_lost = path != holder }
       }
@@ -57,7 +52,7 @@ fn restores_by_drop(events: [read Event]) -> Map<Int, Int> {
   var restores = Map<Int, Int>(), in_force = Map<Str, List<Int>>()
   for at, event in events {
     match event {
-      :drop(path) => in_force.get_or_insert(path, []).push(at)
+      :drop(path, _) => in_force.get_or_insert(path, []).push(at)
       :restore(path) => if in_force.get_or_insert(path, []).pop() is some(drop) {
         restores[drop] = at
       }

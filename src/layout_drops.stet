@@ -7,7 +7,7 @@ fn Layout.drop(edit self, path: Str) fails ChangeError {
   claim if succeeds {
     every id, field in old @fields {
       identical(
-        @drops.absence_of(:field(id)),
+        @journal.absence_of(:field(id)),
         if paths.is_within(field.path, path) { some(Absence { path: path.bytes }) } else { none },
       )
     }
@@ -16,13 +16,13 @@ fn Layout.drop(edit self, path: Str) fails ChangeError {
   claim if succeeds {
     every id, list in old @lists {
       identical(
-        @drops.absence_of(:list(id)),
+        @journal.absence_of(:list(id)),
         if paths.is_within(list.path, path) { some(Absence { path: path.bytes }) } else { none },
       )
     }
   }
 
-  claim if succeeds { @drops.carries_absences(old @drops, :drop(path)) }
+  claim if succeeds { @journal.carries_absences(old @journal, :drop(path)) }
 
   taken = Taken {
     fields: @fields.filter((_, field) => paths.is_within(field.path, path)),
@@ -30,7 +30,7 @@ fn Layout.drop(edit self, path: Str) fails ChangeError {
   }
 
   @remove(path)
-  @drops = @drops.after_drop(path, taken)
+  @journal = @journal.after_drop(path, taken)
 }
 
 fn Layout.remove(edit self, path: Str) fails ChangeError {

@@ -4,11 +4,11 @@ part of layouts
 
 // The field with this id as it is here, or else as it was when it was dropped.
 spec fn Layout.known_field(self, id: FieldId) -> Field? {
-  @fields.get(id) else (try @drops.holding(:field(id))).taken.fields.get(id)
+  @fields.get(id) else (try @journal.drop_of(:field(id))).taken.fields.get(id)
 }
 
 spec fn Layout.known_list(self, id: FieldId) -> ListLayout? {
-  @lists.get(id) else (try @drops.holding(:list(id))).taken.lists.get(id)
+  @lists.get(id) else (try @journal.drop_of(:list(id))).taken.lists.get(id)
 }
 
 // Every field or list that's known here was known to the earlier layout, or has an id that was
@@ -87,7 +87,7 @@ spec fn Layout.agrees_on_field(self, id: FieldId, lineage: Lineage?) -> Bool {
   if @known_field(id) is some(field) {
     lineage is some(told)
       and field.agrees_with(told)
-      and identical(@drops.absence_of(:field(id)), told.absence)
+      and identical(@journal.absence_of(:field(id)), told.absence)
   } else {
     lineage is none
   }
@@ -97,7 +97,7 @@ spec fn Layout.agrees_on_list(self, id: FieldId, lineage: ListLineage?) -> Bool 
   if @known_list(id) is some(list) {
     lineage is some(told)
       and list.path.bytes == told.path
-      and identical(@drops.absence_of(:list(id)), told.absence)
+      and identical(@journal.absence_of(:list(id)), told.absence)
   } else {
     lineage is none
   }

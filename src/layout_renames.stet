@@ -29,11 +29,11 @@ fn Layout.rename(edit self, from: Str, to: Str) fails ChangeError {
   }
 
   list = @list_id_of(from) else outer
-  drops = if @id_of(from) is none { @drops.after_rename(from, to, list) } else { copy @drops }
+  journal = if @id_of(from) is none { @journal.after_rename(from, to, list) } else { copy @journal }
   @fields = fields
   @lists = lists
   @list_ids = ids_by_path(@lists)
-  @drops = drops
+  @journal = journal
 }
 
 fn Layout.renamed_lists(self, from: Str, to: Str, staying: Layout) -> Map<FieldId, ListLayout>

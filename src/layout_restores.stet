@@ -4,35 +4,35 @@ part of layouts
 
 fn Layout.restore(edit self, path: Str) fails ChangeError {
   claim if succeeds { @differs_only_in_drops(old self) }
-  claim if succeeds { @drops.carries_absences(old @drops, :restore(path)) }
+  claim if succeeds { @journal.carries_absences(old @journal, :restore(path)) }
   claim if succeeds {
     every member: Member {
-      (old @drops).holding(member) is not none or @drops.holding(member) is none
+      (old @journal).drop_of(member) is not none or @journal.drop_of(member) is none
     }
   }
 
-  (taken, _) = @drops.latest(path) else fail :no_such_drop(path)
-  @drops = @drops.after_restore(path)
+  (taken, _) = @journal.latest(path) else fail :no_such_drop(path)
+  @journal = @journal.after_restore(path)
   @put_back(taken)
   @sort()
 }
 
 // Fails if a group or a list that held the path has been renamed since its drop, and not back.
 fn Layout.check_holders(self, path: Str) fails ChangeError {
-  (taken, since) = @drops.latest(path) else fail :no_such_drop(path)
+  (taken, since) = @journal.latest(path) else fail :no_such_drop(path)
   list = taken.outer_list()
-  moved = holders.moved_holder(path, list, @drops.last_events(since)) else return
+  moved = holders.moved_holder(path, list, @journal.last_events(since)) else return
   if list is not none and @list_around(path) != list { fail :outside_its_list(path) }
   fail :needs_renaming_back(path, moved.now, moved.then)
 }
 
 fn Layout.put_back(edit self, taken: Taken) fails ChangeError {
   proved require every id, _ in taken.lists {
-    Int(id) < @fields_ever_added and not @lists.has(id) and @drops.holding(:list(id)) is none
+    Int(id) < @fields_ever_added and not @lists.has(id) and @journal.drop_of(:list(id)) is none
   }
 
   proved require every id, _ in taken.fields {
-    Int(id) < @fields_ever_added and not @fields.has(id) and @drops.holding(:field(id)) is none
+    Int(id) < @fields_ever_added and not @fields.has(id) and @journal.drop_of(:field(id)) is none
   }
 
   claim if succeeds {
@@ -81,7 +81,7 @@ fn Layout.put_back(edit self, taken: Taken) fails ChangeError {
 fn Layout.put_back_list(edit self, id: FieldId, list: ListLayout) fails ChangeError {
   proved require Int(id) < @fields_ever_added
     and not @lists.has(id)
-    and @drops.holding(:list(id)) is none
+    and @journal.drop_of(:list(id)) is none
 
   @check_free(list.path, none)
   @lists[id] = list
@@ -91,7 +91,7 @@ fn Layout.put_back_list(edit self, id: FieldId, list: ListLayout) fails ChangeEr
 fn Layout.put_back_field(edit self, id: FieldId, field: Field) fails ChangeError {
   proved require Int(id) < @fields_ever_added
     and not @fields.has(id)
-    and @drops.holding(:field(id)) is none
+    and @journal.drop_of(:field(id)) is none
 
   // An item's field needs its own list, which may since have been dropped or renamed.
   if field.list is some(list) {

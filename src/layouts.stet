@@ -6,7 +6,7 @@ part layout_renames, layout_restores, layout_rows
 
 import json
 import ./changes { Change, ChangeError, ItemType }
-import ./drops { Drops, Member, Taken }
+import ./journal { Journal, Member, Taken }
 import ./fields { Field, FieldId }
 import ./holders
 import ./lineages { Absence, Lineage, ListLineage, Past, is_add, lineage_of, list_lineage_of }
@@ -26,11 +26,11 @@ pub type Layout {
   positions: Map<FieldId?, List<Int>> = Map(),
   // This counts lists and what was dropped too, so that no id is used again.
   internal readonly fields_ever_added: Int = 0,
-  drops: Drops = Drops.empty(),
+  journal: Journal = Journal.empty(),
 }
   claim every id, _ in @fields { Int(id) < @fields_ever_added }
   claim every id, _ in @lists { Int(id) < @fields_ever_added }
-  claim are_gone(@drops, @fields, @lists, @fields_ever_added)
+  claim are_gone(@journal, @fields, @lists, @fields_ever_added)
   claim have_distinct_paths(@fields)
   claim are_placed(@fields, @lists)
   claim are_ids_of(@list_ids, @lists)
@@ -138,18 +138,18 @@ internal spec fn have_distinct_paths(fields: Map<FieldId, Field>) -> Bool {
   }
 }
 
-// Whatever a drop still holds was added once, and isn't in the layout.
+// Whatever is still dropped was added once, and isn't in the layout.
 spec fn are_gone(
-  drops: Drops,
+  journal: Journal,
   fields: Map<FieldId, Field>,
   lists: Map<FieldId, ListLayout>,
   ever_added: Int,
 ) -> Bool {
   (every id: FieldId {
-    drops.holding(:field(id)) is none or (Int(id) < ever_added and not fields.has(id))
+    journal.drop_of(:field(id)) is none or (Int(id) < ever_added and not fields.has(id))
   })
     and every id: FieldId {
-      drops.holding(:list(id)) is none or (Int(id) < ever_added and not lists.has(id))
+      journal.drop_of(:list(id)) is none or (Int(id) < ever_added and not lists.has(id))
     }
 }
 
