@@ -49,15 +49,9 @@ fn followed(holder: Str, list: FieldId?, events: [read Event], restores: Map<Int
 
 // For the position of each drop that was undone, gives that of its restore.
 fn restores_by_drop(events: [read Event]) -> Map<Int, Int> {
-  var restores = Map<Int, Int>(), in_force = Map<Str, List<Int>>()
+  var restores = Map<Int, Int>()
   for at, event in events {
-    match event {
-      :drop(path, _) => in_force.get_or_insert(path, []).push(at)
-      :restore(path) => if in_force.get_or_insert(path, []).pop() is some(drop) {
-        restores[drop] = at
-      }
-      :rename(_, _, _) => {}
-    }
+    if event is :restore(_, between) and between < at { restores[at - between - 1] = at }
   }
 
   restores

@@ -16,7 +16,8 @@ internal fn Taken.outer_list(self) -> FieldId? {
 
 internal type Event =
   | drop(path: Text, taken: Taken)
-  | restore(path: Text)
+  // `events_between` is how many came between the drop that this undid and itself.
+  | restore(path: Text, events_between: Size)
   // `list` is the list that `from` was, or was in.
   | rename(from: Text, to: Text, list: FieldId?)
 
@@ -36,8 +37,8 @@ internal fn Journal.after_drop(self, path: Str, take taken: Taken) -> Journal {
   Journal { newest: Frozen.of(Entry { event: :drop(path, taken), earlier: self }) }
 }
 
-internal fn Journal.after_restore(self, path: Str) -> Journal {
-  Journal { newest: Frozen.of(Entry { event: :restore(path), earlier: self }) }
+internal fn Journal.after_restore(self, path: Str, drop: DropToUndo) -> Journal {
+  Journal { newest: Frozen.of(Entry { event: :restore(path, drop.events_since), earlier: self }) }
 }
 
 internal fn Journal.after_rename(self, from: Str, to: Str, list: FieldId?) -> Journal {
@@ -46,10 +47,11 @@ internal fn Journal.after_rename(self, from: Str, to: Str, list: FieldId?) -> Jo
   Journal { newest: Frozen.of(Entry { event: :rename(from, to, list), earlier: self }) }
 }
 
-// Returns what was taken by the latest drop of this path that hasn't been undone, and how many
-// entries came after that.
-internal fn Journal.latest(self, path: Str) -> (Taken, Size)? {
-  claim if result is some((taken, _)) {
+internal data DropToUndo { taken: Taken, events_since: Size }
+
+// Finds the latest drop of this path that hasn't been undone.
+internal fn Journal.drop_to_undo(self, path: Str) -> DropToUndo? {
+  claim if result?.taken is some(taken) {
     every member: Member {
       identical(@taken_at(path, 0, member), if taken.has(member) { some(taken) } else { none })
     }
@@ -64,10 +66,10 @@ internal fn Journal.latest(self, path: Str) -> (Taken, Size)? {
 
     match entry.event {
       :drop(dropped, taken) if dropped == path => {
-        if undone == 0 { return (taken, passed) }
+        if undone == 0 { return DropToUndo { taken, events_since: passed } }
         undone -= 1
       }
-      :restore(restored) if restored == path => undone += 1
+      :restore(restored, _) if restored == path => undone += 1
       else => {}
     }
 
@@ -78,10 +80,10 @@ internal fn Journal.latest(self, path: Str) -> (Taken, Size)? {
   none
 }
 
-// Returns the newest events, in the order that they happened.
-internal fn Journal.last_events(self, count: Size) -> List<read Event> {
+// Returns the events that came after the drop, in the order that they happened.
+internal fn Journal.events_since(self, drop: DropToUndo) -> List<read Event> {
   var events = List<read Event>(), rest: read Journal = self
-  while events.size < count and rest.newest is some(entry) {
+  while events.size < drop.events_since and rest.newest is some(entry) {
     events.push(entry.event)
     rest = entry.earlier
   }
@@ -145,7 +147,7 @@ internal spec fn Journal.taken_at(self, path: Str, later_drops: Int, member: Mem
 spec fn Event.change(self) -> Change {
   match self {
     :drop(path, _) => :drop(path)
-    :restore(path) => :restore(path)
+    :restore(path, _) => :restore(path)
     :rename(from, to, _) => :rename(from, to)
   }
 }

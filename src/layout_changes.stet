@@ -34,9 +34,8 @@ internal fn Layout.next(
 
     invariant identical(@after(changes[..at], conversions), some(next))
 
-    if origin is :new and change is :restore(path) { next.check_holders(path) }
     spec before = next
-    next.apply(change, conversions)
+    next.apply(change, conversions, origin)
     prove every past: Past {
       if @agrees_with(past.changes, conversions) {
         next.agrees_with(past.changes + changes[..at + 1], conversions)
@@ -49,7 +48,7 @@ internal fn Layout.next(
   next
 }
 
-fn Layout.apply(edit self, change: Change, conversions: Map<Text, SharedConversion>)
+fn Layout.apply(edit self, change: Change, conversions: Map<Text, SharedConversion>, origin: Origin)
     fails ChangeError {
   claim if succeeds { @version == old @version and @descends_from(old self) }
   claim if succeeds { @results_from(change, old self) }
@@ -61,7 +60,7 @@ fn Layout.apply(edit self, change: Change, conversions: Map<Text, SharedConversi
     :add_list(path, item_type) => @add_list(path, item_type)
     :rename(from, to) => @rename(from, to)
     :drop(path) => @drop(path)
-    :restore(path) => @restore(path)
+    :restore(path) => @restore(path, origin)
     :set_default(path, default) => @set_default(path, default)
     :clear_default(path) => @set_default(path, none)
     :retype(path, to) => @retype(path, to)
@@ -89,6 +88,6 @@ internal spec fn Layout.after(
 fn Layout.with_change(take self, change: Change, conversions: Map<Text, SharedConversion>) -> Layout
     fails ChangeError {
   var next = self
-  next.apply(change, conversions)
+  next.apply(change, conversions, :saved)
   next
 }

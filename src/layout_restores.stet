@@ -2,7 +2,7 @@
 
 part of layouts
 
-fn Layout.restore(edit self, path: Str) fails ChangeError {
+fn Layout.restore(edit self, path: Str, origin: Origin) fails ChangeError {
   claim if succeeds { @differs_only_in_drops(old self) }
   claim if succeeds { @journal.carries_absences(old @journal, :restore(path)) }
   claim if succeeds {
@@ -11,17 +11,17 @@ fn Layout.restore(edit self, path: Str) fails ChangeError {
     }
   }
 
-  (taken, _) = @journal.latest(path) else fail :no_such_drop(path)
-  @journal = @journal.after_restore(path)
-  @put_back(taken)
+  drop = @journal.drop_to_undo(path) else fail :no_such_drop(path)
+  if origin is :new { @check_holders(path, drop) }
+  @journal = @journal.after_restore(path, drop)
+  @put_back(drop.taken)
   @sort()
 }
 
 // Fails if a group or a list that held the path has been renamed since its drop, and not back.
-fn Layout.check_holders(self, path: Str) fails ChangeError {
-  (taken, since) = @journal.latest(path) else fail :no_such_drop(path)
-  list = taken.outer_list()
-  moved = holders.moved_holder(path, list, @journal.last_events(since)) else return
+fn Layout.check_holders(self, path: Str, drop: DropToUndo) fails ChangeError {
+  list = drop.taken.outer_list()
+  moved = holders.moved_holder(path, list, @journal.events_since(drop)) else return
   if list is not none and @list_around(path) != list { fail :outside_its_list(path) }
   fail :needs_renaming_back(path, moved.now, moved.then)
 }

@@ -6,7 +6,7 @@ part layout_renames, layout_restores, layout_rows
 
 import json
 import ./changes { Change, ChangeError, ItemType }
-import ./journal { Journal, Member, Taken }
+import ./journal { DropToUndo, Journal, Member, Taken }
 import ./fields { Field, FieldId }
 import ./holders
 import ./lineages { Absence, Lineage, ListLineage, Past, is_add, lineage_of, list_lineage_of }
