@@ -12,8 +12,8 @@ import ./src/readings
 // A layout to read under, and the losses that are allowed there.
 pub data Target { version: Int, allow_loss: List<Text> }
 
-// The laws about a field hold in lists too. Each takes the position of an item, which makes no
-// difference if the field is the row's own.
+// A field's holder is the row's own values, or those of one item if the field is in a list. So each
+// law about a field takes the position of an item, which makes no difference outside a list.
 spec fn holder_of(field: Field, layout: Layout, row: Row, position: Int) -> Values? {
   if field.list is some(list) { layout.items_in(row, list).get(position) } else { row.values }
 }

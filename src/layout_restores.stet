@@ -12,16 +12,20 @@ fn Layout.restore(edit self, path: Str, origin: Origin) fails ChangeError {
   }
 
   drop = @journal.drop_to_undo(path) else fail :no_such_drop(path)
-  if origin is :new { @check_holders(path, drop) }
+  if origin is :new { @check_enclosures(path, drop) }
   @journal = @journal.after_restore(path, drop)
   @put_back(drop.taken)
   @sort()
 }
 
-// Fails if a group or a list that held the path has been renamed since its drop, and not back.
-fn Layout.check_holders(self, path: Str, drop: DropToUndo) fails ChangeError {
+// Fails if a group or a list that enclosed the path has been renamed since its drop, and not back.
+fn Layout.check_enclosures(self, path: Str, drop: DropToUndo) fails ChangeError {
   list = drop.taken.outer_list()
-  moved = holders.moved_holder(path, list, @journal.events_since(drop)) else return
+  moved = enclosures.outermost_moved(path, list, @journal.events_since(drop)) else return
+
+  // This only chooses the error. `put_back_field` is what keeps a field in its list, but it comes
+  // too late to say that the list is the reason, and that it may need restoring as well as
+  // renaming.
   if list is not none and @list_around(path) != list { fail :outside_its_list(path) }
   fail :needs_renaming_back(path, moved.now, moved.then)
 }
@@ -93,7 +97,8 @@ fn Layout.put_back_field(edit self, id: FieldId, field: Field) fails ChangeError
     and not @fields.has(id)
     and @journal.drop_of(:field(id)) is none
 
-  // An item's field needs its own list, which may since have been dropped or renamed.
+  // An item's field needs its own list. `check_enclosures` doesn't ensure that, since it lets a
+  // list that was just dropped pass, and doesn't look at a saved history.
   if field.list is some(list) {
     outer = @lists.get(list) else fail :outside_its_list(field.path)
     if not paths.is_within(field.path, outer.path) { fail :outside_its_list(field.path) }

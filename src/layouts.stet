@@ -7,8 +7,8 @@ part layout_renames, layout_restores, layout_rows
 import json
 import ./changes { Change, ChangeError, ItemType }
 import ./journal { DropToUndo, Journal, Member, Taken }
+import ./enclosures
 import ./fields { Field, FieldId }
-import ./holders
 import ./lineages { Absence, Lineage, ListLineage, Past, is_add, lineage_of, list_lineage_of }
 import ./paths
 import ./row_json

@@ -66,9 +66,9 @@ fn layouts_after_a_table() -> Bool {
 }
 
 // All that a program can keep which refers to a conversion.
-type Holder = fields | conversions | histories | plans | readers | queries
+type Keeper = fields | conversions | histories | plans | readers | queries
 
-fn many_holders_of_a_table(holder: Holder) -> Bool {
+fn many_keepers_of_a_table(keeper: Keeper) -> Bool {
   var history = history_with_tables()
   history.record([:add("code", :required(:int32), :int(0))])
   history.record([:convert("code", :required(:int32), "recode")])
@@ -76,7 +76,7 @@ fn many_holders_of_a_table(holder: Holder) -> Bool {
   // Half of these are read forward, and half backward.
   rows = List.filled_by(200, at => history.layout(1 + at % 2).row([("code", :int(0))]))
   recoded = Value.int(999_999)
-  match holder {
+  match keeper {
     :fields => {
       for at in 0..200 {
         history.record([
@@ -322,8 +322,8 @@ fn main() -> u8 {
   }
 
   results.push(passes("layouts after a conversion with a table", layouts_after_a_table))
-  for holder in Holder.all {
-    results.push(passes("many {holder} with a table", () => many_holders_of_a_table(holder)))
+  for keeper in Keeper.all {
+    results.push(passes("many {keeper} with a table", () => many_keepers_of_a_table(keeper)))
   }
 
   wide = wide_history(15_000)
