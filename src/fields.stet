@@ -83,8 +83,8 @@ internal fn Field.retyped(self, to: FieldType) -> Field fails ChangeError {
 
   if not can_cast(@field_type, to) { fail :needs_conversion(@path, @field_type, to) }
   step = Step { from: @field_type, to }
-  backfill = @carry_backfill(@uncast_backfill, step)
-  Field { ..self, field_type: to, default: @carry_default(step), backfill }
+  backfill = @carry(:first, @uncast_backfill, step)
+  Field { ..self, field_type: to, default: @carry(:present, @default, step), backfill }
 }
 
 internal fn Field.converted(self, to: FieldType, name: Str, conversion: SharedConversion) -> Field
@@ -101,12 +101,12 @@ internal fn Field.converted(self, to: FieldType, name: Str, conversion: SharedCo
 
   converted = Converted { name, conversion, from: @field_type, to }
   step = converted.forward()
-  backfill = @carry_backfill(@backfill, step)
+  backfill = @carry(:first, @backfill, step)
   Field {
     path: @path,
     list: @list,
     field_type: to,
-    default: @carry_default(step),
+    default: @carry(:present, @default, step),
     backfill,
     uncast_backfill: backfill,
     is_uncast_backfill_exact: @is_backfill_exact()
@@ -127,20 +127,18 @@ spec fn Field.follows(self, before: Field, step: Step) -> Bool {
     }
 }
 
-// This goes before the default for new rows. If both are in the way, a new default wouldn't help.
-fn Field.carry_backfill(self, backfill: Value?, step: Step) -> Value? fails ChangeError {
-  value = try backfill
-  step.apply(value) else match step.method {
-    :cast => fail :unfit_first_default(@path, value, step.to)
-    :conversion(name, _) => fail :unconverted_first_default(@path, value, name)
-  }
-}
+// The default that a field was added with, or the one for new rows.
+type WhichDefault = first | present
 
-fn Field.carry_default(self, step: Step) -> Value? fails ChangeError {
-  value = try @default
-  step.apply(value) else match step.method {
-    :cast => fail :unfit_default(@path, value, step.to)
-    :conversion(name, _) => fail :unconverted_default(@path, value, name)
+// Takes a default through a change of type. The first one has to be tried first, since if both are
+// in the way, setting a new default wouldn't help.
+fn Field.carry(self, which: WhichDefault, default: Value?, step: Step) -> Value? fails ChangeError {
+  value = try default
+  step.apply(value) else match (which, step.method) {
+    (:first, :cast) => fail :unfit_first_default(@path, value, step.to)
+    (:first, :conversion(name, _)) => fail :unconverted_first_default(@path, value, name)
+    (:present, :cast) => fail :unfit_default(@path, value, step.to)
+    (:present, :conversion(name, _)) => fail :unconverted_default(@path, value, name)
   }
 }
 

@@ -10,19 +10,19 @@ fn Layout.check_exists(self, path: Str) fails ChangeError {
   }
 }
 
-// Fails if the path clashes with anything here but the list that it's meant to be in.
+// Fails if the path clashes with anything here but `outer`, the list that it's meant to be in.
 fn Layout.check_free(self, path: Str, outer: FieldId?) fails ChangeError {
   claim if succeeds { @is_free(path, outer) }
 
   if not paths.is_valid(path) { fail :invalid_path(path) }
   for id, list in @lists {
-    if id != outer and paths.clash(path, list.path) { fail :clashes_with_list(path, list.path) }
+    // A plain list has no room for a field, even one that's meant to be in it.
+    has_room = id == outer and not @is_plain(id)
+    if not has_room and paths.clash(path, list.path) { fail :clashes_with_list(path, list.path) }
   }
 
-  for id, field in @fields {
-    if not paths.clash(path, field.path) { continue }
-    if @is_plain(id) { fail :clashes_with_list(path, field.path) }
-    fail :path_taken(path, field.path)
+  for _, field in @fields {
+    if paths.clash(path, field.path) { fail :path_taken(path, field.path) }
   }
 }
 

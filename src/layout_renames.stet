@@ -17,8 +17,7 @@ fn Layout.rename(edit self, from: Str, to: Str) fails ChangeError {
   var staying = copy self
   staying.remove(from)
   outer = staying.list_around(from)
-  if outer is not none and outer == staying.list_id_of(to) { fail :clashes_with_list(to, to) }
-  if outer != staying.list_around(to) { fail :crosses_list(from, to) }
+  staying.check_stays_in(outer, from, to)
   lists = @renamed_lists(from, to, staying)
   fields = @renamed_fields(from, to, staying)
   prove every id, field in fields { @fields.has(id) and field.list == @fields[id].list }
@@ -28,12 +27,26 @@ fn Layout.rename(edit self, from: Str, to: Str) fails ChangeError {
     renaming_keeps_place(self, staying, field_id, id, field.path, list.path, from, to)
   }
 
+  // A restore asks where the groups and the list around a path have gone. A field or a plain list
+  // is never around one, even if it has taken a group's name, so its rename is left out of the
+  // journal.
   list = @list_id_of(from) else outer
   journal = if @id_of(from) is none { @journal.after_rename(from, to, list) } else { copy @journal }
   @fields = fields
   @lists = lists
   @list_ids = ids_by_path(@lists)
   @journal = journal
+}
+
+// Fails unless `to` is inside `outer`, the list that `from` is in, or outside every list if that's
+// none.
+fn Layout.check_stays_in(self, outer: FieldId?, from: Str, to: Str) fails ChangeError {
+  if @list_around(to) == outer { return }
+
+  // The list's own path isn't inside it, but what's renamed to that would merge with the list, and
+  // not leave it.
+  if outer is some(id) and @lists[id].path == to { fail :clashes_with_list(path: to, list: to) }
+  fail :crosses_list(from, to)
 }
 
 fn Layout.renamed_lists(self, from: Str, to: Str, staying: Layout) -> Map<FieldId, ListLayout>
