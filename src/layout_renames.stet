@@ -18,8 +18,21 @@ fn Layout.rename(edit self, from: Str, to: Str) fails ChangeError {
   staying.remove(from)
   outer = staying.list_around(from)
   staying.check_stays_in(outer, from, to)
-  lists = @renamed_lists(from, to, staying)
-  fields = @renamed_fields(from, to, staying)
+  lists = renamed(@lists, from, to, staying)
+  fields = renamed(@fields, from, to, staying)
+  prove every a, first in @lists {
+    every b, second in @lists { a == b or lists[a].path != lists[b].path }
+  } by {
+    paths.renaming_keeps_apart(first.path, second.path, from, to)
+  }
+
+  prove every a, first in @fields {
+    every b, second in @fields { a == b or fields[a].path != fields[b].path }
+  } by {
+    paths.renaming_keeps_apart(first.path, second.path, from, to)
+  }
+
+  prove have_same_lists(fields, @fields)
   prove every id, field in fields { @fields.has(id) and field.list == @fields[id].list }
   prove every field_id, field in fields {
     every id, list in lists { (field.list == id) == paths.is_within(field.path, list.path) }
@@ -49,111 +62,75 @@ fn Layout.check_stays_in(self, outer: FieldId?, from: Str, to: Str) fails Change
   fail :crosses_list(from, to)
 }
 
-fn Layout.renamed_lists(self, from: Str, to: Str, staying: Layout) -> Map<FieldId, ListLayout>
-    fails ChangeError {
-  proved require staying.is_without(from, self)
+// What a rename needs of a field or a list.
+trait Movable {
+  current_path(self) -> Str
+  outer_list(self) -> FieldId?
+  with_path(self, path: Str) -> Self
+}
 
+Field is Movable {
+  fn current_path(self) -> Str { @path }
+  fn outer_list(self) -> FieldId? { @list }
+  fn with_path(self, path: Str) -> Field { @moved_to(path) }
+}
+
+ListLayout is Movable {
+  fn current_path(self) -> Str { @path }
+  fn outer_list(self) -> FieldId? { none }
+  fn with_path(self, path: Str) -> ListLayout { ListLayout { path } }
+}
+
+// Moves the fields or the lists that are within `from`, each to a path that's free.
+fn renamed<T: Movable + Copy + Owned>(
+  members: Map<FieldId, T>,
+  from: Str,
+  to: Str,
+  staying: Layout,
+) -> Map<FieldId, T> fails ChangeError {
+  claim if succeeds { have_same_ids(result, members) }
   claim if succeeds {
-    every id: FieldId { result.has(id) == @lists.has(id) }
+    every id, before in members { is_moved(before, result[id], from, to, staying) }
   }
 
-  claim if succeeds {
-    every id, list in @lists {
-      paths.is_renamed(list.path, result[id].path, from, to)
-        and (staying.lists.has(id) or staying.is_free(result[id].path, none))
-    }
-  }
-
-  claim if succeeds {
-    every a, first in result {
-      every b, second in result { a == b or first.path != second.path }
-    }
-  }
-
-  var renamed = copy @lists
-  for id, list in @lists {
-    invariant every each: FieldId { renamed.has(each) == @lists.has(each) }
-    invariant every each, before in @lists {
+  var moved = copy members
+  for id, member in members {
+    invariant have_same_ids(moved, members)
+    invariant every each, before in members {
       if _rest.has(each) {
-        renamed[each].path == before.path
+        identical(moved[each], before)
       } else {
-        paths.is_renamed(before.path, renamed[each].path, from, to)
+        is_moved(before, moved[each], from, to, staying)
       }
     }
 
-    invariant every done, before in @lists {
-      _rest.has(done)
-        or not paths.is_within(before.path, from)
-        or staying.is_free(renamed[done].path, none)
-    }
-
-    if not paths.is_within(list.path, from) { continue }
-    path = paths.renamed(list.path, from, to)
-    staying.check_free(path, none)
-    renamed[id].path = path
+    if not paths.is_within(member.current_path(), from) { continue }
+    path = paths.renamed(member.current_path(), from, to)
+    staying.check_free(path, member.outer_list())
+    moved[id] = member.with_path(path)
   }
 
-  prove every a, first in @lists {
-    every b, second in @lists { a == b or renamed[a].path != renamed[b].path }
-  } by {
-    paths.renaming_keeps_apart(first.path, second.path, from, to)
-  }
-
-  renamed
+  moved
 }
 
-fn Layout.renamed_fields(self, from: Str, to: Str, staying: Layout) -> Map<FieldId, Field>
-    fails ChangeError {
-  proved require staying.is_without(from, self)
-
-  claim if succeeds {
-    have_distinct_paths(result) and have_same_lists(result, @fields)
-  }
-
-  claim if succeeds {
-    every id: FieldId { result.has(id) == @fields.has(id) }
-  }
-
-  claim if succeeds {
-    every id, field in @fields {
-      is_renamed(field, result[id], from, to)
-        and (staying.fields.has(id) or staying.is_free(result[id].path, field.list))
+spec fn is_moved<T: Movable + Copy + Owned>(
+  before: T,
+  after: T,
+  from: Str,
+  to: Str,
+  staying: Layout,
+) -> Bool {
+  identical(after, before.with_path(after.current_path()))
+    and paths.is_renamed(before.current_path(), after.current_path(), from, to)
+    and if paths.is_within(before.current_path(), from) {
+      staying.is_free(after.current_path(), before.outer_list())
     }
-  }
+}
 
-  var renamed = copy @fields
-  for id, field in @fields {
-    invariant have_same_lists(renamed, @fields)
-    invariant every each: FieldId { renamed.has(each) == @fields.has(each) }
-    invariant every done, before in @fields {
-      _rest.has(done) or is_renamed(before, renamed[done], from, to)
-    }
-
-    invariant every done, before in @fields {
-      _rest.has(done)
-        or not paths.is_within(before.path, from)
-        or staying.is_free(renamed[done].path, before.list)
-    }
-
-    invariant every left, before in @fields {
-      not _rest.has(left) or identical(renamed[left], before)
-    }
-
-    if not paths.is_within(field.path, from) { continue }
-    path = paths.renamed(field.path, from, to)
-    staying.check_free(path, field.list)
-    renamed[id] = field.moved_to(path)
-  }
-
-  prove every a, first in @fields {
-    every b, second in @fields { a == b or renamed[a].path != renamed[b].path }
-  } by {
-    paths.renaming_keeps_apart(first.path, second.path, from, to)
-  }
-
-  // Stating this here spares the claim a long search.
-  prove every id, field in renamed { @fields.has(id) and field.path == renamed[id].path }
-  renamed
+spec fn have_same_ids<T>(a: Map<FieldId, T>, b: Map<FieldId, T>) -> Bool {
+  a.size == b.size
+    and (every at in 0..a.size { a.key_at(at) == b.key_at(at) })
+    and every id: FieldId { a.has(id) == b.has(id) }
 }
 
 proof fn renaming_keeps_place(
