@@ -12,11 +12,11 @@ fn translate(filter: Filter, plan: Plan, list: FieldId?) -> StoredFilter fails F
 
   match filter {
     :field(path, condition) => translate_field(path, condition, plan, list)
-    :all_of(parts) => all_of(translate_each(parts, plan, list))
-    :any_of(parts) => any_of(translate_each(parts, plan, list))
+    :all_of(parts) => folded_parts(:every_one, translate_each(parts, plan, list))
+    :any_of(parts) => folded_parts(:at_least_one, translate_each(parts, plan, list))
     :negated(part) => negated(translate(part, plan, list))
-    :some_item(path, inner) => translate_some(path, inner, plan, list)
-    :every_item(path, inner) => translate_every(path, inner, plan, list)
+    :some_item(path, inner) => translate_items(:at_least_one, path, inner, plan, list)
+    :every_item(path, inner) => translate_items(:every_one, path, inner, plan, list)
     :item_count(path, condition) => translate_count(path, condition, plan, list)
   }
 }
@@ -32,28 +32,33 @@ fn translate_each(parts: [Filter], plan: Plan, list: FieldId?) -> List<StoredFil
   parts.map(part => translate(part, plan, list))
 }
 
-fn translate_some(path: Str, inner: Filter, plan: Plan, list: FieldId?) -> StoredFilter
-    fails FilterError {
-  claim succeeds == Filter.some_item(path, inner).suits_in(plan.to.value, list)
-  claim if succeeds { is_translation(result, :some_item(path, inner), plan, list) }
-  claim if succeeds { never_guesses(result, :some_item(path, inner), plan, list) }
+fn translate_items(
+  quantifier: Quantifier,
+  path: Str,
+  inner: Filter,
+  plan: Plan,
+  list: FieldId?,
+) -> StoredFilter fails FilterError {
+  spec filter = match quantifier {
+    :at_least_one => Filter.some_item(path, inner)
+    :every_one => Filter.every_item(path, inner)
+  }
+
+  claim succeeds == filter.suits_in(plan.to.value, list)
+  claim if succeeds { is_translation(result, filter, plan, list) } by { cases quantifier }
+  claim if succeeds { never_guesses(result, filter, plan, list) } by { cases quantifier }
 
   id = tested_list(path, plan, list)
   translated = translate(inner, plan, id)
-  stored = plan.from.lists.get(id) else return :constant(false)
-  if translated is :constant(false) { translated } else { :some_item(stored.path, translated) }
-}
 
-fn translate_every(path: Str, inner: Filter, plan: Plan, list: FieldId?) -> StoredFilter
-    fails FilterError {
-  claim succeeds == Filter.every_item(path, inner).suits_in(plan.to.value, list)
-  claim if succeeds { is_translation(result, :every_item(path, inner), plan, list) }
-  claim if succeeds { never_guesses(result, :every_item(path, inner), plan, list) }
-
-  id = tested_list(path, plan, list)
-  translated = translate(inner, plan, id)
-  stored = plan.from.lists.get(id) else return :constant(true)
-  if translated is :constant(true) { translated } else { :every_item(stored.path, translated) }
+  // If no item can decide the answer, every row has the same one.
+  otherwise = not quantifier.deciding_answer
+  stored = plan.from.lists.get(id) else return :constant(otherwise)
+  if translated.is_always(otherwise) {
+    translated
+  } else {
+    quantifier.of_items(stored.path, translated)
+  }
 }
 
 fn translate_count(path: Str, condition: Condition, plan: Plan, list: FieldId?) -> StoredFilter
