@@ -5,27 +5,43 @@ import ./filters { StoredFilter }
 import ./value_sets { ValueSet }
 import ./values { Value }
 
-// A test's lookup has a set if it's a :one_of. That of an :all_of or an :any_of has one part for
-// each of the filter's. Any other filter has the lookup of the one that's inside it.
-internal type Lookup { set: Box<ValueSet>? = none, internal readonly parts: List<Lookup> = [] }
+// This has the filter's shape, and a query walks the two together. The sets can't go in the filter,
+// which users take apart as plain data. One private tree with both would need its own copy of each
+// path, route and condition, and make translating slower.
+//
+// A filter with just one other inside it, such as :negated, has the lookup of that one.
+internal type Lookup =
+  // For a constant, or a test that goes by its condition.
+  | no_set
+  // For a test whose condition is a :one_of.
+  | set(Box<ValueSet>)
+  // For an :all_of or an :any_of, with one for each of its parts.
+  | parts(List<Lookup>)
 
 internal fn Lookup.new(filter: StoredFilter) -> Lookup {
   claim result.is_for(filter)
 
   match filter {
-    :field(_, _, condition) | :item_count(_, condition) => Lookup { set: set_for(condition) }
-    :all_of(parts) | :any_of(parts) => Lookup { parts: parts.map(part => Lookup(part)) }
+    :field(_, _, condition) | :item_count(_, condition) => Lookup.for_test(condition)
+    :all_of(parts) | :any_of(parts) => :parts(parts.map(part => Lookup(part)))
     :negated(inner) | :some_item(_, inner) | :every_item(_, inner) => Lookup(inner)
-    :constant(_) => Lookup {}
+    :constant(_) => :no_set
   }
 }
 
-fn set_for(condition: Condition) -> Box<ValueSet>? {
+fn Lookup.for_test(condition: Condition) -> Lookup {
   if condition is :one_of(values) and values.size <= value_sets.max_size {
-    Box.of(ValueSet(values))
+    :set(Box.of(ValueSet(values)))
   } else {
-    none
+    :no_set
   }
+}
+
+internal fn Lookup.part(self, at: Int) -> read Lookup {
+  proved require self is :parts(parts) and 0 <= at < parts.size
+
+  :parts(parts) = self else panic("only an :all_of or an :any_of has parts")
+  parts[at]
 }
 
 internal fn Lookup.accepts(self, condition: Condition, value: Value) -> Bool {
@@ -33,19 +49,20 @@ internal fn Lookup.accepts(self, condition: Condition, value: Value) -> Bool {
 
   claim result == condition.accepts(value)
 
-  if @set is some(set) { set.has(value) } else { condition.accepts(value) }
+  if self is :set(set) { set.has(value) } else { condition.accepts(value) }
 }
 
 internal spec fn Lookup.is_for(self, filter: StoredFilter) -> Bool {
   match filter {
     :field(_, _, condition) | :item_count(_, condition) => @is_for_test(condition)
-    :all_of(parts) | :any_of(parts) => @parts.size == parts.size
-      and every at, part in parts { @parts[at].is_for(part) }
+    :all_of(parts) | :any_of(parts) => self is :parts(lookups)
+      and lookups.size == parts.size
+      and every at, part in parts { lookups[at].is_for(part) }
     :negated(inner) | :some_item(_, inner) | :every_item(_, inner) => @is_for(inner)
     :constant(_) => true
   }
 }
 
 internal spec fn Lookup.is_for_test(self, condition: Condition) -> Bool {
-  if @set is some(set) { condition is :one_of(values) and set.is_of(values) }
+  if self is :set(set) { condition is :one_of(values) and set.is_of(values) }
 }
