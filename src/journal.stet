@@ -15,7 +15,8 @@ internal fn Taken.outer_list(self) -> FieldId? {
 }
 
 internal type Event =
-  | drop(path: Text, taken: Taken)
+  // What it took is behind a pointer, since a restore passes small entries several times as fast.
+  | drop(path: Text, taken: Frozen<Taken>)
   // `events_between` is how many came between the drop that this undid and itself.
   | restore(path: Text, events_between: Size)
   // `list` is the list that `from` was, or was in.
@@ -27,14 +28,14 @@ internal type Journal { newest: Frozen<Entry>? }
 
 type Entry { event: Event, earlier: Journal }
   // A drop never takes what's already gone.
-  claim if @event is :drop(_, taken) { @earlier.has_taken_none_of(taken) }
+  claim if @event is :drop(_, taken) { @earlier.has_taken_none_of(taken.value) }
 
 internal fn Journal.empty() -> Journal { Journal { newest: none } }
 
 internal fn Journal.after_drop(self, path: Str, take taken: Taken) -> Journal {
   proved require @has_taken_none_of(taken)
 
-  Journal { newest: Frozen.of(Entry { event: :drop(path, taken), earlier: self }) }
+  Journal { newest: Frozen.of(Entry { event: :drop(path, Frozen.of(taken)), earlier: self }) }
 }
 
 internal fn Journal.after_restore(self, path: Str, drop: DropToUndo) -> Journal {
@@ -47,11 +48,11 @@ internal fn Journal.after_rename(self, from: Str, to: Str, list: FieldId?) -> Jo
   Journal { newest: Frozen.of(Entry { event: :rename(from, to, list), earlier: self }) }
 }
 
-internal data DropToUndo { taken: Taken, events_since: Size }
+internal data DropToUndo { taken: Frozen<Taken>, events_since: Size }
 
 // Finds the latest drop of this path that hasn't been undone.
 internal fn Journal.drop_to_undo(self, path: Str) -> DropToUndo? {
-  claim if result?.taken is some(taken) {
+  claim if result?.taken.value is some(taken) {
     every member: Member {
       identical(@taken_at(path, 0, member), if taken.has(member) { some(taken) } else { none })
     }
@@ -112,7 +113,7 @@ internal spec fn Journal.drop_of(self, member: Member) -> DropInForce? {
 
   entry = try @newest
   if entry.event is :drop(path, taken) and taken.has(member) {
-    return DropInForce { taken, absence: Absence { path: path.bytes } }
+    return DropInForce { taken: taken.value, absence: Absence { path: path.bytes } }
   }
 
   drop = try entry.earlier.drop_of(member)

@@ -14,7 +14,7 @@ fn Layout.restore(edit self, path: Str, origin: Origin) fails ChangeError {
   drop = @journal.drop_to_undo(path) else fail :no_such_drop(path)
   if origin is :new { @check_enclosures(path, drop) }
   @journal = @journal.after_restore(path, drop)
-  @put_back(drop.taken)
+  @put_back(drop.taken.value)
   @sort()
 }
 
