@@ -36,6 +36,9 @@ internal fn Layout.next(
 
     spec before = next
     next.apply(change, conversions, origin)
+
+    // A new change is only checked more strictly, so loading it has the same effect.
+    prove before.with_change(change, conversions) returns loaded and identical(loaded, next)
     prove every past: Past {
       if @agrees_with(past.changes, conversions) {
         next.agrees_with(past.changes + changes[..at + 1], conversions)
@@ -83,8 +86,8 @@ internal spec fn Layout.after(
   if before.with_change(last, conversions) returns next { next } else { none }
 }
 
-// `after` can't call `apply` itself, since a spec function can only ask what a call returns, and
-// `apply` edits its layout in place.
+// This is `apply` on a copy. `after` needs it because the prover lets a spec function assume that a
+// call returns only if the call edits no argument.
 fn Layout.with_change(take self, change: Change, conversions: Map<Text, SharedConversion>) -> Layout
     fails ChangeError {
   var next = self

@@ -23,9 +23,8 @@ fn Layout.check_enclosures(self, path: Str, drop: DropToUndo) fails ChangeError 
   list = drop.taken.outer_list()
   moved = enclosures.outermost_moved(path, list, @journal.events_since(drop)) else return
 
-  // This only chooses the error. `put_back_field` is what keeps a field in its list, but it comes
-  // too late to say that the list is the reason, and that it may need restoring as well as
-  // renaming.
+  // The restore is refused either way, and this only chooses the error. Renaming back may not be
+  // enough for a list that's no longer around the path, since it may have been dropped too.
   if list is not none and @list_around(path) != list { fail :outside_its_list(path) }
   fail :needs_renaming_back(path, moved.now, moved.then)
 }
@@ -98,7 +97,7 @@ fn Layout.put_back_field(edit self, id: FieldId, field: Field) fails ChangeError
     and @journal.drop_of(:field(id)) is none
 
   // An item's field needs its own list. `check_enclosures` doesn't ensure that, since it lets a
-  // list that was just dropped pass, and doesn't look at a saved history.
+  // list that was only dropped pass, and doesn't look at a saved history.
   if field.list is some(list) {
     outer = @lists.get(list) else fail :outside_its_list(field.path)
     if not paths.is_within(field.path, outer.path) { fail :outside_its_list(field.path) }
