@@ -1,9 +1,22 @@
 # Old Rows New Fields
 
-A Stet package that remembers every change to a record layout by permanent field identity, so that
-rows written under any layout can be read under any other without being rewritten.
+This Stet package is for programs whose stored rows outlive their format. You record each change to
+your fields, such as a rename or a wider type. The package can then read and search rows of any age in
+today's format, or in an older one, and you never have to rewrite them.
 
-Add it to your program with `stet add DIR local/oldrows`, where DIR is this folder.
+It uses five terms:
+- A **layout** is one version of your record: its fields, with their names, types and defaults. A field
+  goes by its path, so `address.city` is the field `city` in the group `address`.
+- A **history** is the changes that you've recorded, and the numbered layouts that they lead to. It
+  gives each field a permanent identity, so a renamed field keeps its data, and a new field with an old
+  name inherits none.
+- A **tag** is the number of the layout that a row was written under. It's stored with the row.
+- A **plan** says how to read the rows of one layout under another.
+- A **reader** has a plan from every layout to the one that you want.
+
+## Reading an old row
+Run `stet add DIR local/oldrows` in your project, where DIR is this folder. Then put this in
+src/main.stet, and run it with `stet run src/main.stet`.
 
 ```stet
 import local/oldrows { History }
@@ -16,8 +29,10 @@ fn main() {
     :add("visits", :required(:int16), :int(0)),
   ])
 
+  // This prints the JSON to store: {"layout":1,"row":{"name":"Ann","city":"Oslo","visits":0}}.
   ann = history.layout(first).row([("name", :text("Ann")), ("city", :text("Oslo"))])
-  stored = history.encode_row(ann)  // {"layout":1,"row":{"name":"Ann","city":"Oslo","visits":0}}
+  stored = history.encode_row(ann)
+  Console.print(stored)
 
   second = history.record([
     :rename("city", "address.city"),
@@ -37,222 +52,36 @@ fn main() {
 }
 ```
 
-[demo/main.stet](demo/main.stet) goes on to a conversion, a reused name and a refused plan. Rows can
-also hold [lists](#lists), and a drop can be [undone](#undoing-a-drop).
+Ann's tier is "legacy", because a row that lacks a field reads as the field's first default, the one
+that it was added with. Only new rows get "free". [demo/main.stet](demo/main.stet) goes on to a change
+of unit, a reused name and a refused plan.
 
-## Recording changes
-Each call of `history.record` makes the next layout, and returns its number. Stored rows refer to
-those numbers, so **only ever add to the end of a history, and never change what a conversion does.**
-Keep the calls in your code, or save them with `history.encode()` and load them with
-`History.decode(saved, conversions)`.
+Each call of `history.record` makes the next layout, and returns its number. Tags refer to those numbers,
+so **only ever add to the end of a history.** Keep the calls in your code, or save them with
+`history.encode()` and load them with `History.decode`.
 
-| Change | What it does |
-|-|-|
-| `:add(path, type, default)` | Adds a field with a new identity. A row whose layout lacks the field always reads as this default. |
-| `:add_list(path, items)` | Adds a list with a new identity, of `:values(type)` or of `:records`. |
-| `:rename(from, to)` | Renames a field, or a whole group or list. A path such as `address.city` nests it. |
-| `:drop(path)` | Drops a field, or a whole group or list. |
-| `:restore(path)` | [Undoes the latest drop](#undoing-a-drop) of that path, so older rows have their values again. |
-| `:set_default(path, value)`, `:clear_default(path)` | Sets what new rows get if they leave the field out, or makes them give it. |
-| `:retype(path, type)` | Widens or narrows a number, or makes a field optional or required. |
-| `:convert(path, type, name)` | Changes a type or a unit by one of the conversions given to `History(conversions)`. |
+You can also drop a field and restore it, change its type or unit by a function of your own (a
+conversion), and keep lists in a row. A plan that could lose precision is refused, unless you name the
+field in its `allow_loss` argument. [REFERENCE.md](REFERENCE.md) describes every change, call and filter.
 
-A type is `:required(kind)` or `:optional(kind)`, and the kinds are `bool`, `text`, `int8`, `int16`,
-`int32`, `int64`, `float32` and `float64`.
+## Limits to know first
+- A tag doesn't say which history it's from. Two copies of a history that record different changes
+  misread each other's rows, with no error if the fields happen to fit.
+- Loading a history can't tell that a conversion has changed, so never change what one does.
+- A row that's read under an older layout, and stored there, loses its newer fields. That needs no
+  permission.
+- Permission to lose precision covers only reading a stored row. A change of type or a lossy conversion
+  rounds the default for new rows without it, and reading JSON rounds a float to its field's type.
+- A float32, or a large float64, that looks whole in JSON has to be given to a filter as a `:float`. The
+  float64 2^60 shows as 1152921504606847000, and that `:int` doesn't equal it.
+- Short JSON can take gigabytes to decode, and you can't limit the number of items in a list. 900 KB of
+  empty items with 100 fields each took over 3 GB.
+- A row's JSON has to be under 1 GiB.
 
-A `Conversion` has a function for each direction, and you mark each `:exact` or `:lossy`. If
-`backward` is none, a plan that needs it is refused. A function is given a null only if the type
-that it converts to is required. So `forward` fills the nulls of a field that's no longer optional, and
-`backward` has to fill those of one that became optional.
-
-## Reading rows
-| Call | What it does |
-|-|-|
-| `layout.row(values, lists)` | Makes a tagged row, with that layout's defaults. You can leave out `lists`. |
-| `history.encode_row(row)`, `decode_row(json)` | Write and read a row as JSON, with its tag. |
-| `layout.encode_untagged(row)`, `decode_untagged(json)` | The same, if you keep the tag elsewhere. For other formats, build a `Row { version, values, lists }`. |
-| `history.plan(from, to, allow_loss)` | Composes a plan between any two layouts, in either direction. `plan.sources` shows where each field comes from. |
-| `plan.read(row)` | Reads one row. |
-| `plan.translate(filter)` | Returns a query, whose `matches(row)` runs on a stored row. |
-| `history.reader(to, allow_loss)` | Has a plan from every layout, for `read(row)` and `select(rows, filter)`. Make it once and keep it. |
-
-**A row's JSON has to be under 1 GiB** (1,073,741,824 bytes), counting its tag if it has one. A larger one
-couldn't be read back, so `encode_row` and `encode_untagged` refuse it with `:too_large`. A control
-character takes up to six bytes there.
-
-A plan is refused if a field could lose precision, unless `allow_loss` lists that field's path in
-`to`. Numbers are then rounded, but a row with one that's out of range still fails.
-
-That rule is about reading a stored row under another layout. **Two other roundings need no permission:**
-- A `:retype` rounds the default for new rows. A default of 0.5 becomes 0 as an int8, and stays 0 if the
-  field is widened again.
-- Reading JSON gives a float field its nearest value. As a float32, 16777217 reads as 16777216, and
-  1e-60 as 0.
-
-A filter is a `:field(path, condition)`, or an `:all_of`, `:any_of` or `:negated` of filters. The
-conditions are `:equals`, `:one_of`, `:below`, `:at_most`, `:at_least`, `:above`, `:starts_with` and
-`:is_null`. A long `:one_of` costs no more for each row than a short one, so picking 50,000 ids from a
-million rows takes about 0.1 s. Its values are put in a set when the filter is translated, which takes
-about 2 ms and 4 MB for that many. So translate once and keep the query. `select` does that once for each
-layout that its rows have.
-
-`query.filter` is plain data with the old layout's names. If it's `:constant(false)`, you
-needn't fetch that layout's rows at all. **Turn one of its `:field(path, route, condition)` tests into
-your store's own query only if the route is empty.** Otherwise the condition is in the new type and unit,
-such as cents where the store has dollars, so leave that test to `query.matches`. **Even then, your query
-misses rows unless it does both of these:**
-- **Use the default for a field that a row's JSON leaves out.** That's the default of the row's own layout,
-  which is the field's `default` in `query.layout`. It isn't for a field that's null, or in a null group.
-  A list that's left out or null has no items. The JSON that this package writes leaves nothing out.
-- **Make each comparison false for a null or a NaN, before any negation.** Such a row passes a `:negated`
-  comparison, but SQL's `NOT (city = 'Oslo')` is unknown for a null, and skips it. So write each
-  comparison as `(…) IS TRUE`. A NaN is stored as a quoted text, so rule that out too.
-
-If `city` has the default "Oslo", this is the negation of "the city is Oslo" in SQLite:
-
-```sql
-NOT ((CASE WHEN json_type(row, '$.city') IS NULL THEN 'Oslo' ELSE json_extract(row, '$.city') END
-  = 'Oslo') IS TRUE)
-```
-
-If a field is a float32 in the layout that rows are read under, a float in its condition stands for
-the nearest float32, and the even one in a tie. So `:equals(:float(59.9))` picks a row that shows 59.9,
-with no need for `allow_loss`. A float that would round to zero or an infinity is compared as it's
-given. So is any number for a field of another kind, and so is an `:int`. **Give a float32's number as a
-`:float` even if it looks whole,** since JSON shows 123456792 as 123456790.
-
-`query.filter` has the rounded number, such as 59.900001525878906. So a store has to compare that with
-the float32 itself, and not with the 59.9 in its JSON. `condition.accepts(value)` knows of no field, rounds
-nothing, and goes through a `:one_of` on each call.
-
-On one core, [bench/main.stet](bench/main.stet) reads a million rows of ten fields in 0.4 to 1 s,
-and makes a reader for 1,000 layouts of 1,000 fields in about 0.2 s. Each layout and each plan lists all
-its fields, so that history and reader take about 350 MB.
-
-## Lists
-```stet
-import local/oldrows { Filter, History }
-
-fn main() {
-  var history = History()
-  first = history.record([
-    :add_list("tags", :values(:required(:text))),
-    :add_list("lines", :records),
-    :add("lines.sku", :required(:text), :text("")),
-    :add("lines.qty", :required(:int16), :int(1)),
-  ])
-
-  order = history.layout(first).row([], lists: [
-    ("tags", :values([:text("gift")])),
-    ("lines", :records([[("lines.sku", :text("A"))], [("lines.qty", :int(3))]])),
-  ])
-
-  second = history.record([:rename("lines", "items"), :rename("items.sku", "items.code")])
-  reader = history.reader(second)
-  now = reader.read(order)
-
-  // This prints {"tags":["gift"],"items":[{"code":"A","qty":1},{"code":"","qty":3}]}.
-  Console.print(history.layout(second).encode_untagged(now))
-
-  // An item has its values by full path. This prints "gift", and then 1 and 3.
-  for tag in now.lists["tags"] { Console.print("{tag["tags"]}") }
-  for item in now.lists["items"] { Console.print("{item["items.qty"]}") }
-
-  // This prints 1.
-  in_bulk = Filter.some_item("items", :field("items.qty", :at_least(:int(2))))
-  Console.print("{reader.select([order], in_bulk).size}")
-}
-```
-
-A list holds plain values of one type, or records. Every change works on a record's fields as on any
-others, and retyping or converting a plain list applies to each value. In JSON a list is an array, and
-a record is an object. Everywhere else, **an item's field goes by its full path, and a plain list's
-value by the list's path.** That includes filters and `allow_loss`.
-
-Under another layout, each item reads as a row would. A row whose layout lacks the list has no items.
-One bad value fails the whole row with `:in_item(position, error)`, where the position counts from 0,
-and the inner error has the path. `row.items(path)` is like `row.lists[path]`, but gives none if
-there's no such list.
-
-| Filter | What it asks |
-|-|-|
-| `:some_item(list, filter)` | Whether one item meets the whole inner filter. With no items, it's false. |
-| `:every_item(list, filter)` | Whether each item does. With no items, it's true. |
-| `:item_count(list, condition)` | Whether the number of items meets the condition. |
-
-Items are tried in order until the answer is settled, and one that can't be tested before then fails
-the row. `query.filter` has the same three cases, or a `:constant` if the old layout lacks the list.
-
-**Their limits:**
-- A list can be in a group, but not in another list. A plain list has no fields.
-- A rename can't move anything into a list, out of one or between two, or merge a list with anything.
-- A list is never null, and has no default. One that's left out, or is null in JSON, has no items.
-- A list of records can't be retyped, converted or named in `allow_loss`. Name its fields.
-- A list's values and fields can be tested only inside `:some_item` or `:every_item`, and nothing else
-  can be tested there.
-- A row's lists are held whole in memory, where each value takes about 130 bytes, even if it's a
-  default. There's no other limit on their length, except that a row's JSON has to be under 1 GiB.
-
-If you look into a layout, `layout.lists` has its lists, and `layout.list_id_of(path)` finds one.
-`layout.fields` and `plan.sources` include the items' fields, and `field.list` says whose they are. A
-plain list is there as a field too, with no `default` or `backfill`.
-
-## Undoing a drop
-Adding a dropped name again makes a new field, which inherits nothing. To get the old one back, restore it.
-
-```stet
-import local/oldrows { History }
-
-fn main() {
-  var history = History()
-  history.record([:add("phone", :required(:text), :text("none"))])
-  older = history.latest().row([("phone", :text("555"))])
-
-  history.record([:drop("phone")])
-  in_between = history.latest().row([])
-
-  // This prints {"phone":"555"}, and then {"phone":"none"}.
-  restored = history.record([:restore("phone")])
-  reader = history.reader(restored)
-  for row in [older, in_between] {
-    Console.print(history.layout(restored).encode_untagged(reader.read(row)))
-  }
-}
-```
-
-Give `:restore` the path that you gave the drop, whether of a field, an item's field, a group or a
-list. It undoes the latest drop of that path that hasn't been undone, even in the same list of changes.
-All that the drop took comes back with the paths, types and defaults that it had then, and you can
-change or drop it again. Rows from before the drop have their values, with the usual conversions,
-permissions and filters.
-
-**Its limits:**
-- Rows from in between have nothing to get back. They read as the default that the field was added
-  with, or as having no items, and their layouts stay as they were. **That includes an older row that
-  you read and stored again under one of those layouts.**
-- A drop is undone whole, and only by its own path. After a drop of `address`, restoring `address.city`
-  fails with `:no_such_drop(path)`. Restore the group, and drop what you don't want.
-- Nothing is overwritten. If a path is in use by now, the restore fails with `:path_taken(path, other)`
-  or `:clashes_with_list(path, list)`, so rename what's there first. Dropping that by the same path won't
-  help, since the restore would then undo the newer drop.
-- **A restore never follows a rename.** It fails with `:needs_renaming_back(path, from, to)` while a group
-  or a list that held the path has been renamed since the drop, and not renamed back. Rename it back,
-  restore, and rename it again, in one list of changes if you like. Renaming fields one by one doesn't
-  count. A history that an older release saved with such a restore still loads, and reads as it did.
-- An item's field needs its own list. If that was dropped, or renamed so that the path is no longer in it,
-  the error is `:outside_its_list(path)`. Restore it or rename it back first. A new list of that name
-  won't do.
-- **A group is followed by its name,** so a reused name can be taken for it:
-  - Groups that were merged count as one. So does a group that was emptied or dropped, with the next to
-    take its name. A restore can then put a field beside that one's data, or ask for that one to be
-    renamed back. To rename an empty group back, first put a field in it.
-  - But a group that's dropped and restored is just where it was, whatever had its name in between. One
-    that was renamed and then dropped has to be restored before it can be renamed back.
-  - An outer group that has ended up in an inner one needn't be renamed back. So renaming `a.b` to `a`
-    is undone by renaming `a` to `a.b`.
-- A history keeps what each drop took, at about 350 bytes for a drop of one field. A restore searches
-  back to its drop, which takes about 10 ms for each 100,000 drops, restores and renames since.
-- An older release of this package can't load a history that has a restore.
+REFERENCE.md has the finer limits of [lists](REFERENCE.md#limits-of-lists),
+[restores](REFERENCE.md#limits-of-restores) and
+[a database's own queries](REFERENCE.md#using-your-stores-own-queries), and what each job
+[costs](REFERENCE.md#time-and-memory).
 
 ## What's proved
 These rules hold for every history and row, between any two layouts, in either direction. What they
@@ -316,39 +145,32 @@ reading a row's JSON is only tested.**
   a row that can't be read only if the filter rules that row out, and otherwise fails. It fails too for
   a refused filter, or a row that has no plan or can't be tested, and for nothing else.
 
-**Where the proofs stop.** They say nothing of how long a call takes, or of one that panics or never
-ends, as your conversion might. They say when a call fails, but not with which error. They take on
-trust the few lines that look up a row's value or list, and that call your conversion.
-
-**Only tested:**
-- Which values a type holds, how numbers round, and which values fail a narrowing.
-- That an integer equals the float that it's widened to.
-- Whether a first default counts as rounded, and that no harmless change of type counts as a narrowing.
-- Which conditions suit a type, and every comparison that isn't listed above. That includes a float
-  with an integer or an unequal float, the order of texts and bools, and `:starts_with`.
-- Which changes `record` accepts, including that a drop can always be undone at once, and that a
-  restore is refused while its group or list is renamed. That `layout.row` accepts good values.
-- Which error is reported, such as that of the first bad row in `select`, and a bad item's position.
-- That a filter tries items in order, and so isn't failed by one that comes after its answer.
-- Rows as JSON, including that the number shown for a float32 is one that finds it, and that what's
-  restored goes back to its old place in the order.
-- That a saved history's spelling stays the same from one release to the next.
+The proofs say nothing of how long a call takes, or of one that panics or never ends, as your conversion
+might. They say when a call fails, but not with which error. They take on trust the few lines that look
+up a row's value or list, and that call your conversion.
 
 [proved.stet](proved.stet) has the main proofs. They rest on [src/lineages.stet](src/lineages.stet),
 which says what each change means, and [src/readings.stet](src/readings.stet), which says what a value
 should read as.
 
-[tests/names_model.tests](tests/names_model.tests) compares random histories of names and groups with a plain
-model, between every pair of their layouts. [tests/types_model.tests](tests/types_model.tests) does the
-same for types, conversions, defaults, refusals and a filter's numbers, and
-[tests/list_model.tests](tests/list_model.tests) for lists. All three drop and restore.
-[tests/groups_model.tests](tests/groups_model.tests) moves groups at random, and checks that a restored
-field is in its own.
-[test/scale.stet](test/scale.stet) runs deep filters, long `:one_of`s, wide layouts, long lists, many drops
-and large conversions under limits on time and memory, and
-[test/deep_filter.sh](test/deep_filter.sh) runs filters of 100,000 levels.
-[test/large_row.sh](test/large_row.sh) writes the largest rows that can be read, and reads them back.
+## What's only tested
+- The tests check which values a type holds, how numbers round, which values fail a narrowing, and that
+  an integer equals the float that it's widened to.
+- They check whether a first default counts as rounded, and that no harmless change of type counts as a
+  narrowing.
+- They check which conditions suit a type, and every comparison that isn't listed above. That includes a
+  float with an integer or an unequal float, the order of texts and bools, and `:starts_with`.
+- They check which changes `record` accepts, including that a drop can always be undone at once, and that
+  a restore is refused while its group or list is renamed. They check that `layout.row` accepts good values.
+- They check which error is reported, such as that of the first bad row in `select`, and a bad item's
+  position. They check that a filter tries items in order, and isn't failed by one after its answer.
+- They check rows as JSON, including that the number shown for a float32 finds it, and that what's restored
+  goes back to its old place. They check that a saved history's spelling stays the same in each release.
 
-**Checked at run time:** that a stored row fits the layout in its tag, that a conversion returns a value
-of its type, and that the JSON that's written for a row is small enough to read back. That a conversion
-is `:exact` is taken on your word.
+Four of the files in [tests/](tests) compare random histories with plain models, of names, types, lists
+and moving groups. The scripts in [test/](test) run large inputs, most of them under limits on time and
+memory. To run it all, use `stet prove --thorough` and `stet test --thorough --scripts`.
+
+Three rules are checked at run time: that a stored row fits the layout in its tag, that a conversion
+returns a value of its type, and that a row's JSON is small enough to read back. That a conversion is
+`:exact` is taken on your word.

@@ -1,4 +1,4 @@
-// README.md's example of rows that hold lists.
+// REFERENCE.md's example of rows that hold lists.
 
 import oldrows { Filter, History }
 

@@ -1,4 +1,4 @@
-// README.md's example of undoing a drop.
+// REFERENCE.md's example of undoing a drop.
 
 import oldrows { History }
 

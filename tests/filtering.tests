@@ -75,7 +75,7 @@ test "a row of another layout, or one that can't be converted, isn't just passed
   )
 }
 
-// README.md tells a store's own query to do the same.
+// REFERENCE.md tells a store's own query to do the same.
 test "a field that's left out has the default in the query's layout, and a null doesn't" {
   var history = History()
   history.record([:add("city", :optional(:text), :text("Bergen"))])
