@@ -45,14 +45,14 @@ fn StoredFilter.matches(self, row: Row, values: Values, lookup: Lookup) -> Bool 
     :field(path, route, condition) => lookup.accepts(condition, follow(route, path, values))
     :all_of(parts) => {
       for at, part in parts {
-        if not part.matches(row, values, lookup.part(at)) { return false }
+        if not part.matches(row, values, lookup.of_parts()[at]) { return false }
       }
 
       true
     }
     :any_of(parts) => {
       for at, part in parts {
-        if part.matches(row, values, lookup.part(at)) { return true }
+        if part.matches(row, values, lookup.of_parts()[at]) { return true }
       }
 
       false

@@ -37,11 +37,8 @@ fn Lookup.for_test(condition: Condition) -> Lookup {
   }
 }
 
-internal fn Lookup.part(self, at: Int) -> read Lookup {
-  proved require self is :parts(parts) and 0 <= at < parts.size
-
-  :parts(parts) = self else panic("only an :all_of or an :any_of has parts")
-  parts[at]
+internal fn Lookup.of_parts(self) -> [Lookup] {
+  if self is :parts(parts) { parts } else { [] }
 }
 
 internal fn Lookup.accepts(self, condition: Condition, value: Value) -> Bool {
