@@ -37,6 +37,8 @@ fn Layout.remove(edit self, path: Str) fails ChangeError {
   claim @is_without(path, old self)
 
   @check_exists(path)
+
+  // A list that goes takes its fields along, since their paths are within its own.
   prove every _, field in @fields {
     every id, list in @lists {
       if field.list == id and paths.is_within(list.path, path) { paths.is_within(field.path, path) }
