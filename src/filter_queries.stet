@@ -44,15 +44,17 @@ fn StoredFilter.matches(self, row: Row, values: Values, lookup: Lookup) -> Bool 
   match self {
     :field(path, route, condition) => lookup.accepts(condition, follow(route, path, values))
     :all_of(parts) => {
+      lookups = lookup.of_parts()
       for at, part in parts {
-        if not part.matches(row, values, lookup.of_parts()[at]) { return false }
+        if not part.matches(row, values, lookups[at]) { return false }
       }
 
       true
     }
     :any_of(parts) => {
+      lookups = lookup.of_parts()
       for at, part in parts {
-        if part.matches(row, values, lookup.of_parts()[at]) { return true }
+        if part.matches(row, values, lookups[at]) { return true }
       }
 
       false

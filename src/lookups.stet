@@ -11,10 +11,8 @@ import ./values { Value }
 //
 // A filter with just one other inside it, such as :negated, has the lookup of that one.
 internal type Lookup =
-  // For a constant, or a test that goes by its condition.
-  | no_set
-  // For a test whose condition is a :one_of.
-  | set(Box<ValueSet>)
+  // For a test or a constant. Only a :one_of has a set.
+  | single(set: Box<ValueSet>?)
   // For an :all_of or an :any_of, with one for each of its parts.
   | parts(List<Lookup>)
 
@@ -22,18 +20,18 @@ internal fn Lookup.new(filter: StoredFilter) -> Lookup {
   claim result.is_for(filter)
 
   match filter {
-    :field(_, _, condition) | :item_count(_, condition) => Lookup.for_test(condition)
+    :field(_, _, condition) | :item_count(_, condition) => :single(set_for(condition))
     :all_of(parts) | :any_of(parts) => :parts(parts.map(part => Lookup(part)))
     :negated(inner) | :some_item(_, inner) | :every_item(_, inner) => Lookup(inner)
-    :constant(_) => :no_set
+    :constant(_) => :single(none)
   }
 }
 
-fn Lookup.for_test(condition: Condition) -> Lookup {
+fn set_for(condition: Condition) -> Box<ValueSet>? {
   if condition is :one_of(values) and values.size <= value_sets.max_size {
-    :set(Box.of(ValueSet(values)))
+    Box.of(ValueSet(values))
   } else {
-    :no_set
+    none
   }
 }
 
@@ -46,7 +44,7 @@ internal fn Lookup.accepts(self, condition: Condition, value: Value) -> Bool {
 
   claim result == condition.accepts(value)
 
-  if self is :set(set) { set.has(value) } else { condition.accepts(value) }
+  if self is :single(some(set)) { set.has(value) } else { condition.accepts(value) }
 }
 
 internal spec fn Lookup.is_for(self, filter: StoredFilter) -> Bool {
@@ -61,5 +59,5 @@ internal spec fn Lookup.is_for(self, filter: StoredFilter) -> Bool {
 }
 
 internal spec fn Lookup.is_for_test(self, condition: Condition) -> Bool {
-  if self is :set(set) { condition is :one_of(values) and set.is_of(values) }
+  if self is :single(some(set)) { condition is :one_of(values) and set.is_of(values) }
 }
